@@ -1,0 +1,119 @@
+// Cuts one file into records, and finds what's wrong with each. Any bytes at all can be read.
+import time
+import ./layout { Field, FileLayout, Kind }
+
+// A field is named by its position in the layout.
+pub type Flaw = wrong_shape | blank(field: Size) | invalid(field: Size)
+
+// A complete record, without its line ending. It has no key if its file has none, or if its fields
+// can't be told apart.
+pub data Record { bytes: List<u8>, key: List<u8>?, flaw: Flaw? }
+
+pub data Table {
+  stated_count: Int?,  // The count at the start of the file.
+  records: List<Record>,
+  fragment: List<u8>,  // What follows the last complete record.
+}
+
+pub fn read(file: FileLayout, contents: [u8]) -> Table {
+  var records = List<Record>(), stated_count: Int? = none, at: Size = 0
+  while first_size(file, contents[at..]) is some(size) {
+    bytes = without_ending(file, contents[at..at + size])
+
+    // If the count is gone, what's in its place may be a record, and mustn't be passed over.
+    if at == 0 and file.starts_with_count and read_count(bytes) is some(count) {
+      stated_count = count
+    } else {
+      records.push(read_record(file, bytes))
+    }
+
+    at += size
+  }
+
+  Table { stated_count, records, fragment: copy contents[at..] }
+}
+
+// Returns the size of the first record with its line ending, or none if it's incomplete.
+fn first_size(file: FileLayout, rest: [u8]) -> Int? {
+  size = if file.format is :packed { file.record_size() } else { (try rest.find('\n')) + 1 }
+  if size <= rest.size { size } else { none }
+}
+
+fn without_ending(file: FileLayout, piece: [u8]) -> [u8] {
+  if file.format is :packed { return piece }
+  piece.strip_suffix("\r\n") else piece[..piece.size - 1]
+}
+
+pub fn read_count(bytes: [u8]) -> Int? { Int.of(try bytes.trim().parse_digits(10)) }
+
+fn read_record(file: FileLayout, bytes: [u8]) -> Record {
+  found = values(file, bytes) else return Record { bytes, key: none, flaw: :wrong_shape }
+  Record { bytes, key: key_of(file, found), flaw: flaw_in(file, found) }
+}
+
+// Returns each field's value without its padding, or none if the record has the wrong shape.
+pub fn values(file: FileLayout, bytes: [u8]) -> List<List<u8>>? {
+  if file.format is :separated {
+    found = bytes.split(file.separator[0]).map(value => copy value.trim())
+    return if found.size == file.fields.size { found } else { none }
+  }
+
+  if bytes.size != file.record_size() { return none }
+  var cut = List<List<u8>>(), at = 0
+  for field in file.fields {
+    cut.push(copy bytes[at..at + field.fixed_width()].trim())
+    at += field.fixed_width()
+  }
+
+  cut
+}
+
+// A control file's key is empty, so its one record is the same record whatever it says.
+fn key_of(file: FileLayout, found: [List<u8>]) -> List<u8>? {
+  if file.key.is_empty() and not file.is_control() { return none }
+  var parts = List<List<u8>>()
+  for at, field in file.fields {
+    if file.key.has(field.name) { parts.push(copy as_key(field, found[at])) }
+  }
+
+  parts.join([0])
+}
+
+// Member 000007 in one file is member 7 in another.
+pub fn as_key(field: Field, value: [u8]) -> [u8] {
+  if field.kind is :number { value[value.skip(0, "0")..] } else { value }
+}
+
+fn flaw_in(file: FileLayout, found: [List<u8>]) -> Flaw? {
+  for at, field in file.fields {
+    if found[at].is_empty() {
+      if not field.optional { return :blank(at) }
+    } else if not is_of_kind(field.kind, found[at]) {
+      return :invalid(at)
+    }
+  }
+
+  none
+}
+
+fn is_of_kind(kind: Kind, value: [u8]) -> Bool {
+  match kind {
+    :text => not value.has(0)  // Zeros are what a power cut leaves in place of unwritten data.
+    :number => is_digits(value)
+    :amount => {
+      (whole, decimals) = (value.strip_prefix("-") else value).cut('.')
+      if decimals is some(digits) {
+        is_digits(digits) and (whole.is_empty() or is_digits(whole))
+      } else {
+        is_digits(whole)
+      }
+    }
+    :date => if value.size == 8 {
+      time.Date.parse(concat([value[..4], "-", value[4..6], "-", value[6..]])) is not none
+    } else {
+      time.Date.parse(value) is not none
+    }
+  }
+}
+
+fn is_digits(value: [u8]) -> Bool { not value.is_empty() and value.all(byte => byte.is_digit()) }
