@@ -1,0 +1,132 @@
+// Judges what a session left: is the set whole, legitimately smaller, or not to be kept?
+import system { FileTime }
+import ./changes { Entry }
+import ./checks { CheckedFile, CheckedSet }
+import ./records { Record }
+
+// How the files came to be as they are.
+pub type Ending =
+  | clean
+  | exited(code: Int)
+  | killed(signal: Int)
+  | interrupted     // The program was told to stop, so even exit code 0 says nothing of its save.
+  | disk_full       // A careless program doesn't notice that its writes failed.
+  | unseen          // The launcher died with the session, as in a power cut.
+  | outside         // There was no session.
+  | during_restore  // The files changed after a restore was interrupted, so they may be a mix.
+
+// A file's modification time when the session began, if that's known, and now.
+pub data Times { before: FileTime?, after: FileTime? }
+
+// A file is named by its position in the save.
+pub type Progress = finished | stopped_before(file: Size) | stopped_in(file: Size)
+
+pub table Verdict | is_kept: Bool {
+  whole           | true
+  smaller         | true
+  cut_short       | false
+  damaged         | false
+}
+
+pub data FileJudgment {
+  entries: List<Entry>,
+  removed: List<Record>,  // Gone on purpose.
+  lost: List<Record>,     // Gone with nothing to show that it was on purpose.
+}
+
+pub data Judgment {
+  verdict: Verdict,
+  ending: Ending,
+  progress: Progress,
+  files: List<FileJudgment>,
+}
+
+pub fn judge(good: CheckedSet, found: CheckedSet, times: [Times], ending: Ending) -> Judgment {
+  require good.files.size == found.files.size == times.size
+
+  is_changed = List.filled_by(times.size, at => found.files[at].contents != good.files[at].contents)
+  begun = if ending is :clean { times.size } else { files_begun(times, is_changed) }
+
+  var files = List<FileJudgment>(), last_cut: Size? = none
+  for at, file in found.files {
+    was_finished = ending is :clean or is_passed(times[..begun], at, ending)
+    judged = judge_file(good.files[at], file, is_end_sure(file, begun, was_finished))
+    if at < begun and (is_visibly_cut(file, begun) or not judged.lost.is_empty()) { last_cut = at }
+    files.push(judged)
+  }
+
+  progress: Progress = match last_cut {
+    some(at) => :stopped_in(at)
+    none if begun < times.size => :stopped_before(begun)
+    none => :finished
+  }
+
+  verdict = verdict_of(found.passes(), is_changed.has(true), ending, progress, files)
+  Judgment { verdict, ending, progress, files }
+}
+
+fn verdict_of(
+  passes: Bool,
+  is_changed: Bool,
+  ending: Ending,
+  progress: Progress,
+  files: [FileJudgment],
+) -> Verdict {
+  if passes and not is_changed { return :whole }
+  if progress is not :finished { return :cut_short }
+  if not passes or ending is :during_restore { return :damaged }
+  if files.any(file => not file.removed.is_empty()) { :smaller } else { :whole }
+}
+
+// Returns how many files the latest save began. It writes them in order, so it didn't reach one
+// that's untouched, or that's older than the one before and so is left from an earlier save.
+fn files_begun(times: [Times], is_changed: [Bool]) -> Size {
+  for at, time in times {
+    if not is_changed[at] and time.after == time.before { return at }
+    if at > 0 and is_earlier(time.after, times[at - 1].after) { return at }
+  }
+
+  times.size
+}
+
+fn is_earlier(first: FileTime?, second: FileTime?) -> Bool {
+  first is some(a) and second is some(b) and a < b
+}
+
+// Whether the save finished this file, as shown by its going on to another. That shows nothing if
+// writes may have been lost, and nor does an equal time, which could be from an earlier save.
+fn is_passed(begun: [Times], at: Size, ending: Ending) -> Bool {
+  ending is :exited(_) | :killed(_) | :interrupted
+    and at < begun.size
+    and is_earlier(begun[at].after, begun[begun.size - 1].after)
+}
+
+// Whether the file ends where the program meant it to, so that a missing tail is a removal.
+fn is_end_sure(file: CheckedFile, begun: Size, was_finished: Bool) -> Bool {
+  if is_visibly_cut(file, begun) { return false }
+  if file.table.records.any(record => record.flaw is not none) { return false }
+  if file.counts.any(count => count.stated_in < begun and count.stated == file.table.records.size) {
+    return true
+  }
+
+  // Emptying is the first thing that a save does, so an empty file is most likely a failed one.
+  was_finished and (not file.table.records.is_empty() or file.layout.may_be_emptied)
+}
+
+// A count in a file that the save didn't reach is out of date, and says nothing.
+fn is_visibly_cut(file: CheckedFile, begun: Size) -> Bool {
+  file.faults.any(fault => fault is :missing | :torn)
+    or (file.table.records.is_empty()
+      and file.faults.any(fault => fault is :no_count | :not_one_record))
+    or file.counts.any(count => count.stated_in < begun and count.stated > file.table.records.size)
+}
+
+fn judge_file(good: CheckedFile, found: CheckedFile, is_sure: Bool) -> FileJudgment {
+  changes.Changes { entries, skipped, tail } =
+    changes.compare(good.table.records, found.table.records)
+  if is_sure {
+    FileJudgment { entries, removed: skipped + tail, lost: [] }
+  } else {
+    FileJudgment { entries, removed: skipped, lost: tail }
+  }
+}

@@ -1,0 +1,99 @@
+import ./layout
+import ./samples { ann, bob, checked, cy, dee, dues, example, offices, roll, with_control }
+
+// Every file's time was 0 when the session began.
+fn written_at(seconds: [Int]) -> List<Times> {
+  seconds.map(at => Times { before: FileTime.from_seconds(0), after: FileTime.from_seconds(at) })
+}
+
+fn three() -> Text { roll([ann(), bob(), cy()]) }
+
+fn judged(texts: [Text], seconds: [Int], ending: Ending) -> Judgment {
+  good = checked(example(), [three(), dues, offices])
+  judge(good, checked(example(), texts), written_at(seconds), ending)
+}
+
+fn outcome(texts: [Text], seconds: [Int], ending: Ending) -> (Verdict, Progress) {
+  judgment = judged(texts, seconds, ending)
+  (judgment.verdict, judgment.progress)
+}
+
+const first_dues = "1|20260105|25\n"
+
+test "a finished save is kept, however the program ended" {
+  ending: Ending = each(Ending.clean, Ending.killed(11), Ending.unseen)
+  expect outcome([roll([ann(), bob(), cy(), dee()]), dues, offices], [1, 2, 3], ending)
+    == (:whole, :finished)
+
+  // The count shows that the last member was removed, and the gap that the first payment was.
+  expect outcome([roll([ann(), bob()]), dues, offices], [1, 1, 1], ending) == (:smaller, :finished)
+  expect outcome([three(), "2|20260106|25\n", offices], [1, 1, 1], ending) == (:smaller, :finished)
+}
+
+test "a crash before the save leaves the set whole" {
+  expect outcome([three(), dues, offices], [0, 0, 0], :killed(11)) == (:whole, :stopped_before(0))
+}
+
+test "a save that stopped between files is cut short, though the set passes its checks" {
+  four = roll([ann(), bob(), cy(), dee()])
+  expect outcome([four, dues, offices], [1, 0, 0], :killed(11)) == (:cut_short, :stopped_before(1))
+
+  // The other files are from an earlier save in the same session.
+  expect outcome([four, dues, offices], [5, 2, 3], :killed(11)) == (:cut_short, :stopped_before(1))
+}
+
+test "a removal and a missing tail in one crash are told apart" {
+  judgment = judged([roll([ann(), bob()]), first_dues, offices], [1, 2, 0], :killed(11))
+  expect judgment.verdict == :cut_short and judgment.progress == :stopped_in(1)
+  expect judgment.files.map(file => (file.removed.size, file.lost.size)) == [(1, 0), (0, 1), (0, 0)]
+}
+
+test "a tail with no count was removed only if the save is seen to have finished the file" {
+  texts: [Text] = [three(), first_dues, offices]
+  expect outcome(texts, [1, 1, 1], :clean) == (:smaller, :finished)
+  expect outcome(texts, [1, 2, 3], :killed(11)) == (:smaller, :finished)
+  expect outcome(texts, [1, 2, 2], :killed(11)) == (:cut_short, :stopped_in(1))
+  expect outcome(texts, [1, 2, 3], each(Ending.unseen, Ending.disk_full, Ending.outside))
+    == (:cut_short, :stopped_in(1))
+}
+
+test "an emptied file is cut short even after a clean exit, unless the layout allows it" {
+  expect outcome([three(), "", offices], [1, 2, 3], :clean) == (:cut_short, :stopped_in(1))
+
+  var lenient = example()
+  lenient.files[1].may_be_emptied = true
+  good = checked(lenient, [three(), dues, offices])
+  found = checked(lenient, [three(), "", offices])
+  expect judge(good, found, written_at([1, 2, 3]), :clean).verdict == :smaller
+}
+
+test "a finished save that fails its checks is damaged" {
+  expect outcome([roll([ann(), cy()]), dues, offices], [1, 2, 3], :clean) == (:damaged, :finished)
+}
+
+test "a control file's count is believed only if this save wrote it" {
+  good = checked(with_control(), ["a\nb\n", "2\n"])
+  fresh = judge(good, checked(with_control(), ["a\n", "1\n"]), written_at([1, 1]), :unseen)
+  expect fresh.verdict == :smaller
+
+  stale = judge(good, checked(with_control(), ["x\na\n", "2\n"]), written_at([1, 0]), :unseen)
+  expect stale.verdict == :cut_short and stale.files[0].lost.size == 1
+}
+
+test "wherever a save is cut, no old record is lost and the file is named" {
+  before: [Text] = [three(), dues, offices]
+  after: [Text] = [roll([ann(), bob(), cy(), dee()]), dues + "4|20270108|25\n", offices]
+  for file in 0..3 {
+    for size in 0..after[file].size {
+      texts = copy after[..file] + [copy after[file][..size]] + copy before[file + 1..]
+      seconds = List.filled_by(3, at => if at <= file { at + 1 } else { 0 })
+      judgment = judged(texts, seconds, :killed(9))
+      expect judgment.verdict == :cut_short
+      expect judgment.files.all(judged_file => judged_file.removed.is_empty())
+
+      // Cut just before its new record, dues.dat can't be told from one that's finished.
+      expect judgment.progress
+        == if texts[1] == dues and file == 1 { :stopped_before(2) } else { :stopped_in(file) }
+    }
+  }
+}
