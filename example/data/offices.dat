@@ -1,0 +1,2 @@
+Chair|1
+Bugler|

@@ -1,0 +1,43 @@
+// The old program's folder, and the launcher's store beside it.
+import io
+import ./checks { CheckedSet }
+import ./folders
+import ./layout { Layout }
+
+// Only one launcher at a time has an Office, since it holds the store's lock.
+pub type Office {
+  pub readonly data: Path,
+  pub readonly store: Path,
+  pub readonly layout: Layout,
+  pub readonly lock: io.Lock,
+}
+
+pub type Busy = launcher | writer(file: Text)
+pub data DataInStore {}
+
+pub fn open(data: Path, store: Path) -> Office {
+  declared = layout.parse(io.read("{store}/layout.json"))
+
+  // An unplugged disk mustn't be taken for a set whose files are all missing.
+  _ = io.list_names(data)
+  if io.is_within(data, store) { fail DataInStore {} }
+
+  lock = io.lock("{store}/", 0s) catch io.Error { reason: :busy, .. } { fail Busy.launcher }
+  Office { data, store, layout: declared, lock }
+}
+
+// Reads and checks the old program's files.
+pub fn Office.inspect(self) -> CheckedSet {
+  contents = folders.read_set(@data, @layout)
+  for file in @layout.files {
+    if io.is_open_for_writing("{@data}/{file.name}") == true { fail Busy.writer(file.name) }
+  }
+
+  checks.check(@layout, contents)
+}
+
+// The old program doesn't sync what it writes.
+pub fn Office.sync_data(self) {
+  for file in @layout.files { io.sync("{@data}/{file.name}") }
+  io.sync(@data)
+}
