@@ -1,0 +1,90 @@
+// The list from which the secretary retypes the work that a restore undid.
+import ./changes { Entry }
+import ./checks { CheckedFile, CheckedSet }
+import ./layout { FileLayout }
+import ./records { Record }
+import ./verdict { FileJudgment }
+
+const legend = """
+  NEW         Type this in again.
+  CHANGED     Make this change again. The line below it is what the record says now.
+  REMOVED     This was removed on purpose, and is back. Remove it again.
+  PUT BACK    This was missing, and is back. Leave it, unless you know that you removed it.
+  TOTALS      The program works these out by itself.
+  UNREADABLE  This is damaged. Type it in again if you recognize it.
+  UNFINISHED  The save stopped here. Type it in again if you recognize it.
+
+  Anything that the program never saved can't be listed. Check the latest entries against your papers.
+
+  """
+
+pub fn list(found: CheckedSet, judged: [FileJudgment]) -> Text {
+  require judged.size == found.files.size
+
+  var text = ""
+  for at, file in found.files {
+    lines = file_lines(file, judged[at])
+    if not lines.is_empty() { text += "{file.layout.name}\n{lines.join("\n")}\n\n" }
+  }
+
+  if text.is_empty() {
+    "No record differs from the restored files.\n\n{legend}"
+  } else {
+    text + legend
+  }
+}
+
+// What needs work comes first, since a cut file can leave thousands of records to put back.
+fn file_lines(file: CheckedFile, judged: FileJudgment) -> List<Text> {
+  var lines = judged.entries.map(entry => entry_text(file.layout, entry))
+  if not file.table.fragment.is_empty() {
+    lines.push(line("UNFINISHED", readable(file.table.fragment)))
+  }
+
+  for record in judged.removed {
+    lines.push(line("REMOVED", record_text(file.layout, record)))
+  }
+
+  for record in judged.lost {
+    lines.push(line("PUT BACK", record_text(file.layout, record)))
+  }
+
+  lines
+}
+
+fn entry_text(file: FileLayout, entry: Entry) -> Text {
+  shown = record_text(file, entry.record)
+  if entry.record.flaw is not none { return line("UNREADABLE", shown) }
+  if file.is_control() { return line("TOTALS", shown) }
+  was = entry.was else return line("NEW", shown)
+  "{line("CHANGED", shown)}\n{line("  from", record_text(file, was))}"
+}
+
+fn line(label: Str, text: Str) -> Text { "  {label.pad_end(12)}{text}" }
+
+pub fn record_text(file: FileLayout, record: Record) -> Text {
+  values = records.values(file, record.bytes) else return readable(record.bytes)
+  List
+    .filled_by(values.size, at => {
+      "{file.fields[at].name}: {if values[at].is_empty() { "(blank)" } else { readable(values[at]) }}"
+    })
+    .join(" | ")
+}
+
+// Old programs seldom write UTF-8, so anything else is read as Latin-1. What can't be printed is
+// spelled out, so that it can't act on the secretary's terminal.
+fn readable(bytes: [u8]) -> Text {
+  decoded = if bytes.utf8() is some(valid) { copy valid } else { Text.from_latin1(bytes) }
+  var text = ""
+  for run in decoded.char_list().chunks_by(char => char) {
+    if not run[0].is_unsafe_to_print() {
+      for char in run { text.push_char(char) }
+    } else if run.size == 1 {
+      text += "<{Int(run[0]).hex(2)}>"
+    } else {
+      text += "<{Int(run[0]).hex(2)} x{run.size}>"
+    }
+  }
+
+  text
+}

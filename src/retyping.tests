@@ -1,0 +1,47 @@
+import ./layout { Layout }
+import ./samples { ann, bob, checked, cy, dee, dues, example, member, offices, roll, with_control }
+import ./verdict { Times }
+
+fn listed(layout: Layout, good: [Text], found: [Text]) -> Text {
+  times = List.filled(good.size, Times { before: none, after: none })
+  judgment = verdict.judge(checked(layout, good), checked(layout, found), times, :outside)
+  list(checked(layout, found), judgment.files).trim_suffix(legend)
+}
+
+test "each kind of difference is listed under its file" {
+  found: [Text] = [
+    roll([member(1, "Anne"), bob(), dee()]),
+    "1|20260105|25\n4|soon|25\n4|2027",
+    offices,
+  ]
+  expect listed(example(), [roll([ann(), bob(), cy()]), dues, offices], found) == """
+    members.dat
+      CHANGED     number: 000001 | name: Anne | joined: 19990131
+        from      number: 000001 | name: Ann | joined: 19990131
+      NEW         number: 000004 | name: Dee | joined: 19990131
+      REMOVED     number: 000003 | name: Cy | joined: 19990131
+
+    dues.dat
+      UNREADABLE  member: 4 | paid: soon | amount: 25
+      UNFINISHED  4|2027
+      PUT BACK    member: 2 | paid: 20260106 | amount: 25
+
+
+    """
+}
+
+test "a second payment that's the same as the first is listed" {
+  members = roll([ann(), bob()])
+  expect listed(example(), [members, dues, offices], [members, dues + "2|20260106|25\n", offices])
+    == "dues.dat\n  NEW         member: 2 | paid: 20260106 | amount: 25\n\n"
+}
+
+test "totals are listed, but not for retyping" {
+  expect listed(with_control(), ["a\n", "1\n"], ["a\n", "2\n"])
+    == "totals\n  TOTALS      names: 2\n\n"
+}
+
+test "any bytes can be shown safely" {
+  expect readable("Zoë") == "Zoë" and readable(['Z', 'o', 0xeb]) == "Zoë"
+  expect readable([0x1b, '[', 0, 0, 0, 'l', 'l', '\n']) == "<1b>[<00 x3>ll<0a>"
+}
