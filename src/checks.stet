@@ -32,6 +32,11 @@ pub type CheckedSet { pub readonly files: List<CheckedFile> }
 
 pub fn CheckedSet.passes(self) -> Bool { @files.all(file => file.faults.is_empty()) }
 
+pub fn CheckedSet.has_same_bytes(self, other: CheckedSet) -> Bool {
+  @files.size == other.files.size
+    and every at in 0..@files.size { @files[at].contents == other.files[at].contents }
+}
+
 pub fn check(layout: Layout, contents: Contents) -> CheckedSet {
   require contents.size == layout.files.size
 

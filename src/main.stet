@@ -3,7 +3,9 @@ import cli
 import io
 import system
 import ./checks { CheckedSet }
-import ./guard
+import ./copies { NoGoodCopy }
+import ./guard { Outcome }
+import ./incidents
 import ./layout
 import ./office { Office }
 import ./report
@@ -16,8 +18,9 @@ data Options {
 }
 
 type Command =
-  | check  // check the files against the layout, and change nothing
-  | adopt  // take the files as they are for the good copy, if they pass their checks
+  | recover  // judge the files, and keep them or restore the good copy
+  | check    // check the files against the layout, and change nothing
+  | adopt    // take the files as they are for the good copy, if they pass their checks
 
 Options is cli.Cli {
   data as "--data FOLDER", store as "--store FOLDER", command as "COMMAND"
@@ -36,6 +39,7 @@ fn main() -> u8 {
       office.DataInStore(_) => complain(wrong_setup, "the data folder can't be inside the store")
       office.Busy(:launcher) => complain(unfinished, "another session is still running")
       office.Busy(:writer(file)) => complain(unfinished, "another program is writing {file}")
+      NoGoodCopy(reason) => complain(wrong_setup, no_good_copy_text(reason))
       io.Error(e) => complain(unfinished, e.unquoted())
     }
   }
@@ -43,15 +47,39 @@ fn main() -> u8 {
 
 fn perform(here: Office, command: Command) -> u8 {
   match command {
+    :recover => show_outcome(here, guard.settle(here))
     :check => show_checks(here.inspect(), "The files pass their checks.")
     :adopt => show_checks(guard.adopt(here), "The files are now the good copy.")
   }
+}
+
+fn show_outcome(here: Office, outcome: Outcome) -> u8 {
+  io.write_stdout(match outcome {
+    :nothing_to_do => "The files match the good copy.\n"
+    :kept(account) => account
+    :restored(account, number) => {
+      "{account}The last good copy is back in place. The other files are kept as incident {number}.\n"
+        + "To retype: {incidents.list_path(here.store, number).display()}\n"
+    }
+  })
+
+  if outcome is :restored(_, _) { not_whole } else { all_well }
 }
 
 fn show_checks(set: CheckedSet, success: Str) -> u8 {
   heading = if set.passes() { success } else { "The files fail their checks." }
   io.write_stdout("{heading}\n{report.findings(set)}")
   if set.passes() { all_well } else { not_whole }
+}
+
+fn no_good_copy_text(reason: NoGoodCopy) -> Text {
+  problem = match reason {
+    :none_yet => "there's no good copy yet"
+    :altered(folder) => "the good copy in {folder} is incomplete or has been altered"
+    :fails_checks(folder) => "the good copy in {folder} doesn't fit the layout"
+  }
+
+  "{problem}. If the program's files are right as they are, use `adopt`"
 }
 
 fn complain(exit_code: u8, message: Str) -> u8 {

@@ -1,6 +1,8 @@
 // These tests run the real main on a simulated machine.
-import server/scenarios { CommandResult, read_file, run_command, write_file }
-import ./samples { ann, bob, cy, dues, layout_json, offices, roll }
+import server/scenarios {
+  CommandResult, power_loss, read_file, remove_file, run_command, write_file,
+}
+import ./samples { ann, bob, cy, dee, dues, layout_json, offices, roll }
 
 const names: List<Text> = ["members.dat", "dues.dat", "offices.dat"]
 
@@ -21,6 +23,22 @@ fn with_files(scene: fn()) {
     write_set(original())
     scene()
   })
+}
+
+fn with_good_copy(scene: fn()) {
+  with_files(() => {
+    expect muster("adopt").exit_code == 0
+    scene()
+  })
+}
+
+// A save that stopped partway through its second file.
+fn cut_set() -> List<Text> {
+  [roll([ann(), bob(), dee()]), "1|20260105|25\n2|20", offices]
+}
+
+fn list(incident: Int) -> Text? {
+  read_file("store/incidents/{incident.zero_pad(6)}/retype.txt")
 }
 
 test "check says what's wrong with each file" with scenarios {
@@ -71,5 +89,69 @@ test "a wrong setup is refused" with scenarios {
     write_file("store/layout.json", `{"files":[]}`)
     expect muster("adopt")
       == CommandResult { exit_code: 2, stderr: "muster: layout.json: it declares no files\n" }
+  })
+}
+
+test "recover sets a cut set aside, lists its news and restores" with scenarios {
+  with_good_copy(() => {
+    write_set(cut_set())
+    result = muster("recover")
+    expect result.exit_code == 1
+    expect result.stdout.contains("The save stopped in dues.dat, after 1 complete record.")
+    expect set_in("data") == original() and set_in("store/incidents/000001/files") == cut_set()
+    expect list(1)?.contains("NEW         number: 000004 | name: Dee") == true
+    expect muster("recover").stdout.starts_with("The files match the good copy.")
+  })
+}
+
+test "a missing file is restored" with scenarios {
+  with_good_copy(() => {
+    remove_file("data/dues.dat")
+    expect muster("recover").exit_code == 1 and set_in("data") == original()
+  })
+}
+
+test "nothing is restored from a copy that isn't verified" with scenarios {
+  with_files(() => {
+    expect muster("recover").stderr.contains("no good copy yet")
+    expect muster("adopt").exit_code == 0
+    write_set(cut_set())
+    write_file("store/copies/000001/files/offices.dat", "Chair|2\n")
+    result = muster("recover")
+    expect result.exit_code == 2 and result.stderr.contains("has been altered")
+    expect set_in("data") == cut_set()
+  })
+}
+
+test "whatever fails in a restore, the damaged files are set aside, once" with scenarios {
+  with_good_copy(() => {
+    write_set(cut_set())
+    _ = simulate(() => {
+      _ = muster("recover")
+      muster("recover")
+    })
+
+    expect set_in("data") == cut_set() or set_in("store/incidents/000001/files") == cut_set()
+    expect muster("recover").exit_code is 0 | 1
+    power_loss()
+    expect set_in("data") == original() and set_in("store/incidents/000001/files") == cut_set()
+    expect list(1)?.contains("Dee") == true and list(2) is none
+    expect read_file("store/copies/000002/SHA256SUMS") is none
+  })
+}
+
+test "a file that's changed during a restore is set aside too" with scenarios {
+  with_good_copy(() => {
+    write_set(cut_set())
+    write_file("store/incidents/000001/restoring", "")
+    for at, text in cut_set() { write_file("store/incidents/000001/files/{names[at]}", text) }
+
+    // Half restored and then edited, these files pass their checks. They're still a mix.
+    mix: List<Text> = [roll([ann(), bob(), dee()]), dues, "Chair|2\nBugler|\n"]
+    write_set(mix)
+    expect muster("recover").exit_code == 1 and set_in("data") == original()
+    expect set_in("store/incidents/000001/files") == cut_set()
+    expect set_in("store/incidents/000002/files") == mix
+    expect muster("recover").exit_code == 0
   })
 }

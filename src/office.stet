@@ -1,5 +1,6 @@
 // The old program's folder, and the launcher's store beside it.
 import io
+import system { FileTime }
 import ./checks { CheckedSet }
 import ./folders
 import ./layout { Layout }
@@ -34,6 +35,11 @@ pub fn Office.inspect(self) -> CheckedSet {
   }
 
   checks.check(@layout, contents)
+}
+
+// Returns when each file was last written, or none where one is missing.
+pub fn Office.times(self) -> List<FileTime?> {
+  @layout.files.map(file => io.stat("{@data}/{file.name}")?.modified)
 }
 
 // The old program doesn't sync what it writes.

@@ -1,9 +1,70 @@
 // Words the launcher's findings for the secretary.
 import ./checks { CheckedFile, CheckedSet, Fault }
 import ./records { Flaw }
+import ./retyping
+import ./verdict { Ending, Judgment, Progress, Verdict }
 
 // One cut file can leave thousands of references dangling, which would hide everything else.
 const faults_shown = 5
+
+// Says what happened to the files, and what they hold.
+pub fn account(found: CheckedSet, judgment: Judgment) -> Text {
+  var text = "{headline(judgment.verdict)}\n"
+  if ending_text(judgment.ending) is some(sentence) { text += "{sentence}\n" }
+  if judgment.ending is not :clean or not judgment.verdict.is_kept {
+    text += "{progress_text(found, judgment.progress)}\n"
+  }
+
+  text + findings(found)
+}
+
+table headline(verdict: Verdict) -> Str {
+  :whole     => "WHOLE: the files are in order."
+  :smaller   => "SMALLER: the files are in order, and some records were removed on purpose."
+  :cut_short => "CUT SHORT: the save didn't finish."
+  :damaged   => "DAMAGED: the files can't be trusted."
+}
+
+fn ending_text(ending: Ending) -> Text? {
+  match ending {
+    :clean => none
+    :exited(code) => "The program ended with error {code}."
+    :killed(signal) => "The program crashed or was killed (signal {signal})."
+    :interrupted => "The program was interrupted."
+    :disk_full => "The disk is full."
+    :unseen => "The last session wasn't seen to its end, as after a power cut."
+    :outside => "The files were changed outside a session."
+    :during_restore => "The files were changed during a restore, so this list may repeat the last."
+  }
+}
+
+fn progress_text(found: CheckedSet, progress: Progress) -> Text {
+  match progress {
+    :finished => "The save reached the last file."
+    :stopped_before(0) => "No save was seen to begin."
+    :stopped_before(at) => {
+      "The save got as far as {found.files[at - 1].layout.name}, "
+        + "and never began {found.files[at].layout.name}."
+    }
+    :stopped_in(at) => {
+      file = found.files[at]
+      "The save stopped in {file.layout.name}, "
+        + "after {file.table.records.size.with_noun("complete record", "complete records")}."
+    }
+  }
+}
+
+// Names what a set that was kept no longer has, so that no record goes without a word.
+pub fn removals(found: CheckedSet, judgment: Judgment) -> Text {
+  var text = ""
+  for at, file in found.files {
+    for record in judgment.files[at].removed {
+      text += "Removed from {file.layout.name}: {retyping.record_text(file.layout, record)}\n"
+    }
+  }
+
+  text
+}
 
 // Returns a line for each file, with its faults below it.
 pub fn findings(set: CheckedSet) -> Text {

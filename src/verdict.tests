@@ -1,4 +1,3 @@
-import ./layout
 import ./samples { ann, bob, checked, cy, dee, dues, example, offices, roll, with_control }
 
 // Every file's time was 0 when the session began.

@@ -1,0 +1,60 @@
+// Damaged sets, in the store's incidents/. Each has its files, its retyping list, and a mark that's
+// there until the restore has finished. They appear together, so a restore that's interrupted is
+// taken up again by the next run.
+import file_changes
+import io
+import ./checks { CheckedSet }
+import ./folders
+import ./office { Office }
+
+fn folder(store: Path, number: Int) -> Path { folders.numbered("{store}/incidents", number) }
+
+pub fn list_path(store: Path, number: Int) -> Path { "{folder(store, number)}/retype.txt" }
+
+// Returns the incident's number.
+pub fn set_aside(store: Path, found: CheckedSet, list: Str) -> Int {
+  folders.publish("{store}/incidents", found, [("retype.txt", list), ("restoring", "")])
+}
+
+// Returns the incidents whose restores haven't finished, oldest first.
+pub fn unfinished(store: Path) -> List<Int> {
+  folders.numbers("{store}/incidents")
+    .filter(number => { io.exists("{folder(store, number)}/restoring") })
+}
+
+pub fn finish_all(store: Path) {
+  for number in unfinished(store) { io.remove("{folder(store, number)}/restoring") }
+}
+
+// Whether a restore may go on from here: each file is either restored, or as it was set aside.
+pub fn covers(store: Path, number: Int, good: CheckedSet, found: CheckedSet) -> Bool {
+  for at, file in found.files {
+    if file.contents != good.files[at].contents
+        and file.contents != read_aside(store, number, file.layout.name) {
+      return false
+    }
+  }
+
+  true
+}
+
+fn read_aside(store: Path, number: Int, name: Str) -> List<u8>? {
+  folders.read_if_there("{folder(store, number)}/files/{name}")
+}
+
+// Puts the good copy back. This is the only code that changes the old program's files.
+pub fn restore(office: Office, number: Int, good: CheckedSet) {
+  // Whoever set the files aside may have been killed before doing this.
+  io.sync("{office.store}/incidents")
+
+  for file in good.files {
+    path: Path = "{office.data}/{file.layout.name}"
+    seen = file_changes.snapshot(path)
+    if seen.bytes == file.contents { continue }
+    aside = read_aside(office.store, number, file.layout.name)
+    if seen.bytes != aside { fail io.error(path, :changed) }
+    seen.replace_if_unchanged(path, file.contents else panic("a good copy has every file"))
+  }
+
+  office.sync_data()
+}
