@@ -17,9 +17,17 @@ pub fn set_aside(store: Path, found: CheckedSet, list: Str) -> Int {
 }
 
 // Returns the incidents whose restores haven't finished, oldest first.
-pub fn unfinished(store: Path) -> List<Int> {
+pub fn unfinished(store: Path) -> List<Int> { holding(store, "restoring") }
+
+pub fn not_yet_retyped(store: Path) -> List<Int> { holding(store, "retype.txt") }
+
+pub fn mark_retyped(store: Path, number: Int) {
+  io.rename(list_path(store, number), "{folder(store, number)}/retyped.txt")
+}
+
+fn holding(store: Path, name: Str) -> List<Int> {
   folders.numbers("{store}/incidents")
-    .filter(number => { io.exists("{folder(store, number)}/restoring") })
+    .filter(number => { io.exists("{folder(store, number)}/{name}") })
 }
 
 pub fn finish_all(store: Path) {

@@ -19,8 +19,9 @@ data Options {
 
 type Command =
   | recover  // judge the files, and keep them or restore the good copy
-  | check    // check the files against the layout, and change nothing
-  | adopt    // take the files as they are for the good copy, if they pass their checks
+  | check  // check the files against the layout, and change nothing
+  | adopt  // take the files as they are for the good copy, if they pass their checks
+  | retyped(incident: Int)  // say that an incident's list has been retyped
 
 Options is cli.Cli {
   data as "--data FOLDER", store as "--store FOLDER", command as "COMMAND"
@@ -48,22 +49,38 @@ fn main() -> u8 {
 fn perform(here: Office, command: Command) -> u8 {
   match command {
     :recover => show_outcome(here, guard.settle(here))
+    :retyped(number) => mark_retyped(here, number)
     :check => show_checks(here.inspect(), "The files pass their checks.")
     :adopt => show_checks(guard.adopt(here), "The files are now the good copy.")
   }
 }
 
 fn show_outcome(here: Office, outcome: Outcome) -> u8 {
-  io.write_stdout(match outcome {
+  var text: Text = match outcome {
     :nothing_to_do => "The files match the good copy.\n"
     :kept(account) => account
     :restored(account, number) => {
-      "{account}The last good copy is back in place. The other files are kept as incident {number}.\n"
-        + "To retype: {incidents.list_path(here.store, number).display()}\n"
+      "{account}The good copy is back in place. What it replaced is kept as incident {number}.\n"
     }
-  })
+  }
 
+  // Every list is named until it's done, since nobody may have seen the run that wrote it.
+  for number in incidents.not_yet_retyped(here.store) {
+    text += "To retype: {incidents.list_path(here.store, number).display()}"
+    text += " (then use `retyped {number}`)\n"
+  }
+
+  io.write_stdout(text)
   if outcome is :restored(_, _) { not_whole } else { all_well }
+}
+
+fn mark_retyped(here: Office, number: Int) -> u8 {
+  if not incidents.not_yet_retyped(here.store).has(number) {
+    return complain(wrong_setup, "no list with the number {number} is waiting to be retyped")
+  }
+
+  incidents.mark_retyped(here.store, number)
+  all_well
 }
 
 fn show_checks(set: CheckedSet, success: Str) -> u8 {

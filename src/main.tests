@@ -155,3 +155,15 @@ test "a file that's changed during a restore is set aside too" with scenarios {
     expect muster("recover").exit_code == 0
   })
 }
+
+test "a list is named until it has been retyped" with scenarios {
+  with_good_copy(() => {
+    write_set(cut_set())
+    reminder = "To retype: store/incidents/000001/retype.txt (then use `retyped 1`)\n"
+    expect muster("recover").stdout.ends_with(reminder)
+    expect muster("recover").stdout.ends_with(reminder)
+    expect muster("retyped 2").exit_code == 2 and muster("retyped 1").exit_code == 0
+    expect muster("recover").stdout == "The files match the good copy.\n"
+    expect read_file("store/incidents/000001/retyped.txt")?.contains("Dee") == true
+  })
+}
