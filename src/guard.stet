@@ -1,62 +1,104 @@
 // What the launcher does to the files, and in which order.
+import system { Setting }
 import zone
 import ./checks { CheckedSet }
-import ./copies
+import ./copies { NoGoodCopy }
 import ./incidents
 import ./office { Office }
+import ./program
 import ./report
 import ./retyping
+import ./session
 import ./verdict { Ending, Times }
 
 // An account is what to tell the secretary.
 pub type Outcome = nothing_to_do | kept(account: Text) | restored(account: Text, incident: Int)
 
+pub data NeedsRecovery {}
+
+// Runs a session, on files that `recover` has just found in order.
+pub fn run_session(office: Office, command: Setting, arguments: [Text]) -> Outcome {
+  session.begin(office)
+  ending = program.run(office, command, arguments) catch program.CannotStart(e) {
+    session.end(office.store)
+    fail e
+  }
+
+  settle(office, ending)
+}
+
+// Deals with whatever has happened since the launcher last finished.
+pub fn recover(office: Office) -> Outcome {
+  settle(office, if session.unsettled(office.store) is none { :outside } else { :unseen })
+}
+
 // Brings the files and the good copy into agreement, by keeping the one or restoring the other.
 // It can be stopped at any point and run again.
-pub fn settle(office: Office) -> Outcome {
+fn settle(office: Office, ending: Ending) -> Outcome {
   good = copies.load(office.store, office.layout)
   found = office.inspect()
 
-  interrupted = incidents.unfinished(office.store).last()
-  outcome: Outcome = if interrupted is some(number)
-      and incidents.covers(office.store, number, good, found) {
-    incidents.restore(office, number, good)
-    :restored("A restore was interrupted, and has now been finished.\n", number)
-  } else if interrupted is not none {
-    keep_or_restore(office, good, found, :during_restore)
-  } else if not found.has_same_bytes(good) {
-    keep_or_restore(office, good, found, :outside)
-  } else {
-    :nothing_to_do
+  outcome: Outcome = match incidents.unfinished(office.store).last() {
+    some(number) if incidents.covers(office.store, number, good, found) => {
+      incidents.restore(office, number, good)
+      :restored("A restore was interrupted, and has now been finished.\n", number)
+    }
+    some(_) => keep_or_restore(office, good, found, :during_restore)
+    none if ending is :outside and found.has_same_bytes(good) => :nothing_to_do
+    none => keep_or_restore(office, good, found, ending)
   }
 
-  incidents.finish_all(office.store)
+  mark_settled(office)
   outcome
 }
 
 fn keep_or_restore(office: Office, good: CheckedSet, found: CheckedSet, ending: Ending) -> Outcome {
-  times = office.times().map(after => Times { before: none, after })
-  judgment = verdict.judge(good, found, times, ending)
+  judgment = verdict.judge(good, found, session_times(office), ending)
   account = report.account(found, judgment)
   if judgment.verdict.is_kept {
-    office.sync_data()
     if not found.has_same_bytes(good) { copies.keep(office.store, found) }
+    if ending is :unseen { office.write_afresh() } else { office.sync_data() }
     return :kept(account + report.removals(found, judgment))
   }
 
-  list = "Retyping list of {zone.format("%-d %B %Y, %H:%M UTC", Clock.now())}\n\n{account}\n{retyping.list(found, judgment.files)}"
+  date = zone.format("%-d %B %Y, %H:%M UTC", Clock.now())
+  list = "Retyping list of {date}\n\n{account}\n{retyping.list(found, judgment.files)}"
   number = incidents.set_aside(office.store, found, list)
   incidents.restore(office, number, good)
   :restored(account, number)
 }
 
+fn session_times(office: Office) -> List<Times> {
+  begun = session.unsettled(office.store)
+  now = office.times()
+  List.filled_by(now.size, at => {
+    Times { before: begun?.modified.get(office.layout.files[at].name), after: now[at] }
+  })
+}
+
+fn mark_settled(office: Office) {
+  session.end(office.store)
+  incidents.finish_all(office.store)
+}
+
 // Takes the files as they are for the good copy, if they pass their checks.
 pub fn adopt(office: Office) -> CheckedSet {
+  // What a crash left can pass its checks and still lack a tail, so it has to be judged first.
+  is_unsettled =
+    session.unsettled(office.store) is not none or not incidents.unfinished(office.store).is_empty()
+  if is_unsettled and has_good_copy(office) { fail NeedsRecovery {} }
+
   found = office.inspect()
   if found.passes() {
     office.sync_data()
     copies.keep(office.store, found)
+    mark_settled(office)
   }
 
   found
+}
+
+fn has_good_copy(office: Office) -> Bool {
+  _ = copies.load(office.store, office.layout) catch NoGoodCopy(_) { return false }
+  true
 }

@@ -50,7 +50,8 @@ fn read_aside(store: Path, number: Int, name: Str) -> List<u8>? {
   folders.read_if_there("{folder(store, number)}/files/{name}")
 }
 
-// Puts the good copy back. This is the only code that changes the old program's files.
+// Puts the good copy back. This is the only code that changes what the old program's files hold.
+// It writes even a file that looks right, whose bytes may never have reached the disk.
 pub fn restore(office: Office, number: Int, good: CheckedSet) {
   // Whoever set the files aside may have been killed before doing this.
   io.sync("{office.store}/incidents")
@@ -58,11 +59,8 @@ pub fn restore(office: Office, number: Int, good: CheckedSet) {
   for file in good.files {
     path: Path = "{office.data}/{file.layout.name}"
     seen = file_changes.snapshot(path)
-    if seen.bytes == file.contents { continue }
     aside = read_aside(office.store, number, file.layout.name)
-    if seen.bytes != aside { fail io.error(path, :changed) }
+    if seen.bytes != aside and seen.bytes != file.contents { fail io.error(path, :changed) }
     seen.replace_if_unchanged(path, file.contents else panic("a good copy has every file"))
   }
-
-  office.sync_data()
 }

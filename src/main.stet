@@ -1,13 +1,14 @@
 // muster --data FOLDER --store FOLDER COMMAND
 import cli
 import io
-import system
+import system { Setting }
 import ./checks { CheckedSet }
 import ./copies { NoGoodCopy }
 import ./guard { Outcome }
 import ./incidents
 import ./layout
 import ./office { Office }
+import ./program
 import ./report
 
 // Guards the files of an old program that saves them carelessly.
@@ -18,6 +19,7 @@ data Options {
 }
 
 type Command =
+  | run(program: cli.Setting, arguments: cli.Rest)  // run the old program, and judge what it leaves
   | recover  // judge the files, and keep them or restore the good copy
   | check  // check the files against the layout, and change nothing
   | adopt  // take the files as they are for the good copy, if they pass their checks
@@ -41,6 +43,9 @@ fn main() -> u8 {
       office.Busy(:launcher) => complain(unfinished, "another session is still running")
       office.Busy(:writer(file)) => complain(unfinished, "another program is writing {file}")
       NoGoodCopy(reason) => complain(wrong_setup, no_good_copy_text(reason))
+      guard.NeedsRecovery(_) =>
+        complain(wrong_setup, "the last session is unsettled: use `recover`")
+      program.CannotStart(e) => complain(wrong_setup, "can't start {e.reason}")
       io.Error(e) => complain(unfinished, e.unquoted())
     }
   }
@@ -48,11 +53,28 @@ fn main() -> u8 {
 
 fn perform(here: Office, command: Command) -> u8 {
   match command {
-    :recover => show_outcome(here, guard.settle(here))
+    :recover => show_outcome(here, guard.recover(here))
+    :run(name, arguments) => run(here, name.setting(), arguments.texts())
     :retyped(number) => mark_retyped(here, number)
     :check => show_checks(here.inspect(), "The files pass their checks.")
     :adopt => show_checks(guard.adopt(here), "The files are now the good copy.")
   }
+}
+
+fn run(here: Office, name: Setting, arguments: [Text]) -> u8 {
+  match guard.recover(here) {
+    :nothing_to_do => {}
+    :kept(account) => io.write_stdout(account)
+
+    // The old program would clear the screen before the secretary had read this.
+    :restored(account, number) => {
+      exit_code = show_outcome(here, :restored(account, number))
+      io.write_stdout("The program wasn't started. Start it again when you've read this.\n")
+      return exit_code
+    }
+  }
+
+  show_outcome(here, guard.run_session(here, name, arguments))
 }
 
 fn show_outcome(here: Office, outcome: Outcome) -> u8 {

@@ -1,6 +1,8 @@
 // These tests run the real main on a simulated machine.
+import file_changes
+import tasks
 import server/scenarios {
-  CommandResult, power_loss, read_file, remove_file, run_command, write_file,
+  CommandResult, power_loss, read_file, start_command, wait, remove_file, run_command, write_file,
 }
 import ./samples { ann, bob, cy, dee, dues, layout_json, offices, roll }
 
@@ -18,8 +20,29 @@ fn set_in(folder: Str) -> List<Text> {
   names.map(name => read_file("{folder}/{name}") else "(missing)")
 }
 
+// Plays the old program, which empties and rewrites each file with the one in next/. It crashes at
+// a file that isn't there, or after its save if it's called "crashing".
+fn old_program(name: Str) -> u8 {
+  for file in names {
+    _ = tasks.sleep(1s)
+    _ = {
+      text = io.read("/here/next/{file}")
+      file_changes.create("/here/data/{file}", durable: false).add(text)
+    } catch _ {
+      return 139
+    }
+  }
+
+  if name == "crashing" { 139 } else { 0 }
+}
+
+fn plan_save(texts: [Text]) {
+  for at, text in texts { write_file("next/{names[at]}", text) }
+}
+
 fn with_files(scene: fn()) {
-  scenarios.run(main, autostart: false, files: [("store/layout.json", layout_json)], () => {
+  files: [(Str, [u8])] = [("store/layout.json", layout_json)]
+  scenarios.run(main, autostart: false, files: files, other_programs: old_program, () => {
     write_set(original())
     scene()
   })
@@ -165,5 +188,96 @@ test "a list is named until it has been retyped" with scenarios {
     expect muster("retyped 2").exit_code == 2 and muster("retyped 1").exit_code == 0
     expect muster("recover").stdout == "The files match the good copy.\n"
     expect read_file("store/incidents/000001/retyped.txt")?.contains("Dee") == true
+  })
+}
+
+// Cy has left, and Dee has joined and paid.
+fn next_set() -> List<Text> {
+  [roll([ann(), bob(), dee()]), dues + "4|20270108|25\n", offices]
+}
+
+test "a session's finished save becomes the good copy" with scenarios {
+  with_good_copy(() => {
+    plan_save(next_set())
+    expect muster("run members") == CommandResult {
+      stdout: """
+        SMALLER: the files are in order, and some records were removed on purpose.
+          members.dat: 3 records
+          dues.dat: 3 records
+          offices.dat: 2 records
+        Removed from members.dat: number: 000003 | name: Cy | joined: 19990131
+
+        """,
+    }
+
+    power_loss()
+    expect set_in("data") == next_set() and set_in("store/copies/000002/files") == next_set()
+  })
+}
+
+test "a crash after the save costs nothing" with scenarios {
+  with_good_copy(() => {
+    plan_save(next_set())
+    expect muster("run crashing").exit_code == 0
+    expect set_in("store/copies/000002/files") == next_set()
+  })
+}
+
+test "a crash between two files is undone" with scenarios {
+  with_good_copy(() => {
+    plan_save(next_set()[..1])
+    result = muster("run members")
+    expect result.exit_code == 1
+    expect result.stdout.contains("got as far as members.dat, and never began dues.dat")
+    expect set_in("data") == original() and list(1)?.contains("Dee") == true
+  })
+}
+
+test "the program isn't started on what a dead session left" with scenarios {
+  with_good_copy(() => {
+    plan_save(next_set())
+    first = start_command("--data data --store store run members")
+    wait(1500ms)
+    first.signal(:kill)
+    wait(5s)
+
+    expect muster("adopt").stderr.contains("use `recover`")
+    result = muster("run members")
+    expect result.exit_code == 1 and result.stdout.contains("wasn't started")
+    expect set_in("data") == original()
+    expect muster("run members").exit_code == 0 and set_in("data") == next_set()
+  })
+}
+
+test "a second launcher leaves a running session alone" with scenarios {
+  with_good_copy(() => {
+    plan_save(next_set())
+    first = start_command("--data data --store store run members")
+    wait(1500ms)
+    expect muster(each("run members", "recover", "adopt"))
+      == CommandResult { exit_code: 3, stderr: "muster: another session is still running\n" }
+    expect first.wait_for_exit(1m) == 0 and set_in("data") == next_set()
+  })
+}
+
+test "whatever fails in a session, the set ends up all old or all new" with scenarios {
+  with_good_copy(() => {
+    plan_save(next_set())
+    result = simulate(() => muster("run members"))
+    left = set_in("data")
+    expect muster("recover").exit_code is 0 | 1
+    power_loss()
+
+    if result.exit_code == 0 and result.stdout.contains("SMALLER") {
+      expect set_in("data") == next_set()
+    }
+
+    if set_in("data") != next_set() {
+      expect set_in("data") == original()
+      if left != original() { expect list(1) is not none }
+      if left[0].contains(dee()) { expect list(1)?.contains("Dee") == true }
+    }
+
+    expect muster("recover").stdout.starts_with("The files match the good copy.")
   })
 }

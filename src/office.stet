@@ -1,4 +1,5 @@
 // The old program's folder, and the launcher's store beside it.
+import file_changes
 import io
 import system { FileTime }
 import ./checks { CheckedSet }
@@ -46,4 +47,14 @@ pub fn Office.times(self) -> List<FileTime?> {
 pub fn Office.sync_data(self) {
   for file in @layout.files { io.sync("{@data}/{file.name}") }
   io.sync(@data)
+}
+
+// Like `sync_data`, where an earlier run's sync may have failed. What that one lost still reads
+// back, but only a new copy of the file saves it.
+pub fn Office.write_afresh(self) {
+  for file in @layout.files {
+    path: Path = "{@data}/{file.name}"
+    seen = file_changes.snapshot(path)
+    seen.replace_if_unchanged(path, seen.bytes else fail io.error(path, :missing))
+  }
 }

@@ -1,0 +1,32 @@
+// The store's session.json, which is there from before the old program starts until its work has
+// been judged. It says when each file had last been written, to show which ones a save reached.
+import io
+import json { Json }
+import system { FileTime }
+import ./folders
+import ./office { Office }
+
+pub data Session { modified: Map<Text, FileTime> }
+
+Session is Json { is_saved = true }
+
+pub fn begin(office: Office) {
+  var modified = Map<Text, FileTime>()
+  for at, time in office.times() {
+    if time is some(known) { modified[office.layout.files[at].name] = known }
+  }
+
+  io.save("{office.store}/session.json", json.encode(Session { modified }))
+}
+
+pub fn unsettled(store: Path) -> Session? {
+  saved = try folders.read_if_there("{store}/session.json")
+
+  // Files can be judged without the earlier times, so a damaged record needn't block a recovery.
+  json.decode_saved<Session>(saved) catch e {
+    Log.line("muster: session.json can't be read, so the files are judged without it: {e}")
+    Session { modified: Map() }
+  }
+}
+
+pub fn end(store: Path) { io.remove("{store}/session.json") }
