@@ -1,4 +1,5 @@
 // What the launcher does to the files, and in which order.
+import sockets
 import system { Setting }
 import zone
 import ./checks { CheckedSet }
@@ -18,13 +19,16 @@ pub data NeedsRecovery {}
 
 // Runs a session, on files that `recover` has just found in order.
 pub fn run_session(office: Office, command: Setting, arguments: [Text]) -> Outcome {
-  session.begin(office)
-  ending = program.run(office, command, arguments) catch program.CannotStart(e) {
-    session.end(office.store)
-    fail e
-  }
+  // The launcher has to outlive the program, so Ctrl-C or a closed window doesn't end it.
+  sockets.receive_signals([:int, :quit, :term, :hup], signals => {
+    session.begin(office)
+    ending = program.run(office, command, arguments, signals) catch program.CannotStart(e) {
+      session.end(office.store)
+      fail e
+    }
 
-  settle(office, ending)
+    settle(office, ending)
+  })
 }
 
 // Deals with whatever has happened since the launcher last finished.

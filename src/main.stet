@@ -46,6 +46,8 @@ fn main() -> u8 {
       guard.NeedsRecovery(_) =>
         complain(wrong_setup, "the last session is unsettled: use `recover`")
       program.CannotStart(e) => complain(wrong_setup, "can't start {e.reason}")
+      program.LostTrack(_) =>
+        complain(unfinished, "can't tell whether the program is still running")
       io.Error(e) => complain(unfinished, e.unquoted())
     }
   }

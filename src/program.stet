@@ -1,22 +1,38 @@
 // Runs the old program on the launcher's terminal, and sees how it ends.
 import exec
 import io
+import sockets { SignalQueue }
 import system { Setting }
+import tasks
+import unix { SignalKind }
 import ./office { Office }
 import ./verdict { Ending }
 
 pub data CannotStart { reason: Text }
+pub data LostTrack {}
 
 // A disk with less room than this may have refused a write.
 const nearly_full_bytes = 1 << 20
 
-pub fn run(office: Office, program: Setting, arguments: [Text]) -> Ending {
+// Returns once the program, and everything that it started, has ended. `signals` has the requests
+// to stop that the launcher receives meanwhile.
+pub fn run(office: Office, program: Setting, arguments: [Text], signals: SignalQueue) -> Ending {
+  // The program may be a script that leaves the real one running, so its orphans come to us.
+  if Exec.adopt_orphans() is :failed(cause) {
+    fail CannotStart { reason: "{program}: what it starts can't be tracked: {cause}" }
+  }
+
+  // They all hold the lock too, so the files are left alone even if this launcher is killed.
+  :ok(lock) = Exec.from_file(office.lock.file, 0)
+    else fail CannotStart { reason: "{program}: it can't be given the store's lock" }
   options = exec.Start {
     input: :inherit,
     output: :inherit,
     error: :inherit,
     group: :inherit,
     folder: office.data,
+    extra_fds: [lock.id()],
+    first_extra_fd: 100,  // A script may use the low numbers for files of its own.
   }
 
   child = match exec.start(exec.any_program(program, arguments), options) {
@@ -25,8 +41,67 @@ pub fn run(office: Office, program: Setting, arguments: [Text]) -> Ending {
     :failed(cause) => fail CannotStart { reason: "{program}: {cause}" }
   }
 
-  ending = ending_of(exec.wait_for_end(child))
-  if is_full(office.data) { :disk_full } else { ending }
+  var monitor = Monitor {}
+  monitor.wait_for_child(child, signals)
+  monitor.wait_for_orphans(signals)
+  if is_full(office.data) { :disk_full } else { monitor.ending }
+}
+
+type Monitor {
+  ending: Ending = :clean,   // The first thing that went wrong.
+  stop: SignalKind? = none,  // What to pass on to orphans.
+  stopped: Set<Int> = Set(),
+}
+
+fn Monitor.note(edit self, ending: Ending) {
+  if @ending is :clean { @ending = ending }
+}
+
+// The terminal sends Ctrl-C and Ctrl-\ to the program itself. The others are ours to pass on.
+fn Monitor.receive(edit self, signal: SignalKind?) {
+  if signal is not none { @note(:interrupted) }
+  if signal is some(:term | :hup) { @stop = signal }
+}
+
+fn Monitor.wait_for_child(edit self, child: exec.Child, signals: SignalQueue) {
+  loop {
+    (result, signal) = tasks.race(() => exec.wait_for_end(child), () => signals.next())
+    @receive(signal else signals.next(wait: 0s))
+    if result is not :timed_out { return @note(ending_of(result)) }
+
+    // If this fails, the child has just ended, or will have to end by itself.
+    if @stop is some(kind) { _ = Exec.signal(child, kind, false) }
+  }
+}
+
+fn Monitor.wait_for_orphans(edit self, signals: SignalQueue) {
+  var has_explained = false
+  loop {
+    :ok(running) = Exec.adopted() else fail LostTrack {}
+    match Exec.reap() {
+      :exited(_, code) => @note(ending_of(:exited(code)))
+      :killed(_, signal) => @note(:killed(signal))
+      :failed(_) => fail LostTrack {}
+      :none_exited if running.is_empty() => return
+      :none_exited | :busy => {
+        if not has_explained {
+          Log.line("muster: waiting for what the program left running")
+        }
+
+        has_explained = true
+        @stop_orphans(running)
+        @receive(signals.next(wait: 100ms))
+      }
+    }
+  }
+}
+
+fn Monitor.stop_orphans(edit self, running: [Int]) {
+  kind = @stop else return
+  for pid in running {
+    if not @stopped.has(pid) { _ = Exec.signal_adopted(pid, kind) }
+    @stopped.add(pid)
+  }
 }
 
 table ending_of(result: exec.StopResult) -> Ending {

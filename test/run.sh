@@ -1,9 +1,89 @@
 #!/bin/sh
-# Tries the built launcher, $PROGRAM, on real files.
+# Tries the built launcher, $PROGRAM, on real files and processes. It runs in an empty folder.
 set -eu
+example=$(cd "$(dirname "$0")/../example" && pwd)
 mkdir data store
-cp "$(dirname "$0")"/../example/layout.json store
-cp "$(dirname "$0")"/../example/data/* data
+cp "$example/layout.json" store
+cp "$example"/data/* data
 
-"$PROGRAM" --data data --store store adopt
-(cd store/copies/000001 && sha256sum -c SHA256SUMS)
+# Runs muster, saves what it prints in the file out, and checks its exit code.
+muster() {
+  expected_code=$1
+  shift
+  code=0
+  "$PROGRAM" --data data --store store "$@" > out 2>&1 || code=$?
+  [ "$code" = "$expected_code" ] || { echo "$*: exit code $code: $(cat out)"; exit 1; }
+}
+
+expect_text() {
+  grep -qF -- "$2" "$1" || { echo "expected '$2' in $1, but got: $(cat "$1")"; exit 1; }
+}
+
+expect_good_copy() { diff -r data "store/copies/$1/files"; }
+
+wait_until() {
+  for _ in $(seq 300); do
+    if "$@"; then return; fi
+    sleep 0.1
+  done
+  echo "gave up waiting for: $*"
+  exit 1
+}
+
+echo "a session is kept"
+muster 0 adopt
+muster 0 run "$example/members" "Dee Marsh"
+expect_text out WHOLE
+expect_good_copy 000002
+(cd store/copies/000002 && sha256sum --quiet -c SHA256SUMS)
+
+echo "a crash is undone, and the file keeps its mode"
+chmod 640 data/dues.dat
+muster 1 run "$example/members" "Eli Novak" crash
+expect_text out "The save stopped in dues.dat, after 1 complete record."
+expect_text store/incidents/000001/retype.txt "Eli Novak"
+expect_good_copy 000002
+[ "$(stat -c %a data/dues.dat)" = 640 ]
+
+echo "a program that can't start leaves no session"
+muster 2 run ./nothing
+[ ! -e store/session.json ]
+
+echo "a script's background program is waited for, and its crash is noticed"
+muster 1 run sh -c '(sleep 0.5; exec "$0" Fay crash) &' "$example/members"
+expect_text out "signal 9"
+expect_good_copy 000002
+
+echo "a request to stop reaches the program and its orphans, and then the files are judged"
+for signal in TERM HUP; do
+  rm -f ready
+  "$PROGRAM" --data data --store store run \
+    sh -c 'trap "exit 0" TERM HUP; sleep 60 & : > members.dat; : > ../ready; wait' > out 2>&1 &
+  wait_until test -e ready
+  kill -s "$signal" $!
+  wait $! || [ $? = 1 ]
+  expect_text out "The program was interrupted."
+  expect_good_copy 000002
+done
+
+echo "a program that outlives a killed launcher keeps other launchers out"
+rm ready
+"$PROGRAM" --data data --store store run sh -c ': > dues.dat
+  (: > ../ready; for _ in $(seq 300); do [ -e ../done ] || sleep 0.1; done) & wait' > /dev/null &
+wait_until test -e ready
+kill -s KILL $!
+wait $! || true
+muster 3 recover
+expect_text out "another session is still running"
+: > done
+wait_until flock -n store true
+muster 1 recover
+expect_good_copy 000002
+
+echo "a file that's open for writing is left alone"
+exec 5> data/dues.dat
+muster 3 recover 5>&-
+expect_text out "another program is writing dues.dat"
+exec 5>&-
+muster 1 recover
+expect_good_copy 000002
