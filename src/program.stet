@@ -1,6 +1,7 @@
 // Runs the old program on the launcher's terminal, and sees how it ends.
 import exec
 import io
+import net
 import sockets { SignalQueue }
 import system { Setting }
 import tasks
@@ -35,6 +36,7 @@ pub fn run(office: Office, program: Setting, arguments: [Text], signals: SignalQ
     first_extra_fd: 100,  // A script may use the low numbers for files of its own.
   }
 
+  terminal = terminal_state()
   child = match exec.start(exec.any_program(program, arguments), options) {
     :started(started) => started
     :not_runnable => fail CannotStart { reason: "{program}: it isn't a program" }
@@ -44,7 +46,19 @@ pub fn run(office: Office, program: Setting, arguments: [Text], signals: SignalQ
   var monitor = Monitor {}
   monitor.wait_for_child(child, signals)
   monitor.wait_for_orphans(signals)
+
+  // A program that crashes leaves the terminal in its own modes, where the verdict is hard to read.
+  // This fails if the window has been closed, which mustn't keep the files from being judged.
+  if terminal is some((stream, modes)) { _ = Exec.set_modes(stream, modes) }
+
   if is_full(office.data) { :disk_full } else { monitor.ending }
+}
+
+fn terminal_state() -> (net.ConnId, exec.TerminalModes)? {
+  if not Terminal.is_terminal(:input) { return none }
+  :ok(stream) = Exec.standard_stream(:input) else return none
+  :ok(modes) = Exec.modes(stream) else return none
+  (stream, modes)
 }
 
 type Monitor {
