@@ -1,0 +1,22 @@
+#!/bin/sh
+# Takes a roll far larger than any association's through a kept session and a crash.
+set -eu
+mkdir data store
+cp "$(dirname "$0")/../example/layout.json" store
+awk 'BEGIN { print 100000; for (n = 1; n <= 100000; n++) printf "%06d%-20s19990131\n", n, "M" n }' \
+  > data/members.dat
+awk 'BEGIN { for (n = 0; n < 500000; n++) print n % 100000 + 1 "|" 2020 + n % 7 "0105|25.00" }' \
+  > data/dues.dat
+echo 'Chair|1' > data/offices.dat
+
+muster() { "$PROGRAM" --data data --store store "$@" > out; }
+
+muster adopt
+muster run "$(cd "$(dirname "$0")/../example" && pwd)/members" Dee
+grep -q WHOLE out
+
+# Every member is changed, and all but 1,000 payments are cut off.
+muster run sh -c 'sed -i s/M/N/ members.dat; sed -i 1000q dues.dat; exit 1' || [ $? = 1 ]
+[ "$(grep -c '^  CHANGED  *number' store/incidents/000001/retype.txt)" = 100000 ]
+[ "$(grep -c '^  PUT BACK  *member' store/incidents/000001/retype.txt)" = 499001 ]
+diff -r data store/copies/000002/files
