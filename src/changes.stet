@@ -15,6 +15,18 @@ pub data Changes {
 }
 
 pub fn compare(good: [Record], found: [Record]) -> Changes {
+  // Rule 3: each record that the good copy doesn't have is an entry.
+  claim every record in found {
+    good.any(old_one => old_one.bytes == record.bytes)
+      or result.entries.any(entry => entry.record == record)
+  }
+
+  // So is each extra copy of one that it has, and nothing else is, so nothing gets typed in twice.
+  claim every bytes: List<u8> {
+    result.entries.count(entry => entry.record.bytes == bytes)
+      == max(copies(found, bytes) - copies(good, bytes), 0)
+  }
+
   is_new = surplus(found, good)
   is_gone = surplus(good, found)
   good_keys = positions_by_key(good)
@@ -22,6 +34,15 @@ pub fn compare(good: [Record], found: [Record]) -> Changes {
 
   var entries = List<Entry>()
   for at, record in found {
+    invariant every earlier in 0..at {
+      if is_new[earlier] { entries.any(entry => entry.record == found[earlier]) }
+    }
+
+    invariant every bytes: List<u8> {
+      entries.count(entry => entry.record.bytes == bytes)
+        == max(copies(found[..at], bytes) - copies(good, bytes), 0)
+    }
+
     if is_new[at] {
       entries.push(Entry { record, was: same_key(record, good, good_keys) })
     }
@@ -37,14 +58,31 @@ pub fn compare(good: [Record], found: [Record]) -> Changes {
   Changes { entries, skipped, tail }
 }
 
+spec fn copies(records: [Record], bytes: [u8]) -> Int {
+  records.count(record => record.bytes == bytes)
+}
+
 // Says of each record whether it's left over once equal ones are paired off in order. Two payments
 // can be the same in every byte, so it isn't enough to ask whether `others` has one like it.
 fn surplus(records: [Record], others: [Record]) -> List<Bool> {
+  claim result.size == records.size
+  claim every at in 0..records.size {
+    result[at] == (copies(records[..at], records[at].bytes) >= copies(others, records[at].bytes))
+  }
+
   var unpaired = Map<List<u8>, Int>()
-  for other in others { unpaired.increment(other.bytes) }
+  for at, other in others {
+    invariant every bytes: List<u8> { (unpaired.get(bytes) else 0) == copies(others[..at], bytes) }
+
+    unpaired.increment(other.bytes)
+  }
 
   var is_left_over = List<Bool>()
-  for record in records {
+  for at, record in records {
+    invariant every bytes: List<u8> {
+      (unpaired.get(bytes) else 0) == copies(others, bytes) - copies(records[..at], bytes)
+    }
+
     edit left = unpaired.get_or_insert(record.bytes, 0)
     is_left_over.push(left <= 0)
     left -= 1
@@ -71,11 +109,11 @@ fn same_key(record: Record, others: [Record], positions: Map<List<u8>, Size>) ->
 fn point_reached(good: [Record], found: [Record], is_new: [Bool]) -> Size {
   readable = found.find_where(record => record.flaw is not none) else found.size
   last = is_new[..readable].find_last_where(differs => not differs) else return 0
-  var copies = found[..last + 1].count(record => record.bytes == found[last].bytes)
+  var repeats = found[..last + 1].count(record => record.bytes == found[last].bytes)
   for at, record in good {
     if record.bytes == found[last].bytes {
-      copies -= 1
-      if copies == 0 { return at + 1 }
+      repeats -= 1
+      if repeats == 0 { return at + 1 }
     }
   }
 

@@ -23,6 +23,14 @@ pub type CheckedFile {
   pub readonly counts: List<Count>,
   pub readonly faults: List<Fault>,
 }
+  // A file with no faults is there, ends with a complete record, and agrees with its counts.
+  claim if @faults.is_empty() {
+    @contents is not none
+      and @table.fragment.is_empty()
+      and (@table.stated_count is not none or not @layout.starts_with_count)
+      and @table.records.all(record => record.flaw is none)
+      and @counts.all(count => count.stated == @table.records.size)
+  }
 
 // What the file at position `stated_in`, which may be the same one, says of a file's records.
 pub data Count { stated: Int, stated_in: Size }
@@ -91,6 +99,12 @@ fn counts_of(layout: Layout, tables: [Table], counted: Size) -> List<Count> {
 }
 
 fn size_faults(layout: Layout, file: FileLayout, table: Table, counts: [Count]) -> List<Fault> {
+  claim if result.is_empty() {
+    table.fragment.is_empty()
+      and (table.stated_count is not none or not file.starts_with_count)
+      and counts.all(count => count.stated == table.records.size)
+  }
+
   var faults = List<Fault>()
   if not table.fragment.is_empty() { faults.push(:torn) }
   if file.starts_with_count and table.stated_count is none { faults.push(:no_count) }
@@ -105,6 +119,8 @@ fn size_faults(layout: Layout, file: FileLayout, table: Table, counts: [Count]) 
 }
 
 fn record_faults(found: [Record]) -> List<Fault> {
+  claim if result.is_empty() { found.all(record => record.flaw is none) }
+
   var faults = List<Fault>(), keys = Set<List<u8>>()
   for at, record in found {
     if record.flaw is some(flaw) {

@@ -12,6 +12,9 @@ pub type NoGoodCopy = none_yet | altered(folder: Text) | fails_checks(folder: Te
 
 // Makes this set the last good copy.
 pub fn keep(store: Path, set: CheckedSet) {
+  // Rule 1: a set that fails its checks never replaces the last good copy.
+  proved require set.passes()
+
   _ = folders.publish("{store}/copies", set, [("SHA256SUMS", checksums(set).join("\n") + "\n")])
   numbers = folders.numbers("{store}/copies")
   for number in numbers.first_items(max(numbers.size - copies_kept, 0)) {
@@ -22,6 +25,8 @@ pub fn keep(store: Path, set: CheckedSet) {
 // Returns the last good copy, once it has been verified. It never falls back on an older one, which
 // would undo a session without anyone's knowing.
 pub fn load(store: Path, layout: Layout) -> CheckedSet {
+  claim if succeeds { result.passes() }
+
   number = folders.numbers("{store}/copies").last() else fail NoGoodCopy.none_yet
   io.sync("{store}/copies")  // Whoever made the copy may have been killed before doing this.
 

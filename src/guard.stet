@@ -39,6 +39,11 @@ pub fn recover(office: Office) -> Outcome {
 // Brings the files and the good copy into agreement, by keeping the one or restoring the other.
 // It can be stopped at any point and run again.
 fn settle(office: Office, ending: Ending) -> Outcome {
+  // A restore begins only once the files, and their list, have been set aside.
+  claim before incidents.restore(_, number, _) {
+    incidents.set_aside returned number or incidents.covers(number: number) returned true
+  }
+
   good = copies.load(office.store, office.layout)
   found = office.inspect()
 
@@ -66,7 +71,8 @@ fn keep_or_restore(office: Office, good: CheckedSet, found: CheckedSet, ending: 
   }
 
   date = zone.format("%-d %B %Y, %H:%M UTC", Clock.now())
-  list = "Retyping list of {date}\n\n{account}\n{retyping.list(found, judgment.files)}"
+  lines = retyping.list(found, judgment.files)
+  list = "Retyping list of {date}\n\n{account}\n{lines.join("\n")}"
   number = incidents.set_aside(office.store, found, list)
   incidents.restore(office, number, good)
   :restored(account, number)

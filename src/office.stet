@@ -52,6 +52,8 @@ pub fn Office.sync_data(self) {
 // Like `sync_data`, where an earlier run's sync may have failed. What that one lost still reads
 // back, but only a new copy of the file saves it.
 pub fn Office.write_afresh(self) {
+  claim before file_changes.Snapshot.replace_if_unchanged(seen, _, bytes) { seen.bytes == bytes }
+
   for file in @layout.files {
     path: Path = "{@data}/{file.name}"
     seen = file_changes.snapshot(path)

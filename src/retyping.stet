@@ -18,24 +18,37 @@ const legend = """
 
   """
 
-pub fn list(found: CheckedSet, judged: [FileJudgment]) -> Text {
+// Returns the list's lines.
+pub fn list(found: CheckedSet, judged: [FileJudgment]) -> List<Text> {
   require judged.size == found.files.size
 
-  var text = ""
-  for at, file in found.files {
-    lines = file_lines(file, judged[at])
-    if not lines.is_empty() { text += "{file.layout.name}\n{lines.join("\n")}\n\n" }
+  // Rule 3: no entry is left off the list.
+  claim every at, file in found.files {
+    every entry in judged[at].entries { result.has(entry_text(file.layout, entry)) }
   }
 
-  if text.is_empty() {
-    "No record differs from the restored files.\n\n{legend}"
-  } else {
-    text + legend
+  var lines = List<Text>()
+  for at, file in found.files {
+    invariant every done in 0..at {
+      every entry in judged[done].entries { lines.has(entry_text(found.files[done].layout, entry)) }
+    }
+
+    below = file_lines(file, judged[at])
+    if below.is_empty() { continue }
+    lines.push(file.layout.name)
+    lines.append(below)
+    lines.push("")
   }
+
+  if lines.is_empty() { lines.push("No record differs from the restored files.\n") }
+  lines.push(legend)
+  lines
 }
 
 // What needs work comes first, since a cut file can leave thousands of records to put back.
 fn file_lines(file: CheckedFile, judged: FileJudgment) -> List<Text> {
+  claim every entry in judged.entries { result.has(entry_text(file.layout, entry)) }
+
   var lines = judged.entries.map(entry => entry_text(file.layout, entry))
   if not file.table.fragment.is_empty() {
     lines.push(line("UNFINISHED", readable(file.table.fragment)))

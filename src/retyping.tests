@@ -5,7 +5,7 @@ import ./verdict { Times }
 fn listed(layout: Layout, good: [Text], found: [Text]) -> Text {
   times = List.filled(good.size, Times { before: none, after: none })
   judgment = verdict.judge(checked(layout, good), checked(layout, found), times, :outside)
-  list(checked(layout, found), judgment.files).trim_suffix(legend)
+  list(checked(layout, found), judgment.files).join("\n").trim_suffix(legend)
 }
 
 test "each kind of difference is listed under its file" {

@@ -44,6 +44,23 @@ pub data Judgment {
 pub fn judge(good: CheckedSet, found: CheckedSet, times: [Times], ending: Ending) -> Judgment {
   require good.files.size == found.files.size == times.size
 
+  // What fails its checks isn't kept, and what passes them after a finished save is.
+  claim if result.verdict.is_kept { found.passes() }
+  claim if found.passes() and result.progress is :finished and ending is not :during_restore {
+    result.verdict.is_kept
+  }
+
+  // A changed set is kept only if its save finished, and nothing is gone without an explanation.
+  claim if result.verdict.is_kept and not found.has_same_bytes(good) {
+    result.progress is :finished and result.files.all(file => file.lost.is_empty())
+  }
+
+  // Rule 3: each record that isn't in the good copy's file is among that file's entries.
+  claim result.files.size == found.files.size
+  claim every at in 0..found.files.size {
+    has_every_difference(good.files[at], found.files[at], result.files[at])
+  }
+
   is_changed = List.filled_by(times.size, at => found.files[at].contents != good.files[at].contents)
   begun = if ending is :clean { times.size } else { files_begun(times, is_changed) }
 
@@ -63,6 +80,13 @@ pub fn judge(good: CheckedSet, found: CheckedSet, times: [Times], ending: Ending
 
   verdict = verdict_of(found.passes(), is_changed.has(true), ending, progress, files)
   Judgment { verdict, ending, progress, files }
+}
+
+spec fn has_every_difference(good: CheckedFile, found: CheckedFile, judged: FileJudgment) -> Bool {
+  every record in found.table.records {
+    good.table.records.any(old_one => old_one.bytes == record.bytes)
+      or judged.entries.any(entry => entry.record == record)
+  }
 }
 
 fn verdict_of(
