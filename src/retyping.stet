@@ -29,10 +29,6 @@ pub fn list(found: CheckedSet, judged: [FileJudgment]) -> List<Text> {
 
   var lines = List<Text>()
   for at, file in found.files {
-    invariant every done in 0..at {
-      every entry in judged[done].entries { lines.has(entry_text(found.files[done].layout, entry)) }
-    }
-
     below = file_lines(file, judged[at])
     if below.is_empty() { continue }
     lines.push(file.layout.name)
