@@ -2,7 +2,8 @@
 import file_changes
 import tasks
 import server/scenarios {
-  CommandResult, power_loss, read_file, start_command, wait, remove_file, run_command, write_file,
+  CommandResult, main_host, power_loss, read_file, start_command, wait, remove_file, run_command,
+  write_file,
 }
 import ./samples { ann, bob, cy, dee, dues, layout_json, offices, roll }
 
@@ -279,5 +280,23 @@ test "whatever fails in a session, the set ends up all old or all new" with scen
     }
 
     expect muster("recover").stdout.starts_with("The files match the good copy.")
+  })
+}
+
+test "a clean exit isn't believed on a full disk" with scenarios {
+  with_good_copy(() => {
+    plan_save([roll([ann(), bob(), cy()]), "1|20260105|25\n", offices])
+    main_host().edit_disk(disk => disk.free_bytes = 100_000)
+    result = muster("run members")
+    expect result.exit_code == 1 and result.stdout.contains("The disk is full.")
+    expect set_in("data") == original()
+  })
+}
+
+test "with no room to set files aside, nothing is restored" with scenarios {
+  with_good_copy(() => {
+    write_set(cut_set())
+    main_host().edit_disk(disk => disk.free_bytes = 0)
+    expect muster("recover").exit_code == 3 and set_in("data") == cut_set()
   })
 }
