@@ -38,7 +38,11 @@ pub data Count { stated: Int, stated_in: Size }
 // Only `check` makes one, so its faults are always those of its bytes.
 pub type CheckedSet { pub readonly files: List<CheckedFile> }
 
-pub fn CheckedSet.passes(self) -> Bool { @files.all(file => file.faults.is_empty()) }
+pub fn CheckedSet.passes(self) -> Bool {
+  claim result == every file in @files { file.faults.size == 0 }
+
+  @files.all(file => file.faults.is_empty())
+}
 
 pub fn CheckedSet.has_same_bytes(self, other: CheckedSet) -> Bool {
   @files.size == other.files.size

@@ -62,6 +62,8 @@ fn settle(office: Office, ending: Ending) -> Outcome {
 }
 
 fn keep_or_restore(office: Office, good: CheckedSet, found: CheckedSet, ending: Ending) -> Outcome {
+  proved require good.passes()
+
   judgment = verdict.judge(good, found, session_times(office), ending)
   account = report.account(found, judgment)
   if judgment.verdict.is_kept {

@@ -53,6 +53,8 @@ fn read_aside(store: Path, number: Int, name: Str) -> List<u8>? {
 // Puts the good copy back. This is the only code that changes what the old program's files hold.
 // It writes even a file that looks right, whose bytes may never have reached the disk.
 pub fn restore(office: Office, number: Int, good: CheckedSet) {
+  proved require good.passes()
+
   // Rule 2: what's overwritten has just been read back from the incident, or is good already.
   claim before file_changes.Snapshot.replace_if_unchanged(seen, _, bytes) {
     seen.bytes == bytes
