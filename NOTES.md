@@ -19,3 +19,30 @@
 5. A finished save that passes its checks is kept, even if records were removed.
 6. The old program only starts on a whole set that has a verified copy, and its files aren't
    touched while it's running.
+
+## Other rules
+
+- A record was removed on purpose if an unchanged one that used to follow it is still there.
+- Records gone from a file's end were removed on purpose only if a count from this save agrees, or the
+  program exited with 0, or muster saw it die after it had gone on to a later file. Without a count,
+  a file that has been emptied is cut short, unless it has `may_be_emptied`.
+- Exit code 0 isn't believed if muster was told to stop meanwhile, or under 1 MiB is free on the data's disk.
+- Without a believed exit code 0, a changed set is kept only if the files' times show that the latest
+  save reached every file. The same goes for changes made outside a session.
+- If the last file has no count, a crash that cuts off only its new records, between two of them,
+  can't be seen. The set is kept, and the crash is reported.
+- Files are judged only when a session ends. If its second save crashes, what its first save added
+  is listed only where it's still in the files.
+- In a file with no key, a changed record counts as one removed and one new.
+- Spaces around a value are ignored, and so are leading zeros in a number that's a key or a reference.
+- Text that isn't UTF-8 is shown as Latin-1, and what can't be printed as its code, such as `<1b>`.
+- If `run` has to restore first, it stops there, so that the program doesn't clear the message away.
+- A session lasts until everything that the program started has ended. SIGTERM and SIGHUP are passed
+  on to it. If muster is killed, so is the program, and any survivors keep other launchers out.
+- The program starts in the data folder, so a relative path to it starts there too.
+- Muster refuses to go on while another program has one of the files open for writing. One that's
+  started without muster in the very instant that a file is replaced can still lose what it writes.
+- If the last good copy has been altered, nothing is restored. `adopt` the files, or remove that
+  copy's folder to fall back on the one before.
+- `adopt` is refused until an unfinished session or restore has been recovered, if there's a good copy.
+- Only the user who runs muster can read the copies and incidents. Incidents are never removed.
