@@ -1,0 +1,154 @@
+#!/bin/sh
+# Runs saves that exit with 0 whatever happened, as under a script or an emulator, on files that
+# have no counts. It runs in an empty folder.
+set -eu
+
+members='{"name": "members.dat", "format": "separated", "key": ["number"],
+  "fields": [{"name": "number", "kind": "number"}, {"name": "name"}]}'
+dues='{"name": "dues.dat", "format": "separated",
+  "fields": [{"name": "member", "kind": "number", "refers_to": "members.dat"},
+    {"name": "amount", "kind": "amount"}]}'
+offices='{"name": "offices.dat", "format": "separated", "key": ["office"],
+  "fields": [{"name": "office"}, {"name": "holder", "kind": "number", "refers_to": "members.dat"}]}'
+
+roll='1,Ann Whitfield\n2,Bob Okafor\n3,Cy Lindqvist\n'
+payments='1,25.00\n2,25.00\n3,25.00\n1,30.00\n'
+
+# Moves to a new folder, with these files in its layout.
+set_up() {
+  mkdir "$1" "$1/data" "$1/store"
+  cd "$1"
+  echo "{\"files\": [$2]}" > store/layout.json
+  printf "$roll" > data/members.dat
+  printf "$payments" > data/dues.dat
+  echo Chair,1 > data/offices.dat
+}
+
+# Runs muster, and checks its exit code, and that it prints what's on standard input.
+muster() {
+  expected_code=$1
+  shift
+  code=0
+  "$PROGRAM" --data data --store store "$@" < /dev/null > out 2>&1 || code=$?
+  diff - out
+  [ "$code" = "$expected_code" ] || { echo "$*: exit code $code"; exit 1; }
+}
+
+# Runs a session of these commands, in which `save FILE TEXT` rewrites a file.
+session() {
+  muster "$1" run sh -c "save() { sleep 0.05; printf \"\$2\" > \"\$1\"; }; $2; exit 0"
+}
+
+# Checks that an incident's list has the records on standard input, and that it was restored.
+expect_restored() {
+  grep -E '^  [A-Z]' "store/incidents/00000$1/retype.txt" | grep ': ' > listed
+  diff - listed
+  [ "$(ls store/copies)" = 000001 ]
+  for file in store/copies/000001/files/*; do cmp "$file" "data/${file##*/}"; done
+}
+
+reminders() {
+  for number in $(seq "$1"); do
+    echo "To retype: store/incidents/00000$number/retype.txt (then use \`retyped $number\`)"
+  done
+}
+
+set_up members_first "$members, $dues, $offices"
+muster 0 adopt <<END
+The files are now the good copy.
+  members.dat: 3 records
+  dues.dat: 4 records
+  offices.dat: 1 record
+END
+
+echo "a save dies between two payments"
+session 1 "save members.dat '$roll'; save dues.dat '1,25.00\n'" <<END
+CUT SHORT: the save didn't finish.
+The save stopped in dues.dat, after 1 complete record.
+  members.dat: 3 records
+  dues.dat: 1 record
+  offices.dat: 1 record
+The good copy is back in place. What it replaced is kept as incident 1.
+$(reminders 1)
+END
+expect_restored 1 <<END
+  PUT BACK    member: 2 | amount: 25.00
+  PUT BACK    member: 3 | amount: 25.00
+  PUT BACK    member: 1 | amount: 30.00
+END
+
+echo "a save dies between two files"
+session 1 "save members.dat '${roll}4,Dee Marsh\n'" <<END
+CUT SHORT: the save didn't finish.
+The save got as far as members.dat, and never began dues.dat.
+  members.dat: 4 records
+  dues.dat: 4 records
+  offices.dat: 1 record
+The good copy is back in place. What it replaced is kept as incident 2.
+$(reminders 2)
+END
+expect_restored 2 <<END
+  NEW         number: 4 | name: Dee Marsh
+END
+
+echo "a session's second save dies"
+session 1 "save members.dat '${roll}4,Dee Marsh\n'; save dues.dat '${payments}4,25.00\n'
+  save offices.dat 'Chair,1\n'; save members.dat '${roll}4,Dee Marsh\n5,Eli Novak\n'" <<END
+CUT SHORT: the save didn't finish.
+The save got as far as members.dat, and never began dues.dat.
+  members.dat: 5 records
+  dues.dat: 5 records
+  offices.dat: 1 record
+The good copy is back in place. What it replaced is kept as incident 3.
+$(reminders 3)
+END
+expect_restored 3 <<END
+  NEW         number: 4 | name: Dee Marsh
+  NEW         number: 5 | name: Eli Novak
+  NEW         member: 4 | amount: 25.00
+END
+
+echo "a session saves nothing"
+session 0 : <<END
+WHOLE: the files are in order.
+  members.dat: 3 records
+  dues.dat: 4 records
+  offices.dat: 1 record
+$(reminders 3)
+END
+
+echo "a finished save removes the last payment, and leaves equal times"
+session 0 "save members.dat '$roll'; save dues.dat '1,25.00\n2,25.00\n3,25.00\n'
+  save offices.dat 'Chair,1\n'; touch -r offices.dat members.dat dues.dat" <<END
+SMALLER: the files are in order, and some records were removed on purpose.
+  members.dat: 3 records
+  dues.dat: 3 records
+  offices.dat: 1 record
+Removed from dues.dat: member: 1 | amount: 30.00
+$(reminders 3)
+END
+diff -r data store/copies/000002/files
+
+cd ..
+set_up members_last "$dues, $members"
+muster 0 adopt <<END
+The files are now the good copy.
+  dues.dat: 4 records
+  members.dat: 3 records
+END
+
+echo "a save dies in its last file, and payments refer to the members who were cut off"
+session 1 "save dues.dat '$payments'; save members.dat '1,Ann Whitfield\n'" <<END
+CUT SHORT: the save didn't finish.
+The save stopped in members.dat, after 1 complete record.
+  dues.dat: 4 records
+    record 2: its member isn't in members.dat
+    record 3: its member isn't in members.dat
+  members.dat: 1 record
+The good copy is back in place. What it replaced is kept as incident 1.
+$(reminders 1)
+END
+expect_restored 1 <<END
+  PUT BACK    number: 2 | name: Bob Okafor
+  PUT BACK    number: 3 | name: Cy Lindqvist
+END
