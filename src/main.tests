@@ -22,7 +22,8 @@ fn set_in(folder: Str) -> List<Text> {
 }
 
 // Plays the old program, which empties and rewrites each file with the one in next/. It crashes at
-// a file that isn't there, or after its save if it's called "crashing".
+// a file that isn't there, or after its save if it's called "crashing". If it's called "wrapped",
+// it exits with 0 even then.
 fn old_program(name: Str) -> u8 {
   for file in names {
     _ = tasks.sleep(1s)
@@ -30,7 +31,7 @@ fn old_program(name: Str) -> u8 {
       text = io.read("/here/next/{file}")
       file_changes.create("/here/data/{file}", durable: false).add(text)
     } catch _ {
-      return 139
+      return if name == "wrapped" { 0 } else { 139 }
     }
   }
 
@@ -227,7 +228,7 @@ test "a crash after the save costs nothing" with scenarios {
 test "a crash between two files is undone" with scenarios {
   with_good_copy(() => {
     plan_save(next_set()[..1])
-    result = muster("run members")
+    result = muster(each("run members", "run wrapped"))
     expect result.exit_code == 1
     expect result.stdout.contains("got as far as members.dat, and never began dues.dat")
     expect set_in("data") == original() and list(1)?.contains("Dee") == true
@@ -264,7 +265,8 @@ test "a second launcher leaves a running session alone" with scenarios {
 test "whatever fails in a session, the set ends up all old or all new" with scenarios {
   with_good_copy(() => {
     plan_save(next_set())
-    result = simulate(() => muster("run members"))
+    command = each("run members", "run wrapped")
+    result = simulate(() => muster(command))
     left = set_in("data")
     expect muster("recover").exit_code is 0 | 1
     power_loss()

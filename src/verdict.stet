@@ -55,6 +55,26 @@ pub fn judge(good: CheckedSet, found: CheckedSet, times: [Times], ending: Ending
     result.progress is :finished and result.files.all(file => file.lost.is_empty())
   }
 
+  // Rule 7: whatever the exit code, a save that didn't reach every file changes no good copy.
+  claim if result.verdict.is_kept and not found.has_same_bytes(good) {
+    reached_every_file(good, found, times)
+  }
+
+  // Rule 8: a list calls a record removed only if the files themselves show it.
+  claim if not result.verdict.is_kept {
+    every at, file in found.files {
+      has_witness_to_end(file, times, at)
+        or result.files[at].removed
+          == changes.compare(good.files[at].table.records, file.table.records).skipped
+    }
+  }
+
+  // Rule 5: exit code 0 is enough for a save that rewrote every file, whatever else it removed.
+  claim if ending is :clean and found.passes() and reached_every_file(good, found, times) {
+    result.verdict.is_kept
+      or found.files.any(file => file.table.records.is_empty() and not file.layout.may_be_emptied)
+  }
+
   // Rule 3: each record that isn't in the good copy's file is among that file's entries.
   claim result.files.size == found.files.size
   claim every at in 0..found.files.size {
@@ -80,6 +100,24 @@ pub fn judge(good: CheckedSet, found: CheckedSet, times: [Times], ending: Ending
 
   verdict = verdict_of(found.passes(), is_changed.has(true), ending, progress, files)
   Judgment { verdict, ending, progress, files }
+}
+
+// No file is as the session found it, and none is older than the one that's saved before it.
+spec fn reached_every_file(good: CheckedSet, found: CheckedSet, times: [Times]) -> Bool {
+  good.files.size == found.files.size == times.size and every at, time in times {
+    (time.after != time.before or found.files[at].contents != good.files[at].contents)
+      and if at > 0 and times[at - 1].after is some(previous) and time.after is some(own) {
+        previous <= own
+      }
+  }
+}
+
+// A count agrees with the file, or a file that's saved after it was written at a later time.
+spec fn has_witness_to_end(file: CheckedFile, times: [Times], at: Size) -> Bool {
+  file.counts.any(count => count.stated == file.table.records.size)
+    or any next in at + 1..times.size {
+      times[at].after is some(own) and times[next].after is some(later) and own < later
+    }
 }
 
 spec fn has_every_difference(good: CheckedFile, found: CheckedFile, judged: FileJudgment) -> Bool {

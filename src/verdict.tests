@@ -1,3 +1,4 @@
+import ./report
 import ./samples { ann, bob, checked, cy, dee, dues, example, offices, roll, with_control }
 
 // Every file's time was 0 when the session began.
@@ -93,6 +94,49 @@ test "wherever a save is cut, no old record is lost and the file is named" {
       // Cut just before its new record, dues.dat can't be told from one that's finished.
       expect judgment.progress
         == if texts[1] == dues and file == 1 { :stopped_before(2) } else { :stopped_in(file) }
+    }
+  }
+}
+
+// The example's files with no count, each as it was, longer, with a gap, cut short, and emptied.
+fn uncounted_forms() -> List<List<Text>> {
+  [
+    [ann() + bob() + cy(), ann() + bob() + cy() + dee(), ann() + cy(), ann() + bob(), ann(), ""],
+    [dues, dues + "4|20270108|25\n", "2|20260106|25\n", first_dues, first_dues + "2|20", ""],
+    [offices, "Chair|1\n", ""],
+  ]
+}
+
+test "exit code 0 counts as an error exit, unless the files bear it out" {
+  var layout = example(), forms = uncounted_forms()
+  layout.files[0].starts_with_count = false
+  if each(false, true) {
+    layout.files.reverse()
+    forms.reverse()
+  }
+
+  before = forms.map(choices => choices[0])
+  texts = forms.map(choices => choices[each(0..choices.size)])
+  good = checked(layout, before)
+  found = checked(layout, texts)
+  for choice in 0..64 {
+    seconds = [choice / 16, choice / 4 % 4, choice % 4]
+    rewritten = [0, 1, 2].count(at => seconds[at] > 0 or texts[at] != before[at])
+    judgment = judge(good, found, written_at(seconds), :clean)
+    account = report.account(found, judgment)
+
+    if rewritten == 0 {
+      expect account == "WHOLE: the files are in order.\n" + report.findings(found)
+    } else if rewritten == 3 and seconds.is_sorted() and found.passes() and not texts.has("") {
+      gone = [0, 1, 2].map(at => before[at].lines().count(line => not texts[at].contains(line)))
+      expect judgment.verdict == if gone.sum() == 0 { :whole } else { :smaller }
+      expect judgment.files.map(file => file.removed.size) == gone
+      expect account.lines()[1..] == report.findings(found).lines()
+    } else {
+      failed = judge(good, found, written_at(seconds), :exited(1))
+      expect Judgment { ..judgment, ending: failed.ending } == failed
+      expect account
+        == report.account(found, failed).replace("The program ended with error 1.\n", "")
     }
   }
 }
