@@ -11,9 +11,7 @@ const faults_shown = 5
 pub fn account(found: CheckedSet, judgment: Judgment) -> Text {
   var text = "{headline(judgment.verdict)}\n"
   if ending_text(judgment.ending) is some(sentence) { text += "{sentence}\n" }
-  if judgment.ending is not :clean or not judgment.verdict.is_kept {
-    text += "{progress_text(found, judgment.progress)}\n"
-  }
+  if judgment.ending is not :clean { text += "{progress_text(found, judgment.progress)}\n" }
 
   text + findings(found)
 }
@@ -27,7 +25,7 @@ table headline(verdict: Verdict) -> Str {
 
 fn ending_text(ending: Ending) -> Text? {
   match ending {
-    :clean => none
+    :clean | :doubted => none
     :exited(code) => "The program ended with error {code}."
     :killed(signal) => "The program crashed or was killed (signal {signal})."
     :interrupted => "The program was interrupted."

@@ -6,7 +6,8 @@ import ./records { Record }
 
 // How the files came to be as they are.
 pub type Ending =
-  | clean
+  | clean    // Exit code 0.
+  | doubted  // Exit code 0, which `judge` found that the files don't bear out.
   | exited(code: Int)
   | killed(signal: Int)
   | interrupted     // The program was told to stop, so even exit code 0 says nothing of its save.
@@ -82,11 +83,36 @@ pub fn judge(good: CheckedSet, found: CheckedSet, times: [Times], ending: Ending
   }
 
   is_changed = List.filled_by(times.size, at => found.files[at].contents != good.files[at].contents)
-  begun = if ending is :clean { times.size } else { files_begun(times, is_changed) }
+  begun = files_begun(times, is_changed)
+  judged_as: Ending = if ending is :clean and not is_borne_out(good, found, times, begun) {
+    :doubted
+  } else {
+    ending
+  }
 
   var files = List<FileJudgment>(), last_cut: Size? = none
   for at, file in found.files {
-    was_finished = ending is :clean or is_passed(times[..begun], at, ending)
+    invariant files.size == at
+    invariant if last_cut is none and begun == times.size {
+      files.all(done => done.lost.is_empty())
+    }
+
+    invariant if judged_as is :clean and begun == times.size and not found.has_same_bytes(good) {
+      last_cut is none
+    }
+
+    invariant if judged_as is not :clean {
+      every done in 0..at {
+        has_witness_to_end(found.files[done], times, done)
+          or files[done].removed
+            == changes.compare(
+              good.files[done].table.records,
+              found.files[done].table.records,
+            ).skipped
+      }
+    }
+
+    was_finished = judged_as is :clean or is_passed(times[..begun], at, judged_as)
     judged = judge_file(good.files[at], file, is_end_sure(file, begun, was_finished))
     if at < begun and (is_visibly_cut(file, begun) or not judged.lost.is_empty()) { last_cut = at }
     files.push(judged)
@@ -98,8 +124,8 @@ pub fn judge(good: CheckedSet, found: CheckedSet, times: [Times], ending: Ending
     none => :finished
   }
 
-  verdict = verdict_of(found.passes(), is_changed.has(true), ending, progress, files)
-  Judgment { verdict, ending, progress, files }
+  verdict = verdict_of(found.passes(), is_changed.has(true), judged_as, progress, files)
+  Judgment { verdict, ending: judged_as, progress, files }
 }
 
 // No file is as the session found it, and none is older than the one that's saved before it.
@@ -140,9 +166,28 @@ fn verdict_of(
   if files.any(file => not file.removed.is_empty()) { :smaller } else { :whole }
 }
 
+// Whether the files bear out exit code 0, which a script or an emulator gives whatever happened
+// inside it. They do if nothing was saved, or if the save began every file and left a set to keep.
+fn is_borne_out(good: CheckedSet, found: CheckedSet, times: [Times], begun: Size) -> Bool {
+  if not found.passes() { return false }
+  if found.has_same_bytes(good) and times.all(time => time.after == time.before) { return true }
+
+  begun == times.size and every at, file in found.files {
+    good.files[at].table.records.is_empty() or is_end_sure(file, begun, was_finished: true)
+  }
+}
+
 // Returns how many files the latest save began. It writes them in order, so it didn't reach one
 // that's untouched, or that's older than the one before and so is left from an earlier save.
 fn files_begun(times: [Times], is_changed: [Bool]) -> Size {
+  require is_changed.size == times.size
+
+  claim result <= times.size
+  claim (result == times.size) == every at, time in times {
+    (is_changed[at] or time.after != time.before)
+      and not (at > 0 and is_earlier(time.after, times[at - 1].after))
+  }
+
   for at, time in times {
     if not is_changed[at] and time.after == time.before { return at }
     if at > 0 and is_earlier(time.after, times[at - 1].after) { return at }
@@ -158,7 +203,7 @@ fn is_earlier(first: FileTime?, second: FileTime?) -> Bool {
 // Whether the save finished this file, as shown by its going on to another. That shows nothing if
 // writes may have been lost, and nor does an equal time, which could be from an earlier save.
 fn is_passed(begun: [Times], at: Size, ending: Ending) -> Bool {
-  ending is :exited(_) | :killed(_) | :interrupted
+  ending is :doubted | :exited(_) | :killed(_) | :interrupted
     and at < begun.size
     and is_earlier(begun[at].after, begun[begun.size - 1].after)
 }
@@ -184,6 +229,10 @@ fn is_visibly_cut(file: CheckedFile, begun: Size) -> Bool {
 }
 
 fn judge_file(good: CheckedFile, found: CheckedFile, is_sure: Bool) -> FileJudgment {
+  claim if is_sure or good.table.records.is_empty() { result.lost.is_empty() }
+  claim is_sure
+    or result.removed == changes.compare(good.table.records, found.table.records).skipped
+
   changes.Changes { entries, skipped, tail } =
     changes.compare(good.table.records, found.table.records)
   if is_sure {
