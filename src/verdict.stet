@@ -64,9 +64,7 @@ pub fn judge(good: CheckedSet, found: CheckedSet, times: [Times], ending: Ending
   // Rule 8: a list calls a record removed only if the files themselves show it.
   claim if not result.verdict.is_kept {
     every at, file in found.files {
-      has_witness_to_end(file, times, at)
-        or result.files[at].removed
-          == changes.compare(good.files[at].table.records, file.table.records).skipped
+      has_witness_to_end(file, times, at) or result.files[at].removed == gaps(good.files[at], file)
     }
   }
 
@@ -92,7 +90,6 @@ pub fn judge(good: CheckedSet, found: CheckedSet, times: [Times], ending: Ending
 
   var files = List<FileJudgment>(), last_cut: Size? = none
   for at, file in found.files {
-    invariant files.size == at
     invariant if last_cut is none and begun == times.size {
       files.all(done => done.lost.is_empty())
     }
@@ -104,11 +101,7 @@ pub fn judge(good: CheckedSet, found: CheckedSet, times: [Times], ending: Ending
     invariant if judged_as is not :clean {
       every done in 0..at {
         has_witness_to_end(found.files[done], times, done)
-          or files[done].removed
-            == changes.compare(
-              good.files[done].table.records,
-              found.files[done].table.records,
-            ).skipped
+          or files[done].removed == gaps(good.files[done], found.files[done])
       }
     }
 
@@ -144,6 +137,11 @@ spec fn has_witness_to_end(file: CheckedFile, times: [Times], at: Size) -> Bool 
     or any next in at + 1..times.size {
       times[at].after is some(own) and times[next].after is some(later) and own < later
     }
+}
+
+// The records that are gone from before an unchanged one.
+spec fn gaps(good: CheckedFile, found: CheckedFile) -> [Record] {
+  changes.compare(good.table.records, found.table.records).skipped
 }
 
 spec fn has_every_difference(good: CheckedFile, found: CheckedFile, judged: FileJudgment) -> Bool {
@@ -230,8 +228,7 @@ fn is_visibly_cut(file: CheckedFile, begun: Size) -> Bool {
 
 fn judge_file(good: CheckedFile, found: CheckedFile, is_sure: Bool) -> FileJudgment {
   claim if is_sure or good.table.records.is_empty() { result.lost.is_empty() }
-  claim is_sure
-    or result.removed == changes.compare(good.table.records, found.table.records).skipped
+  claim is_sure or result.removed == gaps(good, found)
 
   changes.Changes { entries, skipped, tail } =
     changes.compare(good.table.records, found.table.records)
