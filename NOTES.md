@@ -4,8 +4,11 @@
 
 - **What do the old program's files look like?** The spec doesn't say, so a layout file declares
   them: separated or fixed-width text records. Quoted CSV and binary numbers can't be declared.
-- **Does each save rewrite every file, in one order, and keep unchanged records in their order?**
-  We assume so. It's how a removal is told from a missing tail, and how the save's progress is read.
+- **Does each save keep unchanged records in their order?** We assume so. It's how a removal is told
+  from a missing tail.
+- **Can the files' times be relied on?** We assume so. If the clock is set back during a save, or a
+  file is rewritten with the same bytes and the same time, a finished save looks cut short. Its work
+  is then set aside and listed.
 - **What if a removal and a missing tail look the same,** as when the last record of a file with no
   count is gone after a power cut? We take it for a missing tail and restore, since removing a
   record again is easier than noticing that one was lost.
@@ -16,21 +19,28 @@
 2. Damaged files are set aside intact before any restore, even one that is itself interrupted.
 3. Every complete record that differs from the restored set appears in the retyping list.
 4. Nobody drops off the roll because a save was cut short: a missing tail isn't taken for a removal.
-5. A finished save that passes its checks is kept, even if records were removed.
+   The one exception is the cut last file with exit code 0, under "Limits" in README.md.
+5. A finished save that passes its checks is kept, even if records were removed. With exit code 0,
+   it's enough that it rewrote every file, and emptied none that may not be emptied.
 6. The old program only starts on a whole set that has a verified copy, and its files aren't
    touched while it's running.
+7. A save that is seen not to have reached every file never changes the good copy, whatever the exit
+   code.
+8. A retyping list never tells the secretary to remove a record on the strength of the exit code alone.
 
 ## Other rules
 
 - A record was removed on purpose if an unchanged one that used to follow it is still there.
-- Records gone from a file's end were removed on purpose only if a count from this save agrees, or the
-  program exited with 0, or muster saw it die after it had gone on to a later file. Without a count,
-  a file that has been emptied is cut short, unless it has `may_be_emptied`.
+- Records gone from a file's end were removed on purpose only if a count from this save agrees, or exit
+  code 0 is believed, or muster saw the program end after it had gone on to a later file. Without a
+  count, a file that has been emptied is cut short, unless it has `may_be_emptied`.
 - Exit code 0 isn't believed if muster was told to stop meanwhile, or under 1 MiB is free on the data's disk.
-- Without a believed exit code 0, a changed set is kept only if the files' times show that the latest
-  save reached every file. The same goes for changes made outside a session.
+- The latest save didn't reach a file whose bytes and time are as the session found them, or that's
+  older than the one before it. Equal times are no objection. Changes made outside a session are
+  judged by their times too.
+- A save that stops early and changes no byte is WHOLE, and muster says where it stopped.
 - If the last file has no count, a crash that cuts off only its new records, between two of them,
-  can't be seen. The set is kept, and the crash is reported.
+  can't be seen. The set is kept, and the crash is reported unless the exit code was 0.
 - Files are judged only when a session ends. If its second save crashes, what its first save added
   is listed only where it's still in the files.
 - In a file with no key, a changed record counts as one removed and one new.

@@ -10,6 +10,11 @@ one. Muster keeps a verified copy of the files, runs the program, and judges wha
 | CUT SHORT | The save stopped partway. Muster says where | Sets them aside, writes a retyping list, and restores the good copy |
 | DAMAGED | The save finished, but the files fail their checks | The same |
 
+A script or an emulator may exit with 0 whatever happened inside it. So muster believes exit code 0
+only if the files' times show that the latest save began every file, the set passes its checks, and
+no file was emptied without a count or `may_be_emptied` to allow it. Otherwise it judges the files just
+as after an error exit. A session that saves nothing is WHOLE.
+
 ## Try it
 
 Build it with `stet build`. Then, from this folder, with example/members standing in for the old program:
@@ -66,6 +71,13 @@ The store's `layout.json` lists the files **in the order in which the program sa
 Declare every count that the files have. A count is the surest way to tell a removal from a missing
 tail. [NOTES.md](NOTES.md) says what muster does without one.
 
+## Limits
+
+- If the last file has no count, a save that's cut between two of its records, fails no check and
+  exits with 0 looks just like a removal. Muster keeps that set, and names the records as removed.
+- Every save has to rewrite every file, in the layout's order. A layout in the wrong order makes
+  finished saves look cut short. Changes made by hand are for `adopt`.
+
 ## What's proved, and what's tested
 
 Proved, for every input:
@@ -81,11 +93,18 @@ Proved, for every input:
   entry for each extra copy of a record too, and for nothing else.
 - A changed set is kept only if its save was judged finished, with no record judged lost. A set
   that passes its checks after such a save is always judged fit to keep, except during a restore.
+- Whatever the exit code, a changed set is judged fit to keep only if each file has new bytes or a new
+  time, and none is older than the one before it. With exit code 0, such a set is always judged fit
+  if it passes its checks, and has no empty file but those with `may_be_emptied`.
+- In a set that isn't kept, records that were found gone from a file's end are judged removed only if
+  a count agrees with the file, or a later file has a later time.
 
 Only tested:
 
 - Reading records, finding flaws and counts, checking keys and references, and verifying checksums.
 - Telling removals from missing tails and finding where a save stopped, with a save cut at every byte.
+- Reading the files' times and the exit code, and that an exit code 0 that isn't believed gives the
+  same judgment and words as an error exit.
 - The wording of the list's lines, and the way from the judgment to the list on the disk.
 - Writing the copies and the incidents.
 - Surviving a kill, a power cut or a failing disk at any point of a session or a restore, in simulation.
