@@ -262,6 +262,21 @@ test "a second launcher leaves a running session alone" with scenarios {
   })
 }
 
+// With exit code 0, this can't be told from a finished save that removed the last office.
+fn cut_in_last_file() -> List<Text> { copy next_set()[..2] + ["Chair|1\n"] }
+
+const bugler_removed = "Removed from offices.dat: office: Bugler | holder: (blank)\n"
+
+test "a last file that's cut between records is kept after exit code 0, and the rest named"
+    with scenarios {
+  with_good_copy(() => {
+    plan_save(cut_in_last_file())
+    result = muster("run wrapped")
+    expect result.exit_code == 0 and result.stdout.ends_with(bugler_removed)
+    expect set_in("store/copies/000002/files") == cut_in_last_file()
+  })
+}
+
 test "whatever fails in a session, the set ends up all old or all new" with scenarios {
   with_good_copy(() => {
     plan_save(next_set())
@@ -271,11 +286,13 @@ test "whatever fails in a session, the set ends up all old or all new" with scen
     expect muster("recover").exit_code is 0 | 1
     power_loss()
 
+    is_cut_hidden = command == "run wrapped" and left == cut_in_last_file()
+    saved = if is_cut_hidden { cut_in_last_file() } else { next_set() }
     if result.exit_code == 0 and result.stdout.contains("SMALLER") {
-      expect set_in("data") == next_set()
+      expect set_in("data") == saved and result.stdout.contains(bugler_removed) == is_cut_hidden
     }
 
-    if set_in("data") != next_set() {
+    if set_in("data") != saved {
       expect set_in("data") == original()
       if left != original() { expect list(1) is not none }
       if left[0].contains(dee()) { expect list(1)?.contains("Dee") == true }
