@@ -15,10 +15,38 @@ pub fn keep(store: Path, set: CheckedSet) {
   // Rule 1: a set that fails its checks never replaces the last good copy.
   proved require set.passes()
 
-  _ = folders.publish("{store}/copies", set, [("SHA256SUMS", checksums(set).join("\n") + "\n")])
-  numbers = folders.numbers("{store}/copies")
-  for number in numbers.first_items(max(numbers.size - copies_kept, 0)) {
-    io.remove_tree(folders.numbered("{store}/copies", number))
+  // Nothing is pruned until the new copy is in place, and then only what's older than it.
+  claim before prune(folder, latest) {
+    last folders.publish(parent, _, _) returned number and parent == folder and number == latest
+  }
+
+  claim never uses files except [folders.publish, prune]
+
+  folder: Path = "{store}/copies"
+  latest = folders.publish(folder, set, [("SHA256SUMS", checksums(set).join("\n") + "\n")])
+  prune(folder, latest)
+}
+
+// Removes the oldest copies, given the number of the one that has just been made.
+fn prune(folder: Path, latest: Int) {
+  // The latest good copy is never removed, whatever the folder's listing says.
+  claim before folders.remove(parent, number) { parent == folder and number < latest }
+
+  // Nor are the nine before it: a copy goes only if it's tenth or further behind the latest.
+  claim before folders.remove(_, number) {
+    any folders.numbers(parent) returned numbers {
+      parent == folder and numbers.count(other => number <= other < latest) >= 10
+    }
+  }
+
+  claim never uses files except [files.read, folders.remove]
+
+  numbers = folders.numbers(folder)
+  older = numbers.filter(number => number < latest)
+  for at in 0..older.size - (copies_kept - 1) {
+    prove older[at..].count(other => older[at] <= other < latest) == older.size - at
+    prove older.count(other => older[at] <= other < latest) >= 10
+    folders.remove(folder, older[at])
   }
 }
 
@@ -27,11 +55,19 @@ pub fn keep(store: Path, set: CheckedSet) {
 pub fn load(store: Path, layout: Layout) -> CheckedSet {
   claim if succeeds { result.passes() }
 
+  // It reads the copy with the highest number, and no other.
+  claim before folders.read_set(path, _) {
+    last folders.numbers(parent) returned numbers and any highest in numbers {
+      numbers.all(other => other <= highest)
+        and path == folders.files_in(folders.numbered(parent, highest))
+    }
+  }
+
   number = folders.numbers("{store}/copies").last() else fail NoGoodCopy.none_yet
   io.sync("{store}/copies")  // Whoever made the copy may have been killed before doing this.
 
   folder = folders.numbered("{store}/copies", number)
-  set = checks.check(layout, folders.read_set("{folder}/files", layout))
+  set = checks.check(layout, folders.read_set(folders.files_in(folder), layout))
   recorded = (folders.read_if_there("{folder}/SHA256SUMS") else []).utf8_lossy()
   if not checksums(set).all(line => recorded.lines().has(line)) {
     fail NoGoodCopy.altered(folder.display())

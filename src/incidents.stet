@@ -47,7 +47,7 @@ pub fn covers(store: Path, number: Int, good: CheckedSet, found: CheckedSet) -> 
 }
 
 fn read_aside(store: Path, number: Int, name: Str) -> List<u8>? {
-  folders.read_if_there("{folder(store, number)}/files/{name}")
+  folders.read_if_there("{folders.files_in(folder(store, number))}/{name}")
 }
 
 // Puts the good copy back. This is the only code that changes what the old program's files hold.

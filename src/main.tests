@@ -106,6 +106,39 @@ test "the latest ten copies are kept" with scenarios {
   })
 }
 
+test "copies are pruned in the order of their numbers, and other names are left alone"
+    with scenarios {
+  with_files(() => {
+    strays = ["1", "000000", "0000002", "-00003", "notes"]
+    for name in strays { write_file("store/copies/{name}/mine", "") }
+    for number in 999_992..=1_000_002 { write_file("store/copies/{number}/mine", "") }
+    expect muster("adopt").exit_code == 0
+    expect set_in("store/copies/1000003/files") == original()
+    expect strays.all(name => read_file("store/copies/{name}/mine") is not none)
+    for number in 999_992..=1_000_002 {
+      expect (read_file("store/copies/{number}/mine") is none) == (number < 999_994)
+    }
+  })
+}
+
+test "whatever fails while copies are pruned, the latest ten are whole" with scenarios {
+  with_good_copy(() => {
+    for _ in 0..9 { expect muster("adopt").exit_code == 0 }
+    write_set(next_set())
+    _ = simulate(() => muster("adopt"))
+    power_loss()
+
+    is_published = read_file("store/copies/000011/SHA256SUMS") is not none
+    for number in (if is_published { 2 } else { 1 })..=10 {
+      expect set_in("store/copies/{number.zero_pad(6)}/files") == original()
+    }
+
+    write_set(cut_set())
+    expect muster("recover").exit_code == 1
+    expect set_in("data") == if is_published { next_set() } else { original() }
+  })
+}
+
 test "a wrong setup is refused" with scenarios {
   with_files(() => {
     expect run_command("--data gone --store store adopt")
