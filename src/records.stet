@@ -1,5 +1,6 @@
 // Cuts one file into records, and finds what's wrong with each. Any bytes at all can be read.
 import time
+import ./format
 import ./layout { Field, FileLayout, Kind }
 
 // A field is named by its position in the layout.
@@ -16,8 +17,25 @@ pub data Table {
 }
 
 pub fn read(file: FileLayout, contents: [u8]) -> Table {
+  // Every complete record in the bytes is read, in order, and nothing else is.
+  claim result.records.map(record => record.bytes) == format.records_in(file, contents)
+  claim result.stated_count == format.count_in(file, contents)
+  claim result.fragment == format.fragment_of(file, contents)
+  claim every record in result.records { is_read_right(file, record) }
+
   var records = List<Record>(), stated_count: Int? = none, at: Size = 0
   while first_size(file, contents[at..]) is some(size) {
+    invariant at <= contents.size
+    invariant format.fragment_of(file, contents[at..]) == format.fragment_of(file, contents)
+    invariant every record in records { is_read_right(file, record) }
+    invariant if at == 0 {
+      records.is_empty() and stated_count is none
+    } else {
+      stated_count == format.count_in(file, contents)
+        and records.map(record => record.bytes) + format.pieces(file, contents[at..])
+          == format.records_in(file, contents)
+    }
+
     bytes = without_ending(file, contents[at..at + size])
 
     // If the count is gone, what's in its place may be a record, and mustn't be passed over.
@@ -33,10 +51,24 @@ pub fn read(file: FileLayout, contents: [u8]) -> Table {
   Table { stated_count, records, fragment: copy contents[at..] }
 }
 
+// A record's key is the one in its bytes, and one with no flaw has the shape of its layout, and
+// a value in each field that needs one.
+pub spec fn is_read_right(file: FileLayout, record: Record) -> Bool {
+  record.key == format.key_of(file, record.bytes)
+    and (record.flaw is some(:wrong_shape)) == not format.has_shape(file, record.bytes)
+    and if record.flaw is none {
+      every column, field in file.fields {
+        field.optional or not format.value_at(file, record.bytes, column).is_empty()
+      }
+    }
+}
+
 // Returns the size of the first record with its line ending, or none if it's incomplete.
 fn first_size(file: FileLayout, rest: [u8]) -> Int? {
+  claim result == format.piece_size(file, rest)
+
   size = if file.format is :packed { file.record_size() } else { (try rest.find('\n')) + 1 }
-  if size <= rest.size { size } else { none }
+  if 0 < size <= rest.size { size } else { none }
 }
 
 fn without_ending(file: FileLayout, piece: [u8]) -> [u8] {
@@ -47,12 +79,17 @@ fn without_ending(file: FileLayout, piece: [u8]) -> [u8] {
 pub fn read_count(bytes: [u8]) -> Int? { Int.of(try bytes.trim().parse_digits(10)) }
 
 fn read_record(file: FileLayout, bytes: [u8]) -> Record {
+  claim result.bytes == bytes and is_read_right(file, result)
+
   found = values(file, bytes) else return Record { bytes, key: none, flaw: :wrong_shape }
   Record { bytes, key: key_of(file, found), flaw: flaw_in(file, found) }
 }
 
 // Returns each field's value without its padding, or none if the record has the wrong shape.
 pub fn values(file: FileLayout, bytes: [u8]) -> List<List<u8>>? {
+  claim (result is not none) == format.has_shape(file, bytes)
+  claim if result is some(found) { are_values(file, bytes, found) }
+
   if file.format is :separated {
     found = bytes.split(file.separator[0]).map(value => copy value.trim())
     return if found.size == file.fields.size { found } else { none }
@@ -60,7 +97,10 @@ pub fn values(file: FileLayout, bytes: [u8]) -> List<List<u8>>? {
 
   if bytes.size != file.record_size() { return none }
   var cut = List<List<u8>>(), at = 0
-  for field in file.fields {
+  for column, field in file.fields {
+    invariant at == format.width_of(file.fields[..column]) and cut.size == column
+    invariant every done, value in cut { value == format.value_at(file, bytes, done) }
+
     cut.push(copy bytes[at..at + field.fixed_width()].trim())
     at += field.fixed_width()
   }
@@ -68,11 +108,25 @@ pub fn values(file: FileLayout, bytes: [u8]) -> List<List<u8>>? {
   cut
 }
 
+pub spec fn are_values(file: FileLayout, bytes: [u8], found: [List<u8>]) -> Bool {
+  format.has_shape(file, bytes)
+    and found.size == file.fields.size
+    and every column, value in found { value == format.value_at(file, bytes, column) }
+}
+
 // A control file's key is empty, so its one record is the same record whatever it says.
 fn key_of(file: FileLayout, found: [List<u8>]) -> List<u8>? {
+  claim every bytes: List<u8> {
+    if are_values(file, bytes, found) { result == format.key_of(file, bytes) }
+  }
+
   if file.key.is_empty() and not file.is_control() { return none }
   var parts = List<List<u8>>()
   for at, field in file.fields {
+    invariant every bytes: List<u8> {
+      if are_values(file, bytes, found) { parts == format.key_parts(file, bytes, at) }
+    }
+
     if file.key.has(field.name) { parts.push(copy as_key(field, found[at])) }
   }
 
@@ -85,6 +139,13 @@ pub fn as_key(field: Field, value: [u8]) -> [u8] {
 }
 
 fn flaw_in(file: FileLayout, found: [List<u8>]) -> Flaw? {
+  claim result is not some(:wrong_shape)
+  claim if result is none {
+    every at, field in file.fields {
+      field.optional or found.get(at) is some(value) and not value.is_empty()
+    }
+  }
+
   for at, field in file.fields {
     if found[at].is_empty() {
       if not field.optional { return :blank(at) }

@@ -28,6 +28,13 @@ test "packed records have no line endings" {
   expect found.fragment == "c".bytes
 }
 
+test "a fixed line of the wrong length is a record, with a flaw and no key" {
+  line = member(7, "Ann").trim_suffix("\n")
+  bytes: Text = each(copy line[1..], line + " ", "")
+  expect read(example().files[0], "1\r\n{bytes}\r\n").records
+    == [Record { bytes: copy bytes.bytes, key: none, flaw: :wrong_shape }]
+}
+
 test "each kind of field is checked" {
   for line in ["7|20240229|25", " 07 |2024-02-29|-0.50\r", "7|20240229|.5"] {
     expect dues_flaw(line) is none

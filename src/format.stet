@@ -1,0 +1,93 @@
+// What a file's bytes mean, for the claims. None of this is built, and it shares no code with the
+// reader in records.stet, which is proved to agree with it.
+import ./layout { Field, FileLayout }
+
+// A file's complete records, without their line endings or the count at its start.
+pub spec fn records_in(file: FileLayout, contents: [u8]) -> List<List<u8>> {
+  all = pieces(file, contents)
+  if count_in(file, contents) is none { all } else { all[1..] }
+}
+
+// The count that a file starts with, if it should have one and does.
+pub spec fn count_in(file: FileLayout, contents: [u8]) -> Int? {
+  first = pieces(file, contents).first() else return none
+  if file.starts_with_count { first.trim().parse_digits(10) } else { none }
+}
+
+// A file's complete lines, or its complete packed records.
+pub spec fn pieces(file: FileLayout, contents: [u8]) -> List<List<u8>> {
+  decreases contents.size
+
+  size = piece_size(file, contents) else return []
+  [piece(file, contents[..size])] + pieces(file, contents[size..])
+}
+
+// What follows the last of them.
+pub spec fn fragment_of(file: FileLayout, contents: [u8]) -> [u8] {
+  decreases contents.size
+
+  size = piece_size(file, contents) else return contents
+  fragment_of(file, contents[size..])
+}
+
+pub spec fn piece_size(file: FileLayout, rest: [u8]) -> Int? {
+  claim if result is some(size) { 0 < size <= rest.size }
+
+  size = if file.format is :packed { width_of(file.fields) } else { rest.find_or_end('\n') + 1 }
+  if 0 < size <= rest.size { size } else { none }
+}
+
+pub spec fn piece(file: FileLayout, bytes: [u8]) -> [u8] {
+  if file.format is :packed { return bytes }
+  bytes.strip_suffix("\r\n") else bytes.strip_suffix("\n") else bytes
+}
+
+pub spec fn width_of(fields: [Field]) -> Int {
+  claim result >= 0
+
+  fields.sum(field => field.width else 0)
+}
+
+// Whether a record has as many fields, or as many bytes, as its layout says.
+pub spec fn has_shape(file: FileLayout, record: [u8]) -> Bool {
+  if file.format is :separated {
+    record.parts(file.separator[0]).size == file.fields.size
+  } else {
+    record.size == width_of(file.fields)
+  }
+}
+
+// The value of a record's field, without its padding.
+pub spec fn value_at(file: FileLayout, record: [u8], column: Int) -> [u8] {
+  if file.format is :separated {
+    return (record.parts(file.separator[0]).get(column) else []).trim()
+  }
+
+  if not (0 <= column < file.fields.size) { return [] }
+  start = width_of(file.fields[..column])
+  end = width_of(file.fields[..column + 1])
+  if start <= end <= record.size { record[start..end].trim() } else { [] }
+}
+
+// A value as it's compared in a key or a reference, where a number's leading zeros don't count.
+pub spec fn key_part(file: FileLayout, record: [u8], column: Int) -> [u8] {
+  value = value_at(file, record, column)
+  if file.fields.get(column)?.kind is some(:number) { value[value.skip(0, "0")..] } else { value }
+}
+
+// The parts of a record's key that are among its first `columns` fields.
+pub spec fn key_parts(file: FileLayout, record: [u8], columns: Int) -> List<List<u8>> {
+  field = file.fields.get(columns - 1) else return []
+  key_parts(file, record, columns - 1)
+    + if file.key.has(field.name) { [key_part(file, record, columns - 1)] } else { [] }
+}
+
+// What identifies a record. A file that counts others has one record, whose key is empty.
+pub spec fn key_of(file: FileLayout, record: [u8]) -> List<u8>? {
+  is_keyed = not file.key.is_empty() or file.fields.any(field => field.counts is not none)
+  if is_keyed and has_shape(file, record) {
+    key_parts(file, record, file.fields.size).join([0])
+  } else {
+    none
+  }
+}
