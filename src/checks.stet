@@ -1,4 +1,7 @@
 // Checks a set of files against the declared record layouts, counts and references.
+part proofs/checks
+
+import ./format
 import ./layout { FileLayout, Layout }
 import ./records { Flaw, Record, Table }
 
@@ -23,12 +26,12 @@ pub type CheckedFile {
   pub readonly counts: List<Count>,
   pub readonly faults: List<Fault>,
 }
-  // A file with no faults is there, ends with a complete record, and agrees with its counts.
+  // The table has just what's in the bytes.
+  claim records.is_table_of(@layout, @contents else [], @table)
+
+  // A file with no faults is in order, as far as it can tell by itself, and agrees with its counts.
   claim if @faults.is_empty() {
-    @contents is not none
-      and @table.fragment.is_empty()
-      and (@table.stated_count is not none or not @layout.starts_with_count)
-      and @table.records.all(record => record.flaw is none)
+    is_in_order(@layout, @contents, @table)
       and @counts.all(count => count.stated == @table.records.size)
   }
 
@@ -37,6 +40,75 @@ pub data Count { stated: Int, stated_in: Size }
 
 // Only `check` makes one, so its faults are always those of its bytes.
 pub type CheckedSet { pub readonly files: List<CheckedFile> }
+  // Rule 1: a set without a fault is sound, keys and references included.
+  claim if @files.all(file => file.faults.is_empty()) {
+    every file in @files { is_sound(file, @files) }
+  }
+
+  // Rule 5: and a sound set has no fault.
+  claim if every file in @files { is_sound(file, @files) } {
+    @files.all(file => file.faults.is_empty())
+  }
+
+spec fn is_sound(file: CheckedFile, files: [CheckedFile]) -> Bool {
+  is_in_order(file.layout, file.contents, file.table)
+    and references_hold(file, files)
+    and every control in files { counts_hold(control, file) }
+}
+
+// The file is there, ends with a complete record, and starts with the right count if it should. No
+// record is flawed, and no two have the same key.
+spec fn is_in_order(file: FileLayout, contents: List<u8>?, table: Table) -> Bool {
+  contents is not none
+    and table.fragment.is_empty()
+    and (table.stated_count == table.records.size or not file.starts_with_count)
+    and (table.records.size == 1 or file.fields.all(field => field.counts is none))
+    and table.records.all(record => record.flaw is none)
+    and has_unique_keys(table.records)
+}
+
+spec fn has_unique_keys(found: [Record]) -> Bool {
+  every later, record in found {
+    every at in 0..later { record.key is none or found[at].key != record.key }
+  }
+}
+
+// Each reference is the key of a record in the file that it names.
+spec fn references_hold(file: CheckedFile, files: [CheckedFile]) -> Bool {
+  every column, field in file.layout.fields {
+    if field.refers_to is some(name) {
+      files.find_where(other => other.layout.name == name) is some(target)
+        and leads_into(file.layout, column, file.table, files[target].table)
+    }
+  }
+}
+
+// Whether this field of each readable record is blank, or is a key in `target`.
+spec fn leads_into(file: FileLayout, column: Int, table: Table, target: Table) -> Bool {
+  every record in table.records { leads_to_key(file, column, record, target) }
+}
+
+spec fn leads_to_key(file: FileLayout, column: Int, record: Record, target: Table) -> Bool {
+  not format.has_shape(file, record.bytes)
+    or format.value_at(file, record.bytes, column).is_empty()
+    or any other in target.records {
+      other.key is some(key) and key == format.key_part(file, record.bytes, column)
+    }
+}
+
+// Each count that `control` gives for the other file is its number of records.
+spec fn counts_hold(control: CheckedFile, counted: CheckedFile) -> Bool {
+  every column, field in control.layout.fields {
+    if field.counts == counted.layout.name {
+      control.table.records is [record]
+        and count_at(control.layout, record, column) == counted.table.records.size
+    }
+  }
+}
+
+spec fn count_at(control: FileLayout, record: Record, column: Int) -> Int? {
+  format.value_at(control, record.bytes, column).trim().parse_digits(10)
+}
 
 pub fn CheckedSet.passes(self) -> Bool {
   claim result == every file in @files { file.faults.size == 0 }
@@ -45,6 +117,8 @@ pub fn CheckedSet.passes(self) -> Bool {
 }
 
 pub fn CheckedSet.has_same_bytes(self, other: CheckedSet) -> Bool {
+  claim result == (@files.map(file => file.contents) == other.files.map(file => file.contents))
+
   @files.size == other.files.size
     and every at in 0..@files.size { @files[at].contents == other.files[at].contents }
 }
@@ -52,11 +126,35 @@ pub fn CheckedSet.has_same_bytes(self, other: CheckedSet) -> Bool {
 pub fn check(layout: Layout, contents: Contents) -> CheckedSet {
   require contents.size == layout.files.size
 
+  claim result.files.size == contents.size
+  claim every at, file in result.files {
+    file.layout == layout.files[at] and file.contents == contents[at]
+  }
+
   tables =
     List.filled_by(contents.size, at => { records.read(layout.files[at], contents[at] else []) })
 
   var files = List<CheckedFile>()
   for at, file in layout.files {
+    invariant files.size == at
+    invariant every done, checked in files {
+      identical(checked.layout, layout.files[done])
+        and checked.contents == contents[done]
+        and identical(checked.table, tables[done])
+    }
+
+    invariant every done, checked in files {
+      has_counts(layout, tables, done, checked.counts)
+        and are_stated(layout, tables, done, checked.counts)
+    }
+
+    invariant every done, checked in files {
+      checked.faults.is_empty()
+        == (is_in_order(checked.layout, checked.contents, checked.table)
+          and references_lead(layout, tables, done)
+          and checked.counts.all(count => count.stated == checked.table.records.size))
+    }
+
     counts = counts_of(layout, tables, at)
     faults: List<Fault> = if contents[at] is none {
       [:missing]
@@ -75,17 +173,50 @@ pub fn check(layout: Layout, contents: Contents) -> CheckedSet {
     })
   }
 
+  prove every name: Text {
+    files.find_where(other => other.layout.name == name)
+      == layout.files.find_where(other => other.name == name)
+  }
+
+  prove every at, file in files {
+    references_hold(file, files) == references_lead(layout, tables, at)
+  }
+
   CheckedSet { files }
 }
 
 fn counts_of(layout: Layout, tables: [Table], counted: Size) -> List<Count> {
+  proved require counted < tables.size == layout.files.size
+
+  claim has_counts(layout, tables, counted, result)
+  claim are_stated(layout, tables, counted, result)
+  claim if tables[counted].stated_count is some(stated) {
+    result.any(count => count.stated == stated)
+  }
+
   var counts = List<Count>()
   if tables[counted].stated_count is some(stated) {
     counts.push(Count { stated, stated_in: counted })
   }
 
   for stated_in, file in layout.files {
+    invariant every done in 0..stated_in {
+      every column in 0..layout.files[done].fields.size {
+        has_count(layout.files[done], tables[done], column, layout.files[counted].name, counts)
+      }
+    }
+
     for at, field in file.fields {
+      invariant every done in 0..stated_in {
+        every column in 0..layout.files[done].fields.size {
+          has_count(layout.files[done], tables[done], column, layout.files[counted].name, counts)
+        }
+      }
+
+      invariant every column in 0..at {
+        has_count(file, tables[stated_in], column, layout.files[counted].name, counts)
+      }
+
       if field.counts != layout.files[counted].name { continue }
 
       // A control file that can't be read has a fault of its own.
@@ -103,11 +234,11 @@ fn counts_of(layout: Layout, tables: [Table], counted: Size) -> List<Count> {
 }
 
 fn size_faults(layout: Layout, file: FileLayout, table: Table, counts: [Count]) -> List<Fault> {
-  claim if result.is_empty() {
-    table.fragment.is_empty()
+  claim result.is_empty()
+    == (table.fragment.is_empty()
+      and (table.records.size == 1 or file.fields.all(field => field.counts is none))
       and (table.stated_count is not none or not file.starts_with_count)
-      and counts.all(count => count.stated == table.records.size)
-  }
+      and counts.all(count => count.stated == table.records.size))
 
   var faults = List<Fault>()
   if not table.fragment.is_empty() { faults.push(:torn) }
@@ -123,10 +254,16 @@ fn size_faults(layout: Layout, file: FileLayout, table: Table, counts: [Count]) 
 }
 
 fn record_faults(found: [Record]) -> List<Fault> {
-  claim if result.is_empty() { found.all(record => record.flaw is none) }
+  claim result.is_empty() == (found.all(record => record.flaw is none) and has_unique_keys(found))
 
   var faults = List<Fault>(), keys = Set<List<u8>>()
   for at, record in found {
+    invariant faults.is_empty()
+      == (found[..at].all(done => done.flaw is none) and has_unique_keys(found[..at]))
+    invariant if faults.is_empty() {
+      every key: List<u8> { keys.has(key) == found[..at].any(done => done.key == key) }
+    }
+
     if record.flaw is some(flaw) {
       faults.push(:flawed(at, flaw))
     } else if record.key is some(key) {
@@ -139,12 +276,25 @@ fn record_faults(found: [Record]) -> List<Fault> {
 }
 
 fn reference_faults(layout: Layout, tables: [Table], from: Size) -> List<Fault> {
+  proved require from < tables.size == layout.files.size
+
+  claim result.is_empty() == references_lead(layout, tables, from)
+
   file = layout.files[from]
   var faults = List<Fault>()
   for column, field in file.fields {
+    invariant faults.is_empty()
+      == every done in 0..column { reference_leads(layout, tables, from, done) }
+
     target = layout.position(field.refers_to else continue)
     keys = Set.of(tables[target].records.filter_map(record => record.key))
+    spec was_empty = faults.is_empty()
     for at, record in tables[from].records {
+      invariant faults.is_empty()
+        == (was_empty and every done in 0..at {
+          leads_to_key(file, column, tables[from].records[done], tables[target])
+        })
+
       values = records.values(file, record.bytes) else continue  // It's reported as flawed.
       if not values[column].is_empty() and not keys.has(records.as_key(field, values[column])) {
         faults.push(:dangling(at, column))

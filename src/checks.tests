@@ -1,3 +1,4 @@
+import ./layout
 import ./samples { ann, bob, checked, dues, example, member, offices, roll, with_control }
 
 fn faults(layout: Layout, texts: [Text]) -> List<Fault> {
@@ -35,6 +36,21 @@ test "keys are unique and references lead to them" {
   expect roll_faults(roll([ann(), member(1, "Other")])) == [:repeated_key(1)]
   expect faults(example(), [roll([ann()]), dues, offices]) == [:dangling(1, 0)]
   expect faults(example(), [roll([bob()]), "", offices]) == [:dangling(0, 1)]
+}
+
+test "keys are compared field by field, without spaces or leading zeros" {
+  declared = layout.parse(
+    `{"files":[{"name":"a","format":"separated","key":["x","y"],`
+      + `"fields":[{"name":"x","kind":"number"},{"name":"y"}]}]}`
+  )
+  expect faults(declared, ["1,11\n11,1\n1,011\n0,1\n"]).is_empty()
+  expect faults(declared, ["1,a\n2,a\n 01 , a\n"]) == [:repeated_key(2)]
+}
+
+test "member 0 is a key like any other" {
+  payment = "0|20260105|25\n"
+  expect faults(example(), [roll([member(0, "Nil")]), payment, ""]).is_empty()
+  expect faults(example(), [roll([ann()]), payment, ""]) == [:dangling(0, 0)]
 }
 
 test "a counted file fails wherever it's cut" {

@@ -17,11 +17,7 @@ pub data Table {
 }
 
 pub fn read(file: FileLayout, contents: [u8]) -> Table {
-  // Every complete record in the bytes is read, in order, and nothing else is.
-  claim result.records.map(record => record.bytes) == format.records_in(file, contents)
-  claim result.stated_count == format.count_in(file, contents)
-  claim result.fragment == format.fragment_of(file, contents)
-  claim every record in result.records { is_read_right(file, record) }
+  claim is_table_of(file, contents, result)
 
   var records = List<Record>(), stated_count: Int? = none, at: Size = 0
   while first_size(file, contents[at..]) is some(size) {
@@ -49,6 +45,14 @@ pub fn read(file: FileLayout, contents: [u8]) -> Table {
   }
 
   Table { stated_count, records, fragment: copy contents[at..] }
+}
+
+// The table has every complete record in the bytes, in order, and nothing else.
+pub spec fn is_table_of(file: FileLayout, contents: [u8], table: Table) -> Bool {
+  table.records.map(record => record.bytes) == format.records_in(file, contents)
+    and table.stated_count == format.count_in(file, contents)
+    and table.fragment == format.fragment_of(file, contents)
+    and every record in table.records { is_read_right(file, record) }
 }
 
 // A record's key is the one in its bytes, and one with no flaw has the shape of its layout, and

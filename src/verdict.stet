@@ -105,6 +105,11 @@ pub fn judge(good: CheckedSet, found: CheckedSet, times: [Times], ending: Ending
       }
     }
 
+    invariant files.size == at
+    invariant every done in 0..at {
+      has_every_difference(good.files[done], found.files[done], files[done])
+    }
+
     was_finished = judged_as is :clean or is_passed(times[..begun], at, judged_as)
     judged = judge_file(good.files[at], file, is_end_sure(file, begun, was_finished))
     if at < begun and (is_visibly_cut(file, begun) or not judged.lost.is_empty()) { last_cut = at }
@@ -228,6 +233,7 @@ fn is_visibly_cut(file: CheckedFile, begun: Size) -> Bool {
 
 fn judge_file(good: CheckedFile, found: CheckedFile, is_sure: Bool) -> FileJudgment {
   claim if is_sure or good.table.records.is_empty() { result.lost.is_empty() }
+  claim has_every_difference(good, found, result)
   claim is_sure or result.removed == gaps(good, found)
 
   changes.Changes { entries, skipped, tail } =
