@@ -1,4 +1,6 @@
 // Compares one file's records with those of the good copy.
+part proofs/changes
+
 import ./records { Record }
 
 // A record that the good copy doesn't have. `was` is the good copy's record with the same key.
@@ -27,6 +29,11 @@ pub fn compare(good: [Record], found: [Record]) -> Changes {
       == max(copies(found, bytes) - copies(good, bytes), 0)
   }
 
+  // Rule 4: a missing record is skipped if it came before the last unchanged one, and else it's in
+  // the tail. None is left out of both, and nothing else is in either.
+  claim result.skipped == gaps(good, found)
+  claim result.tail == missing_end(good, found)
+
   is_new = surplus(found, good)
   is_gone = surplus(good, found)
   good_keys = positions_by_key(good)
@@ -51,6 +58,9 @@ pub fn compare(good: [Record], found: [Record]) -> Changes {
   reached = point_reached(good, found, is_new)
   var skipped = List<Record>(), tail = List<Record>()
   for at, record in good {
+    invariant skipped == missing(good, found, 0, min(at, reached))
+    invariant tail == missing(good, found, reached, at)
+
     if not is_gone[at] or same_key(record, found, found_keys) is not none { continue }
     if at < reached { skipped.push(record) } else { tail.push(record) }
   }
@@ -60,6 +70,67 @@ pub fn compare(good: [Record], found: [Record]) -> Changes {
 
 spec fn copies(records: [Record], bytes: [u8]) -> Int {
   records.count(record => record.bytes == bytes)
+}
+
+// The good records that are missing from before the last unchanged one.
+pub spec fn gaps(good: [Record], found: [Record]) -> List<Record> {
+  missing(good, found, 0, records_passed(good, found))
+}
+
+// The good records that are missing from after it.
+pub spec fn missing_end(good: [Record], found: [Record]) -> List<Record> {
+  missing(good, found, records_passed(good, found), good.size)
+}
+
+// The missing records among `good[from..to]`, in order.
+pub spec fn missing(good: [Record], found: [Record], from: Int, to: Int) -> List<Record> {
+  if not (0 <= from < to <= good.size) { return [] }
+  missing(good, found, from, to - 1)
+    + if is_missing(good, found, to - 1) { [good[to - 1]] } else { [] }
+}
+
+// A good record is missing if neither a copy of it nor a record with its key is left for it.
+pub spec fn is_missing(good: [Record], found: [Record], at: Int) -> Bool {
+  good.get(at) is some(record)
+    and copies(good[..at], record.bytes) >= copies(found, record.bytes)
+    and (record.key is none or found.all(other => other.key != record.key))
+}
+
+// How many of the good records come up to the last unchanged one, with that one included.
+pub spec fn records_passed(good: [Record], found: [Record]) -> Int {
+  readable = found.find_where(record => record.flaw is not none) else found.size
+  last = last_unchanged(good, found, readable) else return 0
+  place_after(good, found[last].bytes, copies(found[..last + 1], found[last].bytes), good.size)
+}
+
+// The last of the first `size` records that were found which has a copy left for it in `good`.
+spec fn last_unchanged(good: [Record], found: [Record], size: Int) -> Int? {
+  claim if result is some(at) {
+    0 <= at < size <= found.size and not is_extra(good, found, at)
+  }
+
+  claim if size <= found.size {
+    every at in (result else -1) + 1..size { is_extra(good, found, at) }
+  }
+
+  if not (0 < size <= found.size) { return none }
+  if is_extra(good, found, size - 1) { last_unchanged(good, found, size - 1) } else { size - 1 }
+}
+
+spec fn is_extra(good: [Record], found: [Record], at: Int) -> Bool {
+  found.get(at) is some(record) and copies(found[..at], record.bytes) >= copies(good, record.bytes)
+}
+
+// How few of the first `size` records have `count` copies of these bytes among them.
+spec fn place_after(good: [Record], bytes: [u8], count: Int, size: Int) -> Int {
+  claim 0 <= result <= good.size
+
+  if not (0 < size <= good.size) { return 0 }
+  if copies(good[..size - 1], bytes) >= count {
+    place_after(good, bytes, count, size - 1)
+  } else {
+    size
+  }
 }
 
 // Says of each record whether it's left over once equal ones are paired off in order. Two payments
@@ -92,6 +163,8 @@ fn surplus(records: [Record], others: [Record]) -> List<Bool> {
 }
 
 fn positions_by_key(records: [Record]) -> Map<List<u8>, Size> {
+  claim every key: List<u8> { result.has(key) == records.any(record => record.key == key) }
+
   var positions = Map<List<u8>, Size>()
   for at, record in records {
     if record.key is some(key) { positions[key] = at }
@@ -107,13 +180,32 @@ fn same_key(record: Record, others: [Record], positions: Map<List<u8>, Size>) ->
 // Returns how many of the good records the save is seen to have got past. Only an unchanged record
 // shows that: a changed one may have moved in a sorted file, and a flawed one may hide any number.
 fn point_reached(good: [Record], found: [Record], is_new: [Bool]) -> Size {
+  proved require is_new.size == found.size
+    and every at, differs in is_new { differs == is_extra(good, found, at) }
+
+  claim result == records_passed(good, found)
+
   readable = found.find_where(record => record.flaw is not none) else found.size
   last = is_new[..readable].find_last_where(differs => not differs) else return 0
   var repeats = found[..last + 1].count(record => record.bytes == found[last].bytes)
   for at, record in good {
+    invariant repeats > 0
+    invariant repeats
+      == copies(found[..last + 1], found[last].bytes) - copies(good[..at], found[last].bytes)
+
     if record.bytes == found[last].bytes {
       repeats -= 1
-      if repeats == 0 { return at + 1 }
+      if repeats == 0 {
+        prove last_unchanged(good, found, readable) == last
+        proof place_is(
+          good,
+          found[last].bytes,
+          copies(found[..last + 1], found[last].bytes),
+          at,
+          good.size,
+        )
+        return at + 1
+      }
     }
   }
 

@@ -34,6 +34,11 @@ test "equal records are counted" {
   expect summary("a a b", "a b") == "/a/"
 }
 
+test "a gap is seen only as far as the last unchanged record, and equal ones pair off in order" {
+  expect summary("a b c", "c a") == "//b"
+  expect summary("a c b a", "b a") == "//c a"
+}
+
 test "a renamed member who now sorts first doesn't make the rest look removed" {
   expect summary("a1 b1 z1", "z2") == "z2//a1 b1"
 }

@@ -146,7 +146,7 @@ spec fn has_witness_to_end(file: CheckedFile, times: [Times], at: Size) -> Bool 
 
 // The records that are gone from before an unchanged one.
 spec fn gaps(good: CheckedFile, found: CheckedFile) -> [Record] {
-  changes.compare(good.table.records, found.table.records).skipped
+  changes.gaps(good.table.records, found.table.records)
 }
 
 spec fn has_every_difference(good: CheckedFile, found: CheckedFile, judged: FileJudgment) -> Bool {
