@@ -2,6 +2,12 @@
 
 ## Open questions
 
+- **Can a changed record move later in its file,** as a renamed member does in a roll that's sorted by
+  name? We assume not, and rule 4 depends on it. If one moves past an unchanged record and is then cut
+  off, the file is just what a removal leaves, and muster calls the member removed. If the program
+  does sort, a gap in a file that may be cut should be put back too. Muster would then no longer tell
+  removals from the tail in such a file, and would restore some finished saves, so that's the owner's
+  choice.
 - **What do the old program's files look like?** The spec doesn't say, so a layout file declares
   them: separated or fixed-width text records. Quoted CSV and binary numbers can't be declared.
 - **Does each save keep unchanged records in their order?** We assume so. It's how a removal is told
@@ -30,7 +36,8 @@
 
 ## Other rules
 
-- A record was removed on purpose if an unchanged one that used to follow it is still there.
+- A record was removed on purpose if it used to come before the file's last unchanged record. Records
+  after a flawed one don't count for that, and equal records are paired off from the file's start.
 - Records gone from a file's end were removed on purpose only if a count from this save agrees, or exit
   code 0 is believed, or muster saw the program end after it had gone on to a later file. Without a
   count, a file that has been emptied is cut short, unless it has `may_be_emptied`.

@@ -50,6 +50,15 @@ pub type CheckedSet { pub readonly files: List<CheckedFile> }
     @files.all(file => file.faults.is_empty())
   }
 
+  // Sound or not, each count is in the file that it's said to be in.
+  claim every at, file in @files {
+    every count in file.counts {
+      @files.get(count.stated_in) is some(other)
+        and ((count.stated_in == at and file.table.stated_count == count.stated)
+          or states(other.layout, other.table, file.layout.name, count.stated))
+    }
+  }
+
 spec fn is_sound(file: CheckedFile, files: [CheckedFile]) -> Bool {
   is_in_order(file.layout, file.contents, file.table)
     and references_hold(file, files)
@@ -103,6 +112,13 @@ spec fn counts_hold(control: CheckedFile, counted: CheckedFile) -> Bool {
       control.table.records is [record]
         and count_at(control.layout, record, column) == counted.table.records.size
     }
+  }
+}
+
+// Whether `control` gives this count for the file with that name.
+spec fn states(control: FileLayout, table: Table, name: Str, stated: Int) -> Bool {
+  table.records is [record] and any column, field in control.fields {
+    field.counts == name and stated == (count_at(control, record, column) else Int.max_value())
   }
 }
 

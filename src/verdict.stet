@@ -68,6 +68,15 @@ pub fn judge(good: CheckedSet, found: CheckedSet, times: [Times], ending: Ending
     }
   }
 
+  // Rule 4: kept or not, a file's missing end counts as lost unless something shows otherwise. Exit
+  // code 0 is enough only in a set that's kept.
+  claim every at, file in found.files {
+    is_end_lost(good.files[at], file, result.files[at])
+      or (is_end_removed(good.files[at], file, result.files[at])
+        and (is_end_shown(good, found, times, ending, at)
+          or (ending is :clean and result.verdict.is_kept)))
+  }
+
   // Rule 5: exit code 0 is enough for a save that rewrote every file, whatever else it removed.
   claim if ending is :clean and found.passes() and reached_every_file(good, found, times) {
     result.verdict.is_kept
@@ -110,6 +119,12 @@ pub fn judge(good: CheckedSet, found: CheckedSet, times: [Times], ending: Ending
       has_every_difference(good.files[done], found.files[done], files[done])
     }
 
+    invariant every done in 0..at {
+      is_end_lost(good.files[done], found.files[done], files[done])
+        or (is_end_removed(good.files[done], found.files[done], files[done])
+          and (is_end_shown(good, found, times, ending, done) or judged_as is :clean))
+    }
+
     was_finished = judged_as is :clean or is_passed(times[..begun], at, judged_as)
     judged = judge_file(good.files[at], file, is_end_sure(file, begun, was_finished))
     if at < begun and (is_visibly_cut(file, begun) or not judged.lost.is_empty()) { last_cut = at }
@@ -128,12 +143,50 @@ pub fn judge(good: CheckedSet, found: CheckedSet, times: [Times], ending: Ending
 
 // No file is as the session found it, and none is older than the one that's saved before it.
 spec fn reached_every_file(good: CheckedSet, found: CheckedSet, times: [Times]) -> Bool {
-  good.files.size == found.files.size == times.size and every at, time in times {
-    (time.after != time.before or found.files[at].contents != good.files[at].contents)
-      and if at > 0 and times[at - 1].after is some(previous) and time.after is some(own) {
-        previous <= own
-      }
-  }
+  is_reached(good, found, times, times.size - 1)
+}
+
+// The same, of the files up to this one.
+pub spec fn is_reached(good: CheckedSet, found: CheckedSet, times: [Times], last: Int) -> Bool {
+  good.files.size == found.files.size == times.size
+    and last < times.size
+    and every at in 0..last + 1 {
+      (times[at].after != times[at].before or found.files[at].contents != good.files[at].contents)
+        and if at > 0 and times[at - 1].after is some(previous) and times[at].after is some(own) {
+          previous <= own
+        }
+    }
+}
+
+// A count that this save wrote agrees with the file. Or the program was seen to end, with no writes
+// lost, and this save had gone on to another file at a later time.
+spec fn is_end_shown(
+  good: CheckedSet,
+  found: CheckedSet,
+  times: [Times],
+  ending: Ending,
+  at: Int,
+) -> Bool {
+  file = found.files.get(at) else return false
+  file.counts.any(
+    count => count.stated == file.table.records.size
+      and is_reached(good, found, times, count.stated_in)
+  )
+    or (ending is not :disk_full | :unseen | :outside | :during_restore
+      and any next in at + 1..times.size {
+        is_reached(good, found, times, next)
+          and times[at].after is some(own)
+          and times[next].after is some(later)
+          and own < later
+      })
+}
+
+spec fn is_end_lost(good: CheckedFile, found: CheckedFile, judged: FileJudgment) -> Bool {
+  judged.removed == gaps(good, found) and judged.lost == missing_end(good, found)
+}
+
+spec fn is_end_removed(good: CheckedFile, found: CheckedFile, judged: FileJudgment) -> Bool {
+  judged.removed == gaps(good, found) + missing_end(good, found) and judged.lost.is_empty()
 }
 
 // A count agrees with the file, or a file that's saved after it was written at a later time.
@@ -147,6 +200,10 @@ spec fn has_witness_to_end(file: CheckedFile, times: [Times], at: Size) -> Bool 
 // The records that are gone from before an unchanged one.
 spec fn gaps(good: CheckedFile, found: CheckedFile) -> [Record] {
   changes.gaps(good.table.records, found.table.records)
+}
+
+spec fn missing_end(good: CheckedFile, found: CheckedFile) -> [Record] {
+  changes.missing_end(good.table.records, found.table.records)
 }
 
 spec fn has_every_difference(good: CheckedFile, found: CheckedFile, judged: FileJudgment) -> Bool {
@@ -186,6 +243,11 @@ fn files_begun(times: [Times], is_changed: [Bool]) -> Size {
   require is_changed.size == times.size
 
   claim result <= times.size
+  claim every at in 0..result {
+    (is_changed[at] or times[at].after != times[at].before)
+      and not (at > 0 and is_earlier(times[at].after, times[at - 1].after))
+  }
+
   claim (result == times.size) == every at, time in times {
     (is_changed[at] or time.after != time.before)
       and not (at > 0 and is_earlier(time.after, times[at - 1].after))
@@ -234,7 +296,7 @@ fn is_visibly_cut(file: CheckedFile, begun: Size) -> Bool {
 fn judge_file(good: CheckedFile, found: CheckedFile, is_sure: Bool) -> FileJudgment {
   claim if is_sure or good.table.records.is_empty() { result.lost.is_empty() }
   claim has_every_difference(good, found, result)
-  claim is_sure or result.removed == gaps(good, found)
+  claim if is_sure { is_end_removed(good, found, result) } else { is_end_lost(good, found, result) }
 
   changes.Changes { entries, skipped, tail } =
     changes.compare(good.table.records, found.table.records)

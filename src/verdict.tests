@@ -57,6 +57,12 @@ test "a tail with no count was removed only if the save is seen to have finished
     == (:cut_short, :stopped_in(1))
 }
 
+test "a flawed record may hide others, so the tail after it is lost even if the count agrees" {
+  flawed = "2\n{ann()}{bob().trim_suffix("\n")}{cy()}"
+  judgment = judged([flawed, dues, offices], [1, 2, 3], :killed(11))
+  expect judgment.files[0].removed.is_empty() and judgment.files[0].lost.size == 2
+}
+
 test "an emptied file is cut short even after a clean exit, unless the layout allows it" {
   expect outcome([three(), "", offices], [1, 2, 3], :clean) == (:cut_short, :stopped_in(1))
 

@@ -34,12 +34,6 @@ spec fn are_stated(layout: Layout, tables: [Table], counted: Int, counts: [Count
   }
 }
 
-spec fn states(control: FileLayout, table: Table, name: Str, stated: Int) -> Bool {
-  table.records is [record] and any column, field in control.fields {
-    field.counts == name and stated == (count_at(control, record, column) else Int.max_value())
-  }
-}
-
 spec fn references_lead(layout: Layout, tables: [Table], from: Int) -> Bool {
   0 <= from < tables.size == layout.files.size
     and every column in 0..layout.files[from].fields.size {

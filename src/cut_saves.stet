@@ -1,0 +1,112 @@
+// Rule 4, from the members' side: what becomes of a record that a save meant to write and didn't.
+// These claims start from what happened to the save, and not from how the judgment works.
+import ./changes
+import ./checks { CheckedSet }
+import ./records { Record }
+import ./verdict { Ending, Times }
+
+// The save meant to write the records in file `at`, and then `cut_off`, which has this member,
+// changed or not. Then the set isn't kept, and the member is put back and not called removed.
+pub proof fn nobody_drops_off(
+  good: CheckedSet,
+  found: CheckedSet,
+  times: [Times],
+  ending: Ending,
+  at: Size,
+  cut_off: [Record],
+  member: Record,
+) {
+  require good.files.size == found.files.size == times.size and at < times.size
+  require good.files[at].layout == found.files[at].layout
+  require good.files[at].table.records.has(member) and member.key is not none
+  require cut_off.any(record => record.key == member.key)
+  require found.files[at].table.records.all(record => record.key != member.key)
+  require keeps_order(good.files[at].table.records, found.files[at].table.records + cut_off)
+  require is_cut(good, found, times, ending, at)
+
+  claim if verdict.judge(good, found, times, ending) returns judgment {
+    not judgment.verdict.is_kept
+      and judgment.files[at].lost.has(member)
+      and not judgment.files[at].removed.has(member)
+  }
+
+  is_in_missing_end(good.files[at].table.records, found.files[at].table.records, cut_off, member)
+}
+
+// The save writes nobody after an unchanged record that used to follow them.
+pub spec fn keeps_order(good: [Record], meant: [Record]) -> Bool {
+  every later, follower in good {
+    every at in 0..later {
+      every place, record in meant {
+        if record.key == good[at].key {
+          every earlier in 0..place { meant[earlier].bytes != follower.bytes }
+        }
+      }
+    }
+  }
+}
+
+// The ways in which file `at` comes to lack its end. Each count that this save wrote for it is for
+// all that it meant to write. One way is left out, which is rule 4's exception: the save stopped in
+// the last file, that has no count, and the exit code was 0.
+pub spec fn is_cut(
+  good: CheckedSet,
+  found: CheckedSet,
+  times: [Times],
+  ending: Ending,
+  at: Size,
+) -> Bool {
+  file = found.files.get(at) else return false
+  counts_are_true = file.counts.all(count => {
+    count.stated > file.table.records.size
+      or not verdict.is_reached(good, found, times, count.stated_in)
+  })
+
+  may_have_lost_writes = ending is :unseen | :disk_full | :outside | :during_restore
+  stopped_here = if at + 1 < times.size {
+    not verdict.is_reached(good, found, times, at + 1)
+  } else {
+    ending is not :clean or not file.counts.is_empty()
+  }
+
+  counts_are_true and (may_have_lost_writes or stopped_here)
+}
+
+// Records with no key, such as payments: a save that only adds to the end leaves no gap, wherever
+// it's cut, and even if some are equal.
+pub proof fn a_cut_leaves_no_gap(good: [Record], added: [Record], found: [Record]) {
+  require found.is_prefix_of(good + added)
+
+  claim changes.gaps(good, found).is_empty()
+
+  prove every at in 0..changes.records_passed(good, found) {
+    not changes.is_missing(good, found, at)
+  } by {
+    changes.start_is_not_missing(good, added, found, at)
+  }
+
+  changes.missing_has(good, found, 0, changes.records_passed(good, found))
+}
+
+proof fn is_in_missing_end(good: [Record], found: [Record], cut_off: [Record], member: Record) {
+  require good.has(member) and member.key is not none
+  require cut_off.any(record => record.key == member.key)
+  require found.all(record => record.key != member.key and record.bytes != member.bytes)
+  require keeps_order(good, found + cut_off)
+
+  claim changes.missing_end(good, found).has(member) and not changes.gaps(good, found).has(member)
+
+  passed = changes.records_passed(good, found)
+  changes.last_passed_is_found(good, found)
+  changes.missing_has(good, found, 0, passed)
+  changes.missing_has(good, found, passed, good.size)
+  if cut_off.find_where(record => record.key == member.key) is some(place) {
+    prove (found + cut_off)[found.size + place].key == member.key
+    prove every earlier, record in found { (found + cut_off)[earlier] == record }
+    prove every at in 0..passed { good[at] != member }
+  }
+
+  prove every at, record in good {
+    if record == member { changes.is_missing(good, found, at) }
+  }
+}
