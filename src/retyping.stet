@@ -4,6 +4,7 @@ import ./checks { CheckedFile, CheckedSet }
 import ./layout { FileLayout }
 import ./records { Record }
 import ./verdict { FileJudgment }
+import ./wording
 
 const legend = """
   NEW         Type this in again.
@@ -72,6 +73,8 @@ fn entry_text(file: FileLayout, entry: Entry) -> Text {
 fn line(label: Str, text: Str) -> Text { "  {label.pad_end(12)}{text}" }
 
 pub fn record_text(file: FileLayout, record: Record) -> Text {
+  claim result.bytes == wording.record_shown(file, record.bytes)
+
   values = records.values(file, record.bytes) else return readable(record.bytes)
   List
     .filled_by(values.size, at => {
@@ -83,11 +86,27 @@ pub fn record_text(file: FileLayout, record: Record) -> Text {
 // Old programs seldom write UTF-8, so anything else is read as Latin-1. What can't be printed is
 // spelled out, so that it can't act on the secretary's terminal.
 fn readable(bytes: [u8]) -> Text {
-  decoded = if bytes.utf8() is some(valid) { copy valid } else { Text.from_latin1(bytes) }
+  claim result.bytes == wording.legible(bytes)
+
+  chars = if bytes.utf8() is some(valid) {
+    valid.char_list()
+  } else {
+    bytes.map(byte => Char(byte))
+  }
+
+  prove chars == wording.characters(bytes)
+  runs = chars.chunks_by(char => char)
   var text = ""
-  for run in decoded.char_list().chunks_by(char => char) {
+  for at, run in runs {
+    invariant text.bytes == runs[..at].flat_map(done => wording.run_shown(done))
+
     if not run[0].is_unsafe_to_print() {
-      for char in run { text.push_char(char) }
+      spec before = text.bytes
+      for place, char in run {
+        invariant text.bytes == before + run[..place].flat_map(done => "{done}".bytes)
+
+        text.push_char(char)
+      }
     } else if run.size == 1 {
       text += "<{Int(run[0]).hex(2)}>"
     } else {

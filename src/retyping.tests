@@ -45,3 +45,11 @@ test "any bytes can be shown safely" {
   expect readable("Zoë") == "Zoë" and readable(['Z', 'o', 0xeb]) == "Zoë"
   expect readable([0x1b, '[', 0, 0, 0, 'l', 'l', '\n']) == "<1b>[<00 x3>ll<0a>"
 }
+
+test "what's shown is safe to print, and safe text is shown as it is" (
+  bytes: List<u8>,
+  text: Text,
+) {
+  expect readable(bytes).char_list().all(char => not char.is_unsafe_to_print())
+  if text.char_list().all(char => not char.is_unsafe_to_print()) { expect readable(text) == text }
+}

@@ -1,0 +1,42 @@
+// What a retyping list has to say, for the claims. None of this is built, and it shares no code
+// with retyping.stet, which is proved to agree with it.
+import ./format
+import ./layout { FileLayout }
+
+// A record as the secretary reads it: each field's name and value, or its bytes if it has no
+// fields.
+pub spec fn record_shown(file: FileLayout, record: [u8]) -> [u8] {
+  if not format.has_shape(file, record) { return legible(record) }
+  range_list(0, file.fields.size).map(column => field_shown(file, record, column)).join(" | ")
+}
+
+pub spec fn field_shown(file: FileLayout, record: [u8], column: Int) -> List<u8> {
+  field = file.fields.get(column) else return []
+  value = format.value_at(file, record, column)
+  field.name.bytes + ": ".bytes + if value.is_empty() { "(blank)".bytes } else { legible(value) }
+}
+
+// Each character stands for itself, except that a run of one that's unsafe is given by its code.
+pub spec fn legible(bytes: [u8]) -> List<u8> {
+  characters(bytes).chunks_by(char => char).flat_map(run => run_shown(run))
+}
+
+// What isn't UTF-8 is Latin-1.
+pub spec fn characters(bytes: [u8]) -> List<Char> {
+  if is_utf8(bytes) {
+    utf8_chars(bytes).map(code => character(code))
+  } else {
+    bytes.map(byte => Char(byte))
+  }
+}
+
+pub spec fn character(code: Int) -> Char {
+  if 0 <= code <= 0x10ffff and Char.of(u32(code)) is some(char) { char } else { '?' }
+}
+
+pub spec fn run_shown(run: [Char]) -> List<u8> {
+  first = run.first() else return []
+  if not first.is_unsafe_to_print() { return run.flat_map(char => "{char}".bytes) }
+  times = if run.size == 1 { "".bytes } else { " x".bytes + signed_decimal(run.size) }
+  "<".bytes + Int(first).hex(2).bytes + times + ">".bytes
+}
