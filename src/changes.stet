@@ -1,6 +1,7 @@
 // Compares one file's records with those of the good copy.
 part proofs/changes
 
+import ./format
 import ./records { Record }
 
 // A record that the good copy doesn't have. `was` is the good copy's record with the same key.
@@ -29,6 +30,10 @@ pub fn compare(good: [Record], found: [Record]) -> Changes {
       == max(copies(found, bytes) - copies(good, bytes), 0)
   }
 
+  // The entries are in the file's order.
+  claim result.entries.map(entry => entry.record.bytes)
+    == format.extra(bytes_of(good), bytes_of(found))
+
   // Rule 4: a missing record is skipped if it came before the last unchanged one, and else it's in
   // the tail. None is left out of both, and nothing else is in either.
   claim result.skipped == gaps(good, found)
@@ -50,6 +55,10 @@ pub fn compare(good: [Record], found: [Record]) -> Changes {
         == max(copies(found[..at], bytes) - copies(good, bytes), 0)
     }
 
+    invariant entries.map(entry => entry.record.bytes)
+      == format.extra(bytes_of(good), bytes_of(found)[..at])
+
+    proof extra_grows(good, found, at)
     if is_new[at] {
       entries.push(Entry { record, was: same_key(record, good, good_keys) })
     }
@@ -67,6 +76,8 @@ pub fn compare(good: [Record], found: [Record]) -> Changes {
 
   Changes { entries, skipped, tail }
 }
+
+pub spec fn bytes_of(records: [Record]) -> List<List<u8>> { records.map(record => record.bytes) }
 
 spec fn copies(records: [Record], bytes: [u8]) -> Int {
   records.count(record => record.bytes == bytes)

@@ -91,3 +91,15 @@ pub spec fn key_of(file: FileLayout, record: [u8]) -> List<u8>? {
     none
   }
 }
+
+// The records in `found` that `good` lacks, in order. Of equal ones, it has as many as are extra.
+pub spec fn extra(good: [List<u8>], found: [List<u8>]) -> List<List<u8>> {
+  claim every record: List<u8> {
+    result.count(other => other == record)
+      == max(found.count(other => other == record) - good.count(other => other == record), 0)
+  }
+
+  last = found.last() else return []
+  is_extra = found.count(other => other == last) > good.count(other => other == last)
+  extra(good, found[..found.size - 1]) + if is_extra { [last] } else { [] }
+}

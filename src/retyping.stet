@@ -1,4 +1,6 @@
 // The list from which the secretary retypes the work that a restore undid.
+part proofs/retyping
+
 import ./changes { Entry }
 import ./checks { CheckedFile, CheckedSet }
 import ./layout { FileLayout }
@@ -23,46 +25,76 @@ const legend = """
 pub fn list(found: CheckedSet, judged: [FileJudgment]) -> List<Text> {
   require judged.size == found.files.size
 
-  // Rule 3: no entry is left off the list.
+  // Rule 3: each entry has a line of its own, below its file's name, even if another is the same.
   claim every at, file in found.files {
-    every entry in judged[at].entries { result.has(entry_text(file.layout, entry)) }
+    wording.lists(result, file.layout, entry_bytes(judged[at]))
   }
 
   var lines = List<Text>()
   for at, file in found.files {
+    invariant every done in 0..at {
+      wording.lists(lines, found.files[done].layout, entry_bytes(judged[done]))
+    }
+
+    spec before = lines
     below = file_lines(file, judged[at])
     if below.is_empty() { continue }
     lines.push(file.layout.name)
     lines.append(below)
     lines.push("")
+    prove wording.lists(lines, file.layout, entry_bytes(judged[at])) by {
+      prove lines[before.size] == file.layout.name
+      prove wording.begins_with(lines[before.size + 1..], file.layout, entry_bytes(judged[at]))
+    }
+
+    prove every done in 0..at {
+      wording.lists(lines, found.files[done].layout, entry_bytes(judged[done]))
+    } by {
+      still_lists(before, lines, found.files[done].layout, entry_bytes(judged[done]))
+    }
   }
 
+  spec sections = lines
   if lines.is_empty() { lines.push("No record differs from the restored files.\n") }
   lines.push(legend)
+  prove every at, file in found.files {
+    wording.lists(lines, file.layout, entry_bytes(judged[at]))
+  } by {
+    still_lists(sections, lines, file.layout, entry_bytes(judged[at]))
+  }
+
   lines
 }
 
 // What needs work comes first, since a cut file can leave thousands of records to put back.
 fn file_lines(file: CheckedFile, judged: FileJudgment) -> List<Text> {
-  claim every entry in judged.entries { result.has(entry_text(file.layout, entry)) }
+  claim wording.begins_with(result, file.layout, entry_bytes(judged))
+
+  // Rules 4 and 8: the rest is any fragment, and then just what was judged removed, and what was
+  // lost.
+  spec rest = judged.entries.size + Int(not file.table.fragment.is_empty())
+  claim rest <= result.size
+    and result[rest..].map(text => text.bytes)
+      == judged.removed.map(record => wording.labeled("  REMOVED     ", file.layout, record.bytes))
+        + judged.lost.map(record => wording.labeled("  PUT BACK    ", file.layout, record.bytes))
 
   var lines = judged.entries.map(entry => entry_text(file.layout, entry))
   if not file.table.fragment.is_empty() {
     lines.push(line("UNFINISHED", readable(file.table.fragment)))
   }
 
-  for record in judged.removed {
-    lines.push(line("REMOVED", record_text(file.layout, record)))
-  }
-
-  for record in judged.lost {
-    lines.push(line("PUT BACK", record_text(file.layout, record)))
-  }
-
   lines
+    + judged.removed.map(record => line("REMOVED", record_text(file.layout, record)))
+    + judged.lost.map(record => line("PUT BACK", record_text(file.layout, record)))
+}
+
+pub spec fn entry_bytes(judged: FileJudgment) -> List<List<u8>> {
+  judged.entries.map(entry => entry.record.bytes)
 }
 
 fn entry_text(file: FileLayout, entry: Entry) -> Text {
+  claim wording.asks_for(result.bytes, file, entry.record.bytes)
+
   shown = record_text(file, entry.record)
   if entry.record.flaw is not none { return line("UNREADABLE", shown) }
   if file.is_control() { return line("TOTALS", shown) }

@@ -36,6 +36,13 @@ test "a second payment that's the same as the first is listed" {
     == "dues.dat\n  NEW         member: 2 | paid: 20260106 | amount: 25\n\n"
 }
 
+test "two new payments that are the same get a line each" {
+  members = roll([ann(), bob()])
+  payment = "1|20270108|25\n"
+  expect listed(example(), [members, dues, offices], [members, dues + payment.repeat(2), offices])
+    == "dues.dat\n" + "  NEW         member: 1 | paid: 20270108 | amount: 25\n".repeat(2) + "\n"
+}
+
 test "totals are listed, but not for retyping" {
   expect listed(with_control(), ["a\n", "1\n"], ["a\n", "2\n"])
     == "totals\n  TOTALS      names: 2\n\n"

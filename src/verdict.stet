@@ -2,6 +2,7 @@
 import system { FileTime }
 import ./changes { Entry }
 import ./checks { CheckedFile, CheckedSet }
+import ./format
 import ./records { Record }
 
 // How the files came to be as they are.
@@ -83,7 +84,7 @@ pub fn judge(good: CheckedSet, found: CheckedSet, times: [Times], ending: Ending
       or found.files.any(file => file.table.records.is_empty() and not file.layout.may_be_emptied)
   }
 
-  // Rule 3: each record that isn't in the good copy's file is among that file's entries.
+  // Rule 3: a file's entries are the records in its bytes that the good copy lacks, once each.
   claim result.files.size == found.files.size
   claim every at in 0..found.files.size {
     has_every_difference(good.files[at], found.files[at], result.files[at])
@@ -207,10 +208,19 @@ spec fn missing_end(good: CheckedFile, found: CheckedFile) -> [Record] {
 }
 
 spec fn has_every_difference(good: CheckedFile, found: CheckedFile, judged: FileJudgment) -> Bool {
-  every record in found.table.records {
-    good.table.records.any(old_one => old_one.bytes == record.bytes)
-      or judged.entries.any(entry => entry.record == record)
-  }
+  judged.entries.map(entry => entry.record.bytes) == differences(good, found)
+    and every record in found.table.records {
+      good.table.records.any(old_one => old_one.bytes == record.bytes)
+        or judged.entries.any(entry => entry.record == record)
+    }
+}
+
+// The complete records in one file's bytes that aren't in the good copy's, extra copies included.
+pub spec fn differences(good: CheckedFile, found: CheckedFile) -> List<List<u8>> {
+  format.extra(
+    format.records_in(good.layout, good.contents else []),
+    format.records_in(found.layout, found.contents else []),
+  )
 }
 
 fn verdict_of(

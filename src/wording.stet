@@ -3,6 +3,33 @@
 import ./format
 import ./layout { FileLayout }
 
+// Whether the list has the file's name, and right below it a line for each of these records in
+// turn.
+pub spec fn lists(lines: [Text], file: FileLayout, records: [List<u8>]) -> Bool {
+  records.is_empty() or any start, name in lines {
+    name == file.name and begins_with(lines[start + 1..], file, records)
+  }
+}
+
+pub spec fn begins_with(lines: [Text], file: FileLayout, records: [List<u8>]) -> Bool {
+  records.size <= lines.size
+    and every at, record in records { asks_for(lines[at].bytes, file, record) }
+}
+
+// Whether the line shows the record as one to type in. Only totals are shown as needing no work,
+// and a change may be followed by what it was changed from.
+pub spec fn asks_for(line: [u8], file: FileLayout, record: [u8]) -> Bool {
+  line == labeled("  NEW         ", file, record)
+    or line == labeled("  UNREADABLE  ", file, record)
+    or line.starts_with(labeled("  CHANGED     ", file, record) + ['\n'])
+    or (line == labeled("  TOTALS      ", file, record)
+      and file.fields.any(field => field.counts is not none))
+}
+
+pub spec fn labeled(label: [u8], file: FileLayout, record: [u8]) -> List<u8> {
+  label + record_shown(file, record)
+}
+
 // A record as the secretary reads it: each field's name and value, or its bytes if it has no
 // fields.
 pub spec fn record_shown(file: FileLayout, record: [u8]) -> [u8] {
