@@ -1,17 +1,43 @@
 // Sets of files on disk. The store keeps each in a numbered folder, which appears whole or not at
 // all, and whose files never change.
 import io
-import ./checks { CheckedSet, Contents }
+import ./checks { CheckedFile, CheckedSet, Contents }
 import ./layout { Layout }
 
+pub fn file_in(folder: Path, name: Str) -> Path { "{folder}/{name}" }
+
 pub fn read_if_there(path: Path) -> List<u8>? {
+  claim if succeeds {
+    if result is some(bytes) {
+      any io.read(from, _) returned found { from == path and found == bytes }
+    } else {
+      io.read(path) failed io.Error { reason: :missing, .. }
+    }
+  }
+
   io.read(path) catch io.Error { reason: :missing, .. } { return none }
 }
 
 pub fn read_set(folder: Path, layout: Layout) -> Contents {
+  claim if succeeds {
+    result.size == layout.files.size
+      and every at, file in layout.files { was_read(file_in(folder, file.name), result[at]) }
+  }
+
   var contents = Contents()
-  for file in layout.files { contents.push(read_if_there("{folder}/{file.name}")) }
+  for at, file in layout.files {
+    invariant contents.size == at and every done in 0..at {
+      was_read(file_in(folder, layout.files[done].name), contents[done])
+    }
+
+    contents.push(read_if_there(file_in(folder, file.name)))
+  }
+
   contents
+}
+
+pub spec fn was_read(path: Path, contents: List<u8>?) -> Bool {
+  any read_if_there(from) returned found { from == path and found == contents }
 }
 
 pub fn numbered(parent: Path, number: Int) -> Path { "{parent}/{number.zero_pad(6)}" }
@@ -57,22 +83,60 @@ pub fn publish(parent: Path, set: CheckedSet, notes: [(Str, Str)]) -> Int {
     last io.rename_new(_, path, _) returned _ and path == numbered(parent, result)
   }
 
+  // Rules 2 and 3: before the folder appears, each file and each note has been saved in it whole.
+  claim before io.rename_new(draft, _, _) {
+    every file in set.files { is_saved(files_in(draft), file) }
+      and every note in notes { was_saved(file_in(draft, note.0), note.1) }
+  }
+
+  claim before io.remove_tree(_, _) { save_verified never called }
+  claim never uses files except [
+    files.read,
+    io.make_private_folders,
+    io.remove_tree,
+    save_verified,
+    io.rename_new,
+  ]
+
   draft: Path = "{parent}/draft"
   io.make_private_folders(parent)
   io.remove_tree(draft)
   io.make_private_folders(files_in(draft))
-  for file in set.files {
-    if file.contents is some(bytes) { save_verified("{files_in(draft)}/{file.layout.name}", bytes) }
+  for at, file in set.files {
+    invariant every done in 0..at { is_saved(files_in(draft), set.files[done]) }
+
+    if file.contents is some(bytes) {
+      save_verified(file_in(files_in(draft), file.layout.name), bytes)
+    }
   }
 
-  for (name, text) in notes { save_verified("{draft}/{name}", text) }
+  for at, (name, text) in notes {
+    invariant every file in set.files { is_saved(files_in(draft), file) }
+    invariant every done in 0..at { was_saved(file_in(draft, notes[done].0), notes[done].1) }
+
+    save_verified(file_in(draft, name), text)
+  }
 
   number = (numbers(parent).last() else 0).checked_add(1) else fail io.error(parent, :too_large)
   io.rename_new(draft, numbered(parent, number))
   number
 }
 
+spec fn is_saved(folder: Path, file: CheckedFile) -> Bool {
+  if file.contents is some(bytes) { was_saved(file_in(folder, file.layout.name), bytes) }
+}
+
+spec fn was_saved(path: Path, bytes: [u8]) -> Bool {
+  any save_verified(to, saved) returned _ { to == path and saved == bytes }
+}
+
 fn save_verified(path: Path, bytes: [u8]) {
+  claim before io.save(to, saved, durable) { to == path and saved == bytes and durable }
+  claim before io.read(_, _) { io.save returned _ }
+  claim if succeeds {
+    any io.read(from, _) returned found { from == path and found == bytes }
+  }
+
   io.save(path, bytes)
   if io.read(path) != bytes { fail io.error(path, :changed) }
 }

@@ -11,6 +11,7 @@ import ./report
 import ./retyping
 import ./session
 import ./verdict { Ending, Times }
+import ./wording
 
 // An account is what to tell the secretary.
 pub type Outcome = nothing_to_do | kept(account: Text) | restored(account: Text, incident: Int)
@@ -44,6 +45,20 @@ fn settle(office: Office, ending: Ending) -> Outcome {
     incidents.set_aside returned number or incidents.covers(number: number) returned true
   }
 
+  // Rule 3: what's set aside is what was just read from the data folder. Its list has each complete
+  // record in those bytes that the good copy lacks.
+  claim before incidents.set_aside(store, found, _, lines) {
+    store == office.store
+      and last Office.inspect returned inspected
+      and identical(inspected, found)
+      and last copies.load returned good
+      and lists_differences(lines, good, found)
+  }
+
+  claim before incidents.restore(_, _, good) {
+    last copies.load returned loaded and identical(loaded, good)
+  }
+
   good = copies.load(office.store, office.layout)
   found = office.inspect()
 
@@ -61,6 +76,12 @@ fn settle(office: Office, ending: Ending) -> Outcome {
   outcome
 }
 
+spec fn lists_differences(lines: [Text], good: CheckedSet, found: CheckedSet) -> Bool {
+  good.files.size == found.files.size and every at, file in found.files {
+    wording.lists(lines, file.layout, verdict.differences(good.files[at], file))
+  }
+}
+
 fn keep_or_restore(office: Office, good: CheckedSet, found: CheckedSet, ending: Ending) -> Outcome {
   proved require good.passes()
 
@@ -74,8 +95,7 @@ fn keep_or_restore(office: Office, good: CheckedSet, found: CheckedSet, ending: 
 
   date = zone.format("%-d %B %Y, %H:%M UTC", Clock.now())
   lines = retyping.list(found, judgment.files)
-  list = "Retyping list of {date}\n\n{account}\n{lines.join("\n")}"
-  number = incidents.set_aside(office.store, found, list)
+  number = incidents.set_aside(office.store, found, "Retyping list of {date}\n\n{account}\n", lines)
   incidents.restore(office, number, good)
   :restored(account, number)
 }

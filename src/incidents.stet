@@ -7,26 +7,45 @@ import ./checks { CheckedSet }
 import ./folders
 import ./office { Office }
 
-fn folder(store: Path, number: Int) -> Path { folders.numbered("{store}/incidents", number) }
+const list_name = "retype.txt"
 
-pub fn list_path(store: Path, number: Int) -> Path { "{folder(store, number)}/retype.txt" }
+fn incidents_in(store: Path) -> Path { "{store}/incidents" }
+
+fn folder(store: Path, number: Int) -> Path { folders.numbered(incidents_in(store), number) }
+
+pub fn list_path(store: Path, number: Int) -> Path {
+  folders.file_in(folder(store, number), list_name)
+}
 
 // Returns the incident's number.
-pub fn set_aside(store: Path, found: CheckedSet, list: Str) -> Int {
-  folders.publish("{store}/incidents", found, [("retype.txt", list), ("restoring", "")])
+pub fn set_aside(store: Path, found: CheckedSet, heading: Str, lines: [Text]) -> Int {
+  // Rule 3: the list on the disk has the heading and every line.
+  claim if succeeds {
+    any folders.publish(parent, set, notes) returned number {
+      parent == incidents_in(store)
+        and number == result
+        and identical(set, found)
+        and any note in notes {
+          note.0 == list_name and note.1.bytes == heading.bytes + lines.join("\n")
+        }
+    }
+  }
+
+  list = heading + lines.join("\n")
+  folders.publish(incidents_in(store), found, [(list_name, list), ("restoring", "")])
 }
 
 // Returns the incidents whose restores haven't finished, oldest first.
 pub fn unfinished(store: Path) -> List<Int> { holding(store, "restoring") }
 
-pub fn not_yet_retyped(store: Path) -> List<Int> { holding(store, "retype.txt") }
+pub fn not_yet_retyped(store: Path) -> List<Int> { holding(store, list_name) }
 
 pub fn mark_retyped(store: Path, number: Int) {
   io.rename(list_path(store, number), "{folder(store, number)}/retyped.txt")
 }
 
 fn holding(store: Path, name: Str) -> List<Int> {
-  folders.numbers("{store}/incidents")
+  folders.numbers(incidents_in(store))
     .filter(number => { io.exists("{folder(store, number)}/{name}") })
 }
 
@@ -63,6 +82,17 @@ pub fn restore(office: Office, number: Int, good: CheckedSet) {
         and aside == seen.bytes)
   }
 
+  // What it leaves is the good copy, which the list was made against: every file, and nothing else.
+  claim before file_changes.Snapshot.replace_if_unchanged(_, path, bytes) {
+    any file in good.files {
+      path == folders.file_in(office.data, file.layout.name) and file.contents == bytes
+    }
+  }
+
+  claim if succeeds {
+    every file in good.files { was_replaced(folders.file_in(office.data, file.layout.name)) }
+  }
+
   claim never uses files except [
     files.read,
     io.sync,
@@ -71,13 +101,21 @@ pub fn restore(office: Office, number: Int, good: CheckedSet) {
   ]
 
   // Whoever set the files aside may have been killed before doing this.
-  io.sync("{office.store}/incidents")
+  io.sync(incidents_in(office.store))
 
-  for file in good.files {
-    path: Path = "{office.data}/{file.layout.name}"
+  for at, file in good.files {
+    invariant every done in 0..at {
+      was_replaced(folders.file_in(office.data, good.files[done].layout.name))
+    }
+
+    path = folders.file_in(office.data, file.layout.name)
     seen = file_changes.snapshot(path)
     aside = read_aside(office.store, number, file.layout.name)
     if seen.bytes != aside and seen.bytes != file.contents { fail io.error(path, :changed) }
     seen.replace_if_unchanged(path, file.contents else panic("a good copy has every file"))
   }
+}
+
+spec fn was_replaced(path: Path) -> Bool {
+  any file_changes.Snapshot.replace_if_unchanged(_, to, _) returned _ { to == path }
 }

@@ -162,6 +162,36 @@ test "recover sets a cut set aside, lists its news and restores" with scenarios 
   })
 }
 
+type Payment = first | second | again | flawed
+type Payments = List<Payment> where it.size <= 6
+
+table payment_line(payment: Payment) -> Str {
+  :first  => "1|20260105|25"
+  :second => "2|20260106|25"
+  :again  => "2|20270108|25"
+  :flawed => "2|soon|25"
+}
+
+test "the list on the disk has each extra payment, as often as it's extra" (payments: Payments)
+    with scenarios {
+  with_good_copy(() => {
+    write_file(
+      "data/dues.dat",
+      payments.map(payment => "{payment_line(payment)}\n").join("") + "1|2",
+    )
+    expect muster("recover").exit_code == 1
+    lines = (list(1) else "").lines()
+    for payment in Payment.all {
+      fields = payment_line(payment).split('|').list()
+      shown = "member: {fields[0]} | paid: {fields[1]} | amount: {fields[2]}"
+      label = if payment is :flawed { "UNREADABLE" } else { "NEW       " }
+      gain = payments.count(other => other == payment) - Int(payment is :first | :second)
+      expect lines.count(line => line == "  {label}  {shown}") == max(gain, 0)
+      expect lines.count(line => line.ends_with(shown)) == gain.abs()
+    }
+  })
+}
+
 test "a missing file is restored" with scenarios {
   with_good_copy(() => {
     remove_file("data/dues.dat")

@@ -30,6 +30,14 @@ pub fn open(data: Path, store: Path) -> Office {
 
 // Reads and checks the old program's files.
 pub fn Office.inspect(self) -> CheckedSet {
+  claim if succeeds {
+    any folders.read_set(folder, _) returned contents {
+      folder == @data and result.files.map(file => file.contents) == contents
+    }
+  }
+
+  claim if succeeds { result.files.map(file => file.layout) == @layout.files }
+
   contents = folders.read_set(@data, @layout)
   for file in @layout.files {
     if io.is_open_for_writing("{@data}/{file.name}") == true { fail Busy.writer(file.name) }
