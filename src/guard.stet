@@ -20,6 +20,12 @@ pub data NeedsRecovery {}
 
 // Runs a session, on files that `recover` has just found in order.
 pub fn run_session(office: Office, command: Setting, arguments: [Text]) -> Outcome {
+  // The files are judged after the program has ended, and by how it ended.
+  claim before settle(_, ending) { last program.run returned ended and ended == ending }
+
+  // A session that muster doesn't see the end of is known for one afterward.
+  claim before program.run { session.begin returned _ and session.end never called }
+
   // The launcher has to outlive the program, so Ctrl-C or a closed window doesn't end it.
   sockets.receive_signals([:int, :quit, :term, :hup], signals => {
     session.begin(office)
@@ -34,6 +40,10 @@ pub fn run_session(office: Office, command: Setting, arguments: [Text]) -> Outco
 
 // Deals with whatever has happened since the launcher last finished.
 pub fn recover(office: Office) -> Outcome {
+  // Nobody saw how the files came to be as they are, so no exit code or later file vouches for
+  // them.
+  claim before settle(_, ending) { ending is :outside | :unseen }
+
   settle(office, if session.unsettled(office.store) is none { :outside } else { :unseen })
 }
 
@@ -57,6 +67,39 @@ fn settle(office: Office, ending: Ending) -> Outcome {
 
   claim before incidents.restore(_, _, good) {
     last copies.load returned loaded and identical(loaded, good)
+  }
+
+  // Rules 4 and 7: the good copy changes only to a set that has just been judged fit to keep.
+  claim before copies.keep(_, set) {
+    last verdict.judge(_, found, _, _) returned judgment
+      and identical(found, set)
+      and judgment.verdict.is_kept
+  }
+
+  claim before verdict.judge(good, found, _, judged_as) {
+    (judged_as == ending or judged_as is :during_restore)
+      and last copies.load returned loaded
+      and identical(loaded, good)
+      and last Office.inspect returned inspected
+      and identical(inspected, found)
+  }
+
+  // Rule 5: and the judgment is carried out, unless a failure is reported.
+  claim if succeeds {
+    after verdict.judge(good, found, _, _) returned judgment {
+      if judgment.verdict.is_kept {
+        result is :kept(_) and (found.has_same_bytes(good) or copies.keep returned _)
+      } else {
+        result is :restored(_, _) and incidents.restore returned _
+      }
+    }
+  }
+
+  // Rule 6: otherwise the files already match the good copy, or a restore was finished.
+  claim if succeeds and result is :nothing_to_do {
+    last copies.load returned good
+      and last Office.inspect returned found
+      and found.has_same_bytes(good)
   }
 
   good = copies.load(office.store, office.layout)

@@ -1,5 +1,6 @@
 // muster --data FOLDER --store FOLDER COMMAND
 import cli
+import exec
 import io
 import system { Setting }
 import ./checks { CheckedSet }
@@ -10,6 +11,7 @@ import ./layout
 import ./office { Office }
 import ./program
 import ./report
+import ./session
 
 // Guards the files of an old program that saves them carelessly.
 data Options {
@@ -33,6 +35,30 @@ const all_well: u8 = 0
 const not_whole: u8 = 1
 const wrong_setup: u8 = 2
 const unfinished: u8 = 3
+
+// Rule 6: the old program starts only once a recovery has found its files in order.
+claim before program.run {
+  last guard.recover returned outcome and outcome is :nothing_to_do | :kept(_)
+}
+
+// Rules 1 to 3 hold for any new command too, since these are the only ways to change a file.
+claim never uses files except [
+  files.read,
+  io.lock,
+  io.sync,
+  copies.keep,
+  incidents.set_aside,
+  incidents.restore,
+  incidents.finish_all,
+  incidents.mark_retyped,
+  Office.write_afresh,
+  session.begin,
+  session.end,
+  exec.start,  // This is the old program, which does as it likes.
+]
+
+claim never uses incidents.restore except [guard.settle]
+claim never uses copies.keep except [guard.settle, guard.adopt]
 
 fn main() -> u8 {
   options = cli.read<Options>("muster") catch e { return cli.report(e) }

@@ -314,6 +314,24 @@ test "the program isn't started on what a dead session left" with scenarios {
   })
 }
 
+test "the program isn't started without a verified copy that fits the layout" with scenarios {
+  with_good_copy(() => {
+    plan_save(next_set())
+    is_layout_changed = each(false, true)
+    if is_layout_changed {
+      write_file("store/layout.json", layout_json.replace("\"amount\" }", "\"date\" }"))
+    } else {
+      remove_file("store/copies/000001/SHA256SUMS")
+    }
+
+    result = muster("run members")
+    expect result.exit_code == 2 and set_in("data") == original()
+    expect result.stderr.contains(
+      if is_layout_changed { "doesn't fit" } else { "has been altered" }
+    )
+  })
+}
+
 test "a second launcher leaves a running session alone" with scenarios {
   with_good_copy(() => {
     plan_save(next_set())
