@@ -28,6 +28,18 @@ test "a file has to be declared sensibly" {
     == "b: its key names y, which isn't a field"
 }
 
+test "a key or a separator that the checks couldn't rely on is refused" {
+  keyed = `"name":"b","format":"separated","key":["x"],"fields":[`
+  expect refusal(keyed + `{"name":"x","optional":true}]`)
+    == "b: x is in the key, so it can't be optional"
+  expect refusal(keyed + `{"name":"x","kind":"number","counts":"a"}]`)
+    == "b: it counts other files, so it has one record and no key"
+  for separator in ["", "||", `\n`, `\r`] {
+    expect refusal(keyed + `{"name":"x"}],"separator":"` + separator + `"`)
+      .contains("must be one character")
+  }
+}
+
 test "a misspelled setting is refused, since it would turn a check off" {
   expect field_refusal(`{"name":"x","refer_to":"a"}`).contains("refer_to")
 }
