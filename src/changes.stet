@@ -200,14 +200,9 @@ fn point_reached(good: [Record], found: [Record], is_new: [Bool]) -> Size {
   last = is_new[..readable].find_last_where(differs => not differs) else return 0
   var repeats = found[..last + 1].count(record => record.bytes == found[last].bytes)
   for at, record in good {
-    invariant repeats > 0
-    invariant repeats
-      == copies(found[..last + 1], found[last].bytes) - copies(good[..at], found[last].bytes)
-
     if record.bytes == found[last].bytes {
       repeats -= 1
       if repeats == 0 {
-        prove last_unchanged(good, found, readable) == last
         proof place_is(
           good,
           found[last].bytes,

@@ -216,12 +216,6 @@ fn counts_of(layout: Layout, tables: [Table], counted: Size) -> List<Count> {
   }
 
   for stated_in, file in layout.files {
-    invariant every done in 0..stated_in {
-      every column in 0..layout.files[done].fields.size {
-        has_count(layout.files[done], tables[done], column, layout.files[counted].name, counts)
-      }
-    }
-
     for at, field in file.fields {
       invariant every done in 0..stated_in {
         every column in 0..layout.files[done].fields.size {
@@ -274,8 +268,6 @@ fn record_faults(found: [Record]) -> List<Fault> {
 
   var faults = List<Fault>(), keys = Set<List<u8>>()
   for at, record in found {
-    invariant faults.is_empty()
-      == (found[..at].all(done => done.flaw is none) and has_unique_keys(found[..at]))
     invariant if faults.is_empty() {
       every key: List<u8> { keys.has(key) == found[..at].any(done => done.key == key) }
     }

@@ -100,13 +100,4 @@ proof fn is_in_missing_end(good: [Record], found: [Record], cut_off: [Record], m
   changes.last_passed_is_found(good, found)
   changes.missing_has(good, found, 0, passed)
   changes.missing_has(good, found, passed, good.size)
-  if cut_off.find_where(record => record.key == member.key) is some(place) {
-    prove (found + cut_off)[found.size + place].key == member.key
-    prove every earlier, record in found { (found + cut_off)[earlier] == record }
-    prove every at in 0..passed { good[at] != member }
-  }
-
-  prove every at, record in good {
-    if record == member { changes.is_missing(good, found, at) }
-  }
 }

@@ -25,13 +25,7 @@ pub fn read_set(folder: Path, layout: Layout) -> Contents {
   }
 
   var contents = Contents()
-  for at, file in layout.files {
-    invariant contents.size == at and every done in 0..at {
-      was_read(file_in(folder, layout.files[done].name), contents[done])
-    }
-
-    contents.push(read_if_there(file_in(folder, file.name)))
-  }
+  for file in layout.files { contents.push(read_if_there(file_in(folder, file.name))) }
 
   contents
 }
@@ -111,7 +105,6 @@ pub fn publish(parent: Path, set: CheckedSet, notes: [(Str, Str)]) -> Int {
   }
 
   for at, (name, text) in notes {
-    invariant every file in set.files { is_saved(files_in(draft), file) }
     invariant every done in 0..at { was_saved(file_in(draft, notes[done].0), notes[done].1) }
 
     save_verified(file_in(draft, name), text)

@@ -103,11 +103,7 @@ pub fn restore(office: Office, number: Int, good: CheckedSet) {
   // Whoever set the files aside may have been killed before doing this.
   io.sync(incidents_in(office.store))
 
-  for at, file in good.files {
-    invariant every done in 0..at {
-      was_replaced(folders.file_in(office.data, good.files[done].layout.name))
-    }
-
+  for file in good.files {
     path = folders.file_in(office.data, file.layout.name)
     seen = file_changes.snapshot(path)
     aside = read_aside(office.store, number, file.layout.name)

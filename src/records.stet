@@ -103,6 +103,8 @@ pub fn values(file: FileLayout, bytes: [u8]) -> List<List<u8>>? {
   var cut = List<List<u8>>(), at = 0
   for column, field in file.fields {
     invariant at == format.width_of(file.fields[..column]) and cut.size == column
+
+    // The fields so far have been cut at their places. The proof is slow without this.
     invariant every done, value in cut { value == format.value_at(file, bytes, done) }
 
     cut.push(copy bytes[at..at + field.fixed_width()].trim())

@@ -42,10 +42,6 @@ pub fn list(found: CheckedSet, judged: [FileJudgment]) -> List<Text> {
     lines.push(file.layout.name)
     lines.append(below)
     lines.push("")
-    prove wording.lists(lines, file.layout, entry_bytes(judged[at])) by {
-      prove lines[before.size] == file.layout.name
-      prove wording.begins_with(lines[before.size + 1..], file.layout, entry_bytes(judged[at]))
-    }
 
     prove every done in 0..at {
       wording.lists(lines, found.files[done].layout, entry_bytes(judged[done]))
@@ -54,15 +50,8 @@ pub fn list(found: CheckedSet, judged: [FileJudgment]) -> List<Text> {
     }
   }
 
-  spec sections = lines
   if lines.is_empty() { lines.push("No record differs from the restored files.\n") }
   lines.push(legend)
-  prove every at, file in found.files {
-    wording.lists(lines, file.layout, entry_bytes(judged[at]))
-  } by {
-    still_lists(sections, lines, file.layout, entry_bytes(judged[at]))
-  }
-
   lines
 }
 

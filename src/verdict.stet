@@ -98,6 +98,9 @@ pub fn judge(good: CheckedSet, found: CheckedSet, times: [Times], ending: Ending
     ending
   }
 
+  prove every last in 0..begun { is_reached(good, found, times, last) }
+  prove (begun == times.size) == reached_every_file(good, found, times)
+
   var files = List<FileJudgment>(), last_cut: Size? = none
   for at, file in found.files {
     invariant if last_cut is none and begun == times.size {
@@ -116,9 +119,6 @@ pub fn judge(good: CheckedSet, found: CheckedSet, times: [Times], ending: Ending
     }
 
     invariant files.size == at
-    invariant every done in 0..at {
-      has_every_difference(good.files[done], found.files[done], files[done])
-    }
 
     invariant every done in 0..at {
       is_end_lost(good.files[done], found.files[done], files[done])
@@ -208,6 +208,8 @@ spec fn missing_end(good: CheckedFile, found: CheckedFile) -> [Record] {
 }
 
 spec fn has_every_difference(good: CheckedFile, found: CheckedFile, judged: FileJudgment) -> Bool {
+  opaque
+
   judged.entries.map(entry => entry.record.bytes) == differences(good, found)
     and every record in found.table.records {
       good.table.records.any(old_one => old_one.bytes == record.bytes)
@@ -239,6 +241,22 @@ fn verdict_of(
 // Whether the files bear out exit code 0, which a script or an emulator gives whatever happened
 // inside it. They do if nothing was saved, or if the save began every file and left a set to keep.
 fn is_borne_out(good: CheckedSet, found: CheckedSet, times: [Times], begun: Size) -> Bool {
+  claim if result and not found.has_same_bytes(good) {
+    every at, file in found.files {
+      not is_visibly_cut(file, begun)
+        and (good.files[at].table.records.is_empty() or is_end_sure(file, begun, true))
+    }
+  }
+
+  claim if found.passes() and begun == times.size {
+    result
+      or found.files.any(file => file.table.records.is_empty() and not file.layout.may_be_emptied)
+  }
+
+  claim if result {
+    found.passes() and (found.has_same_bytes(good) or begun == times.size)
+  }
+
   if not found.passes() { return false }
   if found.has_same_bytes(good) and times.all(time => time.after == time.before) { return true }
 

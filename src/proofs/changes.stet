@@ -54,13 +54,8 @@ pub proof fn start_is_not_missing(good: [Record], added: [Record], found: [Recor
 
   last_passed_is_found(good, found)
   passed = records_passed(good, found)
-  if found.size < passed {
-    prove found == good[..passed - 1][..found.size]
-    prove copies(found, good[passed - 1].bytes)
-      <= copies(good[..passed - 1], good[passed - 1].bytes)
-  }
+  if found.size < passed { prove found == good[..passed - 1][..found.size] }
 
-  prove passed <= found.size
   prove found[..at + 1] == good[..at + 1]
   prove copies(good[..at + 1], good[at].bytes) <= copies(found, good[at].bytes)
 }
@@ -71,13 +66,4 @@ proof fn extra_grows(good: [Record], found: [Record], at: Int) {
   claim format.extra(bytes_of(good), bytes_of(found)[..at + 1])
     == format.extra(bytes_of(good), bytes_of(found)[..at])
       + if is_extra(good, found, at) { [found[at].bytes] } else { [] }
-
-  prove bytes_of(found)[..at + 1] == bytes_of(found[..at + 1])
-
-  counts_agree(good, found[at].bytes)
-  counts_agree(found[..at + 1], found[at].bytes)
-}
-
-proof fn counts_agree(records: [Record], bytes: List<u8>) {
-  claim bytes_of(records).count(other => other == bytes) == copies(records, bytes)
 }

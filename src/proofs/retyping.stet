@@ -6,10 +6,4 @@ proof fn still_lists(lines: [Text], longer: [Text], file: FileLayout, records: [
   require lines.is_prefix_of(longer) and wording.lists(lines, file, records)
 
   claim wording.lists(longer, file, records)
-
-  prove every start in 0..lines.size {
-    if wording.begins_with(lines[start + 1..], file, records) {
-      longer[start] == lines[start] and wording.begins_with(longer[start + 1..], file, records)
-    }
-  }
 }
