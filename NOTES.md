@@ -33,6 +33,7 @@
 7. A save that is seen not to have reached every file never changes the good copy, whatever the exit
    code.
 8. A retyping list never tells the secretary to remove a record on the strength of the exit code alone.
+9. Pruning never removes the latest good copy, or the nine before it.
 
 ## Other rules
 

@@ -75,38 +75,90 @@ tail. [NOTES.md](NOTES.md) says what muster does without one.
 
 - If the last file has no count, a save that's cut between two of its records, fails no check and
   exits with 0 looks just like a removal. Muster keeps that set, and names the records as removed.
+- If the program moves a changed record later in its file, as in a roll that's sorted by name, and the
+  save is cut before it, that looks just like a removal too. Muster names the record as removed, and
+  keeps the set if nothing else shows the cut. [NOTES.md](NOTES.md) has this as an open question.
 - Every save has to rewrite every file, in the layout's order. A layout in the wrong order makes
   finished saves look cut short. Changes made by hand are for `adopt`.
 
 ## What's proved, and what's tested
 
-Proved, for every input:
+The rules are in [NOTES.md](NOTES.md). The proofs start from the bytes that were read, and stop at the
+calls that save, rename and remove files. What the disk then does is only tested.
 
-- A set in which the checks found a fault is never saved as the good copy, or restored from. A file
-  without one is there, ends with a complete record, has no record that was found flawed, and agrees
-  with each count that was found for it.
+### Proved, for every input
+
+**The checks**
+
+- A file is read as just the complete records in its bytes, with the fields and keys that its layout
+  gives them. [src/format.stet](src/format.stet) says what that means.
+- A set passes exactly when every file is there and ends with a complete record, no record was found
+  flawed, no two in a file have the same key, every reference is blank or the key of a record, and
+  every declared count is right. A record of the wrong shape, or with a required field blank, is always
+  found flawed. Whether a value is a valid number, amount, date or text is only tested.
+- A set that doesn't pass is never saved as the good copy, or restored from.
+
+**Nobody drops off the roll**
+
+- Say that a save meant to write a record that has a key and is in the good copy, and was cut before
+  it. Then the set isn't kept, and the record is judged lost, and not removed. That covers a save that
+  stopped in the file, and one that lost the file's end to a power cut or a full disk that was noticed.
+  [src/cut_saves.stet](src/cut_saves.stet) has the conditions:
+  - The save writes no record after an unchanged one that used to follow it.
+  - Each count that the save wrote includes what was cut off.
+  - If it stopped there, the next file is untouched or older. In the last file, there's a count, or
+    the exit code isn't 0.
+- With or without keys, a save that only adds records at a file's end leaves no gap, wherever it's cut.
+- Each missing record is in a gap, before the file's last unchanged record, or in its tail. Gaps are
+  judged removed. Whether or not the set is kept, a tail is judged removed only if a count from this
+  save agrees with the file, or muster saw the program end and this save had reached a later file at a
+  later time, or the exit code was 0 and the set is kept.
+
+**Keeping and pruning**
+
+- Except by `adopt`, a set becomes the good copy only once it has been judged fit to keep. A changed set
+  that's judged fit is saved, and one that isn't is replaced by the good copy, unless a step fails.
+- A changed set is judged fit only if its save was judged finished, with no record judged lost. A set
+  that passes its checks after such a save is always judged fit, except during a restore.
+- Whatever the exit code, a changed set is judged fit only if each file has new bytes or a new time,
+  and none is older than the one before it. With exit code 0, such a set is always judged fit if it
+  passes its checks, and has no empty file but those with `may_be_emptied`.
+- A new copy is numbered above all that are found, and the highest is the one that's loaded. Pruning
+  begins only once the new copy is in place, and never removes it or the nine before it.
+- The old program is started only after a recovery that kept its files, or found them equal to the
+  good copy.
+
+**Restoring and listing**
+
 - A restore begins only after the files have been set aside, or matched with an earlier incident. It
-  changes a file's contents only if they equal what it has just read back from that incident. That
-  comparison is made on every restore.
-- Judging a set makes an entry of each record that was read and that the good copy lacks, and the
-  list that's made from a judgment has a line for each entry. Comparing a file's records gives an
-  entry for each extra copy of a record too, and for nothing else.
-- A changed set is kept only if its save was judged finished, with no record judged lost. A set
-  that passes its checks after such a save is always judged fit to keep, except during a restore.
-- Whatever the exit code, a changed set is judged fit to keep only if each file has new bytes or a new
-  time, and none is older than the one before it. With exit code 0, such a set is always judged fit
-  if it passes its checks, and has no empty file but those with `may_be_emptied`.
-- In a set that isn't kept, records that were found gone from a file's end are judged removed only if
-  a count agrees with the file, or a later file has a later time.
+  writes every file of the good copy, and nothing else.
+- An incident's list has a line of its own for each complete record that the good copy lacks, and for
+  each extra copy of one that it has. The line is below the file's name, and shows every field.
+  [src/wording.stet](src/wording.stet) has the text. The REMOVED and PUT BACK lines that are made for
+  a file are just the records that were judged removed and lost. That those reach the list is only
+  tested.
+- That list and the damaged files are saved before the incident's folder appears.
+- Only the functions listed in [src/main.stet](src/main.stet) change a file.
 
-Only tested:
+### Checked on every call
 
-- Reading records, finding flaws and counts, checking keys and references, and verifying checksums.
-- Telling removals from missing tails and finding where a save stopped, with a save cut at every byte.
+That these checks are made is proved. If one fails, muster stops with exit code 3.
+
+- Each file of a copy or an incident, and each list, is read back and compared once it's saved.
+- A restore changes a file's contents only if they equal what it has just read back from the incident.
+
+### Only tested
+
+- Reading the layout, checking a value's kind, and verifying checksums.
 - Reading the files' times and the exit code, and that an exit code 0 that isn't believed gives the
   same judgment and words as an error exit.
-- The wording of the list's lines, and the way from the judgment to the list on the disk.
-- Writing the copies and the incidents.
-- Surviving a kill, a power cut or a failing disk at any point of a session or a restore, in simulation.
+- Finding where a save stopped, with a save cut at every byte, and that a count or a later file does
+  get a removal from a file's end accepted after a crash.
+- Which of NEW, CHANGED and UNREADABLE a line gets, what it says a record was changed from, the line for
+  an unfinished record, and all that muster prints.
+- The names of the store's folders, that old copies do get removed, and matching the files with an
+  earlier incident.
+- Surviving a kill, a power cut or a failing disk at any point of a session, a restore or pruning, in
+  simulation.
 - Locks, signals, background processes and the terminal, with real processes.
 - A roll of 100,000 members and 500,000 payments.
