@@ -123,7 +123,7 @@ calls that save, rename and remove files. What the disk then does is only tested
 - Whatever the exit code, a changed set is judged fit only if each file has new bytes or a new time,
   and none is older than the one before it. With exit code 0, such a set is always judged fit if it
   passes its checks, and has no empty file but those with `may_be_emptied`.
-- A new copy is numbered above all that are found, and the highest is the one that's loaded. Pruning
+- A new copy is numbered above all that are there, and the highest is the one that's loaded. Pruning
   begins only once the new copy is in place, and never removes it or the nine before it.
 - The old program is started only after a recovery that kept its files, or found them equal to the
   good copy.

@@ -47,6 +47,18 @@ pub fn numbers(parent: Path) -> List<Int> {
     }
   }
 
+  // No numbered folder is overlooked, or an old copy could be taken for the latest.
+  claim if succeeds {
+    io.list_names(parent) failed io.Error { reason: :missing, .. }
+      or any io.list_names(listed) returned names {
+        listed == parent and every name in names {
+          if name.to_int() is some(number) and number > 0 and name == number.zero_pad(6) {
+            result.has(number)
+          }
+        }
+      }
+  }
+
   names = io.list_names(parent) catch io.Error { reason: :missing, .. } { return [] }
   names
     .filter_map(name => {
