@@ -10,3 +10,59 @@ ln -s MEMBERS.DAT data/members.dat
 muster 0 adopt
 muster 1 run sh -c ': > members.dat; exit 1'
 cmp "$example/data/members.dat" data/MEMBERS.DAT
+
+# Moves the file $2 in the data folder, so that it's reached in the way $1.
+reach() {
+  case $1 in
+    beside) mv "$2" moved; ln -s moved "$2" ;;
+    below) mkdir sub; mv "$2" sub/moved; ln -s sub/moved "$2" ;;
+    chain) mv "$2" moved; ln -s moved middle; ln -s middle "$2" ;;
+    hard) ln "$2" other ;;
+    folder) mv ../data ../moved; ln -s moved ../data ;;
+    absolute) mv "$2" moved; ln -s "$PWD/moved" "$2" ;;
+    outside) mv "$2" ../moved; ln -s ../moved "$2" ;;
+  esac
+}
+
+# Moves to a new folder, which has a good copy, and then the file $2 reached in the way $1.
+top=$PWD
+set_up_link() {
+  echo "$2: $1"
+  mkdir "$top/$1-$2"
+  cd "$top/$1-$2"
+  set_up
+  muster 0 adopt
+  (cd data && reach "$1" "$2")
+}
+
+expect_files() {
+  for name in members.dat dues.dat offices.dat; do cmp "store/copies/$1/files/$name" "data/$name"; done
+}
+
+echo "however a file is reached, muster either guards it in full or doesn't start the program"
+for file in members.dat dues.dat offices.dat; do
+  for way in beside below chain absolute hard folder; do
+    set_up_link $way $file
+    place=$(realpath data/$file)
+    for damage in ": > $file" "echo 1 >> $file" "rm '$place'"; do
+      muster 1 run sh -c "$damage; exit 1"
+      expect_files 000001
+      [ "$(realpath data/$file)" = "$place" ]
+    done
+
+    # A finished save that muster didn't see end is kept, and written afresh.
+    muster 137 run sh -c '"$0" Dee; kill -s KILL $PPID' "$example/members"
+    wait_until flock -n store true
+    muster 0 recover
+    expect_files 000002
+
+    exec 5>> data/$file
+    muster 3 recover 5>&-
+    expect_text out "another program is writing $file"
+    exec 5>&-
+  done
+
+  set_up_link outside $file
+  muster 3 run touch started
+  [ ! -e data/started ]
+done
