@@ -85,12 +85,12 @@ pub fn restore(office: Office, number: Int, good: CheckedSet) {
   // What it leaves is the good copy, which the list was made against: every file, and nothing else.
   claim before file_changes.Snapshot.replace_if_unchanged(_, path, bytes) {
     any file in good.files {
-      path == folders.file_in(office.data, file.layout.name) and file.contents == bytes
+      path == office.path_of(file.layout.name) and file.contents == bytes
     }
   }
 
   claim if succeeds {
-    every file in good.files { was_replaced(folders.file_in(office.data, file.layout.name)) }
+    every file in good.files { was_replaced(office.path_of(file.layout.name)) }
   }
 
   claim never uses files except [
@@ -104,7 +104,7 @@ pub fn restore(office: Office, number: Int, good: CheckedSet) {
   io.sync(incidents_in(office.store))
 
   for file in good.files {
-    path = folders.file_in(office.data, file.layout.name)
+    path = office.path_of(file.layout.name)
     seen = file_changes.snapshot(path)
     aside = read_aside(office.store, number, file.layout.name)
     if seen.bytes != aside and seen.bytes != file.contents { fail io.error(path, :changed) }

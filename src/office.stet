@@ -1,5 +1,6 @@
 // The old program's folder, and the launcher's store beside it.
 import file_changes
+import file_details
 import io
 import system { FileTime }
 import ./checks { CheckedSet }
@@ -28,6 +29,10 @@ pub fn open(data: Path, store: Path) -> Office {
   Office { data, store, layout: declared, lock }
 }
 
+// Returns the path at which to replace one of the files. It follows a link, as the old program
+// does, and the limits in package.stet keep that inside the data folder.
+pub fn Office.path_of(self, name: Str) -> Path { folders.file_in(@data, name).any_links() }
+
 // Reads and checks the old program's files.
 pub fn Office.inspect(self) -> CheckedSet {
   claim if succeeds {
@@ -40,7 +45,8 @@ pub fn Office.inspect(self) -> CheckedSet {
 
   contents = folders.read_set(@data, @layout)
   for file in @layout.files {
-    if io.is_open_for_writing("{@data}/{file.name}") == true { fail Busy.writer(file.name) }
+    target = file_details.resolve_link(@path_of(file.name))
+    if io.is_open_for_writing(target) == true { fail Busy.writer(file.name) }
   }
 
   checks.check(@layout, contents)
@@ -63,7 +69,7 @@ pub fn Office.write_afresh(self) {
   claim before file_changes.Snapshot.replace_if_unchanged(seen, _, bytes) { seen.bytes == bytes }
 
   for file in @layout.files {
-    path: Path = "{@data}/{file.name}"
+    path = @path_of(file.name)
     seen = file_changes.snapshot(path)
     seen.replace_if_unchanged(path, seen.bytes else fail io.error(path, :missing))
   }
