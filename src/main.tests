@@ -1,5 +1,6 @@
 // These tests run the real main on a simulated machine.
 import file_changes
+import file_details
 import tasks
 import server/scenarios {
   CommandResult, main_host, power_loss, read_file, start_command, wait, remove_file, run_command,
@@ -259,6 +260,29 @@ test "a list is named until it has been retyped" with scenarios {
 // Cy has left, and Dee has joined and paid.
 fn next_set() -> List<Text> {
   [roll([ann(), bob(), dee()]), dues + "4|20270108|25\n", offices]
+}
+
+// Dee is in the second good copy, and then a save is cut in dues.dat.
+fn with_cut_after_second_copy(scene: fn()) {
+  with_good_copy(() => {
+    write_set(next_set())
+    expect muster("adopt").exit_code == 0
+    write_file("data/dues.dat", "1|20260105|25\n1|20270109|40\n1|2")
+    scene()
+  })
+}
+
+test "a restore that's taken up from an older copy lists what that copy lacks" with scenarios {
+  with_cut_after_second_copy(() => {
+    file_details.chmod("/here/data", 0o555)
+    expect muster("recover").exit_code == 3 and list(1) is not none
+    file_details.chmod("/here/data", 0o755)
+
+    // This is what NOTES.md says to do if the last good copy has been altered.
+    io.remove_tree("/here/store/copies/000002")
+    expect muster("recover").exit_code == 1 and set_in("data") == original()
+    expect list(2)?.contains("NEW         number: 000004 | name: Dee") == true
+  })
 }
 
 test "a session's finished save becomes the good copy" with scenarios {
