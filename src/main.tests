@@ -285,6 +285,31 @@ test "a restore that's taken up from an older copy lists what that copy lacks" w
   })
 }
 
+test "wherever a restore stops and whatever changes next, each record is restored or listed"
+    with scenarios {
+  with_cut_after_second_copy(() => {
+    // How the list shows each record that only some of the sets have.
+    var wanted: List<(Text, Text)> = [
+      (dee(), "number: 000004 | name: Dee | joined: 19990131"),
+      ("1|20270109|40", "member: 1 | paid: 20270109 | amount: 40"),
+    ]
+
+    _ = simulate(() => muster("recover"))
+    if each(false, true) { io.remove_tree("/here/store/copies/000002") }
+    if each(false, true) {
+      write_file("data/offices.dat", "Chair|2\n")
+      wanted.push(("Chair|2", "office: Chair | holder: 2"))
+    }
+
+    expect muster("recover").exit_code is 0 | 1
+    lists = [1, 2, 3].filter_map(number => list(number)).join("")
+    for (record, shown) in wanted {
+      expect set_in("data").join("").contains(record)
+        or ["NEW         ", "CHANGED     "].any(label => lists.contains("{label}{shown}"))
+    }
+  })
+}
+
 test "a session's finished save becomes the good copy" with scenarios {
   with_good_copy(() => {
     plan_save(next_set())
