@@ -63,6 +63,6 @@
 - A file may be a symbolic link to another in the data folder, and a restore leaves the link in place.
   One that leads out of the folder is refused. A restore breaks a hard link.
 - If the last good copy has been altered, nothing is restored. `adopt` the files, or remove that
-  copy's folder to fall back on the one before.
+  copy's folder to fall back on the one before. An interrupted restore then gets a second list.
 - `adopt` is refused until an unfinished session or restore has been recovered, if there's a good copy.
 - Only the user who runs muster can read the copies and incidents. Incidents are never removed.

@@ -23,7 +23,7 @@ pub fn keep(store: Path, set: CheckedSet) {
   claim never uses files except [folders.publish, prune]
 
   folder: Path = "{store}/copies"
-  latest = folders.publish(folder, set, [("SHA256SUMS", checksums(set).join("\n") + "\n")])
+  latest = folders.publish(folder, set, [("SHA256SUMS", fingerprint(set))])
   prune(folder, latest)
 }
 
@@ -76,6 +76,9 @@ pub fn load(store: Path, layout: Layout) -> CheckedSet {
   if not set.passes() { fail NoGoodCopy.fails_checks(folder.display()) }
   set
 }
+
+// Tells this set from any other. It's the text of a copy's SHA256SUMS.
+pub fn fingerprint(set: CheckedSet) -> Text { checksums(set).join("\n") + "\n" }
 
 // These are lines that `sha256sum -c` reads.
 fn checksums(set: CheckedSet) -> List<Text> {

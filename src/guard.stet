@@ -57,11 +57,12 @@ fn settle(office: Office, ending: Ending) -> Outcome {
 
   // Rule 3: what's set aside is what was just read from the data folder. Its list has each complete
   // record in those bytes that the good copy lacks.
-  claim before incidents.set_aside(store, found, _, lines) {
+  claim before incidents.set_aside(store, good, found, _, lines) {
     store == office.store
       and last Office.inspect returned inspected
       and identical(inspected, found)
-      and last copies.load returned good
+      and last copies.load returned loaded
+      and identical(loaded, good)
       and lists_differences(lines, good, found)
   }
 
@@ -137,8 +138,9 @@ fn keep_or_restore(office: Office, good: CheckedSet, found: CheckedSet, ending: 
   }
 
   date = zone.format("%-d %B %Y, %H:%M UTC", Clock.now())
+  heading = "Retyping list of {date}\n\n{account}\n"
   lines = retyping.list(found, judgment.files)
-  number = incidents.set_aside(office.store, found, "Retyping list of {date}\n\n{account}\n", lines)
+  number = incidents.set_aside(office.store, good, found, heading, lines)
   incidents.restore(office, number, good)
   :restored(account, number)
 }

@@ -1,13 +1,15 @@
 // Damaged sets, in the store's incidents/. Each has its files, its retyping list, and a mark that's
-// there until the restore has finished. They appear together, so a restore that's interrupted is
-// taken up again by the next run.
+// there until the restore has finished, which says what the list was made against. They appear
+// together, so a restore that's interrupted is taken up again by the next run.
 import file_changes
 import io
 import ./checks { CheckedSet }
+import ./copies
 import ./folders
 import ./office { Office }
 
 const list_name = "retype.txt"
+const mark_name = "restoring"
 
 fn incidents_in(store: Path) -> Path { "{store}/incidents" }
 
@@ -18,7 +20,13 @@ pub fn list_path(store: Path, number: Int) -> Path {
 }
 
 // Returns the incident's number.
-pub fn set_aside(store: Path, found: CheckedSet, heading: Str, lines: [Text]) -> Int {
+pub fn set_aside(
+  store: Path,
+  good: CheckedSet,
+  found: CheckedSet,
+  heading: Str,
+  lines: [Text],
+) -> Int {
   // Rule 3: the list on the disk has the heading and every line.
   claim if succeeds {
     any folders.publish(parent, set, notes) returned number {
@@ -32,11 +40,14 @@ pub fn set_aside(store: Path, found: CheckedSet, heading: Str, lines: [Text]) ->
   }
 
   list = heading + lines.join("\n")
-  folders.publish(incidents_in(store), found, [(list_name, list), ("restoring", "")])
+  folders.publish(incidents_in(store), found, [
+    (list_name, list),
+    (mark_name, copies.fingerprint(good)),
+  ])
 }
 
 // Returns the incidents whose restores haven't finished, oldest first.
-pub fn unfinished(store: Path) -> List<Int> { holding(store, "restoring") }
+pub fn unfinished(store: Path) -> List<Int> { holding(store, mark_name) }
 
 pub fn not_yet_retyped(store: Path) -> List<Int> { holding(store, list_name) }
 
@@ -50,11 +61,16 @@ fn holding(store: Path, name: Str) -> List<Int> {
 }
 
 pub fn finish_all(store: Path) {
-  for number in unfinished(store) { io.remove("{folder(store, number)}/restoring") }
+  for number in unfinished(store) { io.remove("{folder(store, number)}/{mark_name}") }
 }
 
-// Whether a restore may go on from here: each file is either restored, or as it was set aside.
+// Whether a restore may go on from here: the incident's list was made against this good copy, and
+// each file is either restored, or as it was set aside.
 pub fn covers(store: Path, number: Int, good: CheckedSet, found: CheckedSet) -> Bool {
+  if io.read("{folder(store, number)}/{mark_name}") != copies.fingerprint(good).bytes {
+    return false
+  }
+
   for at, file in found.files {
     if file.contents != good.files[at].contents
         and file.contents != read_aside(store, number, file.layout.name) {

@@ -232,7 +232,10 @@ test "whatever fails in a restore, the damaged files are set aside, once" with s
 test "a file that's changed during a restore is set aside too" with scenarios {
   with_good_copy(() => {
     write_set(cut_set())
-    write_file("store/incidents/000001/restoring", "")
+    write_file(
+      "store/incidents/000001/restoring",
+      read_file("store/copies/000001/SHA256SUMS") else "",
+    )
     for at, text in cut_set() { write_file("store/incidents/000001/files/{names[at]}", text) }
 
     // Half restored and then edited, these files pass their checks. They're still a mix.

@@ -32,7 +32,8 @@ fn ending_text(ending: Ending) -> Text? {
     :disk_full => "The disk is full."
     :unseen => "The last session wasn't seen to its end, as after a power cut."
     :outside => "The files were changed outside a session."
-    :during_restore => "The files were changed during a restore, so this list may repeat the last."
+    :during_restore =>
+      "The files or the good copy changed during a restore, so this list may repeat the last."
   }
 }
 

@@ -15,7 +15,7 @@ pub type Ending =
   | disk_full       // A careless program doesn't notice that its writes failed.
   | unseen          // The launcher died with the session, as in a power cut.
   | outside         // There was no session.
-  | during_restore  // The files changed after a restore was interrupted, so they may be a mix.
+  | during_restore  // A restore was interrupted and can't be taken up, so the files may be a mix.
 
 // A file's modification time when the session began, if that's known, and now.
 pub data Times { before: FileTime?, after: FileTime? }
