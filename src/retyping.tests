@@ -43,6 +43,12 @@ test "two new payments that are the same get a line each" {
     == "dues.dat\n" + "  NEW         member: 1 | paid: 20270108 | amount: 25\n".repeat(2) + "\n"
 }
 
+test "a new member who was given another's number isn't a change to that member" {
+  found: [Text] = [roll([ann(), bob(), member(2, "Dee")]), dues, offices]
+  text = listed(example(), [roll([ann(), bob()]), dues, offices], found)
+  expect text.contains("name: Dee") and not text.contains("CHANGED")
+}
+
 test "totals are listed, but not for retyping" {
   expect listed(with_control(), ["a\n", "1\n"], ["a\n", "2\n"])
     == "totals\n  TOTALS      names: 2\n\n"
