@@ -49,6 +49,40 @@ test "a new member who was given another's number isn't a change to that member"
   expect text.contains("name: Dee") and not text.contains("CHANGED")
 }
 
+// Returns the roll once the secretary has typed in each NEW line, and made each CHANGED one.
+fn retyped(restored: [Text], text: Str) -> List<Text> {
+  var members = copy restored
+  for row in text.lines() {
+    [label, "number:", number, "|", "name:", name, ..] = row.words().list() else continue
+    typed = member(number.to_int() else panic("it's a number"), name)
+    if label == "NEW" { members.push(typed) }
+    if label == "CHANGED" {
+      members[members.find_where(other => other.starts_with(number)) else panic("it's there")] =
+        typed
+    }
+  }
+
+  members
+}
+
+test "doing what a list says overwrites nobody who was saved, and repeats no number" {
+  choices = [ann(), bob(), member(2, "Rob"), member(2, "Dee"), cy(), member(3, "Eli")]
+  saved = List.filled_by(each(1..=4), _ => choices[each(0..choices.size)])
+  restored = [ann(), bob()]
+  text = listed(example(), [roll(restored), dues, offices], [roll(saved), dues, offices])
+  members = retyped(restored, text)
+
+  expect members.all(one => members.count(other => other[..6] == one[..6]) == 1)
+  for one in saved {
+    if restored.has(one) or saved.count(other => other[..6] == one[..6]) == 1 {
+      expect members.has(one)
+    } else {
+      // Only the secretary can tell whose number it is.
+      expect not members.has(one) and text.contains("name: {one[6..26].trim()} ")
+    }
+  }
+}
+
 test "totals are listed, but not for retyping" {
   expect listed(with_control(), ["a\n", "1\n"], ["a\n", "2\n"])
     == "totals\n  TOTALS      names: 2\n\n"
