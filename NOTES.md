@@ -51,6 +51,8 @@
   can't be seen. The set is kept, and the crash is reported unless the exit code was 0.
 - Files are judged only when a session ends. If its second save crashes, what its first save added
   is listed only where it's still in the files.
+- If a save gives two records the same key, those that differ from the good copy are listed as CONFLICT,
+  and not as NEW or CHANGED.
 - In a file with no key, a changed record counts as one removed and one new.
 - Spaces around a value are ignored, and so are leading zeros in a number that's a key or a reference.
 - Text that isn't UTF-8 is shown as Latin-1, and what can't be printed as its code, such as `<1b>`.

@@ -154,8 +154,8 @@ That these checks are made is proved. If one fails, muster stops with exit code 
   same judgment and words as an error exit.
 - Finding where a save stopped, with a save cut at every byte, and that a count or a later file does
   get a removal from a file's end accepted after a crash.
-- Which of NEW, CHANGED and UNREADABLE a line gets, what it says a record was changed from, the line for
-  an unfinished record, and all that muster prints.
+- Which of NEW, CHANGED, CONFLICT and UNREADABLE a line gets, what it says a record was changed from,
+  the line for an unfinished record, and all that muster prints.
 - The names of the store's folders, that old copies do get removed, and matching the files with an
   earlier incident.
 - Surviving a kill, a power cut or a failing disk at any point of a session, a restore or pruning, in

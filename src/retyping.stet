@@ -11,6 +11,7 @@ import ./wording
 const legend = """
   NEW         Type this in again.
   CHANGED     Make this change again. The line below it is what the record says now.
+  CONFLICT    The save gave this record's number, or other key, to another too. Check your papers.
   REMOVED     This was removed on purpose, and is back. Remove it again.
   PUT BACK    This was missing, and is back. Leave it, unless you know that you removed it.
   TOTALS      The program works these out by itself.
@@ -67,7 +68,8 @@ fn file_lines(file: CheckedFile, judged: FileJudgment) -> List<Text> {
       == judged.removed.map(record => wording.labeled("  REMOVED     ", file.layout, record.bytes))
         + judged.lost.map(record => wording.labeled("  PUT BACK    ", file.layout, record.bytes))
 
-  var lines = judged.entries.map(entry => entry_text(file.layout, entry))
+  shared_keys = repeated_keys(file.table.records)
+  var lines = judged.entries.map(entry => entry_text(file.layout, entry, shared_keys))
   if not file.table.fragment.is_empty() {
     lines.push(line("UNFINISHED", readable(file.table.fragment)))
   }
@@ -81,12 +83,25 @@ pub spec fn entry_bytes(judged: FileJudgment) -> List<List<u8>> {
   judged.entries.map(entry => entry.record.bytes)
 }
 
-fn entry_text(file: FileLayout, entry: Entry) -> Text {
+fn repeated_keys(found: [Record]) -> Set<List<u8>> {
+  var seen = Set<List<u8>>(), repeated = Set<List<u8>>()
+  for record in found {
+    key = record.key else continue
+    if seen.has(key) { repeated.add(key) } else { seen.add(key) }
+  }
+
+  repeated
+}
+
+fn entry_text(file: FileLayout, entry: Entry, shared_keys: Set<List<u8>>) -> Text {
   claim wording.asks_for(result.bytes, file, entry.record.bytes)
 
   shown = record_text(file, entry.record)
   if entry.record.flaw is not none { return line("UNREADABLE", shown) }
   if file.is_control() { return line("TOTALS", shown) }
+
+  // A key that two records have can't show which of them is new, and which was changed.
+  if entry.record.key is some(key) and shared_keys.has(key) { return line("CONFLICT", shown) }
   was = entry.was else return line("NEW", shown)
   "{line("CHANGED", shown)}\n{line("  from", record_text(file, was))}"
 }

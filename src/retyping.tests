@@ -46,7 +46,7 @@ test "two new payments that are the same get a line each" {
 test "a new member who was given another's number isn't a change to that member" {
   found: [Text] = [roll([ann(), bob(), member(2, "Dee")]), dues, offices]
   text = listed(example(), [roll([ann(), bob()]), dues, offices], found)
-  expect text.contains("name: Dee") and not text.contains("CHANGED")
+  expect text == "members.dat\n  CONFLICT    number: 000002 | name: Dee | joined: 19990131\n\n"
 }
 
 // Returns the roll once the secretary has typed in each NEW line, and made each CHANGED one.

@@ -16,10 +16,11 @@ pub spec fn begins_with(lines: [Text], file: FileLayout, records: [List<u8>]) ->
     and every at, record in records { asks_for(lines[at].bytes, file, record) }
 }
 
-// Whether the line shows the record as one to type in. Only totals are shown as needing no work,
+// Whether the line shows the record as one to act on. Only totals are shown as needing no work,
 // and a change may be followed by what it was changed from.
 pub spec fn asks_for(line: [u8], file: FileLayout, record: [u8]) -> Bool {
   line == labeled("  NEW         ", file, record)
+    or line == labeled("  CONFLICT    ", file, record)
     or line == labeled("  UNREADABLE  ", file, record)
     or line.starts_with(labeled("  CHANGED     ", file, record) + ['\n'])
     or (line == labeled("  TOTALS      ", file, record)
