@@ -61,3 +61,10 @@ expect_text out "another program is writing dues.dat"
 exec 5>&-
 muster 1 recover
 expect_good_copy 000002
+
+echo "a shortcut that logs muster's output, as by bash's \`> >(tee log)\`, still gets its verdict"
+mkfifo pipe
+timeout -s KILL 10 sh -c 'cat pipe > log & exec "$@" > pipe' sh \
+  "$PROGRAM" --data data --store store run sh -c ': > dues.dat' || [ $? = 1 ]
+wait_until grep -q "CUT SHORT" log
+expect_good_copy 000002
