@@ -59,6 +59,8 @@
 - If `run` has to restore first, it stops there, so that the program doesn't clear the message away.
 - A session lasts until everything that the program started has ended. SIGTERM and SIGHUP are passed
   on to it. If muster is killed, so is the program, and any survivors keep other launchers out.
+- Processes that muster already had when the session began, such as a `tee` for its output, are no
+  part of the session.
 - The program starts in the data folder, so a relative path to it starts there too.
 - Muster refuses to go on while another program has one of the files open for writing. One that's
   started without muster in the very instant that a file is replaced can still lose what it writes.

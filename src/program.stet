@@ -23,7 +23,11 @@ pub fn run(office: Office, program: Setting, arguments: [Text], signals: SignalQ
     fail CannotStart { reason: "{program}: what it starts can't be tracked: {cause}" }
   }
 
-  // They all hold the lock too, so the files are left alone even if this launcher is killed.
+  strangers = children()
+    else fail CannotStart { reason: "{program}: what it starts can't be tracked" }
+
+  // The program's processes hold the lock too, so the files are left alone even if this launcher is
+  // killed.
   :ok(lock) = Exec.from_file(office.lock.file, 0)
     else fail CannotStart { reason: "{program}: it can't be given the store's lock" }
   options = exec.Start {
@@ -43,7 +47,7 @@ pub fn run(office: Office, program: Setting, arguments: [Text], signals: SignalQ
     :failed(cause) => fail CannotStart { reason: "{program}: {cause}" }
   }
 
-  var monitor = Monitor {}
+  var monitor = Monitor { strangers }
   monitor.wait_for_child(child, signals)
   monitor.wait_for_orphans(signals)
 
@@ -54,6 +58,14 @@ pub fn run(office: Office, program: Setting, arguments: [Text], signals: SignalQ
   if is_full(office.data) { :disk_full } else { monitor.ending }
 }
 
+// Returns the launcher's children, running or not. A shell may have handed it some, such as a `tee`
+// for its output.
+fn children() -> Set<Int>? {
+  :ok(running) = Exec.adopted() else return none
+  :ok(ended) = Exec.unreaped() else return none
+  Set.of(running + ended)
+}
+
 fn terminal_state() -> (net.ConnId, exec.TerminalModes)? {
   if not Terminal.is_terminal(:input) { return none }
   :ok(stream) = Exec.standard_stream(:input) else return none
@@ -62,6 +74,7 @@ fn terminal_state() -> (net.ConnId, exec.TerminalModes)? {
 }
 
 type Monitor {
+  strangers: Set<Int>,       // The children that the launcher had before the session.
   ending: Ending = :clean,   // The first thing that went wrong.
   stop: SignalKind? = none,  // What to pass on to orphans.
   stopped: Set<Int> = Set(),
@@ -91,8 +104,11 @@ fn Monitor.wait_for_child(edit self, child: exec.Child, signals: SignalQueue) {
 fn Monitor.wait_for_orphans(edit self, signals: SignalQueue) {
   var has_explained = false
   loop {
-    :ok(running) = Exec.adopted() else fail LostTrack {}
+    :ok(adopted) = Exec.adopted() else fail LostTrack {}
+    running = adopted.filter(pid => not @strangers.has(pid))
     match Exec.reap() {
+      // Its number is now free for one of the program's processes.
+      :exited(pid, _) | :killed(pid, _) if @strangers.has(pid) => _ = @strangers.swap_remove(pid)
       :exited(_, code) => @note(ending_of(:exited(code)))
       :killed(_, signal) => @note(:killed(signal))
       :failed(_) => fail LostTrack {}
