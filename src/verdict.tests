@@ -77,6 +77,26 @@ test "a finished save that fails its checks is damaged" {
   expect outcome([roll([ann(), cy()]), dues, offices], [1, 2, 3], :clean) == (:damaged, :finished)
 }
 
+test "a finished save with a mistyped record is damaged, and not cut short" {
+  mistyped = "1|20260105|2x\n2|20260106|25\n"
+  expect outcome([three(), mistyped, offices], [1, 2, 3], :clean) == (:damaged, :finished)
+}
+
+// A file that's none is missing, and has no time.
+fn progress_of(texts: [Text?], seconds: [Int], ending: Ending) -> Progress {
+  var times = written_at(seconds)
+  for at, text in texts {
+    if text is none { times[at].after = none }
+  }
+
+  found = checks.check(example(), texts.map(text => text.map(there => copy there.bytes)))
+  judge(checked(example(), [three(), dues, offices]), found, times, ending).progress
+}
+
+test "a second save that stops at a missing file isn't taken to have reached the next" {
+  expect progress_of([three(), none, "Chair|1\n"], [4, 5, 3], :killed(9)) == :stopped_in(1)
+}
+
 test "a control file's count is believed only if this save wrote it" {
   good = checked(with_control(), ["a\nb\n", "2\n"])
   fresh = judge(good, checked(with_control(), ["a\n", "1\n"]), written_at([1, 1]), :unseen)
