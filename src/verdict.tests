@@ -97,6 +97,43 @@ test "a second save that stops at a missing file isn't taken to have reached the
   expect progress_of([three(), none, "Chair|1\n"], [4, 5, 3], :killed(9)) == :stopped_in(1)
 }
 
+// Each file as it was, with its first record mistyped, with its last mistyped, and without its
+// last.
+fn finished_forms() -> List<List<Text>> {
+  [
+    [three(), roll(["?\n", bob(), cy()]), roll([ann(), bob(), "?\n"]), roll([ann(), bob()])],
+    [dues, "1|soon|25\n2|20260106|25\n", first_dues + "2|soon|25\n", first_dues],
+    [offices, "Chair|x|1\nBugler|\n", "Chair|1\nBugler|x|\n", "Chair|1\n"],
+  ]
+}
+
+test "whatever the files hold, and whatever an earlier save left, the place named is the true one" {
+  chosen = [each(0..4), each(0..4), each(0..4)]
+  whole = List.filled_by(3, at => some(finished_forms()[at][chosen[at]]))
+  for begun in 1..=3 {
+    // The files that this save didn't begin are from an earlier one in the session.
+    seconds = List.filled_by(3, at => if at < begun { at + 4 } else { at + 1 })
+    last: Size = begun - 1
+
+    remains: [Text?] = [none, "", "1"]
+    for left in remains {
+      var texts = copy whole
+      texts[last] = left
+      expect progress_of(texts, seconds, :killed(9)) == :stopped_in(last)
+    }
+
+    // Only members.dat has a count, so another file that lacks its old last record looks cut.
+    expect progress_of(whole, seconds, :killed(9))
+      == if last > 0 and chosen[last] >= 2 {
+        :stopped_in(last)
+      } else if begun < 3 {
+        :stopped_before(begun)
+      } else {
+        :finished
+      }
+  }
+}
+
 test "a control file's count is believed only if this save wrote it" {
   good = checked(with_control(), ["a\nb\n", "2\n"])
   fresh = judge(good, checked(with_control(), ["a\n", "1\n"]), written_at([1, 1]), :unseen)
