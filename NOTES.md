@@ -44,8 +44,11 @@
   count, a file that has been emptied is cut short, unless it has `may_be_emptied`.
 - Exit code 0 isn't believed if muster was told to stop meanwhile, or under 1 MiB is free on the data's disk.
 - The latest save didn't reach a file whose bytes and time are as the session found them, or that's
-  older than the one before it. Equal times are no objection. Changes made outside a session are
-  judged by their times too.
+  older than the one before it, or that follows a missing one. Equal times are no objection. Changes
+  made outside a session are judged by their times too.
+- Records that are lost after a flawed one are put back. They show that the save stopped in that file
+  if it holds NUL bytes, or if its old last record is among them and no count or later file shows
+  that it was finished.
 - A save that stops early and changes no byte is WHOLE, and muster says where it stopped.
 - If the last file has no count, a crash that cuts off only its new records, between two of them,
   can't be seen. The set is kept, and the crash is reported unless the exit code was 0.

@@ -103,7 +103,7 @@ pub fn judge(good: CheckedSet, found: CheckedSet, times: [Times], ending: Ending
 
   var files = List<FileJudgment>(), last_cut: Size? = none
   for at, file in found.files {
-    invariant if last_cut is none and begun == times.size {
+    invariant if last_cut is none and begun == times.size and found.passes() {
       files.all(done => done.lost.is_empty())
     }
 
@@ -128,7 +128,10 @@ pub fn judge(good: CheckedSet, found: CheckedSet, times: [Times], ending: Ending
 
     was_finished = judged_as is :clean or is_passed(times[..begun], at, judged_as)
     judged = judge_file(good.files[at], file, is_end_sure(file, begun, was_finished))
-    if at < begun and (is_visibly_cut(file, begun) or not judged.lost.is_empty()) { last_cut = at }
+    if at < begun and is_stopped_in(good.files[at], file, judged.lost, begun, was_finished) {
+      last_cut = at
+    }
+
     files.push(judged)
   }
 
@@ -142,7 +145,7 @@ pub fn judge(good: CheckedSet, found: CheckedSet, times: [Times], ending: Ending
   Judgment { verdict, ending: judged_as, progress, files }
 }
 
-// No file is as the session found it, and none is older than the one that's saved before it.
+// No file is as the session found it, and none follows one that's missing or newer.
 spec fn reached_every_file(good: CheckedSet, found: CheckedSet, times: [Times]) -> Bool {
   is_reached(good, found, times, times.size - 1)
 }
@@ -153,8 +156,9 @@ pub spec fn is_reached(good: CheckedSet, found: CheckedSet, times: [Times], last
     and last < times.size
     and every at in 0..last + 1 {
       (times[at].after != times[at].before or found.files[at].contents != good.files[at].contents)
-        and if at > 0 and times[at - 1].after is some(previous) and times[at].after is some(own) {
-          previous <= own
+        and if at > 0 {
+          times[at - 1].after is some(previous)
+            and if times[at].after is some(own) { previous <= own }
         }
     }
 }
@@ -266,27 +270,32 @@ fn is_borne_out(good: CheckedSet, found: CheckedSet, times: [Times], begun: Size
 }
 
 // Returns how many files the latest save began. It writes them in order, so it didn't reach one
-// that's untouched, or that's older than the one before and so is left from an earlier save.
+// that's untouched, or that may be left from an earlier save.
 fn files_begun(times: [Times], is_changed: [Bool]) -> Size {
   require is_changed.size == times.size
 
   claim result <= times.size
   claim every at in 0..result {
     (is_changed[at] or times[at].after != times[at].before)
-      and not (at > 0 and is_earlier(times[at].after, times[at - 1].after))
+      and not (at > 0 and may_be_stale(times[at], times[at - 1]))
   }
 
   claim (result == times.size) == every at, time in times {
     (is_changed[at] or time.after != time.before)
-      and not (at > 0 and is_earlier(time.after, times[at - 1].after))
+      and not (at > 0 and may_be_stale(time, times[at - 1]))
   }
 
   for at, time in times {
     if not is_changed[at] and time.after == time.before { return at }
-    if at > 0 and is_earlier(time.after, times[at - 1].after) { return at }
+    if at > 0 and may_be_stale(time, times[at - 1]) { return at }
   }
 
   times.size
+}
+
+// A file may be from an earlier save if the one before it is newer, or is missing and has no time.
+fn may_be_stale(own: Times, previous: Times) -> Bool {
+  previous.after is none or is_earlier(own.after, previous.after)
 }
 
 fn is_earlier(first: FileTime?, second: FileTime?) -> Bool {
@@ -301,10 +310,34 @@ fn is_passed(begun: [Times], at: Size, ending: Ending) -> Bool {
     and is_earlier(begun[at].after, begun[begun.size - 1].after)
 }
 
-// Whether the file ends where the program meant it to, so that a missing tail is a removal.
+// Whether the save seems to have stopped in this file. A flawed record can explain what's lost, if
+// the file is seen to reach its end, or still has the record that used to be its last.
+fn is_stopped_in(
+  good: CheckedFile,
+  found: CheckedFile,
+  lost: [Record],
+  begun: Size,
+  was_finished: Bool,
+) -> Bool {
+  if is_visibly_cut(found, begun) { return true }
+  if lost.is_empty() { return false }
+  if not has_flaw(found) { return true }
+
+  // Zeros aren't a slip in typing, but what a power cut leaves in place of unwritten data.
+  if found.table.records.any(record => record.bytes.has(0)) { return true }
+  not reaches_end(found, begun, was_finished) and lost.last() == good.table.records.last()
+}
+
+fn has_flaw(file: CheckedFile) -> Bool { file.table.records.any(record => record.flaw is not none) }
+
+// Whether a missing tail is a removal. A flawed record may hide any number of others.
 fn is_end_sure(file: CheckedFile, begun: Size, was_finished: Bool) -> Bool {
+  reaches_end(file, begun, was_finished) and not has_flaw(file)
+}
+
+// Whether the file ends where the program meant it to.
+fn reaches_end(file: CheckedFile, begun: Size, was_finished: Bool) -> Bool {
   if is_visibly_cut(file, begun) { return false }
-  if file.table.records.any(record => record.flaw is not none) { return false }
   if file.counts.any(count => count.stated_in < begun and count.stated == file.table.records.size) {
     return true
   }

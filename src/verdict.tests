@@ -82,6 +82,15 @@ test "a finished save with a mistyped record is damaged, and not cut short" {
   expect outcome([three(), mistyped, offices], [1, 2, 3], :clean) == (:damaged, :finished)
 }
 
+test "records that a power cut left as zeros show where the save stopped, though the count agrees" {
+  var packed = with_control()
+  packed.files[0].format = :packed
+  packed.files[0].fields[0].width = 1
+  good = checked(packed, ["abc", "3\n"])
+  found = checked(packed, ["a\0\0", "3\n"])
+  expect judge(good, found, written_at([1, 2]), :unseen).progress == :stopped_in(0)
+}
+
 // A file that's none is missing, and has no time.
 fn progress_of(texts: [Text?], seconds: [Int], ending: Ending) -> Progress {
   var times = written_at(seconds)
