@@ -68,3 +68,10 @@ timeout -s KILL 10 sh -c 'cat pipe > log & exec "$@" > pipe' sh \
   "$PROGRAM" --data data --store store run sh -c ': > dues.dat' || [ $? = 1 ]
 wait_until grep -q "CUT SHORT" log
 expect_good_copy 000002
+
+echo "what a power cut took is still on the screen after the next session has cleared it"
+muster 137 run sh -c 'touch members.dat; sed -i 1d dues.dat; touch offices.dat; kill -s KILL $PPID'
+wait_until flock -n store true
+muster 0 run echo CLEAR
+sed '1,/^CLEAR$/d' out > screen
+expect_text screen "Removed from dues.dat: member: 1"
