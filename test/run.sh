@@ -75,3 +75,27 @@ wait_until flock -n store true
 muster 0 run echo CLEAR
 sed '1,/^CLEAR$/d' out > screen
 expect_text screen "Removed from dues.dat: member: 1"
+
+echo "whatever a recovery has to say is on the screen when run ends"
+top=$PWD
+for change in '"$0" Dee' '"$0" Dee crash' 'touch members.dat; sed -i 1d dues.dat; touch offices.dat'; do
+  for where in outside unseen; do
+    cd "$(mktemp -d "$top/case.XXXXXX")"
+    set_up
+    muster 0 adopt
+    if [ $where = outside ]; then
+      (cd data && sh -c "$change" "$example/members") || [ $? = 137 ]
+    else
+      muster 137 run sh -c "$change; kill -s KILL \$PPID" "$example/members"
+      wait_until flock -n store true
+    fi
+
+    mkdir twin
+    cp -a data store twin
+    code=0
+    (cd twin && "$PROGRAM" --data data --store store recover) > said || code=$?
+    muster $code run echo CLEAR
+    tac out | sed '/^CLEAR$/,$d' > screen
+    while IFS= read -r line; do expect_text screen "$line"; done < said
+  done
+done
