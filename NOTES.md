@@ -60,6 +60,7 @@
 - Spaces around a value are ignored, and so are leading zeros in a number that's a key or a reference.
 - Text that isn't UTF-8 is shown as Latin-1, and what can't be printed as its code, such as `<1b>`.
 - If `run` has to restore first, it stops there, so that the program doesn't clear the message away.
+  If it keeps a set first, it says so before the session, and again after it.
 - A session lasts until everything that the program started has ended. SIGTERM and SIGHUP are passed
   on to it. If muster is killed, so is the program, and any survivors keep other launchers out.
 - Processes that muster already had when the session began, such as a `tee` for its output, are no

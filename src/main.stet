@@ -90,9 +90,12 @@ fn perform(here: Office, command: Command) -> u8 {
 }
 
 fn run(here: Office, name: Setting, arguments: [Text]) -> u8 {
-  match guard.recover(here) {
-    :nothing_to_do => {}
-    :kept(account) => io.write_stdout(account)
+  earlier: Text? = match guard.recover(here) {
+    :nothing_to_do => none
+    :kept(account) => {
+      io.write_stdout(account)
+      account
+    }
 
     // The old program would clear the screen before the secretary had read this.
     :restored(account, number) => {
@@ -102,7 +105,14 @@ fn run(here: Office, name: Setting, arguments: [Text]) -> u8 {
     }
   }
 
-  show_outcome(here, guard.run_session(here, name, arguments))
+  outcome = guard.run_session(here, name, arguments)
+
+  // The old program has cleared the screen since this was shown.
+  if earlier is some(account) {
+    io.write_stdout("Before this session:\n{account}\nThis session:\n")
+  }
+
+  show_outcome(here, outcome)
 }
 
 fn show_outcome(here: Office, outcome: Outcome) -> u8 {
