@@ -51,7 +51,7 @@ for file in members.dat dues.dat offices.dat; do
     done
 
     # A finished save that muster didn't see end is kept, and written afresh.
-    muster 137 run sh -c '"$0" Dee; kill -s KILL $PPID' "$example/members"
+    muster 137 run sh -c 'sleep 0.05; "$0" Dee; kill -s KILL $PPID' "$example/members"
     wait_until flock -n store true
     muster 0 recover
     expect_files 000002

@@ -70,7 +70,8 @@ wait_until grep -q "CUT SHORT" log
 expect_good_copy 000002
 
 echo "what a power cut took is still on the screen after the next session has cleared it"
-muster 137 run sh -c 'touch members.dat; sed -i 1d dues.dat; touch offices.dat; kill -s KILL $PPID'
+muster 137 run sh -c 'sleep 0.05; touch members.dat; sed -i 1d dues.dat; touch offices.dat
+  kill -s KILL $PPID'
 wait_until flock -n store true
 muster 0 run echo CLEAR
 sed '1,/^CLEAR$/d' out > screen
