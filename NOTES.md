@@ -7,7 +7,19 @@
   off, the file is just what a removal leaves, and muster calls the member removed. If the program
   does sort, a gap in a file that may be cut should be put back too. Muster would then no longer tell
   removals from the tail in such a file, and would restore some finished saves, so that's the owner's
-  choice.
+  choice. The same goes for a file with no key: a payment that's corrected or inserted so that it equals
+  a later one makes those between them look removed, if the save is cut there.
+- **Does the program go on to the next file after a write has failed?** We assume not, unless the disk
+  is still full when it ends. If it does, as under a quota, a file with no count that's cut between
+  records looks as if the rest were removed, and the set is kept. The alternative is to distrust every
+  such tail after an error exit, which would restore some finished saves. Exit code 0 would still hide it.
+- **Does the program save more than once in a session?** Files are judged only when a session ends. If
+  a second save crashes, what the first added is listed only where it's still in the files, so a
+  morning's new members can be on no list. The alternative is to copy the files while the program runs.
+- **Should the names of removed records be saved?** For a set that's kept they're only printed, so
+  nobody sees them if the window has been closed. The records stay in the nine earlier copies.
+- **Should a copy record each file's owner and mode?** It doesn't, so a file that the program deleted
+  comes back with the usual mode, which may let other users read a roll that was private.
 - **What do the old program's files look like?** The spec doesn't say, so a layout file declares
   them: separated or fixed-width text records. Quoted CSV and binary numbers can't be declared.
 - **Does each save keep unchanged records in their order?** We assume so. It's how a removal is told
@@ -25,7 +37,7 @@
 2. Damaged files are set aside intact before any restore, even one that is itself interrupted.
 3. Every complete record that differs from the restored set appears in the retyping list.
 4. Nobody drops off the roll because a save was cut short: a missing tail isn't taken for a removal.
-   The one exception is the cut last file with exit code 0, under "Limits" in README.md.
+   The exceptions are the cuts that leave just what a removal does, under "Limits" in README.md.
 5. A finished save that passes its checks is kept, even if records were removed. With exit code 0,
    it's enough that it rewrote every file, and emptied none that may not be emptied.
 6. The old program only starts on a whole set that has a verified copy, and its files aren't
@@ -51,9 +63,8 @@
   that it was finished.
 - A save that stops early and changes no byte is WHOLE, and muster says where it stopped.
 - If the last file has no count, a crash that cuts off only its new records, between two of them,
-  can't be seen. The set is kept, and the crash is reported unless the exit code was 0.
-- Files are judged only when a session ends. If its second save crashes, what its first save added
-  is listed only where it's still in the files.
+  can't be seen. A power cut or a full disk can do that to any file with no count. The set is kept,
+  and the crash is reported unless the exit code was 0.
 - If a save gives two records the same key, those that differ from the good copy are listed as CONFLICT,
   and not as NEW or CHANGED.
 - In a file with no key, a changed record counts as one removed and one new.
@@ -62,7 +73,8 @@
 - If `run` has to restore first, it stops there, so that the program doesn't clear the message away.
   If it keeps a set first, it says so before the session, and again after it.
 - A session lasts until everything that the program started has ended. SIGTERM and SIGHUP are passed
-  on to it. If muster is killed, so is the program, and any survivors keep other launchers out.
+  on to it. If muster is killed, so is the program, and any survivors keep other launchers out,
+  unless they've closed the files that they inherited, as those started by Python or sudo have.
 - Processes that muster already had when the session began, such as a `tee` for its output, are no
   part of the session.
 - The program starts in the data folder, so a relative path to it starts there too.

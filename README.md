@@ -78,6 +78,12 @@ tail. [NOTES.md](NOTES.md) says what muster does without one.
 - If the program moves a changed record later in its file, as in a roll that's sorted by name, and the
   save is cut before it, that looks just like a removal too. Muster names the record as removed, and
   keeps the set if nothing else shows the cut. [NOTES.md](NOTES.md) has this as an open question.
+- The same happens in a file with no key, if the save is cut just after a new or corrected record that
+  equals a later one. The records between them look removed.
+- If a write fails, and the program goes on to the next file, a file with no count can lose its end and
+  be kept as a removal. Muster notices that only if the disk is still full when the session ends.
+- If a session's second save crashes, what its first save added is listed only where it's still in the
+  files. End the session after important work.
 - Every save has to rewrite every file, in the layout's order. A layout in the wrong order makes
   finished saves look cut short. Changes made by hand are for `adopt`.
 
@@ -122,7 +128,8 @@ calls that save, rename and remove files. What the disk then does is only tested
   that passes its checks after such a save is always judged fit, except during a restore.
 - Whatever the exit code, a changed set is judged fit only if each file has new bytes or a new time,
   and none is older than the one before it. With exit code 0, such a set is always judged fit if it
-  passes its checks, and has no empty file but those with `may_be_emptied`.
+  passes its checks, and has no empty file but those with `may_be_emptied`. If the earlier times aren't
+  known, as for changes made outside a session, every time counts as new.
 - A new copy is numbered above all that are there, and the highest is the one that's loaded. Pruning
   begins only once the new copy is in place, and never removes it or the nine before it.
 - The old program is started only after a recovery that kept its files, or found them equal to the
@@ -156,9 +163,9 @@ That these checks are made is proved. If one fails, muster stops with exit code 
   get a removal from a file's end accepted after a crash.
 - Which of NEW, CHANGED, CONFLICT and UNREADABLE a line gets, what it says a record was changed from,
   the line for an unfinished record, and all that muster prints.
-- The names of the store's folders, that old copies do get removed, and matching the files with an
-  earlier incident.
+- The names of the store's folders, that old copies do get removed, and matching the files and
+  the good copy with an earlier incident, so that its list still holds.
 - Surviving a kill, a power cut or a failing disk at any point of a session, a restore or pruning, in
   simulation.
-- Locks, signals, background processes and the terminal, with real processes.
+- Locks, links, signals, background processes and the terminal, with real files and processes.
 - A roll of 100,000 members and 500,000 payments.
