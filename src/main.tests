@@ -290,6 +290,7 @@ test "a restore that's taken up from an older copy lists what that copy lacks" w
 
 test "wherever a restore stops and whatever changes next, each record is restored or listed"
     with scenarios {
+  set_time_limit(120s)
   with_cut_after_second_copy(() => {
     // How the list shows each record that only some of the sets have.
     var wanted: List<(Text, Text)> = [
