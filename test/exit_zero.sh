@@ -2,6 +2,7 @@
 # Runs saves that exit with 0 whatever happened, as under a script or an emulator, on files that
 # have no counts. It runs in an empty folder.
 set -eu
+. "$(dirname "$0")/sessions.sh"
 
 members='{"name": "members.dat", "format": "separated", "key": ["number"],
   "fields": [{"name": "number", "kind": "number"}, {"name": "name"}]}'
@@ -22,35 +23,6 @@ set_up() {
   printf "$roll" > data/members.dat
   printf "$payments" > data/dues.dat
   echo Chair,1 > data/offices.dat
-}
-
-# Runs muster, and checks its exit code, and that it prints what's on standard input.
-muster() {
-  expected_code=$1
-  shift
-  code=0
-  "$PROGRAM" --data data --store store "$@" < /dev/null > out 2>&1 || code=$?
-  diff - out
-  [ "$code" = "$expected_code" ] || { echo "$*: exit code $code"; exit 1; }
-}
-
-# Runs a session of these commands, in which `save FILE TEXT` rewrites a file.
-session() {
-  muster "$1" run sh -c "save() { sleep 0.05; printf \"\$2\" > \"\$1\"; }; $2; exit 0"
-}
-
-# Checks that an incident's list has the records on standard input, and that it was restored.
-expect_restored() {
-  grep -E '^  [A-Z]' "store/incidents/00000$1/retype.txt" | grep ': ' > listed
-  diff - listed
-  [ "$(ls store/copies)" = 000001 ]
-  for file in store/copies/000001/files/*; do cmp "$file" "data/${file##*/}"; done
-}
-
-reminders() {
-  for number in $(seq "$1"); do
-    echo "To retype: store/incidents/00000$number/retype.txt (then use \`retyped $number\`)"
-  done
 }
 
 set_up members_first "$members, $dues, $offices"
