@@ -1,0 +1,63 @@
+#!/bin/sh
+# Runs sessions that lose records from files with no counts, some of which the program reorders. It
+# runs in an empty folder.
+set -eu
+. "$(dirname "$0")/sessions.sh"
+
+mkdir data store
+cat > store/layout.json <<END
+{"files": [
+  {"name": "dues.dat", "format": "separated", "records_may_move": true,
+    "fields": [{"name": "member", "kind": "number", "refers_to": "members.dat"},
+      {"name": "amount", "kind": "amount"}]},
+  {"name": "offices.dat", "format": "separated", "key": ["office"],
+    "fields": [{"name": "office"}, {"name": "holder", "kind": "number", "refers_to": "members.dat"}]},
+  {"name": "members.dat", "format": "separated", "key": ["number"], "records_may_move": true,
+    "fields": [{"name": "number", "kind": "number"}, {"name": "name"}]}]}
+END
+
+payments='2,25.00\n3,25.00\n2,30.00\n3,30.00\n'
+offices='Chair,2\nClerk,3\nBugler,2\n'
+roll='1,Adams\n2,Brown\n3,Clark\n'
+printf "$payments" > data/dues.dat
+printf "$offices" > data/offices.dat
+printf "$roll" > data/members.dat
+muster 0 adopt <<END
+The files are now the good copy.
+  dues.dat: 4 records
+  offices.dat: 3 records
+  members.dat: 3 records
+END
+
+echo "Adams becomes Young, and the save is killed after Clark"
+session 1 "save dues.dat '$payments'; save offices.dat '$offices'
+  save members.dat '2,Brown\n3,Clark\n'; kill -9 \$\$" <<END
+CUT SHORT: the save didn't finish.
+The program crashed or was killed (signal 9).
+The save stopped in members.dat, after 2 complete records.
+  dues.dat: 4 records
+  offices.dat: 3 records
+  members.dat: 2 records
+The good copy is back in place. What it replaced is kept as incident 1.
+$(reminders 1)
+END
+expect_restored 1 <<END
+  PUT BACK    number: 1 | name: Adams
+END
+
+echo "a payment is corrected to equal a later one, and the save is killed there"
+session 1 "save dues.dat '2,30.00\n'; kill -9 \$\$" <<END
+CUT SHORT: the save didn't finish.
+The program crashed or was killed (signal 9).
+The save stopped in dues.dat, after 1 complete record.
+  dues.dat: 1 record
+  offices.dat: 3 records
+  members.dat: 3 records
+The good copy is back in place. What it replaced is kept as incident 2.
+$(reminders 2)
+END
+expect_restored 2 <<END
+  PUT BACK    member: 2 | amount: 25.00
+  PUT BACK    member: 3 | amount: 25.00
+  PUT BACK    member: 3 | amount: 30.00
+END
