@@ -21,7 +21,8 @@ pub proof fn nobody_drops_off(
   require good.files[at].table.records.has(member) and member.key is not none
   require cut_off.any(record => record.key == member.key)
   require found.files[at].table.records.all(record => record.key != member.key)
-  require keeps_order(good.files[at].table.records, found.files[at].table.records + cut_off)
+  require found.files[at].layout.records_may_move
+    or keeps_order(good.files[at].table.records, found.files[at].table.records + cut_off)
   require is_cut(good, found, times, ending, at)
 
   claim if verdict.judge(good, found, times, ending) returns judgment {
@@ -70,6 +71,33 @@ pub spec fn is_cut(
   }
 
   counts_are_true and (may_have_lost_writes or stopped_here)
+}
+
+// Where records may move, it doesn't matter what the save meant to write, or whether records have
+// keys. Nothing in a file that was cut is called removed, and whatever it lacks is put back.
+pub proof fn a_cut_removes_nothing(
+  good: CheckedSet,
+  found: CheckedSet,
+  times: [Times],
+  ending: Ending,
+  at: Size,
+) {
+  require good.files.size == found.files.size == times.size and at < times.size
+  require good.files[at].layout == found.files[at].layout
+  require found.files[at].layout.records_may_move
+  require is_cut(good, found, times, ending, at)
+
+  spec was = good.files[at].table.records
+  spec left = found.files[at].table.records
+  claim if verdict.judge(good, found, times, ending) returns judgment {
+    judgment.files[at].removed.is_empty() and every place, record in was {
+      if changes.is_missing(was, left, place) {
+        not judgment.verdict.is_kept and judgment.files[at].lost.has(record)
+      }
+    }
+  }
+
+  changes.missing_has(was, left, 0, was.size)
 }
 
 // Records with no key, such as payments: a save that only adds to the end leaves no gap, wherever

@@ -66,9 +66,8 @@ test "whatever a save changed and wherever it's cut, nobody that it meant to wri
   }
 }
 
-// This is the open question on sorted files in NOTES.md. Ann became Zoe, and was to be written
-// last.
-test "a member who moved past an unchanged one and was then cut off looks removed" {
+// Ann became Zoe, and was to be written last.
+test "without records_may_move, a member who moved and was then cut off looks removed" {
   was = "1,Ann\n2,Bob\n"
   kept = stopped_in_roll(two_files(has_count: false, roll_at: 1), was, "2,Bob\n", :killed(9))
   expect kept.verdict == :smaller and ids(kept.files[1].removed) == ["1"]
@@ -76,4 +75,53 @@ test "a member who moved past an unchanged one and was then cut off looks remove
   restored =
     stopped_in_roll(two_files(has_count: true, roll_at: 1), "2\n{was}", "2\n2,Bob\n", :killed(9))
   expect restored.verdict == :cut_short and ids(restored.files[1].removed) == ["1"]
+}
+
+table Row  | text: Str {
+  ann      | "1,Ann\n"
+  bob      | "2,Bob\n"
+  cy       | "3,Cy\n"
+  renamed  | "1,Zoe\n"
+  joined   | "4,Dee\n"
+  mistyped | "2,Bob,Jr\n"
+}
+
+type Rows = List<Row> where it.size <= 4
+
+// Judges a save that began both files. If the roll has a count, that's of `meant` records.
+fn judge_roll(declared: Layout, was: [Row], saved: [Row], meant: Int, ending: Ending) -> Judgment {
+  roll_at = declared.position("roll")
+  sets = [(was.size, was), (meant, saved)].map(((count, rows)) => {
+    var texts = List.filled(2, copy "note\n")
+    texts[roll_at] = if declared.files[roll_at].starts_with_count { "{count}\n" } else { "" }
+    for row in rows { texts[roll_at] += row.text }
+
+    checked(declared, texts)
+  })
+
+  times = [1, 2].map(at => Times { before: none, after: FileTime.from_seconds(at) })
+  verdict.judge(sets[0], sets[1], times, ending)
+}
+
+test "where records may move, what's missing is judged just as if it used to be last" (
+  saved: Rows,
+  ending: Ending,
+  has_key: Bool,
+  has_count: Bool,
+  is_cut: Bool,
+) {
+  roll_at: Size = each(0, 1)
+  var fixed = two_files(has_count, roll_at)
+  if not has_key { fixed.files[roll_at].key = [] }
+
+  var moving = copy fixed
+  moving.files[roll_at].records_may_move = true
+
+  was: List<Row> = [:ann, :bob, :cy]
+  missing_last = was.sorted_by(
+    row => not saved.has(row) and not (has_key and row is :ann and saved.has(:renamed))
+  )
+  meant = saved.size + Int(is_cut)
+  expect judge_roll(moving, was, saved, meant, ending)
+    == judge_roll(fixed, missing_last, saved, meant, ending)
 }
