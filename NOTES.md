@@ -2,13 +2,6 @@
 
 ## Open questions
 
-- **Can a changed record move later in its file,** as a renamed member does in a roll that's sorted by
-  name? We assume not, and rule 4 depends on it. If one moves past an unchanged record and is then cut
-  off, the file is just what a removal leaves, and muster calls the member removed. If the program
-  does sort, a gap in a file that may be cut should be put back too. Muster would then no longer tell
-  removals from the tail in such a file, and would restore some finished saves, so that's the owner's
-  choice. The same goes for a file with no key: a payment that's corrected or inserted so that it equals
-  a later one makes those between them look removed, if the save is cut there.
 - **Does the program go on to the next file after a write has failed?** We assume not, unless the disk
   is still full when it ends. If it does, as under a quota, a file with no count that's cut between
   records looks as if the rest were removed, and the set is kept. The alternative is to distrust every
@@ -22,8 +15,6 @@
   comes back with the usual mode, which may let other users read a roll that was private.
 - **What do the old program's files look like?** The spec doesn't say, so a layout file declares
   them: separated or fixed-width text records. Quoted CSV and binary numbers can't be declared.
-- **Does each save keep unchanged records in their order?** We assume so. It's how a removal is told
-  from a missing tail.
 - **Can the files' times be relied on?** We assume so. If the clock is set back during a save, or a
   file is rewritten with the same bytes and the same time, a finished save looks cut short. Its work
   is then set aside and listed.
@@ -46,11 +37,14 @@
    code.
 8. A retyping list never tells the secretary to remove a record on the strength of the exit code alone.
 9. Pruning never removes the latest good copy, or the nine before it.
+10. Where records may move, a record's old place never shows that it was removed on purpose.
 
 ## Other rules
 
-- A record was removed on purpose if it used to come before the file's last unchanged record. Records
-  after a flawed one don't count for that, and equal records are paired off from the file's start.
+- Unless its file has `records_may_move`, a record was removed on purpose if it used to come before the
+  file's last unchanged record. Records after a flawed one don't count for that, and equal records are
+  paired off from the file's start.
+- A new order alone is kept like any other change, and is on no list.
 - Records gone from a file's end were removed on purpose only if a count from this save agrees, or exit
   code 0 is believed, or muster saw the program end after it had gone on to a later file. Without a
   count, a file that has been emptied is cut short, unless it has `may_be_emptied`.
@@ -60,7 +54,7 @@
   made outside a session are judged by their times too.
 - Records that are lost after a flawed one are put back. They show that the save stopped in that file
   if it holds NUL bytes, or if its old last record is among them and no count or later file shows
-  that it was finished.
+  that it was finished. Where records may move, any of them counts as the old last record.
 - A save that stops early and changes no byte is WHOLE, and muster says where it stopped.
 - If the last file has no count, a crash that cuts off only its new records, between two of them,
   can't be seen. A power cut or a full disk can do that to any file with no count. The set is kept,

@@ -59,6 +59,7 @@ The store's `layout.json` lists the files **in the order in which the program sa
 | `key` | The names of the fields that identify a record |
 | `starts_with_count` | The first line, or first packed record, is the number of records that follow |
 | `may_be_emptied` | The file may lose all its records in one session, though no count says so |
+| `records_may_move` | A record's old place says nothing, so every missing record is judged like one that's missing from the file's end. The default is false |
 
 | For a field | |
 |-|-|
@@ -71,15 +72,17 @@ The store's `layout.json` lists the files **in the order in which the program sa
 Declare every count that the files have. A count is the surest way to tell a removal from a missing
 tail. [NOTES.md](NOTES.md) says what muster does without one.
 
+Set `records_may_move` for a file that the program sorts, and for a file with no key whose records get
+corrected. Adding it needs no new `adopt`.
+
 ## Limits
 
 - If the last file has no count, a save that's cut between two of its records, fails no check and
   exits with 0 looks just like a removal. Muster keeps that set, and names the records as removed.
-- If the program moves a changed record later in its file, as in a roll that's sorted by name, and the
-  save is cut before it, that looks just like a removal too. Muster names the record as removed, and
-  keeps the set if nothing else shows the cut. [NOTES.md](NOTES.md) has this as an open question.
-- The same happens in a file with no key, if the save is cut just after a new or corrected record that
-  equals a later one. The records between them look removed.
+- Without `records_may_move`, so does a changed record that moves later in its file, if the save is cut
+  before it. Muster names the record as removed, and keeps the set if nothing else shows the cut. In a
+  file with no key, the same happens if the save is cut just after a new or corrected record that
+  equals a later one: the records between them look removed.
 - If a write fails, and the program goes on to the next file, a file with no count can lose its end and
   be kept as a removal. Muster notices that only if the disk is still full when the session ends.
 - If a session's second save crashes, what its first save added is listed only where it's still in the
@@ -110,15 +113,18 @@ calls that save, rename and remove files. What the disk then does is only tested
   it. Then the set isn't kept, and the record is judged lost, and not removed. That covers a save that
   stopped in the file, and one that lost the file's end to a power cut or a full disk that was noticed.
   [src/cut_saves.stet](src/cut_saves.stet) has the conditions:
-  - The save writes no record after an unchanged one that used to follow it.
+  - The file has `records_may_move`, or the save writes no record after an unchanged one that used to
+    follow it.
   - Each count that the save wrote includes what was cut off.
   - If it stopped there, the next file is untouched or older. In the last file, there's a count, or
     the exit code isn't 0.
+- With `records_may_move`, that goes for records with no key too, and nothing in such a cut file is
+  judged removed.
 - With or without keys, a save that only adds records at a file's end leaves no gap, wherever it's cut.
-- Each missing record is in a gap, before the file's last unchanged record, or in its tail. Gaps are
-  judged removed. Whether or not the set is kept, a tail is judged removed only if a count from this
-  save agrees with the file, or muster saw the program end and this save had reached a later file at a
-  later time, or the exit code was 0 and the set is kept.
+- Each missing record is in a gap, before the file's last unchanged record, or in its tail. Where
+  records may move, all count as the tail. Gaps are judged removed. Whether or not the set is kept, a
+  tail is judged removed only if a count from this save agrees with the file, or muster saw the program
+  end and this save had reached a later file at a later time, or the exit code was 0 and the set is kept.
 
 **Keeping and pruning**
 

@@ -10,7 +10,7 @@ pub data Entry { record: Record, was: Record? }
 pub data Changes {
   entries: List<Entry>,
 
-  // The save wrote records that come after these, so it left them out on purpose.
+  // The save wrote records that came after these. Unless they moved, it left them out on purpose.
   skipped: List<Record>,
 
   // Nothing that came after these is there either, so the records alone can't say why they're gone.

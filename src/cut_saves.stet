@@ -31,7 +31,13 @@ pub proof fn nobody_drops_off(
       and not judgment.files[at].removed.has(member)
   }
 
-  is_in_missing_end(good.files[at].table.records, found.files[at].table.records, cut_off, member)
+  spec was = good.files[at].table.records
+  spec left = found.files[at].table.records
+  if found.files[at].layout.records_may_move {
+    is_among_missing(was, left, member)
+  } else {
+    is_in_missing_end(was, left, cut_off, member)
+  }
 }
 
 // The save writes nobody after an unchanged record that used to follow them.
@@ -73,8 +79,9 @@ pub spec fn is_cut(
   counts_are_true and (may_have_lost_writes or stopped_here)
 }
 
-// Where records may move, it doesn't matter what the save meant to write, or whether records have
-// keys. Nothing in a file that was cut is called removed, and whatever it lacks is put back.
+// Rule 10: where records may move, it doesn't matter what the save meant to write, or whether
+// records have keys. Nothing in a file that was cut is called removed, and whatever it lacks is put
+// back.
 pub proof fn a_cut_removes_nothing(
   good: CheckedSet,
   found: CheckedSet,
@@ -98,6 +105,7 @@ pub proof fn a_cut_removes_nothing(
   }
 
   changes.missing_has(was, left, 0, was.size)
+  if found.has_same_bytes(good) { none_is_missing(was, left) }
 }
 
 // Records with no key, such as payments: a save that only adds to the end leaves no gap, wherever
@@ -114,6 +122,21 @@ pub proof fn a_cut_leaves_no_gap(good: [Record], added: [Record], found: [Record
   }
 
   changes.missing_has(good, found, 0, changes.records_passed(good, found))
+}
+
+proof fn none_is_missing(good: [Record], found: [Record]) {
+  require changes.bytes_of(good) == changes.bytes_of(found)
+
+  claim every at in 0..good.size { not changes.is_missing(good, found, at) }
+}
+
+proof fn is_among_missing(good: [Record], found: [Record], member: Record) {
+  require good.has(member)
+  require found.all(record => record.key != member.key and record.bytes != member.bytes)
+
+  claim changes.missing(good, found, 0, good.size).has(member)
+
+  changes.missing_has(good, found, 0, good.size)
 }
 
 proof fn is_in_missing_end(good: [Record], found: [Record], cut_off: [Record], member: Record) {

@@ -31,7 +31,7 @@ pub data FileLayout {
   separator: Separator = ",",
   starts_with_count: Bool = false,
   may_be_emptied: Bool = false,
-  records_may_move: Bool = false,
+  records_may_move: Bool = false,  // A save may write the records in another order.
   key: List<Text> = [],
   fields: List<Field>,
 }

@@ -385,6 +385,27 @@ test "the program isn't started without a verified copy that fits the layout" wi
   })
 }
 
+test "records_may_move needs no new adopt, and a new order is kept and not listed" with scenarios {
+  with_good_copy(() => {
+    write_file(
+      "store/layout.json",
+      layout_json.replace(`"format"`, `"records_may_move":true,"format"`),
+    )
+    reordered: List<Text> = [
+      roll([cy(), ann(), bob()]),
+      "2|20260106|25\n1|20260105|25\n",
+      "Bugler|\nChair|1\n",
+    ]
+    plan_save(reordered[..2])
+    expect muster("run members").exit_code == 1
+    expect list(1)?.contains("No record differs") == true
+
+    plan_save(reordered)
+    expect muster("run members").stdout.starts_with("WHOLE")
+    expect set_in("store/copies/000002/files") == reordered
+  })
+}
+
 test "a second launcher leaves a running session alone" with scenarios {
   with_good_copy(() => {
     plan_save(next_set())

@@ -202,12 +202,18 @@ spec fn has_witness_to_end(file: CheckedFile, times: [Times], at: Size) -> Bool 
     }
 }
 
-// The records that are gone from before an unchanged one.
+// The records that are gone from before an unchanged one, in a file that keeps its order.
 spec fn gaps(good: CheckedFile, found: CheckedFile) -> [Record] {
+  if found.layout.records_may_move { return [] }
   changes.gaps(good.table.records, found.table.records)
 }
 
+// The missing records that a cut could have taken. Where records may move, that's all of them.
 spec fn missing_end(good: CheckedFile, found: CheckedFile) -> [Record] {
+  if found.layout.records_may_move {
+    return changes.missing(good.table.records, found.table.records, 0, good.table.records.size)
+  }
+
   changes.missing_end(good.table.records, found.table.records)
 }
 
@@ -311,7 +317,7 @@ fn is_passed(begun: [Times], at: Size, ending: Ending) -> Bool {
 }
 
 // Whether the save seems to have stopped in this file. A flawed record can explain what's lost, if
-// the file is seen to reach its end, or still has the record that used to be its last.
+// the file is seen to reach its end, or keeps its order and still has its old last record.
 fn is_stopped_in(
   good: CheckedFile,
   found: CheckedFile,
@@ -325,7 +331,8 @@ fn is_stopped_in(
 
   // Zeros aren't a slip in typing, but what a power cut leaves in place of unwritten data.
   if found.table.records.any(record => record.bytes.has(0)) { return true }
-  not reaches_end(found, begun, was_finished) and lost.last() == good.table.records.last()
+  not reaches_end(found, begun, was_finished)
+    and (found.layout.records_may_move or lost.last() == good.table.records.last())
 }
 
 fn has_flaw(file: CheckedFile) -> Bool { file.table.records.any(record => record.flaw is not none) }
@@ -361,8 +368,12 @@ fn judge_file(good: CheckedFile, found: CheckedFile, is_sure: Bool) -> FileJudgm
 
   changes.Changes { entries, skipped, tail } =
     changes.compare(good.table.records, found.table.records)
+  proof changes.gaps_and_end_are_all(good.table.records, found.table.records)
   if is_sure {
     FileJudgment { entries, removed: skipped + tail, lost: [] }
+  } else if found.layout.records_may_move {
+    // Any of them may have moved to the part that's missing.
+    FileJudgment { entries, removed: [], lost: skipped + tail }
   } else {
     FileJudgment { entries, removed: skipped, lost: tail }
   }

@@ -22,6 +22,20 @@ pub proof fn missing_has(good: [Record], found: [Record], from: Int, to: Int) {
   if from < to { missing_has(good, found, from, to - 1) }
 }
 
+pub proof fn gaps_and_end_are_all(good: [Record], found: [Record]) {
+  claim gaps(good, found) + missing_end(good, found) == missing(good, found, 0, good.size)
+
+  missing_splits(good, found, records_passed(good, found), good.size)
+}
+
+proof fn missing_splits(good: [Record], found: [Record], at: Int, to: Int) {
+  require 0 <= at <= to <= good.size
+
+  claim missing(good, found, 0, at) + missing(good, found, at, to) == missing(good, found, 0, to)
+
+  if at < to { missing_splits(good, found, at, to - 1) }
+}
+
 // The last record that the save is seen to have passed is one that was found.
 pub proof fn last_passed_is_found(good: [Record], found: [Record]) {
   spec passed = records_passed(good, found)
