@@ -57,6 +57,16 @@ test "a tail with no count was removed only if the save is seen to have finished
     == (:cut_short, :stopped_in(1))
 }
 
+test "a member who was lost to a failed write, and has a payment, is put back" {
+  var layout = example()
+  layout.files[0].starts_with_count = false
+  good = checked(layout, [ann() + bob(), dues, offices])
+  found = checked(layout, [ann(), dues, offices])
+  judgment = judge(good, found, written_at([1, 2, 3]), each(Ending.exited(1), Ending.clean))
+  expect judgment.verdict == :cut_short and judgment.progress == :stopped_in(0)
+  expect judgment.files[0].removed.is_empty() and judgment.files[0].lost.size == 1
+}
+
 test "a flawed record may hide others, so the tail after it is lost even if the count agrees" {
   flawed = "2\n{ann()}{bob().trim_suffix("\n")}{cy()}"
   judgment = judged([flawed, dues, offices], [1, 2, 3], :killed(11))

@@ -61,3 +61,41 @@ expect_restored 2 <<END
   PUT BACK    member: 3 | amount: 25.00
   PUT BACK    member: 3 | amount: 30.00
 END
+
+echo "a middle file loses its last record, and the program goes on and exits with 1"
+without_bugler="save dues.dat '$payments'; save offices.dat 'Chair,2\nClerk,3\n'"
+session 1 "$without_bugler; save members.dat '$roll'; exit 1" <<END
+CUT SHORT: the save didn't finish.
+The program ended with error 1.
+The save stopped in offices.dat, after 2 complete records.
+  dues.dat: 4 records
+  offices.dat: 2 records
+  members.dat: 3 records
+The good copy is back in place. What it replaced is kept as incident 3.
+$(reminders 3)
+END
+expect_restored 3 <<END
+  PUT BACK    office: Bugler | holder: 2
+END
+
+echo "the same save is kept if the program is killed"
+session 0 "$without_bugler; save members.dat '$roll'; kill -9 \$\$" <<END
+SMALLER: the files are in order, and some records were removed on purpose.
+The program crashed or was killed (signal 9).
+The save reached the last file.
+  dues.dat: 4 records
+  offices.dat: 2 records
+  members.dat: 3 records
+Removed from offices.dat: office: Bugler | holder: 2
+$(reminders 3)
+END
+
+echo "a 0 that's believed still removes a member from a roll that's reordered"
+session 0 "$without_bugler; save members.dat '3,Clark\n2,Young\n'" <<END
+SMALLER: the files are in order, and some records were removed on purpose.
+  dues.dat: 4 records
+  offices.dat: 2 records
+  members.dat: 2 records
+Removed from members.dat: number: 1 | name: Adams
+$(reminders 3)
+END
