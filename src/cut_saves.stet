@@ -54,8 +54,9 @@ pub spec fn keeps_order(good: [Record], meant: [Record]) -> Bool {
 }
 
 // The ways in which file `at` comes to lack its end. Each count that this save wrote for it is for
-// all that it meant to write. One way is left out, which is rule 4's exception: the save stopped in
-// the last file, that has no count, and the exit code was 0.
+// all that it meant to write. Rule 4's exceptions are left out. One is that the save stopped in the
+// last file, that has no count, and the exit code was 0. The other is a failed write that's hidden
+// by a 0, by a kill, or by the save's stopping later.
 pub spec fn is_cut(
   good: CheckedSet,
   found: CheckedSet,
@@ -70,13 +71,15 @@ pub spec fn is_cut(
   })
 
   may_have_lost_writes = ending is :unseen | :disk_full | :outside | :during_restore
+  may_have_failed_to_write = verdict.is_reached(good, found, times, times.size - 1)
+    and (ending is :exited(_) or (ending is :clean and not found.passes()))
   stopped_here = if at + 1 < times.size {
     not verdict.is_reached(good, found, times, at + 1)
   } else {
     ending is not :clean or not file.counts.is_empty()
   }
 
-  counts_are_true and (may_have_lost_writes or stopped_here)
+  counts_are_true and (may_have_lost_writes or may_have_failed_to_write or stopped_here)
 }
 
 // Rule 10: where records may move, it doesn't matter what the save meant to write, or whether
@@ -104,6 +107,33 @@ pub proof fn a_cut_removes_nothing(
     }
   }
 
+  changes.missing_has(was, left, 0, was.size)
+  if found.has_same_bytes(good) { none_is_missing(was, left) }
+}
+
+// Rule 11: after an error exit, a set that lacks a file's last record is kept only if a count
+// agrees.
+pub proof fn an_error_exit_needs_a_count(
+  good: CheckedSet,
+  found: CheckedSet,
+  times: [Times],
+  code: Int,
+  at: Size,
+) {
+  require good.files.size == found.files.size == times.size and at < times.size
+  require good.files[at].layout == found.files[at].layout
+
+  spec was = good.files[at].table.records
+  spec left = found.files[at].table.records
+
+  require changes.is_missing(was, left, was.size - 1)
+
+  claim if verdict.judge(good, found, times, :exited(code)) returns judgment {
+    not judgment.verdict.is_kept or found.files[at].counts.any(count => count.stated == left.size)
+  }
+
+  changes.last_passed_is_found(was, left)
+  changes.missing_has(was, left, changes.records_passed(was, left), was.size)
   changes.missing_has(was, left, 0, was.size)
   if found.has_same_bytes(good) { none_is_missing(was, left) }
 }

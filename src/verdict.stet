@@ -164,7 +164,8 @@ pub spec fn is_reached(good: CheckedSet, found: CheckedSet, times: [Times], last
 }
 
 // A count that this save wrote agrees with the file. Or the program was seen to end, with no writes
-// lost, and this save had gone on to another file at a later time.
+// lost, and this save had gone on to another file at a later time. A program that began every file
+// and then exited may have gone on after a failed write.
 spec fn is_end_shown(
   good: CheckedSet,
   found: CheckedSet,
@@ -178,6 +179,7 @@ spec fn is_end_shown(
       and is_reached(good, found, times, count.stated_in)
   )
     or (ending is not :disk_full | :unseen | :outside | :during_restore
+      and not (ending is :exited(_) | :clean | :doubted and reached_every_file(good, found, times))
       and any next in at + 1..times.size {
         is_reached(good, found, times, next)
           and times[at].after is some(own)

@@ -153,6 +153,30 @@ test "whatever the files hold, and whatever an earlier save left, the place name
   }
 }
 
+test "an error exit after the last file is judged like a full disk, and an earlier one like a kill" {
+  chosen = [each(0..4), each(0..4), each(0..4)]
+  good = checked(example(), [three(), dues, offices])
+  found = checked(example(), List.filled_by(3, at => finished_forms()[at][chosen[at]]))
+
+  // An unreadable record marks a cut only where it would after a kill. The first file has a count.
+  is_flawed = chosen.any(form => form is 1 | 2)
+  last_cut = [1, 2].last_where(at => chosen[at] == 3)
+  for seconds in [[1, 2, 3], [1, 2, 2], [1, 1, 2], [4, 5, 3], [4, 2, 3]] {
+    times = written_at(seconds)
+    like: Ending = if seconds.is_sorted() and not is_flawed { :disk_full } else { :killed(9) }
+    var expected = Judgment { ..judge(good, found, times, like), ending: :exited(1) }
+    if seconds.is_sorted() and is_flawed {
+      expected.files = judge(good, found, times, :disk_full).files
+      if last_cut is some(at) and expected.progress is not :stopped_in(2) {
+        expected.verdict = :cut_short
+        expected.progress = :stopped_in(at)
+      }
+    }
+
+    expect judge(good, found, times, :exited(1)) == expected
+  }
+}
+
 test "a control file's count is believed only if this save wrote it" {
   good = checked(with_control(), ["a\nb\n", "2\n"])
   fresh = judge(good, checked(with_control(), ["a\n", "1\n"]), written_at([1, 1]), :unseen)
