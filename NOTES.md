@@ -2,10 +2,6 @@
 
 ## Open questions
 
-- **Does the program go on to the next file after a write has failed?** We assume not, unless the disk
-  is still full when it ends. If it does, as under a quota, a file with no count that's cut between
-  records looks as if the rest were removed, and the set is kept. The alternative is to distrust every
-  such tail after an error exit, which would restore some finished saves. Exit code 0 would still hide it.
 - **Does the program save more than once in a session?** Files are judged only when a session ends. If
   a second save crashes, what the first added is listed only where it's still in the files, so a
   morning's new members can be on no list. The alternative is to copy the files while the program runs.
@@ -29,8 +25,9 @@
 3. Every complete record that differs from the restored set appears in the retyping list.
 4. Nobody drops off the roll because a save was cut short: a missing tail isn't taken for a removal.
    The exceptions are the cuts that leave just what a removal does, under "Limits" in README.md.
-5. A finished save that passes its checks is kept, even if records were removed. With exit code 0,
-   it's enough that it rewrote every file, and emptied none that may not be emptied.
+5. A finished save that passes its checks is kept, even if records were removed, unless they can't
+   be told from a missing tail, as under rules 10 and 11. With exit code 0, it's enough that it rewrote
+   every file, and emptied none that may not be emptied.
 6. The old program only starts on a whole set that has a verified copy, and its files aren't
    touched while it's running.
 7. A save that is seen not to have reached every file never changes the good copy, whatever the exit
@@ -38,6 +35,7 @@
 8. A retyping list never tells the secretary to remove a record on the strength of the exit code alone.
 9. Pruning never removes the latest good copy, or the nine before it.
 10. Where records may move, a record's old place never shows that it was removed on purpose.
+11. After an error exit, a set that lacks a file's last records is kept only if a count agrees.
 
 ## Other rules
 
@@ -48,6 +46,9 @@
 - Records gone from a file's end were removed on purpose only if a count from this save agrees, or exit
   code 0 is believed, or muster saw the program end after it had gone on to a later file. Without a
   count, a file that has been emptied is cut short, unless it has `may_be_emptied`.
+- A later file shows nothing if the save began every file, and the program exited with an error or with
+  a 0 that isn't believed. The place named is then the last file that lacks its end. A later file still
+  counts for a file with a flawed record, and if the program was killed or interrupted.
 - Exit code 0 isn't believed if muster was told to stop meanwhile, or under 1 MiB is free on the data's disk.
 - The latest save didn't reach a file whose bytes and time are as the session found them, or that's
   older than the one before it, or that follows a missing one. Equal times are no objection. Changes

@@ -15,6 +15,9 @@ only if the files' times show that the latest save began every file, the set pas
 no file was emptied without a count or `may_be_emptied` to allow it. Otherwise it judges the files just
 as after an error exit. A session that saves nothing is WHOLE.
 
+The program goes on after a failed write. So if it began every file and exited with an error, records
+that are gone from a file's end are put back unless a count agrees. That can undo a finished save.
+
 ## Try it
 
 Build it with `stet build`. Then, from this folder, with example/members standing in for the old program:
@@ -83,8 +86,10 @@ corrected. Adding it needs no new `adopt`.
   before it. Muster names the record as removed, and keeps the set if nothing else shows the cut. In a
   file with no key, the same happens if the save is cut just after a new or corrected record that
   equals a later one: the records between them look removed.
-- If a write fails, and the program goes on to the next file, a file with no count can lose its end and
-  be kept as a removal. Muster notices that only if the disk is still full when the session ends.
+- A believed 0, or a kill, can hide a failed write. The program goes on to the next file, so one with no
+  count can lose its end and be kept as a removal. An interrupted program is judged like a killed one.
+  And if the save then stops before its last file, the set is restored, but those records are listed as
+  REMOVED.
 - If a session's second save crashes, what its first save added is listed only where it's still in the
   files. End the session after important work.
 - Every save has to rewrite every file, in the layout's order. A layout in the wrong order makes
@@ -112,6 +117,8 @@ calls that save, rename and remove files. What the disk then does is only tested
 - Say that a save meant to write a record that has a key and is in the good copy, and was cut before
   it. Then the set isn't kept, and the record is judged lost, and not removed. That covers a save that
   stopped in the file, and one that lost the file's end to a power cut or a full disk that was noticed.
+  It covers a failed write too, if the save began every file, and then exited with an error, or with 0
+  and a set that fails its checks.
   [src/cut_saves.stet](src/cut_saves.stet) has the conditions:
   - The file has `records_may_move`, or the save writes no record after an unchanged one that used to
     follow it.
@@ -120,11 +127,13 @@ calls that save, rename and remove files. What the disk then does is only tested
     the exit code isn't 0.
 - With `records_may_move`, that goes for records with no key too, and nothing in such a cut file is
   judged removed.
+- After an error exit, a set that lacks a file's last record is kept only if a count agrees.
 - With or without keys, a save that only adds records at a file's end leaves no gap, wherever it's cut.
 - Each missing record is in a gap, before the file's last unchanged record, or in its tail. Where
   records may move, all count as the tail. Gaps are judged removed. Whether or not the set is kept, a
-  tail is judged removed only if a count from this save agrees with the file, or muster saw the program
-  end and this save had reached a later file at a later time, or the exit code was 0 and the set is kept.
+  tail is judged removed only if a count from this save agrees with the file, or the exit code was 0 and
+  the set is kept, or muster saw the program end and this save had reached a later file at a later time.
+  That last doesn't count if the program began every file and exited, unless it was interrupted.
 
 **Keeping and pruning**
 

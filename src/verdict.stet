@@ -126,7 +126,7 @@ pub fn judge(good: CheckedSet, found: CheckedSet, times: [Times], ending: Ending
           and (is_end_shown(good, found, times, ending, done) or judged_as is :clean))
     }
 
-    was_finished = judged_as is :clean or is_passed(times[..begun], at, judged_as)
+    was_finished = judged_as is :clean or is_passed(file, at, times, begun, judged_as)
     judged = judge_file(good.files[at], file, is_end_sure(file, begun, was_finished))
     if at < begun and is_stopped_in(good.files[at], file, judged.lost, begun, was_finished) {
       last_cut = at
@@ -312,10 +312,14 @@ fn is_earlier(first: FileTime?, second: FileTime?) -> Bool {
 
 // Whether the save finished this file, as shown by its going on to another. That shows nothing if
 // writes may have been lost, and nor does an equal time, which could be from an earlier save.
-fn is_passed(begun: [Times], at: Size, ending: Ending) -> Bool {
+fn is_passed(file: CheckedFile, at: Size, times: [Times], begun: Size, ending: Ending) -> Bool {
+  // The program goes on after a failed write. But a flawed record is the likelier reason for what
+  // its file lacks, and that's put back in any case.
+  if ending is :doubted | :exited(_) and begun == times.size and not has_flaw(file) { return false }
+
   ending is :doubted | :exited(_) | :killed(_) | :interrupted
-    and at < begun.size
-    and is_earlier(begun[at].after, begun[begun.size - 1].after)
+    and at < begun
+    and is_earlier(times[at].after, times[begun - 1].after)
 }
 
 // Whether the save seems to have stopped in this file. A flawed record can explain what's lost, if
