@@ -2,6 +2,7 @@
 import file_changes
 import file_details
 import tasks
+import zone
 import server/scenarios {
   CommandResult, main_host, power_loss, read_file, start_command, wait, remove_file, run_command,
   write_file,
@@ -330,6 +331,21 @@ test "a session's finished save becomes the good copy" with scenarios {
 
     power_loss()
     expect set_in("data") == next_set() and set_in("store/copies/000002/files") == next_set()
+  })
+}
+
+const cy_removed = "Removed from members.dat: number: 000003 | name: Cy | joined: 19990131\n"
+
+fn removed_log() -> Text? { read_file("store/removed.txt") }
+
+fn mode_of(path: Path) -> Int? { file_details.metadata(path, follow: true)?.mode }
+
+test "a kept set's removals are saved below the date, for the user alone" with scenarios {
+  with_good_copy(() => {
+    plan_save(next_set())
+    expect muster("run members").stdout.ends_with(cy_removed)
+    expect removed_log() == zone.format("%-d %B %Y, %H:%M UTC\n", Clock.now()) + cy_removed
+    expect mode_of("/here/store/removed.txt") == 0o600
   })
 }
 

@@ -99,3 +99,13 @@ SMALLER: the files are in order, and some records were removed on purpose.
 Removed from members.dat: number: 1 | name: Adams
 $(reminders 3)
 END
+
+echo "the removals of both sets that were kept are saved, and those of no other"
+[ "$(stat -c %a store/removed.txt)" = 600 ]
+sed -E 's/^[0-9]+ [A-Z][a-z]+ [0-9]{4}, [0-9]{2}:[0-9]{2} UTC$/DATE/' store/removed.txt > saved
+diff - saved <<END
+DATE
+Removed from offices.dat: office: Bugler | holder: 2
+DATE
+Removed from members.dat: number: 1 | name: Adams
+END
