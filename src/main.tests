@@ -349,6 +349,51 @@ test "a kept set's removals are saved below the date, for the user alone" with s
   })
 }
 
+test "whatever fails, nobody leaves the good copy without being named, and no earlier name is lost"
+    with scenarios {
+  set_time_limit(120s)
+  with_good_copy(() => {
+    earlier = each("", "Removed from members.dat: an earlier member\n")
+    if earlier != "" { write_file("store/removed.txt", earlier) }
+
+    // The same save is made in a session, or outside one.
+    command = each("run members", "recover")
+    if command == "recover" { write_set(next_set()) } else { plan_save(next_set()) }
+
+    _ = simulate(() => muster(command))
+    for _ in 0..2 {
+      power_loss()
+      log = removed_log() else ""
+      expect log.starts_with(earlier)
+      if read_file("store/copies/000002/SHA256SUMS") is not none { expect log.contains(cy_removed) }
+
+      expect muster("recover").exit_code is 0 | 1
+    }
+  })
+}
+
+test "removed.txt outlasts the copies, and grows only when a judged set is kept with removals"
+    with scenarios {
+  with_good_copy(() => {
+    plan_save(next_set()[..1])
+    expect muster("run members").exit_code == 1 and list(1)?.contains("REMOVED     number") == true
+    plan_save(original())
+    expect muster("run members").exit_code == 0 and removed_log() is none
+
+    // Someone has left a note there, in an editor that doesn't end its last line.
+    write_file("store/removed.txt", "Told the treasurer")
+    plan_save(next_set())
+    expect muster("run members").exit_code == 0
+    log = removed_log() else ""
+    expect log.lines() is ["Told the treasurer", _, _] and log.ends_with(cy_removed)
+    expect mode_of("/here/store/removed.txt") == 0o600
+
+    write_set([roll([ann(), bob()]), dues, offices])
+    for _ in 0..11 { expect muster("adopt").exit_code == 0 }
+    expect removed_log() == log
+  })
+}
+
 test "a crash after the save costs nothing" with scenarios {
   with_good_copy(() => {
     plan_save(next_set())
