@@ -5,8 +5,6 @@
 - **Does the program save more than once in a session?** Files are judged only when a session ends. If
   a second save crashes, what the first added is listed only where it's still in the files, so a
   morning's new members can be on no list. The alternative is to copy the files while the program runs.
-- **Should the names of removed records be saved?** For a set that's kept they're only printed, so
-  nobody sees them if the window has been closed. The records stay in the nine earlier copies.
 - **Should a copy record each file's owner and mode?** It doesn't, so a file that the program deleted
   comes back with the usual mode, which may let other users read a roll that was private.
 - **What do the old program's files look like?** The spec doesn't say, so a layout file declares
@@ -36,6 +34,7 @@
 9. Pruning never removes the latest good copy, or the nine before it.
 10. Where records may move, a record's old place never shows that it was removed on purpose.
 11. After an error exit, a set that lacks a file's last records is kept only if a count agrees.
+12. Every removal that muster judges and keeps is in `removed.txt`, before the set is the good copy.
 
 ## Other rules
 
@@ -80,4 +79,7 @@
 - If the last good copy has been altered, nothing is restored. `adopt` the files, or remove that
   copy's folder to fall back on the one before. An interrupted restore then gets a second list.
 - `adopt` is refused until an unfinished session or restore has been recovered, if there's a good copy.
+- If `removed.txt` can't be saved, the set isn't kept yet, and muster exits with 3. After that or any other
+  interruption the files are judged again, as after a power cut. So the file may name a record twice, or
+  name one that was then put back. Its times are in UTC.
 - Only the user who runs muster can read the copies and incidents. Incidents are never removed.

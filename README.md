@@ -6,7 +6,7 @@ one. Muster keeps a verified copy of the files, runs the program, and judges wha
 | Verdict | Meaning | What muster does |
 |-|-|-|
 | WHOLE | The files pass their checks, and nothing is gone | Keeps them as the good copy |
-| SMALLER | The same, but records were removed on purpose | Keeps them, and names what was removed |
+| SMALLER | The same, but records were removed on purpose | Keeps them, and names what was removed, on the screen and in `removed.txt` |
 | CUT SHORT | The save stopped partway. Muster says where | Sets them aside, writes a retyping list, and restores the good copy |
 | DAMAGED | The save finished, but the files fail their checks | The same |
 
@@ -47,7 +47,9 @@ The exit code is 0 if the files are in order, 1 if they were restored or fail th
 mistake in the setup, and 3 if muster couldn't finish. After a 3, mend the cause and run it again.
 
 The store holds plain files: `copies/NUMBER/` for the ten latest good copies, each with its
-`SHA256SUMS`, and `incidents/NUMBER/` for every damaged set and its list.
+`SHA256SUMS`, and `incidents/NUMBER/` for every damaged set and its list. `removed.txt` has the date and
+time, and then the "Removed from" lines, for each set that was kept with removals. It has mode 600 and is
+never pruned, and `adopt` adds nothing to it.
 
 ## The layout
 
@@ -145,6 +147,8 @@ calls that save, rename and remove files. What the disk then does is only tested
   and none is older than the one before it. With exit code 0, such a set is always judged fit if it
   passes its checks, and has no empty file but those with `may_be_emptied`. If the earlier times aren't
   known, as for changes made outside a session, every time counts as new.
+- Before a judged set becomes the good copy, `removed.txt` has been saved with all that it held, and a
+  line for each record that was judged removed. The line with the date is only tested.
 - A new copy is numbered above all that are there, and the highest is the one that's loaded. Pruning
   begins only once the new copy is in place, and never removes it or the nine before it.
 - The old program is started only after a recovery that kept its files, or found them equal to the

@@ -7,6 +7,7 @@ import ./copies { NoGoodCopy }
 import ./incidents
 import ./office { Office }
 import ./program
+import ./removals
 import ./report
 import ./retyping
 import ./session
@@ -77,6 +78,15 @@ fn settle(office: Office, ending: Ending) -> Outcome {
       and judgment.verdict.is_kept
   }
 
+  // Rule 12: and only once each record that was judged removed has been named in removed.txt.
+  claim before copies.keep(store, set) {
+    last verdict.judge returned judgment
+      and (judgment.files.all(file => file.removed.is_empty())
+        or any removals.save(to, _, lines) returned _ {
+          to == store and wording.names_removals(lines, set, judgment.files)
+        })
+  }
+
   claim before verdict.judge(good, found, _, judged_as) {
     (judged_as == ending or judged_as is :during_restore)
       and last copies.load returned loaded
@@ -131,13 +141,15 @@ fn keep_or_restore(office: Office, good: CheckedSet, found: CheckedSet, ending: 
 
   judgment = verdict.judge(good, found, session_times(office), ending)
   account = report.account(found, judgment)
+  date = zone.format("%-d %B %Y, %H:%M UTC", Clock.now())
   if judgment.verdict.is_kept {
+    removed = report.removals(found, judgment)
+    if not removed.is_empty() { removals.save(office.store, date, removed) }
     if not found.has_same_bytes(good) { copies.keep(office.store, found) }
     if ending is :unseen { office.write_afresh() } else { office.sync_data() }
-    return :kept(account + report.removals(found, judgment))
+    return :kept(account + removed)
   }
 
-  date = zone.format("%-d %B %Y, %H:%M UTC", Clock.now())
   heading = "Retyping list of {date}\n\n{account}\n"
   lines = retyping.list(found, judgment.files)
   number = incidents.set_aside(office.store, good, found, heading, lines)

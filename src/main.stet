@@ -10,6 +10,7 @@ import ./incidents
 import ./layout
 import ./office { Office }
 import ./program
+import ./removals
 import ./report
 import ./session
 
@@ -52,12 +53,14 @@ claim never uses files except [
   incidents.finish_all,
   incidents.mark_retyped,
   Office.write_afresh,
+  removals.save,
   session.begin,
   session.end,
   exec.start,  // This is the old program, which does as it likes.
 ]
 
 claim never uses incidents.restore except [guard.settle]
+claim never uses removals.save except [guard.settle]
 claim never uses copies.keep except [guard.settle, guard.adopt]
 
 fn main() -> u8 {

@@ -3,6 +3,7 @@ import ./checks { CheckedFile, CheckedSet, Fault }
 import ./records { Flaw }
 import ./retyping
 import ./verdict { Ending, Judgment, Progress, Verdict }
+import ./wording
 
 // One cut file can leave thousands of references dangling, which would hide everything else.
 const faults_shown = 5
@@ -55,6 +56,11 @@ fn progress_text(found: CheckedSet, progress: Progress) -> Text {
 
 // Names what a set that was kept no longer has, so that no record goes without a word.
 pub fn removals(found: CheckedSet, judgment: Judgment) -> Text {
+  require judgment.files.size == found.files.size
+
+  claim wording.names_removals(result, found, judgment.files)
+  claim result.is_empty() == judgment.files.all(file => file.removed.is_empty())
+
   var text = ""
   for at, file in found.files {
     for record in judgment.files[at].removed {

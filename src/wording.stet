@@ -1,7 +1,9 @@
-// What a retyping list has to say, for the claims. None of this is built, and it shares no code
-// with retyping.stet, which is proved to agree with it.
+// What a retyping list and removed.txt have to say, for the claims. None of this is built, and it
+// shares no code with retyping.stet or report.stet, which are proved to agree with it.
+import ./checks { CheckedSet }
 import ./format
 import ./layout { FileLayout }
+import ./verdict { FileJudgment }
 
 // Whether the list has the file's name, and right below it a line for each of these records in
 // turn.
@@ -25,6 +27,17 @@ pub spec fn asks_for(line: [u8], file: FileLayout, record: [u8]) -> Bool {
     or line.starts_with(labeled("  CHANGED     ", file, record) + ['\n'])
     or (line == labeled("  TOTALS      ", file, record)
       and file.fields.any(field => field.counts is not none))
+}
+
+// Whether the text has a line for each record that was judged removed.
+pub spec fn names_removals(text: [u8], set: CheckedSet, judged: [FileJudgment]) -> Bool {
+  judged.size == set.files.size and every at, file in set.files {
+    every record in judged[at].removed { text.contains(removal(file.layout, record.bytes)) }
+  }
+}
+
+pub spec fn removal(file: FileLayout, record: [u8]) -> List<u8> {
+  "Removed from ".bytes + file.name.bytes + ": ".bytes + record_shown(file, record) + ['\n']
 }
 
 pub spec fn labeled(label: [u8], file: FileLayout, record: [u8]) -> List<u8> {
