@@ -100,6 +100,29 @@ Removed from members.dat: number: 1 | name: Adams
 $(reminders 3)
 END
 
+echo "a deleted file comes back private, and another keeps its mode"
+umask 022
+session 1 "chmod 640 offices.dat; rm dues.dat; exit 1" <<END
+CUT SHORT: the save didn't finish.
+The program ended with error 1.
+The save stopped in dues.dat, after 0 complete records.
+  dues.dat: 0 records
+    the file is missing
+  offices.dat: 2 records
+  members.dat: 2 records
+The good copy is back in place. What it replaced is kept as incident 4.
+$(reminders 4)
+END
+session 0 "stat -c %a dues.dat offices.dat" <<END
+600
+640
+WHOLE: the files are in order.
+  dues.dat: 4 records
+  offices.dat: 2 records
+  members.dat: 2 records
+$(reminders 4)
+END
+
 echo "the removals of both sets that were kept are saved, and those of no other"
 [ "$(stat -c %a store/removed.txt)" = 600 ]
 sed -E 's/^[0-9]+ [A-Z][a-z]+ [0-9]{4}, [0-9]{2}:[0-9]{2} UTC$/DATE/' store/removed.txt > saved
