@@ -68,6 +68,8 @@ fn list(incident: Int) -> Text? {
   read_file("store/incidents/{incident.zero_pad(6)}/retype.txt")
 }
 
+fn mode_of(path: Path) -> Int? { file_details.metadata(path, follow: true)?.mode }
+
 test "check says what's wrong with each file" with scenarios {
   with_files(() => {
     expect muster("check").exit_code == 0
@@ -198,6 +200,24 @@ test "a missing file is restored" with scenarios {
   with_good_copy(() => {
     remove_file("data/dues.dat")
     expect muster("recover").exit_code == 1 and set_in("data") == original()
+  })
+}
+
+test "wherever a restore stops, a missing file comes back private and the others keep their modes"
+    with scenarios {
+  set_time_limit(120s)
+  with_good_copy(() => {
+    missing = names[each(0..3)]
+    modes = [0o600, 0o640, 0o666]
+    for at, name in names { file_details.chmod("/here/data/{name}", modes[at]) }
+    remove_file("data/{missing}")
+
+    _ = simulate(() => muster("recover"))
+    expect mode_of("/here/data/{missing}") is none | some(0o600)
+    expect muster("recover").exit_code is 0 | 1
+    for at, name in names {
+      expect mode_of("/here/data/{name}") == if name == missing { 0o600 } else { modes[at] }
+    }
   })
 }
 
@@ -337,8 +357,6 @@ test "a session's finished save becomes the good copy" with scenarios {
 const cy_removed = "Removed from members.dat: number: 000003 | name: Cy | joined: 19990131\n"
 
 fn removed_log() -> Text? { read_file("store/removed.txt") }
-
-fn mode_of(path: Path) -> Int? { file_details.metadata(path, follow: true)?.mode }
 
 test "a kept set's removals are saved below the date, for the user alone" with scenarios {
   with_good_copy(() => {

@@ -44,10 +44,13 @@ for file in members.dat dues.dat offices.dat; do
   for way in beside below chain absolute hard folder; do
     set_up_link $way $file
     place=$(realpath data/$file)
+    chmod 664 "$place"
     for damage in ": > $file" "echo 1 >> $file" "rm '$place'"; do
       muster 1 run sh -c "$damage; exit 1"
       expect_files 000001
       [ "$(realpath data/$file)" = "$place" ]
+      case $damage in rm*) mode=600 ;; *) mode=664 ;; esac
+      [ "$(stat -c %a "$place")" = $mode ]
     done
 
     # A finished save that muster didn't see end is kept, and written afresh.
