@@ -5,8 +5,6 @@
 - **Does the program save more than once in a session?** Files are judged only when a session ends. If
   a second save crashes, what the first added is listed only where it's still in the files, so a
   morning's new members can be on no list. The alternative is to copy the files while the program runs.
-- **Should a copy record each file's owner and mode?** It doesn't, so a file that the program deleted
-  comes back with the usual mode, which may let other users read a roll that was private.
 - **What do the old program's files look like?** The spec doesn't say, so a layout file declares
   them: separated or fixed-width text records. Quoted CSV and binary numbers can't be declared.
 - **Can the files' times be relied on?** We assume so. If the clock is set back during a save, or a

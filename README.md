@@ -51,6 +51,8 @@ The store holds plain files: `copies/NUMBER/` for the ten latest good copies, ea
 time, and then the "Removed from" lines, for each set that was kept with removals. It has mode 600 and is
 never pruned, and `adopt` adds nothing to it.
 
+A restore brings a missing file back with mode 600. A file that's still there keeps its mode.
+
 ## The layout
 
 The store's `layout.json` lists the files **in the order in which the program saves them**. See
@@ -186,5 +188,6 @@ That these checks are made is proved. If one fails, muster stops with exit code 
   the good copy with an earlier incident, so that its list still holds.
 - Surviving a kill, a power cut or a failing disk at any point of a session, a restore or pruning, in
   simulation.
+- The modes of restored files and of `removed.txt`.
 - Locks, links, signals, background processes and the terminal, with real files and processes.
 - A roll of 100,000 members and 500,000 payments.

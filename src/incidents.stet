@@ -11,6 +11,9 @@ import ./office { Office }
 const list_name = "retype.txt"
 const mark_name = "restoring"
 
+// A copy doesn't record modes, so a file that's gone comes back private. Any other keeps its own.
+const missing_file_mode = 0o600
+
 fn incidents_in(store: Path) -> Path { "{store}/incidents" }
 
 fn folder(store: Path, number: Int) -> Path { folders.numbered(incidents_in(store), number) }
@@ -124,7 +127,8 @@ pub fn restore(office: Office, number: Int, good: CheckedSet) {
     seen = file_changes.snapshot(path)
     aside = read_aside(office.store, number, file.layout.name)
     if seen.bytes != aside and seen.bytes != file.contents { fail io.error(path, :changed) }
-    seen.replace_if_unchanged(path, file.contents else panic("a good copy has every file"))
+    contents = file.contents else panic("a good copy has every file")
+    seen.replace_if_unchanged(path, contents, mode: missing_file_mode)
   }
 }
 

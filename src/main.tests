@@ -209,7 +209,11 @@ test "wherever a restore stops, a missing file comes back private and the others
   with_good_copy(() => {
     missing = names[each(0..3)]
     modes = [0o600, 0o640, 0o666]
-    for at, name in names { file_details.chmod("/here/data/{name}", modes[at]) }
+    for at, name in names {
+      file_details.chmod("/here/data/{name}", modes[at])
+      io.sync("/here/data/{name}")  // Or a power cut would undo the chmod.
+    }
+
     remove_file("data/{missing}")
 
     _ = simulate(() => muster("recover"))
