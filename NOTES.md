@@ -1,19 +1,5 @@
 # Notes
 
-## Open questions
-
-- **Does the program save more than once in a session?** Files are judged only when a session ends. If
-  a second save crashes, what the first added is listed only where it's still in the files, so a
-  morning's new members can be on no list. The alternative is to copy the files while the program runs.
-- **What do the old program's files look like?** The spec doesn't say, so a layout file declares
-  them: separated or fixed-width text records. Quoted CSV and binary numbers can't be declared.
-- **Can the files' times be relied on?** We assume so. If the clock is set back during a save, or a
-  file is rewritten with the same bytes and the same time, a finished save looks cut short. Its work
-  is then set aside and listed.
-- **What if a removal and a missing tail look the same,** as when the last record of a file with no
-  count is gone after a power cut? We take it for a missing tail and restore, since removing a
-  record again is easier than noticing that one was lost.
-
 ## Rules that must always hold
 
 1. A set that fails its checks never replaces the last good copy.
@@ -43,6 +29,7 @@
 - Records gone from a file's end were removed on purpose only if a count from this save agrees, or exit
   code 0 is believed, or muster saw the program end after it had gone on to a later file. Without a
   count, a file that has been emptied is cut short, unless it has `may_be_emptied`.
+- Where a removal and a missing tail look the same, as after a power cut, the records are put back.
 - A later file shows nothing if the save began every file, and the program exited with an error or with
   a 0 that isn't believed. The place named is then the last file that lacks its end. A later file still
   counts for a file with a flawed record, and if the program was killed or interrupted.

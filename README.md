@@ -94,8 +94,12 @@ corrected. Adding it needs no new `adopt`.
   count can lose its end and be kept as a removal. An interrupted program is judged like a killed one.
   And if the save then stops before its last file, the set is restored, but those records are listed as
   REMOVED.
-- If a session's second save crashes, what its first save added is listed only where it's still in the
-  files. End the session after important work.
+- A clock set back, or a rewrite with the same bytes and time, makes a finished save look cut short. Its
+  work is then set aside and listed.
+- A crash in a session's second save can lose the first one's work, which is listed only where it's still
+  in the files. End the session after important work.
+- A survivor of a killed muster may not hold the lock, so a restore can run while it's still going.
+- Quoted CSV and binary numbers can't be declared.
 - Every save has to rewrite every file, in the layout's order. A layout in the wrong order makes
   finished saves look cut short. Changes made by hand are for `adopt`.
 
