@@ -1,5 +1,5 @@
 #!/bin/sh
-# Takes a roll far larger than any association's through a kept session and a crash.
+# Takes a roll far larger than any association's through a kept session, crashes and removals.
 set -eu
 mkdir data store
 cp "$(dirname "$0")/../example/layout.json" store
@@ -20,3 +20,16 @@ muster run sh -c 'sed -i s/M/N/ members.dat; sed -i 1000q dues.dat; exit 1' || [
 [ "$(grep -c '^  CHANGED  *number' store/incidents/000001/retype.txt)" = 100000 ]
 [ "$(grep -c '^  PUT BACK  *member' store/incidents/000001/retype.txt)" = 499001 ]
 diff -r data store/copies/000002/files
+
+# Payments may move, and a cut save has only the last 1,000. Then a finished one removes the rest.
+sed -i 's/"name": "dues.dat",/& "records_may_move": true,/' store/layout.json
+save='sleep 0.05; touch members.dat; tail -n 1000 dues.dat | tac > new; mv new dues.dat
+  touch offices.dat'
+muster run sh -c "$save; exit 1" || [ $? = 1 ]
+[ "$(grep -c '^  PUT BACK  *member' store/incidents/000002/retype.txt)" = 499001 ]
+muster run sh -c "$save"
+[ "$(grep -c '^Removed from dues.dat' store/removed.txt)" = 499001 ]
+
+# One more removal goes on the end of that long file.
+muster run sh -c 'sleep 0.05; touch members.dat; sed -i 1d dues.dat; touch offices.dat'
+[ "$(grep -c '^Removed from dues.dat' store/removed.txt)" = 499002 ]
