@@ -29,7 +29,6 @@
 - Records gone from a file's end were removed on purpose only if a count from this save agrees, or exit
   code 0 is believed, or muster saw the program end after it had gone on to a later file. Without a
   count, a file that has been emptied is cut short, unless it has `may_be_emptied`.
-- Where a removal and a missing tail look the same, as after a power cut, the records are put back.
 - A later file shows nothing if the save began every file, and the program exited with an error or with
   a 0 that isn't believed. The place named is then the last file that lacks its end. A later file still
   counts for a file with a flawed record, and if the program was killed or interrupted.

@@ -92,8 +92,8 @@ corrected. Adding it needs no new `adopt`.
   equals a later one: the records between them look removed.
 - A believed 0, or a kill, can hide a failed write. The program goes on to the next file, so one with no
   count can lose its end and be kept as a removal. An interrupted program is judged like a killed one.
-  And if the save then stops before its last file, the set is restored, but those records are listed as
-  REMOVED.
+- If a save goes on after a failed write, and then never begins its last file, the set is restored. But
+  what a file with no count lost may be listed as REMOVED, even after an error exit.
 - A clock set back, or a rewrite with the same bytes and time, makes a finished save look cut short. Its
   work is then set aside and listed.
 - A crash in a session's second save can lose the first one's work, which is listed only where it's still
@@ -153,8 +153,9 @@ calls that save, rename and remove files. What the disk then does is only tested
   and none is older than the one before it. With exit code 0, such a set is always judged fit if it
   passes its checks, and has no empty file but those with `may_be_emptied`. If the earlier times aren't
   known, as for changes made outside a session, every time counts as new.
-- Before a judged set becomes the good copy, `removed.txt` has been saved with all that it held, and a
-  line for each record that was judged removed. The line with the date is only tested.
+- Before a set with removals becomes the good copy, except by `adopt`, `removed.txt` has been saved with
+  all that it held, and names each record that was judged removed. That it gains nothing else but the
+  date is only tested.
 - A new copy is numbered above all that are there, and the highest is the one that's loaded. Pruning
   begins only once the new copy is in place, and never removes it or the nine before it.
 - The old program is started only after a recovery that kept its files, or found them equal to the
