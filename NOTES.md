@@ -11,14 +11,20 @@
    be told from a missing tail, as under rules 10 and 11. With exit code 0, it's enough that it rewrote
    every file, and emptied none that may not be emptied.
 6. The old program only starts on a whole set that has a verified copy, and its files aren't
-   touched while it's running.
+   changed while it's running.
 7. A save that is seen not to have reached every file never changes the good copy, whatever the exit
    code.
 8. A retyping list never tells the secretary to remove a record on the strength of the exit code alone.
-9. Pruning never removes the latest good copy, or the nine before it.
+9. Pruning never removes the latest good copy, or the nine before it. The one exception is a session's
+   earlier copy, once a later set from that session is safely the good copy.
 10. Where records may move, a record's old place never shows that it was removed on purpose.
 11. After an error exit, a set that lacks a file's last records is kept only if a count agrees.
 12. Every removal that muster judges and keeps is in `removed.txt`, before the set is the good copy.
+13. No crash or power cut undoes a save that was kept during a session, although the program never
+    flushes its files.
+14. A set kept during a session is what the files all held at one moment, and never a mix of two saves.
+15. Watching never disturbs the program: it changes none of its files, prints nothing, and never ends
+    it, whatever fails.
 
 ## Other rules
 
@@ -48,6 +54,16 @@
 - In a file with no key, a changed record counts as one removed and one new.
 - Spaces around a value are ignored, and so are leading zeros in a number that's a key or a reference.
 - Text that isn't UTF-8 is shown as Latin-1, and what can't be printed as its code, such as `<1b>`.
+- During a session, any change to a file starts the second of rest again, even a change of mode. A file
+  that's held open for writing is waited for, where Linux can tell: on a local disk, and for the user's
+  own files.
+- A save that's kept during a session is flushed to the disk first. If that fails, no save is kept until
+  every file has been written again, and a set that's kept at the session's end is written afresh.
+- A save can't be stored during a session if its copy would leave under 1 MiB on both the store's disk
+  and the data's, since the program may need the room.
+- A save counts as kept once it's the good copy. An old copy that can't be removed during a session
+  waits for the next set that's kept.
+- A set that a recovery keeps counts as a later set from the interrupted session.
 - If `run` has to restore first, it stops there, so that the program doesn't clear the message away.
   If it keeps a set first, it says so before the session, and again after it.
 - A session lasts until everything that the program started has ended. SIGTERM and SIGHUP are passed
@@ -63,7 +79,7 @@
 - If the last good copy has been altered, nothing is restored. `adopt` the files, or remove that
   copy's folder to fall back on the one before. An interrupted restore then gets a second list.
 - `adopt` is refused until an unfinished session or restore has been recovered, if there's a good copy.
-- If `removed.txt` can't be saved, the set isn't kept yet, and muster exits with 3. After that or any other
-  interruption the files are judged again, as after a power cut. So the file may name a record twice, or
-  name one that was then put back. Its times are in UTC.
+- If `removed.txt` can't be saved, the set isn't kept yet, and muster exits with 3 unless the session is
+  still going on. After that or any other failure or interruption the files are judged again. So the file
+  may name a record twice, or name one that was then put back. Its times are in UTC.
 - Only the user who runs muster can read the copies and incidents. Incidents are never removed.
