@@ -2,8 +2,8 @@
 import file_changes
 import file_details
 import io
-import system { FileTime }
-import ./checks { CheckedSet }
+import system { FileKind, FileTime }
+import ./checks { CheckedSet, Contents }
 import ./folders
 import ./layout { Layout }
 
@@ -17,6 +17,13 @@ pub type Office {
 
 pub type Busy = launcher | writer(file: Text)
 pub data DataInStore {}
+
+// What shows that a file has changed, without reading it. A program can put `modified` back, but
+// not `changed`.
+pub data Stamp { kind: FileKind, inode: Int, size: Int, modified: FileTime, changed: FileTime }
+
+// A stamp for each file, or none where one is missing.
+pub type Stamps = List<Stamp?>
 
 pub fn open(data: Path, store: Path) -> Office {
   declared = layout.parse(io.read("{store}/layout.json"))
@@ -44,12 +51,44 @@ pub fn Office.inspect(self) -> CheckedSet {
   claim if succeeds { result.files.map(file => file.layout) == @layout.files }
 
   contents = folders.read_set(@data, @layout)
-  for file in @layout.files {
-    target = file_details.resolve_link(@path_of(file.name))
-    if io.is_open_for_writing(target) == true { fail Busy.writer(file.name) }
-  }
+  if @file_being_written() is some(name) { fail Busy.writer(name) }
 
   checks.check(@layout, contents)
+}
+
+fn Office.file_being_written(self) -> Text? {
+  for file in @layout.files {
+    target = file_details.resolve_link(@path_of(file.name))
+    if io.is_open_for_writing(target) == true { return file.name }
+  }
+
+  none
+}
+
+pub fn Office.stamps(self) -> Stamps {
+  @layout.files.map(file => {
+    about = try file_details.metadata("{@data}/{file.name}", follow: true)
+    Stamp {
+      kind: about.kind,
+      inode: about.inode,
+      size: about.size,
+      modified: about.modified,
+      changed: about.changed,
+    }
+  })
+}
+
+// Returns what the files all held at one moment, while the old program is running. It's none if
+// one is open for writing, or if they've changed since these stamps were taken.
+pub fn Office.read_at_rest(self, stamps: Stamps) -> Contents? {
+  // This comes first, since a write that's already under way changes no stamp.
+  if @file_being_written() is not none { return none }
+
+  // Where a disk's clock is coarse, a rewrite may change no stamp either, so they're read twice.
+  contents = folders.read_set(@data, @layout)
+  if folders.read_set(@data, @layout) != contents or @stamps() != stamps { return none }
+
+  contents
 }
 
 // Returns when each file was last written, or none where one is missing.
