@@ -1,7 +1,7 @@
 // What the launcher does to the files, and in which order.
 import sockets
 import system { Setting }
-import zone
+import tasks
 import ./checks { CheckedSet }
 import ./copies { NoGoodCopy }
 import ./incidents
@@ -11,7 +11,8 @@ import ./removals
 import ./report
 import ./retyping
 import ./session
-import ./verdict { Ending, Times }
+import ./verdict { Ending }
+import ./watch { Saves }
 import ./wording
 
 // An account is what to tell the secretary.
@@ -22,20 +23,28 @@ pub data NeedsRecovery {}
 // Runs a session, on files that `recover` has just found in order.
 pub fn run_session(office: Office, command: Setting, arguments: [Text]) -> Outcome {
   // The files are judged after the program has ended, and by how it ended.
-  claim before settle(_, ending) { last program.run returned ended and ended == ending }
+  claim before settle(_, ending, _) { last program.run returned ended and ended == ending }
 
   // A session that muster doesn't see the end of is known for one afterward.
   claim before program.run { session.begin returned _ and session.end never called }
 
   // The launcher has to outlive the program, so Ctrl-C or a closed window doesn't end it.
   sockets.receive_signals([:int, :quit, :term, :hup], signals => {
-    session.begin(office)
-    ending = program.run(office, command, arguments, signals) catch program.CannotStart(e) {
+    begun = session.begin(office)
+    stamps = watch.stamps_of(office)
+    (ending, saves) = tasks.all(
+      () => {
+        ended = program.run(office, command, arguments, signals)
+        tasks.cancel_siblings()
+        ended
+      },
+      () => watch.keep_saves(office, begun, stamps),
+    ) catch program.CannotStart(e) {
       session.end(office.store)
       fail e
     }
 
-    settle(office, ending)
+    settle(office, ending, saves)
   })
 }
 
@@ -43,14 +52,14 @@ pub fn run_session(office: Office, command: Setting, arguments: [Text]) -> Outco
 pub fn recover(office: Office) -> Outcome {
   // Nobody saw how the files came to be as they are, so no exit code or later file vouches for
   // them.
-  claim before settle(_, ending) { ending is :outside | :unseen }
+  claim before settle(_, ending, _) { ending is :outside | :unseen }
 
-  settle(office, if session.unsettled(office.store) is none { :outside } else { :unseen })
+  settle(office, if session.unsettled(office.store) is none { :outside } else { :unseen }, Saves {})
 }
 
 // Brings the files and the good copy into agreement, by keeping the one or restoring the other.
 // It can be stopped at any point and run again.
-fn settle(office: Office, ending: Ending) -> Outcome {
+fn settle(office: Office, ending: Ending, saves: Saves) -> Outcome {
   // A restore begins only once the files, and their list, have been set aside.
   claim before incidents.restore(_, number, _) {
     incidents.set_aside returned number or incidents.covers(number: number) returned true
@@ -121,9 +130,9 @@ fn settle(office: Office, ending: Ending) -> Outcome {
       incidents.restore(office, number, good)
       :restored("A restore was interrupted, and has now been finished.\n", number)
     }
-    some(_) => keep_or_restore(office, good, found, :during_restore)
+    some(_) => keep_or_restore(office, good, found, :during_restore, saves)
     none if ending is :outside and found.has_same_bytes(good) => :nothing_to_do
-    none => keep_or_restore(office, good, found, ending)
+    none => keep_or_restore(office, good, found, ending, saves)
   }
 
   mark_settled(office)
@@ -136,33 +145,32 @@ spec fn lists_differences(lines: [Text], good: CheckedSet, found: CheckedSet) ->
   }
 }
 
-fn keep_or_restore(office: Office, good: CheckedSet, found: CheckedSet, ending: Ending) -> Outcome {
+fn keep_or_restore(
+  office: Office,
+  good: CheckedSet,
+  found: CheckedSet,
+  ending: Ending,
+  saves: Saves,
+) -> Outcome {
   proved require good.passes()
 
-  judgment = verdict.judge(good, found, session_times(office), ending)
-  account = report.account(found, judgment)
-  date = zone.format("%-d %B %Y, %H:%M UTC", Clock.now())
+  begun = session.unsettled(office.store)
+  judgment = verdict.judge(good, found, session.times(begun, office.layout, office.times()), ending)
+  account = report.account(found, judgment, saves)
+  date = report.date(Clock.now())
   if judgment.verdict.is_kept {
     removed = report.removals(found, judgment)
     if not removed.is_empty() { removals.save(office.store, date, removed) }
     if not found.has_same_bytes(good) { copies.keep(office.store, found) }
     if ending is :unseen { office.write_afresh() } else { office.sync_data() }
-    return :kept(account + removed)
+    return :kept(account + report.earlier_saves(saves) + removed)
   }
 
   heading = "Retyping list of {date}\n\n{account}\n"
   lines = retyping.list(found, judgment.files)
   number = incidents.set_aside(office.store, good, found, heading, lines)
   incidents.restore(office, number, good)
-  :restored(account, number)
-}
-
-fn session_times(office: Office) -> List<Times> {
-  begun = session.unsettled(office.store)
-  now = office.times()
-  List.filled_by(now.size, at => {
-    Times { before: begun?.modified.get(office.layout.files[at].name), after: now[at] }
-  })
+  :restored(account + report.earlier_saves(saves), number)
 }
 
 fn mark_settled(office: Office) {

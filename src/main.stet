@@ -13,6 +13,7 @@ import ./program
 import ./removals
 import ./report
 import ./session
+import ./watch
 
 // Guards the files of an old program that saves them carelessly.
 data Options {
@@ -60,8 +61,8 @@ claim never uses files except [
 ]
 
 claim never uses incidents.restore except [guard.settle]
-claim never uses removals.save except [guard.settle]
-claim never uses copies.keep except [guard.settle, guard.adopt]
+claim never uses removals.save except [guard.settle, watch.keep_if_fit]
+claim never uses copies.keep except [guard.settle, guard.adopt, watch.keep_if_fit]
 
 fn main() -> u8 {
   options = cli.read<Options>("muster") catch e { return cli.report(e) }

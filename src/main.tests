@@ -4,8 +4,8 @@ import file_details
 import tasks
 import zone
 import server/scenarios {
-  CommandResult, main_host, power_loss, read_file, start_command, wait, remove_file, run_command,
-  write_file,
+  CommandResult, HostProcess, main_host, power_loss, read_file, start_command, wait, remove_file,
+  run_command, write_file,
 }
 import ./samples { ann, bob, cy, dee, dues, layout_json, offices, roll }
 
@@ -27,6 +27,8 @@ fn set_in(folder: Str) -> List<Text> {
 // a file that isn't there, or after its save if it's called "crashing". If it's called "wrapped",
 // it exits with 0 even then.
 fn old_program(name: Str) -> u8 {
+  if name == "waiting" { return wait_for_exit_code() }
+
   for file in names {
     _ = tasks.sleep(1s)
     _ = {
@@ -38,6 +40,16 @@ fn old_program(name: Str) -> u8 {
   }
 
   if name == "crashing" { 139 } else { 0 }
+}
+
+// Plays a program whose saves are made by the test, which then gives it an exit code.
+fn wait_for_exit_code() -> u8 {
+  while tasks.sleep(100ms) is :woke {
+    code = io.read_text("/here/exit_code") catch _ { continue }
+    return u8(code.to_int() else continue)
+  }
+
+  139
 }
 
 fn plan_save(texts: [Text]) {
@@ -555,5 +567,155 @@ test "with no room to set files aside, nothing is restored" with scenarios {
     write_set(cut_set())
     main_host().edit_disk(disk => disk.free_bytes = 0)
     expect muster("recover").exit_code == 3 and set_in("data") == cut_set()
+  })
+}
+
+fn start_session() -> HostProcess {
+  remove_file("exit_code")
+  launcher = start_command("--data data --store store run waiting")
+  wait(500ms)
+  launcher
+}
+
+fn end_session(launcher: HostProcess, code: Int) -> CommandResult {
+  write_file("exit_code", "{code}")
+  exit_code = launcher.wait_for_exit(1m) else panic("the session didn't end")
+  CommandResult { exit_code, stdout: launcher.stdout(), stderr: launcher.stderr() }
+}
+
+// Rewrites the first files as the old program does, with no flush.
+fn save(texts: [Text]) {
+  for at, text in texts {
+    file_changes.create("/here/data/{names[at]}", durable: false).add(text)
+    wait(10ms)
+  }
+}
+
+fn save_and_rest(texts: [Text]) {
+  save(texts)
+  wait(2s)
+}
+
+fn copy_numbers() -> List<Int> {
+  io.list_names("/here/store/copies").filter_map(name => name.to_int())
+}
+
+fn good_copy() -> List<Text> {
+  set_in("store/copies/{(copy_numbers().max() else 0).zero_pad(6)}/files")
+}
+
+// After `next_set`, Eli joins and pays.
+fn later_set() -> List<Text> {
+  [
+    roll([ann(), bob(), dee(), samples.member(5, "Eli")]),
+    next_set()[1] + "5|20270109|25\n",
+    offices,
+  ]
+}
+
+const one_kept = "Kept during this session: 1 save.\n"
+
+test "saves are kept as they're made, and the latest is restored after a crash" with scenarios {
+  with_good_copy(() => {
+    launcher = start_session()
+    for set in [next_set(), later_set()] {
+      before = good_copy()
+      save(set)
+      wait(900ms)
+      expect good_copy() == before
+      wait(1s)
+      expect good_copy() == set and removed_log()?.ends_with(cy_removed) == true
+    }
+
+    save([""])
+    expect launcher.stdout() == ""
+    result = end_session(launcher, 139)
+    expect result.exit_code == 1 and result.stderr == "" and result.stdout.starts_with("CUT SHORT")
+    expect result.stdout.contains(
+      "isn't in members.dat\nKept during this session: 2 saves.\n{cy_removed}The good copy is back"
+    )
+    expect set_in("data") == later_set()
+
+    // The list is made against the latest save, so the crash has only left records to put back.
+    listed = (list(1) else "").lines().filter(line => line.contains(" | "))
+    expect listed.size == 4 and listed.all(line => line.starts_with("  PUT BACK"))
+  })
+}
+
+test "a kept save's removal makes the session SMALLER, and is saved once" with scenarios {
+  with_good_copy(() => {
+    launcher = start_session()
+    save_and_rest(next_set())
+    removes_more = each(false, true)
+    if removes_more { save(cut_in_last_file()) }
+
+    removed = if removes_more { cy_removed + bugler_removed } else { cy_removed }
+    result = end_session(launcher, 0)
+    expect result.exit_code == 0 and result.stdout.starts_with("SMALLER")
+    expect result.stdout.ends_with(
+      "{if removes_more { " record" } else { " records" }}\n{one_kept}{removed}"
+    )
+    expect (removed_log() else "").lines().filter(line => line.starts_with("Removed"))
+      == removed.lines()
+  })
+}
+
+test "a save that's unfit or changes nothing is passed over without a word" with scenarios {
+  with_good_copy(() => {
+    launcher = start_session()
+    left = each(original(), cut_set(), cut_in_last_file(), copy next_set()[..1])
+    save_and_rest(left)
+    expect copy_numbers() == [1] and list(1) is none and removed_log() is none
+    expect set_in("data")[..left.size] == left
+
+    save(original())
+    expect end_session(launcher, 0) == CommandResult {
+      stdout: """
+        WHOLE: the files are in order.
+          members.dat: 3 records
+          dues.dat: 2 records
+          offices.dat: 2 records
+
+        """,
+    }
+  })
+}
+
+test "a save that was kept during a pause goes on" with scenarios {
+  with_good_copy(() => {
+    launcher = start_session()
+    save_and_rest(next_set())
+    io.open_to_write("/here/data/offices.dat").add("Clerk|4\n")
+    result = end_session(launcher, each(0, 139))
+    expect result.exit_code == 0 and result.stdout.contains(one_kept)
+    expect good_copy()[2] == offices + "Clerk|4\n"
+  })
+}
+
+test "a save is kept once its last file is closed" with scenarios {
+  with_good_copy(() => {
+    launcher = start_session()
+    save(next_set())
+    writer = io.open_to_write("/here/data/offices.dat")
+    wait(5s)
+    expect good_copy() == original()
+    writer.close()
+    wait(500ms)
+    expect good_copy() == next_set()
+    expect end_session(launcher, 0).stdout.ends_with(one_kept + cy_removed)
+  })
+}
+
+test "a kept save outlasts a power cut or a kill, even in the next save" with scenarios {
+  with_good_copy(() => {
+    launcher = start_session()
+    save_and_rest(next_set())
+    save(later_set()[..each(0..3)])
+    if each(false, true) { power_loss() } else { launcher.signal(:kill) }
+
+    wait(1s)
+    result = muster("recover")
+    expect result.exit_code is 0 | 1 and not result.stdout.contains("Kept")
+    expect set_in("data") == next_set() and good_copy() == next_set()
   })
 }

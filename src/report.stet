@@ -1,21 +1,37 @@
 // Words the launcher's findings for the secretary.
+import zone
 import ./checks { CheckedFile, CheckedSet, Fault }
 import ./records { Flaw }
 import ./retyping
 import ./verdict { Ending, Judgment, Progress, Verdict }
+import ./watch { Saves }
 import ./wording
 
 // One cut file can leave thousands of references dangling, which would hide everything else.
 const faults_shown = 5
 
 // Says what happened to the files, and what they hold.
-pub fn account(found: CheckedSet, judgment: Judgment) -> Text {
-  var text = "{headline(judgment.verdict)}\n"
+pub fn account(found: CheckedSet, judgment: Judgment, saves: Saves = Saves {}) -> Text {
+  is_smaller = judgment.verdict is :whole and not saves.removed.is_empty()
+  var text = "{headline(if is_smaller { :smaller } else { judgment.verdict })}\n"
   if ending_text(judgment.ending) is some(sentence) { text += "{sentence}\n" }
   if judgment.ending is not :clean { text += "{progress_text(found, judgment.progress)}\n" }
 
   text + findings(found)
 }
+
+// Says what was kept before the session's end, if anything.
+pub fn earlier_saves(saves: Saves) -> Text {
+  var text = ""
+  if saves.kept > 0 {
+    text += "Kept during this session: {saves.kept.with_noun("save", "saves")}.\n"
+  }
+
+  if saves.has_failed { text += "A save couldn't be kept during this session.\n" }
+  text + saves.removed
+}
+
+pub fn date(now: Moment) -> Text { zone.format("%-d %B %Y, %H:%M UTC", now) }
 
 table headline(verdict: Verdict) -> Str {
   :whole     => "WHOLE: the files are in order."

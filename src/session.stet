@@ -4,19 +4,30 @@ import io
 import json { Json }
 import system { FileTime }
 import ./folders
+import ./layout { Layout }
 import ./office { Office }
+import ./verdict { Times }
 
 pub data Session { modified: Map<Text, FileTime> }
 
 Session is Json { is_saved = true }
 
-pub fn begin(office: Office) {
+pub fn begin(office: Office) -> Session {
   var modified = Map<Text, FileTime>()
   for at, time in office.times() {
     if time is some(known) { modified[office.layout.files[at].name] = known }
   }
 
-  io.save("{office.store}/session.json", json.encode(Session { modified }))
+  begun = Session { modified }
+  io.save("{office.store}/session.json", json.encode(begun))
+  begun
+}
+
+// Pairs each file's time now with its time when the session began, if there is one.
+pub fn times(begun: Session?, layout: Layout, now: [FileTime?]) -> List<Times> {
+  List.filled_by(now.size, at => {
+    Times { before: begun?.modified.get(layout.files[at].name), after: now[at] }
+  })
 }
 
 pub fn unsettled(store: Path) -> Session? {
