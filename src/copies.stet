@@ -10,8 +10,11 @@ const copies_kept = 10
 
 pub type NoGoodCopy = none_yet | altered(folder: Text) | fails_checks(folder: Text)
 
-// Makes this set the last good copy.
-pub fn keep(store: Path, set: CheckedSet) {
+pub fn latest_number(store: Path) -> Int? { folders.numbers("{store}/copies").last() }
+
+// Makes this set the last good copy. If it's from a session, `began_with` is the number of the good
+// copy at that session's start.
+pub fn keep(store: Path, set: CheckedSet, began_with: Int?) {
   // Rule 1: a set that fails its checks never replaces the last good copy.
   proved require set.passes()
 
@@ -20,11 +23,33 @@ pub fn keep(store: Path, set: CheckedSet) {
     last folders.publish(parent, _, _) returned number and parent == folder and number == latest
   }
 
-  claim never uses files except [folders.publish, prune]
+  // The same goes for the session's earlier copies, which leave before they can push out another.
+  claim before withdraw_between(folder, first, latest) {
+    began_with == first
+      and last folders.publish(parent, _, _) returned number
+      and parent == folder
+      and number == latest
+  }
+
+  claim before prune(_, _) { began_with is none or withdraw_between returned _ }
+  claim never uses files except [folders.publish, withdraw_between, prune]
 
   folder: Path = "{store}/copies"
   latest = folders.publish(folder, set, [("SHA256SUMS", fingerprint(set))])
+  if began_with is some(first) { withdraw_between(folder, first, latest) }
   prune(folder, latest)
+}
+
+// Removes a session's earlier copies. There's only one, unless a run has failed or been
+// interrupted.
+fn withdraw_between(folder: Path, first: Int, latest: Int) {
+  // The copy that the session began with is never removed, nor any before it, nor the latest.
+  claim before folders.withdraw(parent, number) { parent == folder and first < number < latest }
+  claim never uses files except [files.read, folders.withdraw]
+
+  for number in reverse folders.numbers(folder) {
+    if first < number < latest { folders.withdraw(folder, number) }
+  }
 }
 
 // Removes the oldest copies, given the number of the one that has just been made.

@@ -75,6 +75,19 @@ pub fn remove(parent: Path, number: Int) {
   io.remove_tree(numbered(parent, number))
 }
 
+// Like `remove`, for a folder that isn't the oldest. It loses its number first, so that nobody
+// falls back on half of it.
+pub fn withdraw(parent: Path, number: Int) {
+  claim before io.rename_new(from, _, _) { from == numbered(parent, number) }
+  claim before io.remove_tree(path, _) { path == file_in(parent, "withdrawn") }
+  claim never uses files except [io.rename_new, io.remove_tree]
+
+  withdrawn = file_in(parent, "withdrawn")
+  io.remove_tree(withdrawn)
+  io.rename_new(numbered(parent, number), withdrawn)
+  io.remove_tree(withdrawn)
+}
+
 // Makes the next numbered folder, with the set in files/ and these notes beside that, and returns
 // its number. Each file has been synced and read back by then.
 pub fn publish(parent: Path, set: CheckedSet, notes: [(Str, Str)]) -> Int {

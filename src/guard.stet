@@ -81,14 +81,14 @@ fn settle(office: Office, ending: Ending, saves: Saves) -> Outcome {
   }
 
   // Rules 4 and 7: the good copy changes only to a set that has just been judged fit to keep.
-  claim before copies.keep(_, set) {
+  claim before copies.keep(_, set, _) {
     last verdict.judge(_, found, _, _) returned judgment
       and identical(found, set)
       and judgment.verdict.is_kept
   }
 
   // Rule 12: and only once each record that was judged removed has been named in removed.txt.
-  claim before copies.keep(store, set) {
+  claim before copies.keep(store, set, _) {
     last verdict.judge returned judgment
       and (judgment.files.all(file => file.removed.is_empty())
         or any removals.save(to, _, lines) returned _ {
@@ -161,7 +161,7 @@ fn keep_or_restore(
   if judgment.verdict.is_kept {
     removed = report.removals(found, judgment)
     if not removed.is_empty() { removals.save(office.store, date, removed) }
-    if not found.has_same_bytes(good) { copies.keep(office.store, found) }
+    if not found.has_same_bytes(good) { copies.keep(office.store, found, begun?.good_copy) }
     if ending is :unseen { office.write_afresh() } else { office.sync_data() }
     return :kept(account + report.earlier_saves(saves) + removed)
   }
@@ -188,7 +188,7 @@ pub fn adopt(office: Office) -> CheckedSet {
   found = office.inspect()
   if found.passes() {
     office.sync_data()
-    copies.keep(office.store, found)
+    copies.keep(office.store, found, none)
     mark_settled(office)
   }
 

@@ -719,3 +719,44 @@ test "a kept save outlasts a power cut or a kill, even in the next save" with sc
     expect set_in("data") == next_set() and good_copy() == next_set()
   })
 }
+
+test "a session takes only one of the ten places, however it ends" with scenarios {
+  with_good_copy(() => {
+    for _ in 0..9 { expect muster("adopt").exit_code == 0 }
+    nine_before = copy copy_numbers()[1..]
+    launcher = start_session()
+    for number in 11..=22 {
+      save_and_rest([roll([ann(), bob(), samples.member(3, "Cy {number}")]), dues, offices])
+      expect copy_numbers() == nine_before + [number]
+    }
+
+    save(next_set())
+    if each(false, true) {
+      expect end_session(launcher, 0).stdout.contains("Kept during this session: 12 saves.")
+    } else {
+      launcher.signal(:kill)
+      wait(1s)
+      expect muster("recover").exit_code == 0
+    }
+
+    expect io.list_names("/here/store/copies").size == 10
+    expect copy_numbers() == nine_before + [23] and good_copy() == set_in("data")
+
+    // The next session has a place of its own.
+    next = start_session()
+    save_and_rest(later_set())
+    expect end_session(next, 0).exit_code == 0
+    expect copy_numbers() == copy nine_before[1..] + [23, 24]
+  })
+}
+
+test "a session that an earlier version left is recovered, and no copy is taken for its own"
+    with scenarios {
+  with_good_copy(() => {
+    expect muster("adopt").exit_code == 0
+    write_file("store/session.json", `{"modified":{"members.dat":"1"}}`)
+    save(next_set())
+    result = muster("recover")
+    expect result.exit_code == 0 and result.stderr == "" and copy_numbers() == [1, 2, 3]
+  })
+}

@@ -3,12 +3,16 @@
 import io
 import json { Json }
 import system { FileTime }
+import ./copies
 import ./folders
 import ./layout { Layout }
 import ./office { Office }
 import ./verdict { Times }
 
-pub data Session { modified: Map<Text, FileTime> }
+pub data Session {
+  modified: Map<Text, FileTime>,
+  good_copy: Int? = none,  // The number of the copy that it began with. Later ones are its own.
+}
 
 Session is Json { is_saved = true }
 
@@ -18,7 +22,7 @@ pub fn begin(office: Office) -> Session {
     if time is some(known) { modified[office.layout.files[at].name] = known }
   }
 
-  begun = Session { modified }
+  begun = Session { modified, good_copy: copies.latest_number(office.store) }
   io.save("{office.store}/session.json", json.encode(begun))
   begun
 }

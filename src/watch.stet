@@ -82,6 +82,6 @@ fn keep_if_fit(office: Office, begun: Session, found: CheckedSet, stamps: Stamps
     removals.save(office.store, report.date(Clock.now()), removed)
   }
 
-  copies.keep(office.store, found)
+  copies.keep(office.store, found, begun.good_copy)
   :kept(removed)
 }
