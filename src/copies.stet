@@ -40,6 +40,9 @@ pub fn keep(store: Path, set: CheckedSet, began_with: Int?) {
   prune(folder, latest)
 }
 
+// Frees the room that a failed `keep` has taken.
+pub fn discard_draft(store: Path) { io.remove_tree(folders.draft_in("{store}/copies")) }
+
 // Removes a session's earlier copies. There's only one, unless a run has failed or been
 // interrupted.
 fn withdraw_between(folder: Path, first: Int, latest: Int) {

@@ -4,6 +4,18 @@ import io
 import ./checks { CheckedFile, CheckedSet, Contents }
 import ./layout { Layout }
 
+// A disk with less room than this may have refused a write.
+const nearly_full_bytes = 1 << 20
+
+// Whether the folder's disk is nearly full, or would be with this many more bytes on it.
+pub fn lacks_room(folder: Path, bytes: Size = 0) -> Bool {
+  match Disk.free_space(io.open(folder).handle) {
+    :ok(room) => room - bytes < nearly_full_bytes
+    :failed(:unsupported) => false
+    :failed(reason) => fail io.error(folder, reason)
+  }
+}
+
 pub fn file_in(folder: Path, name: Str) -> Path { "{folder}/{name}" }
 
 pub fn read_if_there(path: Path) -> List<u8>? {
@@ -35,6 +47,9 @@ pub spec fn was_read(path: Path, contents: List<u8>?) -> Bool {
 }
 
 pub fn numbered(parent: Path, number: Int) -> Path { "{parent}/{number.zero_pad(6)}" }
+
+// Returns where the next numbered folder is put together.
+pub fn draft_in(parent: Path) -> Path { "{parent}/draft" }
 
 // Returns where a numbered folder has its set.
 pub fn files_in(folder: Path) -> Path { "{folder}/files" }
@@ -117,7 +132,7 @@ pub fn publish(parent: Path, set: CheckedSet, notes: [(Str, Str)]) -> Int {
     io.rename_new,
   ]
 
-  draft: Path = "{parent}/draft"
+  draft = draft_in(parent)
   io.make_private_folders(parent)
   io.remove_tree(draft)
   io.make_private_folders(files_in(draft))

@@ -48,6 +48,7 @@ claim never uses files except [
   files.read,
   io.lock,
   io.sync,
+  copies.discard_draft,
   copies.keep,
   incidents.set_aside,
   incidents.restore,

@@ -760,3 +760,77 @@ test "a session that an earlier version left is recovered, and no copy is taken 
     expect result.exit_code == 0 and result.stderr == "" and copy_numbers() == [1, 2, 3]
   })
 }
+
+const none_kept = "A save couldn't be kept during this session.\n"
+
+test "a save that can't be read or stored is reported once, and the next is tried" with scenarios {
+  with_good_copy(() => {
+    launcher = start_session()
+    path: Path = match each(0..3) {
+      0 => "/here/data/dues.dat"
+      1 => "/here/store/copies"
+      else => "/here/store/copies/000001/SHA256SUMS"
+    }
+
+    mode = mode_of(path) else panic("it's there")
+    for _ in 0..2 {
+      save(next_set())
+      file_details.chmod(path, 0)
+      wait(2s)
+      file_details.chmod(path, mode)
+    }
+
+    expect good_copy() == original() and launcher.exit_code() is none
+    save_and_rest(later_set())
+    expect good_copy() == later_set()
+    result = end_session(launcher, 0)
+    expect result.exit_code == 0 and result.stderr == ""
+    expect result.stdout.ends_with(one_kept + none_kept + cy_removed)
+  })
+}
+
+test "a save isn't tried again until the files change" with scenarios {
+  with_good_copy(() => {
+    launcher = start_session()
+    file_details.chmod("/here/store/copies", 0o500)
+    save_and_rest(next_set())
+    file_details.chmod("/here/store/copies", 0o700)
+    wait(1m)
+    expect good_copy() == original()
+    expect end_session(launcher, 0).stdout.ends_with("records\n{none_kept}{cy_removed}")
+  })
+}
+
+test "a save counts as kept even if an old copy can't be removed" with scenarios {
+  with_good_copy(() => {
+    for _ in 0..9 { expect muster("adopt").exit_code == 0 }
+    file_details.chmod("/here/store/copies/000001/files", 0o500)
+    launcher = start_session()
+    save_and_rest(next_set())
+    result = end_session(launcher, 0)
+    expect result.stdout.starts_with("SMALLER") and result.stdout.ends_with(one_kept + cy_removed)
+  })
+}
+
+test "a copy doesn't take the last of the room from the program" with scenarios {
+  with_good_copy(() => {
+    launcher = start_session()
+    save(next_set())
+    main_host().edit_disk(disk => disk.free_bytes = (1 << 20) + 100)
+    wait(2s)
+    expect good_copy() == original() and removed_log() is none
+    expect end_session(launcher, 0).stdout.ends_with(none_kept + cy_removed)
+  })
+}
+
+test "a copy that fails halfway isn't left to take up room" with scenarios {
+  with_good_copy(() => {
+    launcher = start_session()
+    save([original()[0], dues.repeat(100), offices])
+    main_host().edit_disk(disk => disk.max_file_size = 1000)
+    wait(2s)
+    expect io.list_names("/here/store/copies") == ["000001"]
+    main_host().edit_disk(disk => disk.max_file_size = 1 << 30)
+    expect end_session(launcher, 0).stdout.ends_with(none_kept)
+  })
+}

@@ -1,19 +1,16 @@
 // Runs the old program on the launcher's terminal, and sees how it ends.
 import exec
-import io
 import net
 import sockets { SignalQueue }
 import system { Setting }
 import tasks
 import unix { SignalKind }
+import ./folders
 import ./office { Office }
 import ./verdict { Ending }
 
 pub data CannotStart { reason: Text }
 pub data LostTrack {}
-
-// A disk with less room than this may have refused a write.
-const nearly_full_bytes = 1 << 20
 
 // Returns once the program, and everything that it started, has ended. `signals` has the requests
 // to stop that the launcher receives meanwhile.
@@ -55,7 +52,7 @@ pub fn run(office: Office, program: Setting, arguments: [Text], signals: SignalQ
   // This fails if the window has been closed, which mustn't keep the files from being judged.
   if terminal is some((stream, modes)) { _ = Exec.set_modes(stream, modes) }
 
-  if is_full(office.data) { :disk_full } else { monitor.ending }
+  if folders.lacks_room(office.data) { :disk_full } else { monitor.ending }
 }
 
 // Returns the launcher's children, running or not. A shell may have handed it some, such as a `tee`
@@ -139,12 +136,4 @@ table ending_of(result: exec.StopResult) -> Ending {
   :exited(code)       => :exited(code)
   :killed(signal)     => :killed(signal)
   :gone or :timed_out => :unseen
-}
-
-fn is_full(folder: Path) -> Bool {
-  match Disk.free_space(io.open(folder).handle) {
-    :ok(room) => room < nearly_full_bytes
-    :failed(:unsupported) => false
-    :failed(reason) => fail io.error(folder, reason)
-  }
 }

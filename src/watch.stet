@@ -2,6 +2,7 @@
 import tasks
 import ./checks { CheckedSet }
 import ./copies
+import ./folders
 import ./office { Office, Stamps }
 import ./removals
 import ./report
@@ -38,7 +39,7 @@ pub fn keep_saves(office: Office, begun: Session, first: Stamps?) -> Saves {
     if Clock.monotonic() - (changed_at else continue) < rest { continue }
 
     // The program's end doesn't stop this halfway, or a removal would be saved twice.
-    match tasks.uncanceled(forever, () => look(office, begun, seen)) {
+    match tasks.uncanceled(forever, () => look_safely(office, begun, seen)) {
       :not_at_rest => continue
       :nothing_to_keep => {}
       :failed => saves.has_failed = true
@@ -54,14 +55,23 @@ pub fn keep_saves(office: Office, begun: Session, first: Stamps?) -> Saves {
   saves
 }
 
+// If the launcher ended, so would the program. So not even running out of memory gets past this.
+fn look_safely(office: Office, begun: Session, seen: Stamps?) -> Look {
+  tasks.isolated(() => look(office, begun, seen)) catch _ { :failed }
+}
+
 fn look(office: Office, begun: Session, seen: Stamps?) -> Look {
   stamps = seen else return :failed
+
+  // Reading a pipe would take what the program put there, and might never end.
+  if stamps.any(stamp => stamp is some(known) and known.kind is not :file) { return :failed }
+
   contents = office.read_at_rest(stamps) catch _ {
     return if stamps_of(office) == seen { :failed } else { :not_at_rest }
   }
 
   found = checks.check(office.layout, contents else return :not_at_rest)
-  keep_if_fit(office, begun, found, stamps) catch _ { :failed }
+  keep_if_fit(office, begun, found, stamps)
 }
 
 fn keep_if_fit(office: Office, begun: Session, found: CheckedSet, stamps: Stamps) -> Look {
@@ -74,6 +84,12 @@ fn keep_if_fit(office: Office, begun: Session, found: CheckedSet, stamps: Stamps
   judgment = verdict.judge(good, found, times, :unseen)
   if not judgment.verdict.is_kept { return :nothing_to_keep }
 
+  // The program wouldn't notice if a copy took the room that its next save needs.
+  size = found.files.sum(file => file.contents?.size else 0)
+  if folders.lacks_room(office.data, size) and folders.lacks_room(office.store, size) {
+    return :failed
+  }
+
   // Otherwise a power cut could bring back an earlier set, which would be taken for a later save.
   office.sync_data()
 
@@ -82,6 +98,14 @@ fn keep_if_fit(office: Office, begun: Session, found: CheckedSet, stamps: Stamps
     removals.save(office.store, report.date(Clock.now()), removed)
   }
 
-  copies.keep(office.store, found, begun.good_copy)
+  previous = copies.latest_number(office.store)
+  copies.keep(office.store, found, begun.good_copy) catch _ {
+    // The set is the good copy all the same if it was only a later step that failed.
+    if copies.latest_number(office.store) == previous {
+      copies.discard_draft(office.store)
+      return :failed
+    }
+  }
+
   :kept(removed)
 }
