@@ -32,7 +32,7 @@ pub fn run_session(office: Office, command: Setting, arguments: [Text]) -> Outco
   sockets.receive_signals([:int, :quit, :term, :hup], signals => {
     begun = session.begin(office)
     stamps = watch.stamps_of(office)
-    (ending, saves) = tasks.all(
+    (ending, watched) = tasks.all(
       () => {
         ended = program.run(office, command, arguments, signals)
         tasks.cancel_siblings()
@@ -44,6 +44,8 @@ pub fn run_session(office: Office, command: Setting, arguments: [Text]) -> Outco
       fail e
     }
 
+    var saves = watched
+    saves.resolve_doubt(office.store)
     settle(office, ending, saves)
   })
 }
@@ -162,7 +164,8 @@ fn keep_or_restore(
     removed = report.removals(found, judgment)
     if not removed.is_empty() { removals.save(office.store, date, removed) }
     if not found.has_same_bytes(good) { copies.keep(office.store, found, begun?.good_copy) }
-    if ending is :unseen { office.write_afresh() } else { office.sync_data() }
+    may_be_lost = ending is :unseen or saves.unflushed is not none
+    if may_be_lost { office.write_afresh() } else { office.sync_data() }
     return :kept(account + report.earlier_saves(saves) + removed)
   }
 

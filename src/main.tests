@@ -1,6 +1,7 @@
 // These tests run the real main on a simulated machine.
 import file_changes
 import file_details
+import sim
 import tasks
 import zone
 import server/scenarios {
@@ -600,9 +601,9 @@ fn copy_numbers() -> List<Int> {
   io.list_names("/here/store/copies").filter_map(name => name.to_int())
 }
 
-fn good_copy() -> List<Text> {
-  set_in("store/copies/{(copy_numbers().max() else 0).zero_pad(6)}/files")
-}
+fn good_copy_name() -> Text { (copy_numbers().max() else 0).zero_pad(6) }
+
+fn good_copy() -> List<Text> { set_in("store/copies/{good_copy_name()}/files") }
 
 // After `next_set`, Eli joins and pays.
 fn later_set() -> List<Text> {
@@ -832,5 +833,117 @@ test "a copy that fails halfway isn't left to take up room" with scenarios {
     expect io.list_names("/here/store/copies") == ["000001"]
     main_host().edit_disk(disk => disk.max_file_size = 1 << 30)
     expect end_session(launcher, 0).stdout.ends_with(none_kept)
+  })
+}
+
+test "what a failed flush lost is written again before anything relies on it" with scenarios {
+  with_good_copy(() => {
+    launcher = start_session()
+    save(next_set())
+    scenarios.set_disk_fault(:error_after(1))  // The first sync is of the good copies' folder.
+    wait(2s)
+    scenarios.set_disk_fault(:ok)
+
+    // The save goes on. A flush would now succeed, and still not save members.dat.
+    io.open_to_write("/here/data/offices.dat").add("Clerk|4\n")
+    wait(2s)
+    expect good_copy() == original()
+
+    saves_again = each(false, true)
+    if saves_again { save_and_rest(later_set()) }
+    left = set_in("data")
+    expect (good_copy() == left) == saves_again
+    expect end_session(launcher, 0).stdout.ends_with(none_kept + cy_removed)
+    power_loss()
+    expect set_in("data") == left and good_copy() == left
+  })
+}
+
+// Starts a session that has kept `next_set`, on a store with all ten places taken.
+fn with_kept_save(scene: fn(HostProcess)) {
+  with_good_copy(() => {
+    for _ in 0..9 { expect muster("adopt").exit_code == 0 }
+    launcher = start_session()
+    save_and_rest(next_set())
+    scene(launcher)
+  })
+}
+
+// This has no gap or missing end beside `next_set`, so either would pass for a later save.
+fn renamed_set() -> List<Text> {
+  [roll([samples.member(1, "Anne"), bob(), dee()]), next_set()[1], "Chair|4\nBugler|\n"]
+}
+
+test "whatever fails while a save is kept, none is undone and no other session's copy is lost"
+    with scenarios {
+  set_time_limit(120s)
+  with_kept_save(_ => {
+    save(renamed_set())
+    simulate(() => wait(2s))
+    kept = good_copy()
+    expect kept == next_set() or kept == renamed_set()
+
+    power_loss()
+    expect copy_numbers().filter(number => number > 10).size is 1 | 2
+    for number in 2..=10 {
+      expect set_in("store/copies/{number.zero_pad(6)}/files") == original()
+    }
+
+    for number in copy_numbers() {
+      expect not set_in("store/copies/{number.zero_pad(6)}/files").has("(missing)")
+    }
+
+    expect muster("recover").exit_code is 0 | 1
+
+    // Of a save that wasn't kept yet, the power cut may have spared only some files.
+    for at, text in set_in("data") { expect text == kept[at] or text == renamed_set()[at] }
+  })
+}
+
+test "whatever the disk does to the watcher, the session goes on, and its report is true"
+    with scenarios {
+  set_time_limit(120s)
+  with_kept_save(launcher => {
+    save(renamed_set())
+    saved_at = Clock.now()
+    sim.set_max_delay(5ms)  // Or a task may be held up for seconds, past the waits below.
+    simulate(only: [:error, :task_panic, :cancel], () => wait(2s))
+    expect launcher.exit_code() is none and launcher.stdout() == "" and launcher.stderr() == ""
+    expect set_in("data") == renamed_set()
+
+    wait(2s)
+    is_kept = good_copy() == renamed_set()
+    copied_at = io.open("/here/store/copies/{good_copy_name()}/SHA256SUMS").stat().modified.moment()
+
+    result = end_session(launcher, 0)
+    said = if is_kept { "Kept during this session: 2 saves.\n" } else { one_kept + none_kept }
+    expect result.exit_code == 0 and result.stdout.contains(said)
+    expect result.stdout.ends_with(cy_removed)
+
+    // A file that couldn't be examined counts as changed, so a late copy may be a second try.
+    if is_kept and copied_at < saved_at + 2s { expect not result.stdout.contains(none_kept) }
+
+    power_loss()
+    expect set_in("data") == renamed_set() and good_copy() == renamed_set()
+  })
+}
+
+test "a save that comes while another is being read or stored isn't mixed with it" with scenarios {
+  set_time_limit(120s)
+  with_good_copy(() => {
+    launcher = start_session()
+    save(next_set())
+    wait(950ms)
+
+    // A mix of these two would pass its checks.
+    operation = each(1..=300)
+    (_, saved) =
+      sim.pause_at_file_operation(operation, 1m, () => wait(600ms), _ => save(renamed_set()))
+    if operation == 300 { expect saved is none }  // So no operation was left out.
+
+    expect [original(), next_set(), renamed_set()].has(good_copy())
+    wait(2s)
+    expect good_copy() == set_in("data")
+    expect not end_session(launcher, 0).stdout.contains(none_kept)
   })
 }

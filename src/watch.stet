@@ -15,11 +15,21 @@ const rest = 1s
 // What became of a session's saves before its end.
 pub data Saves {
   kept: Size = 0,
-  has_failed: Bool = false,  // One couldn't be read or stored.
-  removed: Text = "",        // The "Removed from" lines of those that were kept, oldest first.
+  has_failed: Bool = false,   // One couldn't be read or stored.
+  removed: Text = "",         // The "Removed from" lines of those that were kept, oldest first.
+  unflushed: Stamps? = none,  // The files as they were when a flush last failed.
+  doubtful: Attempt? = none,  // One whose storing failed, though perhaps only in a late step.
 }
 
-type Look = not_at_rest | nothing_to_keep | kept(removed: Text) | failed
+// `previous` is the number of the good copy that the save was to follow.
+pub data Attempt { previous: Int?, removed: Text }
+
+type Look =
+  | not_at_rest
+  | nothing_to_keep
+  | fit(set: Frozen<CheckedSet>, removed: Text)
+  | failed
+  | flush_failed
 
 // Returns none if the files can't be examined. They're then looked at as after any other change.
 pub fn stamps_of(office: Office) -> Stamps? {
@@ -39,28 +49,38 @@ pub fn keep_saves(office: Office, begun: Session, first: Stamps?) -> Saves {
     if Clock.monotonic() - (changed_at else continue) < rest { continue }
 
     // The program's end doesn't stop this halfway, or a removal would be saved twice.
-    match tasks.uncanceled(forever, () => look_safely(office, begun, seen)) {
-      :not_at_rest => continue
-      :nothing_to_keep => {}
-      :failed => saves.has_failed = true
-      :kept(removed) => {
-        saves.kept += 1
-        saves.removed += removed
-      }
-    }
-
-    changed_at = none
+    if tasks.uncanceled(forever, () => saves.look(office, begun, seen)) { changed_at = none }
   }
 
   saves
 }
 
-// If the launcher ended, so would the program. So not even running out of memory gets past this.
-fn look_safely(office: Office, begun: Session, seen: Stamps?) -> Look {
-  tasks.isolated(() => look(office, begun, seen)) catch _ { :failed }
+// Keeps the files if they're fit, and returns false if they weren't at rest after all. If the
+// launcher ended, so would the program. So the work is isolated, in case memory runs out.
+fn Saves.look(edit self, office: Office, begun: Session, seen: Stamps?) -> Bool {
+  if @unflushed is some(lost) and seen is some(now) and not are_rewritten(lost, now) { return true }
+
+  match tasks.isolated(() => prepare(office, begun, seen)) catch _ { :failed } {
+    :not_at_rest => return false
+    :nothing_to_keep => {}
+    :fit(set, removed) => @store(office, begun, set, removed) catch _ { @has_failed = true }
+    :failed => @has_failed = true
+    :flush_failed => {
+      @has_failed = true
+      @unflushed = stamps_of(office) else seen
+    }
+  }
+
+  true
 }
 
-fn look(office: Office, begun: Session, seen: Stamps?) -> Look {
+// What a failed flush has lost still reads back, and no later flush saves it until it's rewritten.
+fn are_rewritten(before: Stamps, now: Stamps) -> Bool {
+  every at, stamp in now { stamp?.modified != before[at]?.modified }
+}
+
+// Reads and judges the files. If they're fit, it does all that has to come before their copy.
+fn prepare(office: Office, begun: Session, seen: Stamps?) -> Look {
   stamps = seen else return :failed
 
   // Reading a pipe would take what the program put there, and might never end.
@@ -71,15 +91,10 @@ fn look(office: Office, begun: Session, seen: Stamps?) -> Look {
   }
 
   found = checks.check(office.layout, contents else return :not_at_rest)
-  keep_if_fit(office, begun, found, stamps)
-}
-
-fn keep_if_fit(office: Office, begun: Session, found: CheckedSet, stamps: Stamps) -> Look {
   good = copies.load(office.store, office.layout)
   if found.has_same_bytes(good) { return :nothing_to_keep }
 
-  // The program may be about to write more, so neither it nor a later file vouches for a file's
-  // end.
+  // The program may write more, so neither it nor a later file vouches for a file's end.
   times = session.times(begun, office.layout, stamps.map(stamp => stamp?.modified))
   judgment = verdict.judge(good, found, times, :unseen)
   if not judgment.verdict.is_kept { return :nothing_to_keep }
@@ -91,21 +106,37 @@ fn keep_if_fit(office: Office, begun: Session, found: CheckedSet, stamps: Stamps
   }
 
   // Otherwise a power cut could bring back an earlier set, which would be taken for a later save.
-  office.sync_data()
+  office.sync_data() catch _ { return :flush_failed }
 
   removed = report.removals(found, judgment)
   if not removed.is_empty() {
     removals.save(office.store, report.date(Clock.now()), removed)
   }
 
+  :fit(Frozen.of(found), removed)
+}
+
+fn Saves.store(edit self, office: Office, begun: Session, set: Frozen<CheckedSet>, removed: Text) {
+  @resolve_doubt(office.store)
   previous = copies.latest_number(office.store)
-  copies.keep(office.store, found, begun.good_copy) catch _ {
-    // The set is the good copy all the same if it was only a later step that failed.
-    if copies.latest_number(office.store) == previous {
-      copies.discard_draft(office.store)
-      return :failed
-    }
+  tasks.isolated(() => copies.keep(office.store, set.value, begun.good_copy)) catch _ {
+    @doubtful = Attempt { previous, removed }
+    copies.discard_draft(office.store) catch _ {}
+    return
   }
 
-  :kept(removed)
+  @count(removed)
+}
+
+// A save was kept if it became the good copy, whatever failed after that.
+pub fn Saves.resolve_doubt(edit self, store: Path) {
+  attempt = @doubtful else return
+  is_kept = copies.latest_number(store) != attempt.previous
+  if is_kept { @count(attempt.removed) } else { @has_failed = true }
+  @doubtful = none
+}
+
+fn Saves.count(edit self, removed: Str) {
+  @kept += 1
+  @removed += removed
 }
