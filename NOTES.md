@@ -60,7 +60,8 @@
 - A save that's kept during a session is flushed to the disk first. If that fails, no save is kept until
   every file has been written again, and a set that's kept at the session's end is written afresh.
 - A save can't be stored during a session if its copy would leave under 1 MiB on both the store's disk
-  and the data's, since the program may need the room.
+  and the data's, since the program may need the room. Under a limit on memory, it isn't read unless
+  there's room for 32 times its size.
 - A save counts as kept once it's the good copy. An old copy that can't be removed during a session
   waits for the next set that's kept.
 - A set that a recovery keeps counts as a later set from the interrupted session.

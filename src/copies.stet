@@ -10,7 +10,13 @@ const copies_kept = 10
 
 pub type NoGoodCopy = none_yet | altered(folder: Text) | fails_checks(folder: Text)
 
-pub fn latest_number(store: Path) -> Int? { folders.numbers("{store}/copies").last() }
+pub fn latest_number(store: Path) -> Int? {
+  claim if succeeds {
+    last folders.numbers returned numbers and result == numbers.max()
+  }
+
+  folders.numbers("{store}/copies").last()
+}
 
 // Makes this set the last good copy. If it's from a session, `began_with` is the number of the good
 // copy at that session's start.

@@ -98,6 +98,11 @@ fn settle(office: Office, ending: Ending, saves: Saves) -> Outcome {
         })
   }
 
+  // Rule 9: only the copies of the session that's being settled make way for it.
+  claim before copies.keep(_, _, began_with) {
+    last session.unsettled returned begun and began_with == begun?.good_copy
+  }
+
   claim before verdict.judge(good, found, _, judged_as) {
     (judged_as == ending or judged_as is :during_restore)
       and last copies.load returned loaded

@@ -81,6 +81,15 @@ pub fn Office.stamps(self) -> Stamps {
 // Returns what the files all held at one moment, while the old program is running. It's none if
 // one is open for writing, or if they've changed since these stamps were taken.
 pub fn Office.read_at_rest(self, stamps: Stamps) -> Contents? {
+  // Rule 14: no file was found open for writing before the reads, which all gave these bytes, and
+  // no stamp had changed after them.
+  claim before folders.read_set { last Office.file_being_written returned none }
+  claim if succeeds and result is some(contents) {
+    folders.read_set.calls.size == 2
+      and every folders.read_set(folder, _) returned read { folder == @data and read == contents }
+      and after folders.read_set returned _ { Office.stamps returned stamps }
+  }
+
   // This comes first, since a write that's already under way changes no stamp.
   if @file_being_written() is not none { return none }
 

@@ -17,6 +17,8 @@ pub data Session {
 Session is Json { is_saved = true }
 
 pub fn begin(office: Office) -> Session {
+  claim if succeeds { copies.latest_number(office.store) returned result.good_copy }
+
   var modified = Map<Text, FileTime>()
   for at, time in office.times() {
     if time is some(known) { modified[office.layout.files[at].name] = known }

@@ -1,4 +1,6 @@
 // Keeps each finished save while the old program is still running.
+import io
+import runtime
 import tasks
 import ./checks { CheckedSet }
 import ./copies
@@ -8,9 +10,13 @@ import ./removals
 import ./report
 import ./session { Session }
 import ./verdict
+import ./wording
 
 const poll_interval = 100ms
 const rest = 1s
+
+// Judging the largest roll takes 17 bytes of memory for each in its files. Short records take more.
+const memory_per_byte = 32
 
 // What became of a session's saves before its end.
 pub data Saves {
@@ -24,12 +30,10 @@ pub data Saves {
 // `previous` is the number of the good copy that the save was to follow.
 pub data Attempt { previous: Int?, removed: Text }
 
-type Look =
-  | not_at_rest
-  | nothing_to_keep
-  | fit(set: Frozen<CheckedSet>, removed: Text)
-  | failed
-  | flush_failed
+type Look = not_at_rest | nothing_to_keep | fit(FitSave) | failed | flush_failed
+
+type FitSave { set: Frozen<CheckedSet>, removed: Text }
+  claim @set.passes()
 
 // Returns none if the files can't be examined. They're then looked at as after any other change.
 pub fn stamps_of(office: Office) -> Stamps? {
@@ -38,6 +42,23 @@ pub fn stamps_of(office: Office) -> Stamps? {
 
 // Watches the files until it's canceled. `first` has their stamps from before the program started.
 pub fn keep_saves(office: Office, begun: Session, first: Stamps?) -> Saves {
+  // Rule 15: watching adds to the store and flushes, and does nothing else that the program could
+  // notice. No failure gets out, since that would end the session.
+  claim succeeds
+  claim never uses files except [
+    files.read,
+    io.sync,
+    copies.discard_draft,
+    copies.keep,
+    removals.save,
+  ]
+
+  claim never uses programs
+  claim never uses Console
+  claim never uses Log
+  claim never uses Stdout
+  claim never uses Stderr
+
   var saves = Saves {}, seen = copy first, changed_at: MonotonicTime? = none
   while tasks.sleep(poll_interval) is :woke {
     stamps = stamps_of(office)
@@ -58,12 +79,22 @@ pub fn keep_saves(office: Office, begun: Session, first: Stamps?) -> Saves {
 // Keeps the files if they're fit, and returns false if they weren't at rest after all. If the
 // launcher ended, so would the program. So the work is isolated, in case memory runs out.
 fn Saves.look(edit self, office: Office, begun: Session, seen: Stamps?) -> Bool {
+  // Nothing is stored but a set that has just been prepared.
+  claim before copies.keep(_, stored, _) {
+    any prepare returned :fit(save) { identical(save.set.value, stored) }
+  }
+
+  // Rule 9: only this session's copies make way for it.
+  claim before copies.keep(store, _, began_with) {
+    store == office.store and began_with == begun.good_copy
+  }
+
   if @unflushed is some(lost) and seen is some(now) and not are_rewritten(lost, now) { return true }
 
   match tasks.isolated(() => prepare(office, begun, seen)) catch _ { :failed } {
     :not_at_rest => return false
     :nothing_to_keep => {}
-    :fit(set, removed) => @store(office, begun, set, removed) catch _ { @has_failed = true }
+    :fit(save) => @store(office, begun, save) catch _ { @has_failed = true }
     :failed => @has_failed = true
     :flush_failed => {
       @has_failed = true
@@ -81,10 +112,42 @@ fn are_rewritten(before: Stamps, now: Stamps) -> Bool {
 
 // Reads and judges the files. If they're fit, it does all that has to come before their copy.
 fn prepare(office: Office, begun: Session, seen: Stamps?) -> Look {
+  // Rules 4 and 7: a save is fit only if it has been judged so, as after a power cut.
+  claim if succeeds and result is :fit(save) {
+    last verdict.judge(_, found, _, ending) returned judgment
+      and identical(found, save.set.value)
+      and ending is :unseen
+      and judgment.verdict.is_kept
+  }
+
+  // Rule 14: what's judged is what was read at one moment, against the latest good copy.
+  claim before verdict.judge(good, found, _, _) {
+    last copies.load returned loaded
+      and identical(loaded, good)
+      and last Office.read_at_rest returned some(contents)
+      and found.files.map(file => file.contents) == contents
+  }
+
+  // Rule 13: the program's files have been flushed since they were read.
+  claim if succeeds and result is :fit(_) {
+    after Office.read_at_rest returned _ { Office.sync_data returned _ }
+  }
+
+  // Rule 12: and each record that was judged removed has been named in removed.txt.
+  claim if succeeds and result is :fit(save) {
+    last verdict.judge returned judgment
+      and (judgment.files.all(file => file.removed.is_empty())
+        or any removals.save(to, _, lines) returned _ {
+          to == office.store and wording.names_removals(lines, save.set.value, judgment.files)
+        })
+  }
+
   stamps = seen else return :failed
 
   // Reading a pipe would take what the program put there, and might never end.
   if stamps.any(stamp => stamp is some(known) and known.kind is not :file) { return :failed }
+
+  if not fits_in_memory(stamps) { return :failed }
 
   contents = office.read_at_rest(stamps) catch _ {
     return if stamps_of(office) == seen { :failed } else { :not_at_rest }
@@ -113,19 +176,25 @@ fn prepare(office: Office, begun: Session, seen: Stamps?) -> Look {
     removals.save(office.store, report.date(Clock.now()), removed)
   }
 
-  :fit(Frozen.of(found), removed)
+  :fit(FitSave { set: Frozen.of(found), removed })
 }
 
-fn Saves.store(edit self, office: Office, begun: Session, set: Frozen<CheckedSet>, removed: Text) {
+// Asking first is silent, while the runtime prints a report on work that it has to stop.
+fn fits_in_memory(stamps: Stamps) -> Bool {
+  needed = Size.of(stamps.sum(stamp => i128(stamp?.size else 0)) * memory_per_byte)
+  runtime.reserve(needed else return false, is_lasting: false) is not none
+}
+
+fn Saves.store(edit self, office: Office, begun: Session, save: FitSave) {
   @resolve_doubt(office.store)
   previous = copies.latest_number(office.store)
-  tasks.isolated(() => copies.keep(office.store, set.value, begun.good_copy)) catch _ {
-    @doubtful = Attempt { previous, removed }
+  tasks.isolated(() => copies.keep(office.store, save.set.value, begun.good_copy)) catch _ {
+    @doubtful = Attempt { previous, removed: save.removed }
     copies.discard_draft(office.store) catch _ {}
     return
   }
 
-  @count(removed)
+  @count(save.removed)
 }
 
 // A save was kept if it became the good copy, whatever failed after that.

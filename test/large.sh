@@ -1,6 +1,7 @@
 #!/bin/sh
 # Takes a roll far larger than any association's through a kept session, crashes and removals.
 set -eu
+members=$(cd "$(dirname "$0")/../example" && pwd)/members
 mkdir data store
 cp "$(dirname "$0")/../example/layout.json" store
 awk 'BEGIN { print 100000; for (n = 1; n <= 100000; n++) printf "%06d%-20s19990131\n", n, "M" n }' \
@@ -12,8 +13,23 @@ echo 'Chair|1' > data/offices.dat
 muster() { "$PROGRAM" --data data --store store "$@" > out; }
 
 muster adopt
-muster run "$(cd "$(dirname "$0")/../example" && pwd)/members" Dee
+muster run "$members" Dee
 grep -q WHOLE out
+
+# Two saves are kept while the session goes on, and take one place between them.
+mkdir watched
+cp -r data store watched
+(
+  cd watched
+  muster run sh -c 'for name in Eli Fay; do
+      "$0" $name
+      for _ in $(seq 600); do grep -qs $name ../store/copies/0*/files/members.dat && break; sleep 0.1; done
+    done
+    : > members.dat' "$members" || [ $? = 1 ]
+  grep -q 'Kept during this session: 2 saves.' out
+  [ "$(ls store/copies | xargs)" = '000001 000002 000004' ]
+  grep -q Fay data/members.dat
+)
 
 # Every member is changed, and all but 1,000 payments are cut off.
 muster run sh -c 'sed -i s/M/N/ members.dat; sed -i 1000q dues.dat; exit 1' || [ $? = 1 ]
