@@ -57,6 +57,8 @@
 - During a session, any change to a file starts the second of rest again, even a change of mode. A file
   that's held open for writing is waited for, where Linux can tell: on a local disk, and for the user's
   own files.
+- After a save is kept during a session, a file with new bytes isn't kept before the session's end
+  unless every later file has changed too, whatever their times say.
 - A save that's kept during a session is flushed to the disk first. If that fails, no save is kept until
   every file has been written again, and a set that's kept at the session's end is written afresh.
 - A save can't be stored during a session if its copy would leave under 1 MiB on both the store's disk

@@ -947,3 +947,19 @@ test "a save that comes while another is being read or stored isn't mixed with i
     expect not end_session(launcher, 0).stdout.contains(none_kept)
   })
 }
+
+test "a save that pauses isn't mixed with the kept one, even if the times hide it" with scenarios {
+  with_good_copy(() => {
+    launcher = start_session()
+    save_and_rest(next_set())
+    earlier = io.open("/here/data/members.dat").stat().modified
+    save(renamed_set()[..1])
+    file_details.set_times("/here/data/members.dat", earlier, earlier)
+    wait(2s)
+    expect good_copy() == next_set()
+
+    save_and_rest(renamed_set())
+    expect good_copy() == renamed_set()
+    expect end_session(launcher, 0).stdout.ends_with("2 saves.\n{cy_removed}")
+  })
+}
