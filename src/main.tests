@@ -721,6 +721,23 @@ test "a kept save outlasts a power cut or a kill, even in the next save" with sc
   })
 }
 
+test "a power cut doesn't bring back what a kept save corrected" with scenarios {
+  with_good_copy(() => {
+    launcher = start_session()
+
+    // The original files would pass for a finished save that came after this one.
+    corrected: List<Text> = [
+      roll([samples.member(1, "Anne"), bob(), cy()]),
+      dues.replace("05|25", "05|30"),
+      "Chair|2\nBugler|\n",
+    ]
+    save_and_rest(corrected)
+    power_loss()
+    expect launcher.wait_for_exit(1s) == 137 and muster("recover").exit_code == 0
+    expect set_in("data") == corrected and good_copy() == corrected
+  })
+}
+
 test "a session takes only one of the ten places, however it ends" with scenarios {
   with_good_copy(() => {
     for _ in 0..9 { expect muster("adopt").exit_code == 0 }
