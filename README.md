@@ -18,6 +18,16 @@ as after an error exit. A session that saves nothing is WHOLE.
 The program goes on after a failed write. So if it began every file and exited with an error, records
 that are gone from a file's end are put back unless a count agrees. That can undo a finished save.
 
+## Saves during a session
+
+While `run`'s session lasts, muster watches the files. Once they've changed, rested for a second and
+been closed, it judges them as it would after a power cut. If they're fit, it flushes them, saves their
+removals in `removed.txt`, and makes them the good copy. Otherwise it waits for the next change.
+
+The session's end, or a recovery, is judged against the latest good copy, so a crash costs only the work
+since the last kept save. `run` adds to its report how many saves were kept, whether one couldn't be
+read or stored, and what they removed. Such a removal turns WHOLE into SMALLER.
+
 ## Try it
 
 Build it with `stet build`. Then, from this folder, with example/members standing in for the old program:
@@ -50,6 +60,9 @@ The store holds plain files: `copies/NUMBER/` for the ten latest good copies, ea
 `SHA256SUMS`, and `incidents/NUMBER/` for every damaged set and its list. `removed.txt` has the date and
 time, and then the "Removed from" lines, for each set that was kept with removals. It has mode 600 and is
 never pruned, and `adopt` adds nothing to it.
+
+A session takes only one of the ten places: its earlier copy is removed once a later one is safe. So the
+numbers may skip, and an interruption may leave one extra copy.
 
 A restore brings a missing file back with mode 600. A file that's still there keeps its mode.
 
@@ -96,8 +109,15 @@ corrected. Adding it needs no new `adopt`.
   what a file with no count lost may be listed as REMOVED, even after an error exit.
 - A clock set back, or a rewrite with the same bytes and time, makes a finished save look cut short. Its
   work is then set aside and listed.
-- A crash in a session's second save can lose the first one's work, which is listed only where it's still
-  in the files. End the session after important work.
+- A save that's followed at once by another may be missed.
+- Without a count, a save that lacks a file's end waits for the session to finish, as do later saves
+  that still lack it.
+- If a save that was missed is followed by one that pauses, only the files' times tell them apart. Equal
+  times, or a clock set back, can make them look like one save.
+- To ask whether a file is open for writing, muster holds a lease on it for some microseconds. A program
+  that opens it for writing just then waits that long, or is refused if it asked not to wait.
+- If watching runs out of memory in spite of the check beforehand, the session goes on, but a report on
+  that is printed.
 - A survivor of a killed muster may not hold the lock, so a restore can run while it's still going.
 - Quoted CSV and binary numbers can't be declared.
 - Every save has to rewrite every file, in the layout's order. A layout in the wrong order makes
@@ -145,8 +165,9 @@ calls that save, rename and remove files. What the disk then does is only tested
 
 **Keeping and pruning**
 
-- Except by `adopt`, a set becomes the good copy only once it has been judged fit to keep. A changed set
-  that's judged fit is saved, and one that isn't is replaced by the good copy, unless a step fails.
+- Except by `adopt`, a set becomes the good copy only once it has been judged fit to keep. At a session's end
+  or in a recovery, a changed set that's judged fit is saved, and one that isn't is replaced by the good
+  copy, unless a step fails.
 - A changed set is judged fit only if its save was judged finished, with no record judged lost. A set
   that passes its checks after such a save is always judged fit, except during a restore.
 - Whatever the exit code, a changed set is judged fit only if each file has new bytes or a new time,
@@ -157,9 +178,21 @@ calls that save, rename and remove files. What the disk then does is only tested
   all that it held, and names each record that was judged removed. That it gains nothing else but the
   date is only tested.
 - A new copy is numbered above all that are there, and the highest is the one that's loaded. Pruning
-  begins only once the new copy is in place, and never removes it or the nine before it.
+  begins only once the new copy is in place, and never removes it or the nine before it. The exception
+  comes first, and removes only copies between the new one and the one that the session is recorded as
+  beginning with. That this record is read back as it was written is only tested.
 - The old program is started only after a recovery that kept its files, or found them equal to the
   good copy.
+
+**Saves during a session**
+
+- A save is kept only if it was judged fit as after a power cut, against the latest good copy, and the
+  program's files have been flushed since it was read. That a fit save does get kept is only tested.
+- It was read twice with the same bytes, after a check for writers and before a check for changes, and
+  both passed. What those checks find, and that this amounts to one moment and one save, is only tested.
+- The watcher only reads, flushes, and saves or removes copies and `removed.txt`. It has no way to print
+  or to signal the program, and no failure that's reported to it gets out. That the paths it writes are
+  in the store, and that it contains a panic or a lack of memory, is only tested.
 
 **Restoring and listing**
 
@@ -193,6 +226,8 @@ That these checks are made is proved. If one fails, muster stops with exit code 
   the good copy with an earlier incident, so that its list still holds.
 - Surviving a kill, a power cut or a failing disk at any point of a session, a restore or pruning, in
   simulation.
+- When a save is looked at during a session, what follows a failed flush, and that a kept save survives
+  a power cut.
 - The modes of restored files and of `removed.txt`.
 - Locks, links, signals, background processes and the terminal, with real files and processes.
 - A roll of 100,000 members and 500,000 payments.
