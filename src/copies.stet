@@ -98,7 +98,7 @@ pub fn load(store: Path, layout: Layout) -> CheckedSet {
   }
 
   number = folders.numbers("{store}/copies").last() else fail NoGoodCopy.none_yet
-  io.sync("{store}/copies")  // Whoever made the copy may have been killed before doing this.
+  folders.sync("{store}/copies")  // Whoever made the copy may have been killed before doing this.
 
   folder = folders.numbered("{store}/copies", number)
   set = checks.check(layout, folders.read_set(folders.files_in(folder), layout))

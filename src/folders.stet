@@ -18,6 +18,21 @@ pub fn lacks_room(folder: Path, bytes: Size = 0) -> Bool {
 
 pub fn file_in(folder: Path, name: Str) -> Path { "{folder}/{name}" }
 
+// Like `io.sync`, which drops its file if it fails. The runtime would print a warning about that.
+pub fn sync(path: Path) {
+  claim if succeeds {
+    io.File.sync returned _ or io.open failed io.Error { reason: :missing, .. }
+  }
+
+  claim never uses files except [files.read, io.File.sync, io.File.close]
+
+  file = io.open(path) catch io.Error { reason: :missing, .. } { return }
+  file.sync() catch e {
+    file.close() catch _ {}
+    fail e
+  }
+}
+
 pub fn read_if_there(path: Path) -> List<u8>? {
   claim if succeeds {
     if result is some(bytes) {

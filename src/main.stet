@@ -5,6 +5,7 @@ import io
 import system { Setting }
 import ./checks { CheckedSet }
 import ./copies { NoGoodCopy }
+import ./folders
 import ./guard { Outcome }
 import ./incidents
 import ./layout
@@ -47,9 +48,9 @@ claim before program.run {
 claim never uses files except [
   files.read,
   io.lock,
-  io.sync,
   copies.discard_draft,
   copies.keep,
+  folders.sync,
   incidents.set_aside,
   incidents.restore,
   incidents.finish_all,

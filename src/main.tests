@@ -980,3 +980,12 @@ test "a save that pauses isn't mixed with the kept one, even if the times hide i
     expect end_session(launcher, 0).stdout.ends_with("2 saves.\n{cy_removed}")
   })
 }
+
+test "saves are kept on a disk that can't flush a folder" with scenarios {
+  with_good_copy(() => {
+    main_host().edit_disk(disk => disk.can_sync_folders = false)
+    launcher = start_session()
+    save_and_rest(next_set())
+    expect end_session(launcher, 0).stdout.ends_with(one_kept + cy_removed)
+  })
+}

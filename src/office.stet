@@ -107,8 +107,8 @@ pub fn Office.times(self) -> List<FileTime?> {
 
 // The old program doesn't sync what it writes.
 pub fn Office.sync_data(self) {
-  for file in @layout.files { io.sync("{@data}/{file.name}") }
-  io.sync(@data)
+  for file in @layout.files { folders.sync("{@data}/{file.name}") }
+  folders.sync(@data)
 }
 
 // Like `sync_data`, where an earlier run's sync may have failed. What that one lost still reads

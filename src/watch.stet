@@ -1,5 +1,4 @@
 // Keeps each finished save while the old program is still running.
-import io
 import runtime
 import tasks
 import ./checks { CheckedSet }
@@ -48,9 +47,9 @@ pub fn keep_saves(office: Office, begun: Session, first: Stamps?) -> Saves {
   claim succeeds
   claim never uses files except [
     files.read,
-    io.sync,
     copies.discard_draft,
     copies.keep,
+    folders.sync,
     removals.save,
   ]
 

@@ -15,8 +15,12 @@ session() {
     sleep 0.05; '"$2" "$example/members"
 }
 
-# Checks that the session printed this first, so the watcher had printed nothing.
-expect_first() { [ "$(head -n 1 out)" = "$1" ] || { cat out; exit 1; }; }
+# Checks that the session printed this first, so the watcher had printed nothing. A development
+# build's runtime names some failed calls. A release's doesn't, and nor does that of `stet build`.
+expect_first() {
+  first=$(grep -Ev '^Disk\.[a-z_]+ failed: [a-z_]+ \(said once an hour\)$' out | head -n 1)
+  [ "$first" = "$1" ] || { cat out; exit 1; }
+}
 
 echo "a save is kept, and its files are left as they were"
 session 0 '"$0" Dee; stat -c "%i %a %y %z" *.dat > ../before; kept Dee
@@ -54,9 +58,6 @@ echo "a copy that's over the limit on a file's size doesn't end the program"
     yes "1|20260105|25" | head -n 20000 >> dues.dat; "$0" Gus; sleep 2.5
     ls ../store/copies | grep -vc ^0; mv aside dues.dat; "$0" Hal'
 )
-
-# A development build's runtime says this. A release's doesn't, and nor does that of `stet build`.
-sed -i '/^Disk.write_at failed: too_large (said once an hour)$/d' out
 expect_first 0
 expect_text out "A save couldn't be kept during this session."
 
@@ -68,3 +69,25 @@ echo "nor does a save that's too large for the memory"
 )
 expect_first on
 expect_text out "A save couldn't be kept during this session."
+
+echo "a failed flush, of a file or of a folder, prints nothing during the session"
+if ! strace -o /dev/null true 2> /dev/null; then
+  echo "(left out, since strace can't run here)"
+  exit 0
+fi
+
+# Runs a session in which every flush of $1 fails, and checks that it exits with $2.
+fail_to_flush() {
+  code=0
+  strace -f -o /dev/null -P "$PWD/$1" -e trace=fsync -e inject=fsync:error=EIO \
+    "$PROGRAM" --data data --store store run \
+    sh -c 'sleep 0.05; "$0" Joe; sleep 2.5; echo on' "$example/members" > out 2>&1 || code=$?
+  expect_first on
+  [ "$code" = "$2" ]
+}
+
+fail_to_flush data/members.dat 0
+expect_text out "A save couldn't be kept during this session."
+
+# The session's end needs the folder too.
+fail_to_flush data 3
