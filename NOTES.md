@@ -1,5 +1,13 @@
 # Notes
 
+## Open question
+
+Can a Ctrl-Z get into the middle of a file, say by being typed into a name? It can't be told from the
+end mark, since padding from memory can look like records. So the file ends there, as it does for DOS,
+and what follows is no record under rule 3, however much it looks like one. New work after such a byte
+is in the incident's files, but not on its list. Should a list show what looks like a new record there,
+at the risk of showing stale ones?
+
 ## Rules that must always hold
 
 1. A set that fails its checks never replaces the last good copy.
@@ -25,13 +33,17 @@
 14. A set kept during a session is what the files all held at one moment, and never a mix of two saves.
 15. Watching never disturbs the program: it changes none of its files, prints nothing, and never ends
     it, whatever fails.
+16. Copies, incidents and restores keep every byte of a file, with its end mark and padding.
+17. A file's records are those before its first end mark, or all of them if it has none. The mark and
+    its padding are never checked, counted or listed, and never show that a file was finished.
 
 ## Other rules
 
 - Unless its file has `records_may_move`, a record was removed on purpose if it used to come before the
   file's last unchanged record. Records after a flawed one don't count for that, and equal records are
   paired off from the file's start.
-- A new order alone is kept like any other change, and is on no list.
+- A new order alone is kept like any other change, and is on no list. So is a change to only the end
+  mark or its padding.
 - Records gone from a file's end were removed on purpose only if a count from this save agrees, or exit
   code 0 is believed, or muster saw the program end after it had gone on to a later file. Without a
   count, a file that has been emptied is cut short, unless it has `may_be_emptied`.
