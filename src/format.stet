@@ -4,17 +4,22 @@ import ./layout { Field, FileLayout }
 
 // A file's complete records, without their line endings or the count at its start.
 pub spec fn records_in(file: FileLayout, contents: [u8]) -> List<List<u8>> {
-  all = pieces(file, contents)
+  all = pieces(file, before_mark(contents))
   if count_in(file, contents) is none { all } else { all[1..] }
 }
 
 // The count that a file starts with, if it should have one and does.
 pub spec fn count_in(file: FileLayout, contents: [u8]) -> Int? {
-  first = pieces(file, contents).first() else return none
+  first = pieces(file, before_mark(contents)).first() else return none
   if file.starts_with_count { first.trim().parse_digits(10) } else { none }
 }
 
-// A file's complete lines, or its complete packed records.
+// A file ends at its first Ctrl-Z, if it has one. Whatever follows that is padding.
+pub spec fn before_mark(contents: [u8]) -> [u8] {
+  if contents.find(0x1a) is some(at) { contents[..at] } else { contents }
+}
+
+// The complete lines, or the complete packed records, in what comes before the mark.
 pub spec fn pieces(file: FileLayout, contents: [u8]) -> List<List<u8>> {
   decreases contents.size
 

@@ -3,6 +3,8 @@ import time
 import ./format
 import ./layout { Field, FileLayout, Kind }
 
+const end_mark: u8 = 0x1a  // Ctrl-Z, with which DOS ends a file.
+
 // A field is named by its position in the layout.
 pub type Flaw = wrong_shape | blank(field: Size) | invalid(field: Size)
 
@@ -13,26 +15,27 @@ pub data Record { bytes: List<u8>, key: List<u8>?, flaw: Flaw? }
 pub data Table {
   stated_count: Int?,  // The count at the start of the file.
   records: List<Record>,
-  fragment: List<u8>,  // What follows the last complete record.
+  fragment: List<u8>,  // What follows the last complete record, up to any end mark.
 }
 
 pub fn read(file: FileLayout, contents: [u8]) -> Table {
   claim is_table_of(file, contents, result)
 
+  body = contents[..contents.find_or_end(end_mark)]
   var records = List<Record>(), stated_count: Int? = none, at: Size = 0
-  while first_size(file, contents[at..]) is some(size) {
-    invariant at <= contents.size
-    invariant format.fragment_of(file, contents[at..]) == format.fragment_of(file, contents)
+  while first_size(file, body[at..]) is some(size) {
+    invariant at <= body.size
+    invariant format.fragment_of(file, body[at..]) == format.fragment_of(file, body)
     invariant every record in records { is_read_right(file, record) }
     invariant if at == 0 {
       records.is_empty() and stated_count is none
     } else {
       stated_count == format.count_in(file, contents)
-        and records.map(record => record.bytes) + format.pieces(file, contents[at..])
+        and records.map(record => record.bytes) + format.pieces(file, body[at..])
           == format.records_in(file, contents)
     }
 
-    bytes = without_ending(file, contents[at..at + size])
+    bytes = without_ending(file, body[at..at + size])
 
     // If the count is gone, what's in its place may be a record, and mustn't be passed over.
     if at == 0 and file.starts_with_count and read_count(bytes) is some(count) {
@@ -44,14 +47,14 @@ pub fn read(file: FileLayout, contents: [u8]) -> Table {
     at += size
   }
 
-  Table { stated_count, records, fragment: copy contents[at..] }
+  Table { stated_count, records, fragment: copy body[at..] }
 }
 
-// The table has every complete record in the bytes, in order, and nothing else.
+// The table has every complete record before the end mark, in order, and nothing else.
 pub spec fn is_table_of(file: FileLayout, contents: [u8], table: Table) -> Bool {
   table.records.map(record => record.bytes) == format.records_in(file, contents)
     and table.stated_count == format.count_in(file, contents)
-    and table.fragment == format.fragment_of(file, contents)
+    and table.fragment == format.fragment_of(file, format.before_mark(contents))
     and every record in table.records { is_read_right(file, record) }
 }
 

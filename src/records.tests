@@ -48,10 +48,30 @@ test "each kind of field is checked" {
   expect read(packed(), [0; 4]).records[0].flaw == :invalid(0)
 }
 
-test "every byte is in a record or in the fragment" (contents: List<u8>) {
+test "every byte before any end mark is in a record or in the fragment" (contents: List<u8>) {
   found = read(packed(), contents)
-  expect found.records.flat_map(record => record.bytes) + found.fragment == contents
+  expect found.records.flat_map(record => record.bytes) + found.fragment == contents.cut(0x1a).0
   expect found.fragment.size < 4
+}
+
+test "wherever the end mark comes, a file is read as if it stopped there" (stray: List<u8>) {
+  (file, whole) = each(
+    (example().files[0], roll([member(7, "Ann")])),
+    (example().files[1], copy "7|20240229|25\r\n8|20240229|5\r\n"),
+    (packed(), copy "a1xyb2  "),
+  )
+
+  for size in 0..=whole.size {
+    for padding in [[], [0x1a, 0x1a], List.filled(9, u8(0)), copy whole[size..].bytes, stray] {
+      expect read(file, concat([whole[..size], [0x1a], padding])) == read(file, whole[..size])
+    }
+  }
+}
+
+test "a file with only the end mark and padding is empty" {
+  file = each(example().files[0], example().files[1], packed())
+  expect read(file, "\u{1a}1\n7|20240229|25\n\u{1a}")
+    == Table { stated_count: none, records: [], fragment: [] }
 }
 
 type Piece = word | separator | newline

@@ -30,6 +30,13 @@ test "each kind of difference is listed under its file" {
     """
 }
 
+test "nothing after the end mark is listed, even if it looks like a record" {
+  members = roll([ann(), bob()])
+  found: [Text] = ["{members}\u{1a}{dee()}", "{dues}1|2027\u{1a}0108|25\n2|20270108|25\n", offices]
+  expect listed(example(), [members, dues, "{offices}\u{1a}Clerk|2\n"], found)
+    == "dues.dat\n  UNFINISHED  1|2027\n\n"
+}
+
 test "a second payment that's the same as the first is listed" {
   members = roll([ann(), bob()])
   expect listed(example(), [members, dues, offices], [members, dues + "2|20260106|25\n", offices])

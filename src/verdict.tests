@@ -83,6 +83,20 @@ test "an emptied file is cut short even after a clean exit, unless the layout al
   expect judge(good, found, written_at([1, 2, 3]), :clean).verdict == :smaller
 }
 
+test "wherever a file is cut, an end mark there changes nothing in the judgment" {
+  ending: Ending = each(Ending.clean, Ending.exited(1), Ending.killed(11), Ending.unseen)
+  seconds: [Int] = each([1, 2, 3], [1, 2, 2], [1, 2, 0])
+  whole: List<Text> = [three(), dues, offices]
+  at = each(0..3)
+  for size in 0..whole[at].size {
+    var cut = copy whole
+    cut[at].truncate(size)
+    var marked = copy cut
+    marked[at] += "\u{1a}\0\0\n{whole[at]}"
+    expect judged(marked, seconds, ending) == judged(cut, seconds, ending)
+  }
+}
+
 test "a finished save that fails its checks is damaged" {
   expect outcome([roll([ann(), cy()]), dues, offices], [1, 2, 3], :clean) == (:damaged, :finished)
 }
