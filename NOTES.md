@@ -64,6 +64,7 @@ at the risk of showing stale ones?
 - If a save gives two records the same key, those that differ from the good copy are listed as CONFLICT,
   and not as NEW or CHANGED.
 - In a file with no key, a changed record counts as one removed and one new.
+- A file whose layout makes Ctrl-Z its separator has no end mark.
 - Spaces around a value are ignored, and so are leading zeros in a number that's a key or a reference.
 - Text that isn't UTF-8 is shown as Latin-1, and what can't be printed as its code, such as `<1b>`.
 - During a session, any change to a file starts the second of rest again, even a change of mode. A file

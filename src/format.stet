@@ -4,19 +4,25 @@ import ./layout { Field, FileLayout }
 
 // A file's complete records, without their line endings or the count at its start.
 pub spec fn records_in(file: FileLayout, contents: [u8]) -> List<List<u8>> {
-  all = pieces(file, before_mark(contents))
+  all = pieces(file, before_mark(file, contents))
   if count_in(file, contents) is none { all } else { all[1..] }
 }
 
 // The count that a file starts with, if it should have one and does.
 pub spec fn count_in(file: FileLayout, contents: [u8]) -> Int? {
-  first = pieces(file, before_mark(contents)).first() else return none
+  first = pieces(file, before_mark(file, contents)).first() else return none
   if file.starts_with_count { first.trim().parse_digits(10) } else { none }
 }
 
-// A file ends at its first Ctrl-Z, if it has one. Whatever follows that is padding.
-pub spec fn before_mark(contents: [u8]) -> [u8] {
-  if contents.find(0x1a) is some(at) { contents[..at] } else { contents }
+// A file ends at its first end mark, if it has one. Whatever follows that is padding.
+pub spec fn before_mark(file: FileLayout, contents: [u8]) -> [u8] {
+  at = contents.find_where(byte => is_mark(file, byte)) else return contents
+  contents[..at]
+}
+
+// The end mark is Ctrl-Z, unless that's what separates the file's fields.
+pub spec fn is_mark(file: FileLayout, byte: u8) -> Bool {
+  byte == 0x1a and not (file.format is :separated and file.separator[0] == byte)
 }
 
 // The complete lines, or the complete packed records, in what comes before the mark.

@@ -21,7 +21,7 @@ pub data Table {
 pub fn read(file: FileLayout, contents: [u8]) -> Table {
   claim is_table_of(file, contents, result)
 
-  body = contents[..contents.find_or_end(end_mark)]
+  body = before_mark(file, contents)
   var records = List<Record>(), stated_count: Int? = none, at: Size = 0
   while first_size(file, body[at..]) is some(size) {
     invariant at <= body.size
@@ -54,7 +54,7 @@ pub fn read(file: FileLayout, contents: [u8]) -> Table {
 pub spec fn is_table_of(file: FileLayout, contents: [u8], table: Table) -> Bool {
   table.records.map(record => record.bytes) == format.records_in(file, contents)
     and table.stated_count == format.count_in(file, contents)
-    and table.fragment == format.fragment_of(file, format.before_mark(contents))
+    and table.fragment == format.fragment_of(file, format.before_mark(file, contents))
     and every record in table.records { is_read_right(file, record) }
 }
 
@@ -68,6 +68,14 @@ pub spec fn is_read_right(file: FileLayout, record: Record) -> Bool {
         field.optional or not format.value_at(file, record.bytes, column).is_empty()
       }
     }
+}
+
+// A program that separates its fields with Ctrl-Z can't also end its files with it.
+fn before_mark(file: FileLayout, contents: [u8]) -> [u8] {
+  claim result == format.before_mark(file, contents)
+
+  if file.format is :separated and file.separator[0] == end_mark { return contents }
+  contents[..contents.find_or_end(end_mark)]
 }
 
 // Returns the size of the first record with its line ending, or none if it's incomplete.

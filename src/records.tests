@@ -74,6 +74,18 @@ test "a file with only the end mark and padding is empty" {
     == Table { stated_count: none, records: [], fragment: [] }
 }
 
+test "a Ctrl-Z that separates fields is no end mark" {
+  var file = copy example().files[1]
+  file.separator = "\u{1a}"
+  found = read(file, "7\u{1a}20240229\u{1a}25\n")
+  expect found.records.map(record => record.flaw) == [none] and found.fragment.is_empty()
+
+  // Only a separated file uses its separator.
+  file = packed()
+  file.separator = "\u{1a}"
+  expect read(file, "a1xy\u{1a}") == read(file, "a1xy")
+}
+
 type Piece = word | separator | newline
 
 test "every line is a record" (pieces: List<Piece>) {
