@@ -50,6 +50,17 @@ pub fn read(file: FileLayout, contents: [u8]) -> Table {
   Table { stated_count, records, fragment: copy body[at..] }
 }
 
+// Rule 17: a file with no mark is read to its last byte, and adding a mark and any padding to it
+// changes nothing that's read. So padding can't pass for a record, finish one or make up a count.
+pub proof fn padding_is_never_read(file: FileLayout, saved: [u8], mark: u8, padding: [u8]) {
+  require saved.all(byte => not format.is_mark(file, byte)) and format.is_mark(file, mark)
+
+  claim format.before_mark(file, saved) == saved
+  claim every table: Table {
+    is_table_of(file, saved + [mark] + padding, table) == is_table_of(file, saved, table)
+  }
+}
+
 // The table has every complete record before the end mark, in order, and nothing else.
 pub spec fn is_table_of(file: FileLayout, contents: [u8], table: Table) -> Bool {
   table.records.map(record => record.bytes) == format.records_in(file, contents)
