@@ -49,3 +49,13 @@ muster run sh -c "$save"
 # One more removal goes on the end of that long file.
 muster run sh -c 'sleep 0.05; touch members.dat; sed -i 1d dues.dat; touch offices.dat'
 [ "$(grep -c '^Removed from dues.dat' store/removed.txt)" = 499002 ]
+
+# The whole roll gains end marks, with all its old payments as padding. That removes and adds nothing.
+muster run sh -c 'for file in members.dat dues.dat offices.dat; do
+    sleep 0.05
+    { printf "\032"; cat ../store/copies/000002/files/dues.dat; } >> $file
+  done'
+grep -q WHOLE out
+grep -q 'members.dat: 100,001 records' out
+grep -q 'dues.dat: 999 records' out
+diff -r data store/copies/000005/files
