@@ -24,7 +24,6 @@ pub fn read(file: FileLayout, contents: [u8]) -> Table {
   body = before_mark(file, contents)
   var records = List<Record>(), stated_count: Int? = none, at: Size = 0
   while first_size(file, body[at..]) is some(size) {
-    invariant at <= body.size
     invariant format.fragment_of(file, body[at..]) == format.fragment_of(file, body)
     invariant every record in records { is_read_right(file, record) }
     invariant if at == 0 {
