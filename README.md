@@ -95,6 +95,19 @@ tail. [NOTES.md](NOTES.md) says what muster does without one.
 Set `records_may_move` for a file that the program sorts, and for a file with no key whose records get
 corrected. Adding it needs no new `adopt`.
 
+## The end mark
+
+Programs written for DOS end a file with Ctrl-Z, the byte 1A in hex, and may pad it with anything after
+that. Like DOS, muster reads a file up to its first mark, in every format and for every command. The
+layout needn't say so, and the mark may come and go between saves.
+
+- The mark and the padding aren't checked, counted or listed. Copies, incidents and restores keep them.
+- A mark partway through a record ends the file there, and the UNFINISHED line shows what came before it.
+- A file with only the mark and padding is empty.
+- The mark doesn't show that a file was finished, since the program goes on after a failed write.
+- A save that changes only the mark or the padding is kept, and is on no list.
+- A file that has Ctrl-Z as its `separator` has no mark.
+
 ## Limits
 
 - If the last file has no count, a save that's cut between two of its records, fails no check and
@@ -119,6 +132,9 @@ corrected. Adding it needs no new `adopt`.
 - If watching runs out of memory in spite of the check beforehand, the session goes on, but a report on
   that is printed.
 - A survivor of a killed muster may not hold the lock, so a restore can run while it's still going.
+- A stray Ctrl-Z among the records is taken for the end mark. The good copy's records after it count as
+  missing, and new ones there aren't listed, though their bytes are kept. A good copy from an earlier
+  muster is read that way too. If it then fails its checks, take the byte out of the program's file, and `adopt`.
 - Quoted CSV and binary numbers can't be declared.
 - Every save has to rewrite every file, in the layout's order. A layout in the wrong order makes
   finished saves look cut short. Changes made by hand are for `adopt`.
@@ -132,8 +148,11 @@ calls that save, rename and remove files. What the disk then does is only tested
 
 **The checks**
 
-- A file is read as just the complete records in its bytes, with the fields and keys that its layout
-  gives them. [src/format.stet](src/format.stet) says what that means.
+- A file is read as just the complete records before its end mark, with the fields and keys that its
+  layout gives them. [src/format.stet](src/format.stet) says what that means. Below, a file's records
+  and its end are always those before the mark.
+- A file with no mark is read to its last byte. Adding a mark and any padding to it changes none of its
+  records, its count or its unfinished record.
 - A set passes exactly when every file is there and ends with a complete record, no record was found
   flawed, no two in a file have the same key, every reference is blank or the key of a record, and
   every declared count is right. A record of the wrong shape, or with a required field blank, is always
@@ -204,6 +223,8 @@ calls that save, rename and remove files. What the disk then does is only tested
   a file are just the records that were judged removed and lost. That those reach the list is only
   tested.
 - That list and the damaged files are saved before the incident's folder appears.
+- A copy or an incident is saved with every byte that was read, and a restore writes every byte of the
+  good copy, marks and padding included.
 - Only the functions listed in [src/main.stet](src/main.stet) change a file.
 
 ### Checked on every call
@@ -222,6 +243,8 @@ That these checks are made is proved. If one fails, muster stops with exit code 
   get a removal from a file's end accepted after a crash.
 - Which of NEW, CHANGED, CONFLICT and UNREADABLE a line gets, what it says a record was changed from,
   the line for an unfinished record, and all that muster prints.
+- That a cut file gets the same judgment with a mark as without, and that a save which changes only marks
+  or padding is kept and not listed.
 - The names of the store's folders, that old copies do get removed, and matching the files and
   the good copy with an earlier incident, so that its list still holds.
 - Surviving a kill, a power cut or a failing disk at any point of a session, a restore or pruning, in
