@@ -144,13 +144,22 @@ layout needn't say so, and the mark may come and go between saves.
 The rules are in [NOTES.md](NOTES.md). The proofs start from the bytes that were read, and stop at the
 calls that save, rename and remove files. What the disk then does is only tested.
 
+They also take two things as given. Finding them out is only tested, and [REVIEWS.md](REVIEWS.md) has
+cases where each leads to a wrong verdict.
+
+- **How the program ended.** Below, "exit code 0", "an error exit" and "killed" are muster's view of the
+  whole session. A Ctrl-C at any time, or a nearly full disk, overrides the exit code. So can a helper
+  process that fails or is stopped.
+- **The files' times.** A time is new if it differs from the one at the session's start, even if an
+  earlier save in that session set it.
+
 ### Proved, for every input
 
 **The checks**
 
 - A file is read as just the complete records before its end mark, with the fields and keys that its
-  layout gives them. [src/format.stet](src/format.stet) says what that means. Below, a file's records
-  and its end are always those before the mark.
+  layout gives them. [src/format.stet](src/format.stet) says what that means. Below, nothing after
+  the mark counts as a record, even if the mark is a Ctrl-Z that was typed by mistake.
 - A file with no mark is read to its last byte. Adding a mark and any padding to it changes none of its
   records, its count or its unfinished record.
 - A set passes exactly when every file is there and ends with a complete record, no record was found
@@ -161,54 +170,57 @@ calls that save, rename and remove files. What the disk then does is only tested
 
 **Nobody drops off the roll**
 
-- Say that a save meant to write a record that has a key and is in the good copy, and was cut before
-  it. Then the set isn't kept, and the record is judged lost, and not removed. That covers a save that
-  stopped in the file, and one that lost the file's end to a power cut or a full disk that was noticed.
-  It covers a failed write too, if the save began every file, and then exited with an error, or with 0
-  and a set that fails its checks.
-  [src/cut_saves.stet](src/cut_saves.stet) has the conditions:
-  - The file has `records_may_move`, or the save writes no record after an unchanged one that used to
-    follow it.
-  - Each count that the save wrote includes what was cut off.
-  - If it stopped there, the next file is untouched or older. In the last file, there's a count, or
-    the exit code isn't 0.
+These rules are about a file that has lost its end. They don't cover records lost from its middle.
+
+- If a save is cut before a record that it meant to write, and that record has a key and is in the good
+  copy, then the set isn't kept. The record is judged lost, and not removed.
+  [src/cut_saves.stet](src/cut_saves.stet) has the conditions. Each count that the save wrote has to include
+  what was cut off. The file has to keep its records in their old order, or have `records_may_move`. And
+  the cut has to be one of these:
+  - The save stopped in that file, and the next is untouched or older. If it's the last file, it has a
+    count, or the exit code isn't 0.
+  - The power failed, or the disk was seen to be full.
+  - A write failed, and the save went on to begin every file. It then exited with an error, or with 0
+    and a set that fails its checks.
 - With `records_may_move`, that goes for records with no key too, and nothing in such a cut file is
   judged removed.
 - After an error exit, a set that lacks a file's last record is kept only if a count agrees.
-- With or without keys, a save that only adds records at a file's end leaves no gap, wherever it's cut.
-- Each missing record is in a gap, before the file's last unchanged record, or in its tail. Where
-  records may move, all count as the tail. Gaps are judged removed. Whether or not the set is kept, a
-  tail is judged removed only if a count from this save agrees with the file, or the exit code was 0 and
-  the set is kept, or muster saw the program end and this save had reached a later file at a later time.
-  That last doesn't count if the program began every file and exited, unless it was interrupted.
+- Without `records_may_move`, a missing record that came before the file's last unchanged one is judged
+  removed. A save that only adds records at a file's end never leaves such a gap, wherever it's cut.
+- Any other missing record is judged removed only in one of these cases:
+  - A count from this save agrees with the file.
+  - The exit code was 0, and the set is kept.
+  - The save reached a later file at a later time, and muster saw the program end. If the save began
+    every file, the program must also have been killed or interrupted.
 
 **Keeping and pruning**
 
 - Except by `adopt`, a set becomes the good copy only once it has been judged fit to keep. At a session's end
   or in a recovery, a changed set that's judged fit is saved, and one that isn't is replaced by the good
   copy, unless a step fails.
-- A changed set is judged fit only if its save was judged finished, with no record judged lost. A set
-  that passes its checks after such a save is always judged fit, except during a restore.
+- A changed set is judged fit only if its save was judged finished, with no record judged lost. If such
+  a save passes its checks, it's always judged fit, except during a restore.
 - Whatever the exit code, a changed set is judged fit only if each file has new bytes or a new time,
-  and none is older than the one before it. With exit code 0, such a set is always judged fit if it
-  passes its checks, and has no empty file but those with `may_be_emptied`. If the earlier times aren't
-  known, as for changes made outside a session, every time counts as new.
+  and none is older than the one before it. For changes made outside a session, every time counts as new.
+- With exit code 0, such a set is always judged fit if it passes its checks, and has no empty file but
+  those with `may_be_emptied`.
 - Before a set with removals becomes the good copy, except by `adopt`, `removed.txt` has been saved with
   all that it held, and names each record that was judged removed. That it gains nothing else but the
   date is only tested.
-- A new copy is numbered above all that are there, and the highest is the one that's loaded. Pruning
-  begins only once the new copy is in place, and never removes it or the nine before it. The exception
-  comes first, and removes only copies between the new one and the one that the session is recorded as
-  beginning with. That this record is read back as it was written is only tested.
+- A new copy is numbered above all that are there, and the highest is the one that's loaded.
+- No old copy is removed until the new one is in place. A session's own earlier copies go first. Of those
+  that are left, the latest ten are never removed. Remembering which copy a session began with is only tested.
 - The old program is started only after a recovery that kept its files, or found them equal to the
   good copy.
 
 **Saves during a session**
 
-- A save is kept only if it was judged fit as after a power cut, against the latest good copy, and the
-  program's files have been flushed since it was read. That a fit save does get kept is only tested.
-- It was read twice with the same bytes, after a check for writers and before a check for changes, and
-  both passed. What those checks find, and that this amounts to one moment and one save, is only tested.
+- A save is kept only if it was judged fit as after a power cut, against the latest good copy, and was
+  flushed after it was read. That the flush takes in every file, and that a fit save does get kept, is
+  only tested.
+- A kept save was read twice with the same bytes, after a check for writers and before a check for
+  changes. That those checks work is only tested. It isn't proved that the files all come from one save,
+  and they may not: see bug 2 in REVIEWS.md.
 - The watcher only reads, flushes, and saves or removes copies and `removed.txt`. It has no way to print
   or to signal the program, and no failure that's reported to it gets out. That the paths it writes are
   in the store, and that it contains a panic or a lack of memory, is only tested.
@@ -229,7 +241,8 @@ calls that save, rename and remove files. What the disk then does is only tested
 
 ### Checked on every call
 
-That these checks are made is proved. If one fails, muster stops with exit code 3.
+That these checks are made is proved. If one fails, muster stops with exit code 3. During a session it
+goes on instead, and says at the end that a save couldn't be kept.
 
 - Each file of a copy or an incident, and each list, is read back and compared once it's saved.
 - A restore changes a file's contents only if they equal what it has just read back from the incident.
