@@ -104,3 +104,110 @@ I saw each of these, and each could hurt a user. README.md or NOTES.md names all
    and Eli in two finished saves, and crashed in a third. Both were gone, and neither was on the list.
 8. **A failed write that loses only new records** is WHOLE, though the error exit is reported.
 9. **A record that moves later,** in a cut file without `records_may_move`, is named as removed, and the set is kept.
+
+## 9 January 2027, second review, of 9dde8be
+
+Three more bugs, each seen in the built program. The code is the same as in the review above.
+
+### What I tried
+
+- A real terminal: Ctrl-Z and `fg`, background jobs, `timeout`, `nohup`, and a closed window.
+- What the program inherits: its environment, limits, signals, and arguments that aren't UTF-8.
+- The order of the flushes at a session's end, with a kill between them, and a simulated power cut.
+- 246 recoveries with one real system call failing, with ENOSPC or EIO. Running `recover` again always
+  gave the right files, incident, list and `removed.txt`.
+- A session of 397 saves. All were kept, in under 4 MB of memory, and no file was left open.
+- Records that resemble a count, a store inside the data folder, links in the store, and two stores.
+
+I didn't try a real power cut, a really full disk, or a user other than root.
+
+### The setup
+
+`w`, `M`, `D`, `O` and the way to run a session are as above. Bugs 4 and 5 adopt these two files, which
+both have `starts_with_count`:
+
+    members.dat  3  1,Ann  2,Bob  3,Cy                      separated, with the number as key
+    dues.dat     2  00012027010102500  00022027010102500    fixed, with no key
+
+A payment's fields are the member (a number, 4 wide), the day (a date, 8) and the cents (a number, 5).
+
+### Bug 4: a power cut just after a session makes muster drop a new member and delete her only copy
+
+Dee joins and pays, and the program exits with 0 at once:
+
+    w members "4\n${M}4,Dee\n"; w dues "3\n00012027010102500\n00022027010102500\n00042027010102500\n"
+
+The power fails once copy 2 is in the store, and before the program's files have reached their disk. To
+play that, run `cp -a data was` first, and start muster under
+
+    strace -f -P "$PWD/data/members.dat" -e trace=fsync -e inject=fsync:signal=KILL
+
+Then run `cp -p was/* data`, and `recover`.
+
+- Right: CUT SHORT, and copy 2 restored, with Dee. Each file's "bytes and time are as the session found
+  them", so no save reached it (NOTES.md, "Other rules"), and the good copy mustn't change (rule 7).
+- Seen: SMALLER, "The save reached the last file", "Removed from members.dat: number: 4 | name: Dee", and
+  exit code 0. Copy 2 is deleted, and there's no incident or list. `removed.txt` says that she was removed.
+
+The moment is short, and the save has to have changed every file. A corrected record goes back too, and
+one with a key is then named nowhere. The tests' own `power_loss()` gives the same verdict, with no
+strace, after `simulate(() => muster("run members"))` on a save that adds Dee and changes the other two files.
+
+### Bug 5: a record of digits is taken for a lost count, and is on no list
+
+The write of dues.dat's count fails. The program goes on, and writes a new payment and then the old two:
+
+    w members "3\n$M"; w dues "00032027010904000\n00012027010102500\n00022027010102500\n"; exit 1
+
+- Right: a restore, with Cy's payment of 04000 on the list. It's a complete record that fits the layout,
+  and the restored set lacks it (rule 3).
+- Seen: a restore, "the count in dues.dat says 32027010904000", and a list that says "No record differs
+  from the restored files."
+
+Without the new payment, the list has Ann's as REMOVED, "Remove it again", though it's there in the
+damaged file. It should be on no list.
+
+### Bug 6: muster stops before it judges, if it isn't in the terminal's foreground
+
+That's a usual way to start an emulator that has its own window. At a prompt in a terminal, with the first
+review's files, and a session of `sleep 1; w members "${M}4,Dee\n"; w dues "1,2"; exit 1` in crash.sh:
+
+    muster --data data --store store run sh ../crash.sh &
+
+- Right: CUT SHORT, a list and a restore, as in the foreground or with `< /dev/null`.
+- Seen: the program ends, and muster is "Stopped (tty output)" with no verdict. dues.dat stays cut, and
+  `recover` says "another session is still running". Nothing happens until `fg`, or the window is closed.
+
+It stops after a finished save too, and with its output sent to a file. So it does in a script that has
+`timeout 3h muster … run …`, where the script just hangs, and after a wrapper with `set -m` is killed.
+
+### More on bug 2
+
+It needs no kept save. If the first save changes nothing, as in `w members "$M"; w dues "$D"; w offices "$O"`,
+a second that misses members.dat and exits with 1 is still WHOLE.
+
+### For the owner to decide
+
+I saw each of these, and each could hurt a user. README.md or NOTES.md names 10 to 13, at least in part.
+
+10. **A count that's filled in last.** Some programs write 0, then the records, and then the real count. A
+    kill after `w dues "0\n"`, with bug 4's files, is SMALLER, and the set is kept with no payments. After
+    `w members "0\n"`, the list has every member as REMOVED. Only the proved section hints at this.
+11. **DOS's own letters are misspelled on the list.** In code page 437, José Muñoz, Müller and García are
+    shown as `Jos<82> Mu¤oz`, `M<81>ller` and `Garc¡a`. The secretary retypes from that.
+12. **A restore breaks a hard link without a word.** If the program uses the file's other name, it goes on
+    with the cut roll. Its next session was WHOLE, since muster no longer sees what it writes.
+13. **A survivor of a killed muster,** started by Python, finished its save after `recover` had restored. The
+    next `recover` kept the mix as WHOLE. The list had the new member.
+14. **An older set passes for a later save.** After I put a backup back with `cp -a`, `recover` said SMALLER,
+    called the newer member removed on purpose, and kept the set. An empty data folder, as an unplugged
+    disk leaves its mount point, gets a restore, so that disk would come back as such an older set.
+15. **A runaway save can use up the memory.** 100 MB of one repeated payment took 6.5 GB and 20 s. With 2 GB
+    allowed, `run` and `recover` both say only "stopped: Memory", and exit with 102, which README.md doesn't
+    give. Nothing is restored, and `adopt` is refused.
+16. **Two stores don't keep each other out.** A `run` with a second store restored the files in the middle
+    of the first one's save. Two users may well have a store each, since only one can read a store's copies.
+17. **A waiting list is named only after the next session.** If nobody saw the restore, as when the window
+    was closed, the secretary works a whole evening before she learns that entries were undone.
+18. **A reused number hides a removal.** When `3,Cy` becomes `3,Dee` in one save, the verdict is WHOLE, and Cy
+    isn't in `removed.txt`.
