@@ -2,6 +2,7 @@
 import file_changes
 import file_details
 import sim
+import system { FileTime }
 import tasks
 import zone
 import server/scenarios {
@@ -1032,5 +1033,40 @@ test "a save that changes only an end mark and stops early is undone, like a new
     plan_save(with_mark(original(), "")[..2])
     expect muster("run members").exit_code == 1
     expect list(1)?.contains("No record differs") == true and set_in("data") == original()
+  })
+}
+
+// Dee joins, pays and takes an office. The original files would pass for a later save than this.
+fn all_changed() -> List<Text> {
+  [roll([ann(), bob(), cy(), dee()]), "4|20270108|25\n" + dues, "Chair|1\nBugler|4\n"]
+}
+
+fn times_now() -> List<FileTime> {
+  names.map(name => io.open("/here/data/{name}").stat().modified)
+}
+
+// Plays a disk that has lost a save, and gives a file back with its earlier bytes and time.
+fn bring_back(name: Str, text: Str, time: FileTime) {
+  write_file("data/{name}", text)
+  file_details.set_times("/here/data/{name}", time, time)
+}
+
+test "files that come back as the session found them don't replace the session's copy"
+    with scenarios {
+  with_good_copy(() => {
+    times = times_now()
+    launcher = start_session()
+    save_and_rest(all_changed())
+    launcher.signal(:kill)
+    wait(1s)
+    for at, name in names { bring_back(name, original()[at], times[at]) }
+
+    result = muster("recover")
+    expect result.exit_code == 1 and result.stdout.starts_with("CUT SHORT")
+    expect set_in("data") == all_changed() and good_copy() == all_changed()
+    listed = list(1) else ""
+    expect listed.contains("PUT BACK    number: 000004")
+      and listed.contains("PUT BACK    member: 4")
+    expect removed_log() is none
   })
 }
