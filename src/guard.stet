@@ -98,6 +98,9 @@ fn settle(office: Office, ending: Ending, saves: Saves) -> Outcome {
         })
   }
 
+  // Rule 13: and once the program's own files are safely on their disk.
+  claim before copies.keep { is_flushed() }
+
   // Rule 9: only the copies of the session that's being settled make way for it.
   claim before copies.keep(_, _, began_with) {
     last session.unsettled returned begun and began_with == begun?.good_copy
@@ -146,6 +149,13 @@ fn settle(office: Office, ending: Ending, saves: Saves) -> Outcome {
   outcome
 }
 
+// Otherwise a power cut could bring back earlier files, which would be taken for a later save.
+spec fn is_flushed() -> Bool {
+  after Office.inspect returned _ {
+    Office.sync_data returned _ or Office.write_afresh returned _
+  }
+}
+
 spec fn lists_differences(lines: [Text], good: CheckedSet, found: CheckedSet) -> Bool {
   good.files.size == found.files.size and every at, file in found.files {
     wording.lists(lines, file.layout, verdict.differences(good.files[at], file))
@@ -188,6 +198,9 @@ fn mark_settled(office: Office) {
 
 // Takes the files as they are for the good copy, if they pass their checks.
 pub fn adopt(office: Office) -> CheckedSet {
+  // Rule 13.
+  claim before copies.keep { is_flushed() }
+
   // What a crash left can pass its checks and still lack a tail, so it has to be judged first.
   is_unsettled =
     session.unsettled(office.store) is not none or not incidents.unfinished(office.store).is_empty()

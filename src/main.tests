@@ -1070,3 +1070,57 @@ test "files that come back as the session found them don't replace the session's
     expect removed_log() is none
   })
 }
+
+test "whatever fails, and however a set became the good copy, no power cut undoes it"
+    with scenarios {
+  set_time_limit(120s)
+  with_good_copy(() => {
+    command = each("run members", "recover", "adopt")
+    if command == "run members" { plan_save(all_changed()) } else { save(all_changed()) }
+
+    _ = simulate(() => muster(command))
+    if each(false, true) {
+      _ = muster(if command == "adopt" { "adopt" } else { "recover" })
+    }
+
+    is_kept = good_copy() == all_changed()
+    power_loss()
+    expect muster("recover").exit_code is 0 | 1
+    if is_kept {
+      expect good_copy() == all_changed() and set_in("data") == all_changed()
+    }
+  })
+}
+
+test "no file that comes back from before the good copy changes it, or has a record called removed"
+    with scenarios {
+  with_good_copy(() => {
+    times = times_now()
+    launcher = start_session()
+    save_and_rest(all_changed())
+    launcher.signal(:kill)
+    wait(1s)
+
+    lost = each(1..8)
+    for at, name in names {
+      if (lost >> at) % 2 == 1 { bring_back(name, original()[at], times[at]) }
+    }
+
+    expect muster("recover").exit_code == 1
+    expect set_in("data") == all_changed() and good_copy() == all_changed()
+    expect (list(1) else "").lines().all(line => not line.starts_with("  REMOVED     member"))
+  })
+}
+
+test "a recovery that's stopped while it keeps a finished save still keeps it" with scenarios {
+  with_good_copy(() => {
+    launcher = start_session()
+    save(all_changed())
+    launcher.signal(:kill)
+    wait(1s)
+    io.sync_tree("/here/data")
+
+    _ = simulate(() => muster("recover"))
+    expect muster("recover").exit_code == 0 and good_copy() == all_changed()
+  })
+}
