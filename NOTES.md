@@ -28,7 +28,7 @@ at the risk of showing stale ones?
 10. Where records may move, a record's old place never shows that it was removed on purpose.
 11. After an error exit, a set that lacks a file's last records is kept only if a count agrees.
 12. Every removal that muster judges and keeps is in `removed.txt`, before the set is the good copy.
-13. No crash or power cut undoes a save that was kept during a session, although the program never
+13. No crash or power cut undoes a set that has become the good copy, although the program never
     flushes its files.
 14. A set kept during a session is what the files all held at one moment, and never a mix of two saves.
 15. Watching never disturbs the program: it changes none of its files, prints nothing, and never ends
@@ -72,8 +72,11 @@ at the risk of showing stale ones?
   own files.
 - After a save is kept during a session, a file with new bytes isn't kept before the session's end
   unless every later file has changed too, whatever their times say.
-- A save that's kept during a session is flushed to the disk first. If that fails, no save is kept until
-  every file has been written again, and a set that's kept at the session's end is written afresh.
+- The program's files are flushed to the disk before they become the good copy. If that fails during a
+  session, no save is kept until every file has been written again, and a set that's kept at the
+  session's end is written afresh, with its times. If it fails at the end, the set waits for a recovery.
+- A file with the bytes and time that the session found is untouched, even if the session has since
+  made a good copy. All that it lacks of that copy is put back.
 - A save can't be stored during a session if its copy would leave under 1 MiB on both the store's disk
   and the data's, since the program may need the room. Under a limit on memory, it isn't read unless
   there's room for 32 times its size.

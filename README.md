@@ -122,6 +122,10 @@ layout needn't say so, and the mark may come and go between saves.
   what a file with no count lost may be listed as REMOVED, even after an error exit.
 - A clock set back, or a rewrite with the same bytes and time, makes a finished save look cut short. Its
   work is then set aside and listed.
+- A disk that loses what it has flushed can bring older files back. Muster knows them only until the
+  session has been settled, and only if their bytes and times are as the session found them. Their list
+  then shows what the session removed or corrected as NEW or CHANGED. Any other older set, such as a
+  backup that's put back, passes for a later save.
 - A save that's followed at once by another may be missed.
 - Without a count, a save that lacks a file's end waits for the session to finish, as do later saves
   that still lack it.

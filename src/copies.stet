@@ -2,7 +2,7 @@
 import codec
 import io
 import sha256
-import ./checks { CheckedSet }
+import ./checks { CheckedFile, CheckedSet }
 import ./folders
 import ./layout { Layout }
 
@@ -102,7 +102,7 @@ pub fn load(store: Path, layout: Layout) -> CheckedSet {
 
   folder = folders.numbered("{store}/copies", number)
   set = checks.check(layout, folders.read_set(folders.files_in(folder), layout))
-  recorded = (folders.read_if_there("{folder}/SHA256SUMS") else []).utf8_lossy()
+  recorded = recorded_in(folder)
   if not checksums(set).all(line => recorded.lines().has(line)) {
     fail NoGoodCopy.altered(folder.display())
   }
@@ -114,9 +114,20 @@ pub fn load(store: Path, layout: Layout) -> CheckedSet {
 // Tells this set from any other. It's the text of a copy's SHA256SUMS.
 pub fn fingerprint(set: CheckedSet) -> Text { checksums(set).join("\n") + "\n" }
 
-// These are lines that `sha256sum -c` reads.
-fn checksums(set: CheckedSet) -> List<Text> {
-  set.files.filter_map(file => {
-    "{codec.hex(sha256.sha256(try file.contents))}  files/{file.layout.name}"
-  })
+fn checksums(set: CheckedSet) -> List<Text> { set.files.filter_map(file => checksum(file)) }
+
+// This is a line that `sha256sum -c` reads. It's none if the file is missing.
+fn checksum(file: CheckedFile) -> Text? {
+  "{codec.hex(sha256.sha256(try file.contents))}  files/{file.layout.name}"
+}
+
+// Whether the copy with this number was made with just these bytes in this file.
+pub fn has_file(store: Path, number: Int, file: CheckedFile) -> Bool {
+  recorded_in(folders.numbered("{store}/copies", number))
+    .lines()
+    .has(checksum(file) else return false)
+}
+
+fn recorded_in(folder: Path) -> Text {
+  (folders.read_if_there("{folder}/SHA256SUMS") else []).utf8_lossy()
 }

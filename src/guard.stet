@@ -172,15 +172,17 @@ fn keep_or_restore(
   proved require good.passes()
 
   begun = session.unsettled(office.store)
-  judgment = verdict.judge(good, found, session.times(begun, office.layout, office.times()), ending)
+  times = session.times(office.store, begun, found, office.times())
+  judgment = verdict.judge(good, found, times, ending)
   account = report.account(found, judgment, saves)
   date = report.date(Clock.now())
   if judgment.verdict.is_kept {
+    may_be_lost = ending is :unseen or saves.unflushed is not none
+    if may_be_lost { office.write_afresh() } else { office.sync_data() }
+
     removed = report.removals(found, judgment)
     if not removed.is_empty() { removals.save(office.store, date, removed) }
     if not found.has_same_bytes(good) { copies.keep(office.store, found, begun?.good_copy) }
-    may_be_lost = ending is :unseen or saves.unflushed is not none
-    if may_be_lost { office.write_afresh() } else { office.sync_data() }
     return :kept(account + report.earlier_saves(saves) + removed)
   }
 

@@ -1,5 +1,4 @@
 // The old program's folder, and the launcher's store beside it.
-import file_changes
 import file_details
 import io
 import system { FileKind, FileTime }
@@ -112,13 +111,13 @@ pub fn Office.sync_data(self) {
 }
 
 // Like `sync_data`, where an earlier run's sync may have failed. What that one lost still reads
-// back, but only a new copy of the file saves it.
+// back, but only a new copy of the file saves it. The times stay, so that stopping halfway doesn't
+// look like a cut save.
 pub fn Office.write_afresh(self) {
-  claim before file_changes.Snapshot.replace_if_unchanged(seen, _, bytes) { seen.bytes == bytes }
+  claim before file_details.copy_with_times(from, to, durable) { from == to and durable }
 
   for file in @layout.files {
     path = @path_of(file.name)
-    seen = file_changes.snapshot(path)
-    seen.replace_if_unchanged(path, seen.bytes else fail io.error(path, :missing))
+    file_details.copy_with_times(path, path)
   }
 }

@@ -3,9 +3,9 @@
 import io
 import json { Json }
 import system { FileTime }
+import ./checks { CheckedSet }
 import ./copies
 import ./folders
-import ./layout { Layout }
 import ./office { Office }
 import ./verdict { Times }
 
@@ -30,9 +30,13 @@ pub fn begin(office: Office) -> Session {
 }
 
 // Pairs each file's time now with its time when the session began, if there is one.
-pub fn times(begun: Session?, layout: Layout, now: [FileTime?]) -> List<Times> {
+pub fn times(store: Path, begun: Session?, found: CheckedSet, now: [FileTime?]) -> List<Times> {
   List.filled_by(now.size, at => {
-    Times { before: begun?.modified.get(layout.files[at].name), after: now[at] }
+    file = found.files[at]
+    before = begun?.modified.get(file.layout.name)
+    is_left_over =
+      now[at] == before and begun?.good_copy is some(first) and copies.has_file(store, first, file)
+    Times { before, after: now[at], is_left_over }
   })
 }
 

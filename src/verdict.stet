@@ -17,8 +17,13 @@ pub type Ending =
   | outside         // There was no session.
   | during_restore  // A restore was interrupted and can't be taken up, so the files may be a mix.
 
-// A file's modification time when the session began, if that's known, and now.
-pub data Times { before: FileTime?, after: FileTime? }
+pub data Times {
+  before: FileTime?,  // A file's modification time when the session began, if that's known.
+  after: FileTime?,   // And now.
+
+  // It has the bytes and the time that it had before the latest save, whatever the good copy holds.
+  is_left_over: Bool = false,
+}
 
 // A file is named by its position in the save.
 pub type Progress = finished | stopped_before(file: Size) | stopped_in(file: Size)
@@ -65,17 +70,23 @@ pub fn judge(good: CheckedSet, found: CheckedSet, times: [Times], ending: Ending
   // Rule 8: a list calls a record removed only if the files themselves show it.
   claim if not result.verdict.is_kept {
     every at, file in found.files {
-      has_witness_to_end(file, times, at) or result.files[at].removed == gaps(good.files[at], file)
+      has_witness_to_end(file, times, at)
+        or result.files[at].removed == gaps(good.files[at], file, times[at])
     }
   }
 
   // Rule 4: kept or not, a file's missing end counts as lost unless something shows otherwise. Exit
   // code 0 is enough only in a set that's kept.
   claim every at, file in found.files {
-    is_end_lost(good.files[at], file, result.files[at])
-      or (is_end_removed(good.files[at], file, result.files[at])
+    is_end_lost(good.files[at], file, times[at], result.files[at])
+      or (is_end_removed(good.files[at], file, times[at], result.files[at])
         and (is_end_shown(good, found, times, ending, at)
           or (ending is :clean and result.verdict.is_kept)))
+  }
+
+  // Rule 13: nothing was removed from a file that's as the session found it, whatever it lacks.
+  claim every at, time in times {
+    if time.is_left_over and time.after == time.before { result.files[at].removed.is_empty() }
   }
 
   // Rule 5: exit code 0 is enough for a save that rewrote every file, whatever else it removed.
@@ -114,20 +125,24 @@ pub fn judge(good: CheckedSet, found: CheckedSet, times: [Times], ending: Ending
     invariant if judged_as is not :clean {
       every done in 0..at {
         has_witness_to_end(found.files[done], times, done)
-          or files[done].removed == gaps(good.files[done], found.files[done])
+          or files[done].removed == gaps(good.files[done], found.files[done], times[done])
       }
     }
 
     invariant files.size == at
+    invariant every done in 0..at {
+      if is_as_found(times[done]) { files[done].removed.is_empty() }
+    }
 
     invariant every done in 0..at {
-      is_end_lost(good.files[done], found.files[done], files[done])
-        or (is_end_removed(good.files[done], found.files[done], files[done])
+      is_end_lost(good.files[done], found.files[done], times[done], files[done])
+        or (is_end_removed(good.files[done], found.files[done], times[done], files[done])
           and (is_end_shown(good, found, times, ending, done) or judged_as is :clean))
     }
 
     was_finished = judged_as is :clean or is_passed(file, at, times, begun, judged_as)
-    judged = judge_file(good.files[at], file, is_end_sure(file, begun, was_finished))
+    is_sure = is_end_sure(file, begun, was_finished) and not is_as_found(times[at])
+    judged = judge_file(good.files[at], file, times[at], is_sure)
     if at < begun and is_stopped_in(good.files[at], file, judged.lost, begun, was_finished) {
       last_cut = at
     }
@@ -145,7 +160,7 @@ pub fn judge(good: CheckedSet, found: CheckedSet, times: [Times], ending: Ending
   Judgment { verdict, ending: judged_as, progress, files }
 }
 
-// No file is as the session found it, and none follows one that's missing or newer.
+// No file is as it was before the save, and none follows one that's missing or newer.
 spec fn reached_every_file(good: CheckedSet, found: CheckedSet, times: [Times]) -> Bool {
   is_reached(good, found, times, times.size - 1)
 }
@@ -156,6 +171,7 @@ pub spec fn is_reached(good: CheckedSet, found: CheckedSet, times: [Times], last
     and last < times.size
     and every at in 0..last + 1 {
       (times[at].after != times[at].before or found.files[at].contents != good.files[at].contents)
+        and not times[at].is_left_over
         and if at > 0 {
           times[at - 1].after is some(previous)
             and if times[at].after is some(own) { previous <= own }
@@ -188,12 +204,23 @@ spec fn is_end_shown(
       })
 }
 
-spec fn is_end_lost(good: CheckedFile, found: CheckedFile, judged: FileJudgment) -> Bool {
-  judged.removed == gaps(good, found) and judged.lost == missing_end(good, found)
+spec fn is_end_lost(
+  good: CheckedFile,
+  found: CheckedFile,
+  time: Times,
+  judged: FileJudgment,
+) -> Bool {
+  judged.removed == gaps(good, found, time) and judged.lost == missing_end(good, found, time)
 }
 
-spec fn is_end_removed(good: CheckedFile, found: CheckedFile, judged: FileJudgment) -> Bool {
-  judged.removed == gaps(good, found) + missing_end(good, found) and judged.lost.is_empty()
+spec fn is_end_removed(
+  good: CheckedFile,
+  found: CheckedFile,
+  time: Times,
+  judged: FileJudgment,
+) -> Bool {
+  judged.removed == gaps(good, found, time) + missing_end(good, found, time)
+    and judged.lost.is_empty()
 }
 
 // A count agrees with the file, or a file that's saved after it was written at a later time.
@@ -205,14 +232,15 @@ spec fn has_witness_to_end(file: CheckedFile, times: [Times], at: Size) -> Bool 
 }
 
 // The records that are gone from before an unchanged one, in a file that keeps its order.
-spec fn gaps(good: CheckedFile, found: CheckedFile) -> [Record] {
-  if found.layout.records_may_move { return [] }
+spec fn gaps(good: CheckedFile, found: CheckedFile, time: Times) -> [Record] {
+  if found.layout.records_may_move or is_as_found(time) { return [] }
   changes.gaps(good.table.records, found.table.records)
 }
 
-// The missing records that a cut could have taken. Where records may move, that's all of them.
-spec fn missing_end(good: CheckedFile, found: CheckedFile) -> [Record] {
-  if found.layout.records_may_move {
+// The missing records that a cut could have taken. Where records may move, or the whole save has
+// been lost, that's all of them.
+spec fn missing_end(good: CheckedFile, found: CheckedFile, time: Times) -> [Record] {
+  if found.layout.records_may_move or is_as_found(time) {
     return changes.missing(good.table.records, found.table.records, 0, good.table.records.size)
   }
 
@@ -284,22 +312,28 @@ fn files_begun(times: [Times], is_changed: [Bool]) -> Size {
 
   claim result <= times.size
   claim every at in 0..result {
-    (is_changed[at] or times[at].after != times[at].before)
+    is_written(times[at], is_changed[at])
       and not (at > 0 and may_be_stale(times[at], times[at - 1]))
   }
 
   claim (result == times.size) == every at, time in times {
-    (is_changed[at] or time.after != time.before)
-      and not (at > 0 and may_be_stale(time, times[at - 1]))
+    is_written(time, is_changed[at]) and not (at > 0 and may_be_stale(time, times[at - 1]))
   }
 
   for at, time in times {
-    if not is_changed[at] and time.after == time.before { return at }
+    if not is_written(time, is_changed[at]) { return at }
     if at > 0 and may_be_stale(time, times[at - 1]) { return at }
   }
 
   times.size
 }
+
+fn is_written(time: Times, is_changed: Bool) -> Bool {
+  not time.is_left_over and (is_changed or time.after != time.before)
+}
+
+// Such a file can only differ from the good copy by being older, as a power cut may leave it.
+fn is_as_found(time: Times) -> Bool { time.is_left_over and time.after == time.before }
 
 // A file may be from an earlier save if the one before it is newer, or is missing and has no time.
 fn may_be_stale(own: Times, previous: Times) -> Bool {
@@ -367,18 +401,22 @@ fn is_visibly_cut(file: CheckedFile, begun: Size) -> Bool {
     or file.counts.any(count => count.stated_in < begun and count.stated > file.table.records.size)
 }
 
-fn judge_file(good: CheckedFile, found: CheckedFile, is_sure: Bool) -> FileJudgment {
+fn judge_file(good: CheckedFile, found: CheckedFile, time: Times, is_sure: Bool) -> FileJudgment {
   claim if is_sure or good.table.records.is_empty() { result.lost.is_empty() }
   claim has_every_difference(good, found, result)
-  claim if is_sure { is_end_removed(good, found, result) } else { is_end_lost(good, found, result) }
+  claim if is_sure {
+    is_end_removed(good, found, time, result)
+  } else {
+    is_end_lost(good, found, time, result)
+  }
 
   changes.Changes { entries, skipped, tail } =
     changes.compare(good.table.records, found.table.records)
   proof changes.gaps_and_end_are_all(good.table.records, found.table.records)
   if is_sure {
     FileJudgment { entries, removed: skipped + tail, lost: [] }
-  } else if found.layout.records_may_move {
-    // Any of them may have moved to the part that's missing.
+  } else if found.layout.records_may_move or is_as_found(time) {
+    // Any of them may have moved to the part that's missing, or be newer than this file.
     FileJudgment { entries, removed: [], lost: skipped + tail }
   } else {
     FileJudgment { entries, removed: skipped, lost: tail }

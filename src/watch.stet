@@ -158,7 +158,7 @@ fn prepare(office: Office, begun: Session, seen: Stamps?, last_kept: Stamps?) ->
   if found.has_same_bytes(good) { return :nothing_to_keep }
 
   // The program may write more, so neither it nor a later file vouches for a file's end.
-  times = session.times(begun, office.layout, stamps.map(stamp => stamp?.modified))
+  times = session.times(office.store, begun, found, stamps.map(stamp => stamp?.modified))
   judgment = verdict.judge(good, found, times, :unseen)
   if not judgment.verdict.is_kept { return :nothing_to_keep }
   if last_kept is some(before) and is_mixed(good, before, found, stamps) { return :nothing_to_keep }
