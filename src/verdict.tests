@@ -260,3 +260,9 @@ test "exit code 0 counts as an error exit, unless the files bear it out" {
     }
   }
 }
+
+test "a roll that was killed just after its count of 0 has lost every member" {
+  judgment = judged(["0\n", dues, offices], [1, 0, 0], :killed(9))
+  expect judgment.progress == :stopped_in(0)
+  expect judgment.files[0].removed.is_empty() and judgment.files[0].lost.size == 3
+}

@@ -1,0 +1,52 @@
+#!/bin/sh
+# Runs sessions that mustn't cost a member or a payment, each on a fresh set. It runs in an empty
+# folder.
+set -eu
+. "$(dirname "$0")/sessions.sh"
+
+roll='1,Ann\n2,Bob\n3,Cy\n'
+offices='Chair,1\nBugler,2\nClerk,1\n'
+payments='2\n1,25.00\n3,25.00\n'
+
+# Says what's tried, and moves to a new folder that has a good copy.
+top=$PWD
+scene() {
+  echo "$1"
+  cd "$(mktemp -d "$top/case.XXXXXX")"
+  mkdir data store
+  cat > store/layout.json <<END
+{"files": [
+  {"name": "members.dat", "format": "separated", "key": ["number"],
+    "fields": [{"name": "number", "kind": "number"}, {"name": "name"}]},
+  {"name": "offices.dat", "format": "separated", "key": ["office"],
+    "fields": [{"name": "office"}, {"name": "holder", "kind": "number", "refers_to": "members.dat"}]},
+  {"name": "dues.dat", "format": "separated", "starts_with_count": true,
+    "fields": [{"name": "member", "kind": "number", "refers_to": "members.dat"},
+      {"name": "amount", "kind": "amount"}]}]}
+END
+  printf "$roll" > data/members.dat
+  printf "$offices" > data/offices.dat
+  printf "$payments" > data/dues.dat
+  "$PROGRAM" --data data --store store adopt > out
+}
+
+# Prints the commands for a whole save.
+saving() { printf "save members.dat '%s'; save offices.dat '%s'; save dues.dat '%s'" "$@"; }
+
+restored="The good copy is back in place. What it replaced is kept as incident 1.
+$(reminders 1)"
+
+scene "the program is killed just after the 0 that stands in for its last file's count"
+session 1 "$(saving "$roll" "$offices" '0\n'); kill -9 \$\$" <<END
+CUT SHORT: the save didn't finish.
+The program crashed or was killed (signal 9).
+The save stopped in dues.dat, after 0 complete records.
+  members.dat: 3 records
+  offices.dat: 3 records
+  dues.dat: 0 records
+$restored
+END
+expect_restored 1 <<END
+  PUT BACK    member: 1 | amount: 25.00
+  PUT BACK    member: 3 | amount: 25.00
+END
