@@ -54,9 +54,10 @@ pub spec fn keeps_order(good: [Record], meant: [Record]) -> Bool {
 }
 
 // The ways in which file `at` comes to lack its end. Each count that this save wrote for it is for
-// all that it meant to write. Rule 4's exceptions are left out. One is that the save stopped in the
-// last file, that has no count, and the exit code was 0. The other is a failed write that's hidden
-// by a 0, by a kill, or by the save's stopping later.
+// all that it meant to write, or is a 0 at its start that's yet to be filled in. Rule 4's
+// exceptions are left out. One is that the save stopped in the last file, which has no count but
+// such a 0, and the exit code was 0. The other is a failed write that's hidden by a 0, by a kill,
+// or by the save's stopping later.
 pub spec fn is_cut(
   good: CheckedSet,
   found: CheckedSet,
@@ -67,6 +68,7 @@ pub spec fn is_cut(
   file = found.files.get(at) else return false
   counts_are_true = file.counts.all(count => {
     count.stated > file.table.records.size
+      or (count.stated == 0 and count.stated_in == at)
       or not verdict.is_reached(good, found, times, count.stated_in)
   })
 
@@ -76,7 +78,7 @@ pub spec fn is_cut(
   stopped_here = if at + 1 < times.size {
     not verdict.is_reached(good, found, times, at + 1)
   } else {
-    ending is not :clean or not file.counts.is_empty()
+    ending is not :clean or file.counts.any(count => count.stated != file.table.records.size)
   }
 
   counts_are_true and (may_have_lost_writes or may_have_failed_to_write or stopped_here)

@@ -179,9 +179,9 @@ pub spec fn is_reached(good: CheckedSet, found: CheckedSet, times: [Times], last
     }
 }
 
-// A count that this save wrote agrees with the file. Or the program was seen to end, with no writes
-// lost, and this save had gone on to another file at a later time. A program that began every file
-// and then exited may have gone on after a failed write.
+// A count that this save wrote agrees with the file, and isn't a 0 at its start. Or the program was
+// seen to end, with no writes lost, and this save had gone on to another file at a later time. A
+// program that began every file and then exited may have gone on after a failed write.
 spec fn is_end_shown(
   good: CheckedSet,
   found: CheckedSet,
@@ -192,6 +192,7 @@ spec fn is_end_shown(
   file = found.files.get(at) else return false
   file.counts.any(
     count => count.stated == file.table.records.size
+      and (count.stated > 0 or count.stated_in != at)
       and is_reached(good, found, times, count.stated_in)
   )
     or (ending is not :disk_full | :unseen | :outside | :during_restore

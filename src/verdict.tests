@@ -266,3 +266,38 @@ test "a roll that was killed just after its count of 0 has lost every member" {
   expect judgment.progress == :stopped_in(0)
   expect judgment.files[0].removed.is_empty() and judgment.files[0].lost.size == 3
 }
+
+test "unless exit code 0 is believed, a file with only a count of 0 is judged like an emptied one" (
+  ending: Ending,
+  may_be_emptied: Bool,
+) {
+  at = each(0..3)
+  forms = uncounted_forms()
+  var bare = example()
+  bare.files[0].starts_with_count = false
+  bare.files[at].may_be_emptied = may_be_emptied
+
+  var counted = copy bare
+  counted.files[at].starts_with_count = true
+
+  var texts = forms.map(choices => choices[0])
+  bare_good = checked(bare, texts)
+  texts[at] = "{texts[at].lines().size}\n{texts[at]}"
+  counted_good = checked(counted, texts)
+  texts[at] = ""
+  emptied = checked(bare, texts)
+  texts[at] = each("0\n", " 000\r\n\u{1a}x")
+  zeroed = checked(counted, texts)
+
+  for seconds in [[1, 2, 3], [1, 1, 1], [1, 2, 0], [1, 0, 0], [4, 5, 3]] {
+    // A file that the save didn't write wouldn't have changed.
+    if seconds[at] == 0 { continue }
+
+    judgment = judge(counted_good, zeroed, written_at(seconds), ending)
+    if ending is :clean and seconds.is_sorted() and zeroed.passes() {
+      expect judgment.verdict == :smaller and judgment.ending == :clean
+    } else {
+      expect judgment == judge(bare_good, emptied, written_at(seconds), ending)
+    }
+  }
+}
