@@ -47,6 +47,8 @@ at the risk of showing stale ones?
 - Records gone from a file's end were removed on purpose only if a count from this save agrees, or exit
   code 0 is believed, or muster saw the program end after it had gone on to a later file. Without a
   count, a file that has been emptied is cut short, unless it has `may_be_emptied`.
+- Unless exit code 0 is believed, a file that holds only a count of 0 is judged like an emptied file
+  that declares no count, since the count may be filled in last. Another file's count of it still holds.
 - A later file shows nothing if the save began every file, and the program exited with an error or with
   a 0 that isn't believed. The place named is then the last file that lacks its end. A later file still
   counts for a file with a flawed record, and if the program was killed or interrupted.

@@ -120,6 +120,10 @@ layout needn't say so, and the mark may come and go between saves.
   count can lose its end and be kept as a removal. An interrupted program is judged like a killed one.
 - If a save goes on after a failed write, and then never begins its last file, the set is restored. But
   what a file with no count lost may be listed as REMOVED, even after an error exit.
+- A file that holds only a count of 0 may be waiting for its real count. So a save that really emptied
+  it isn't kept during the session, and is undone unless exit code 0 is believed or `may_be_emptied`
+  and a later file allow it. If a wrapper exits with 0 after a kill just there, in the last file, the
+  set is kept and the records are named as removed.
 - A clock set back, or a rewrite with the same bytes and time, makes a finished save look cut short. Its
   work is then set aside and listed.
 - A disk that loses what it has flushed can bring older files back. Muster knows them only until the

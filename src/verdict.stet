@@ -140,10 +140,10 @@ pub fn judge(good: CheckedSet, found: CheckedSet, times: [Times], ending: Ending
           and (is_end_shown(good, found, times, ending, done) or judged_as is :clean))
     }
 
-    was_finished = judged_as is :clean or is_passed(file, at, times, begun, judged_as)
-    is_sure = is_end_sure(file, begun, was_finished) and not is_as_found(times[at])
+    has_end = reaches_end(file, at, times, begun, judged_as)
+    is_sure = is_end_sure(file, has_end) and not is_as_found(times[at])
     judged = judge_file(good.files[at], file, times[at], is_sure)
-    if at < begun and is_stopped_in(good.files[at], file, judged.lost, begun, was_finished) {
+    if at < begun and is_stopped_in(good.files[at], file, judged.lost, begun, has_end) {
       last_cut = at
     }
 
@@ -285,7 +285,8 @@ fn is_borne_out(good: CheckedSet, found: CheckedSet, times: [Times], begun: Size
   claim if result and not found.has_same_bytes(good) {
     every at, file in found.files {
       not is_visibly_cut(file, begun)
-        and (good.files[at].table.records.is_empty() or is_end_sure(file, begun, true))
+        and (good.files[at].table.records.is_empty()
+          or is_end_sure(file, reaches_end(file, at, times, begun, :clean)))
     }
   }
 
@@ -302,7 +303,8 @@ fn is_borne_out(good: CheckedSet, found: CheckedSet, times: [Times], begun: Size
   if found.has_same_bytes(good) and times.all(time => time.after == time.before) { return true }
 
   begun == times.size and every at, file in found.files {
-    good.files[at].table.records.is_empty() or is_end_sure(file, begun, was_finished: true)
+    good.files[at].table.records.is_empty()
+      or is_end_sure(file, reaches_end(file, at, times, begun, :clean))
   }
 }
 
@@ -364,7 +366,7 @@ fn is_stopped_in(
   found: CheckedFile,
   lost: [Record],
   begun: Size,
-  was_finished: Bool,
+  has_end: Bool,
 ) -> Bool {
   if is_visibly_cut(found, begun) { return true }
   if lost.is_empty() { return false }
@@ -372,26 +374,32 @@ fn is_stopped_in(
 
   // Zeros aren't a slip in typing, but what a power cut leaves in place of unwritten data.
   if found.table.records.any(record => record.bytes.has(0)) { return true }
-  not reaches_end(found, begun, was_finished)
-    and (found.layout.records_may_move or lost.last() == good.table.records.last())
+  not has_end and (found.layout.records_may_move or lost.last() == good.table.records.last())
 }
 
 fn has_flaw(file: CheckedFile) -> Bool { file.table.records.any(record => record.flaw is not none) }
 
 // Whether a missing tail is a removal. A flawed record may hide any number of others.
-fn is_end_sure(file: CheckedFile, begun: Size, was_finished: Bool) -> Bool {
-  reaches_end(file, begun, was_finished) and not has_flaw(file)
-}
+fn is_end_sure(file: CheckedFile, has_end: Bool) -> Bool { has_end and not has_flaw(file) }
 
 // Whether the file ends where the program meant it to.
-fn reaches_end(file: CheckedFile, begun: Size, was_finished: Bool) -> Bool {
+fn reaches_end(file: CheckedFile, at: Size, times: [Times], begun: Size, ending: Ending) -> Bool {
   if is_visibly_cut(file, begun) { return false }
-  if file.counts.any(count => count.stated_in < begun and count.stated == file.table.records.size) {
-    return true
-  }
+  if is_counted(file, at, begun, ending) { return true }
 
   // Emptying is the first thing that a save does, so an empty file is most likely a failed one.
-  was_finished and (not file.table.records.is_empty() or file.layout.may_be_emptied)
+  (ending is :clean or is_passed(file, at, times, begun, ending))
+    and (not file.table.records.is_empty() or file.layout.may_be_emptied)
+}
+
+// Whether a count from this save agrees with the file. Some programs start a file with 0 and fill
+// its count in last, so only exit code 0 vouches for that one.
+fn is_counted(file: CheckedFile, at: Size, begun: Size, ending: Ending) -> Bool {
+  file.counts.any(count => {
+    count.stated_in < begun
+      and count.stated == file.table.records.size
+      and (count.stated > 0 or count.stated_in != at or ending is :clean)
+  })
 }
 
 // A count in a file that the save didn't reach is out of date, and says nothing.
