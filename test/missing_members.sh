@@ -50,3 +50,26 @@ expect_restored 1 <<END
   PUT BACK    member: 1 | amount: 25.00
   PUT BACK    member: 3 | amount: 25.00
 END
+
+scene "a script stops its helper, after a write to the roll has failed"
+session 1 "sleep 8 & $(saving '1,Ann\n2,Bob\n' "$offices" "$payments"); kill \$!" <<END
+CUT SHORT: the save didn't finish.
+The save stopped in members.dat, after 2 complete records.
+  members.dat: 2 records
+  offices.dat: 3 records
+  dues.dat: 2 records
+    record 2: its member isn't in members.dat
+$restored
+END
+expect_restored 1 <<END
+  PUT BACK    number: 3 | name: Cy
+END
+
+scene "a script stops its helper, after a finished save that removed the last office"
+session 0 "sleep 8 & $(saving "$roll" 'Chair,1\nBugler,2\n' "$payments"); kill \$!" <<END
+SMALLER: the files are in order, and some records were removed on purpose.
+  members.dat: 3 records
+  offices.dat: 2 records
+  dues.dat: 2 records
+Removed from offices.dat: office: Clerk | holder: 1
+END
