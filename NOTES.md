@@ -90,6 +90,9 @@ at the risk of showing stale ones?
 - A session lasts until everything that the program started has ended. SIGTERM and SIGHUP are passed
   on to it. If muster is killed, so is the program, and any survivors keep other launchers out,
   unless they've closed the files that they inherited, as those started by Python or sudo have.
+- The ending of a process that the command left behind is ignored if SIGTERM ended it. If one fails or
+  dies in any other way, the files are judged as after an error exit, even if the command was killed or
+  interrupted too. The report names the command's own mishap first, and otherwise that process's.
 - Processes that muster already had when the session began, such as a `tee` for its output, are no
   part of the session.
 - The program starts in the data folder, so a relative path to it starts there too.

@@ -124,6 +124,9 @@ layout needn't say so, and the mark may come and go between saves.
   it isn't kept during the session, and is undone unless exit code 0 is believed or `may_be_emptied`
   and a later file allow it. If a wrapper exits with 0 after a kill just there, in the last file, the
   set is kept and the records are named as removed.
+- Muster can't tell a helper from the old program. If a script leaves the real one behind and SIGTERM
+  ends it, only the script's exit code counts. A helper that catches SIGTERM and exits with 143 has
+  failed, which can undo a finished save.
 - A clock set back, or a rewrite with the same bytes and time, makes a finished save look cut short. Its
   work is then set aside and listed.
 - A disk that loses what it has flushed can bring older files back. Muster knows them only until the

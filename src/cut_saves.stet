@@ -74,7 +74,7 @@ pub spec fn is_cut(
 
   may_have_lost_writes = ending is :unseen | :disk_full | :outside | :during_restore
   may_have_failed_to_write = verdict.is_reached(good, found, times, times.size - 1)
-    and (ending is :exited(_) or (ending is :clean and not found.passes()))
+    and (ending is :exited(_) | :orphan_failed(_) or (ending is :clean and not found.passes()))
   stopped_here = if at + 1 < times.size {
     not verdict.is_reached(good, found, times, at + 1)
   } else {
@@ -113,15 +113,16 @@ pub proof fn a_cut_removes_nothing(
   if found.has_same_bytes(good) { none_is_missing(was, left) }
 }
 
-// Rule 11: after an error exit, a set that lacks a file's last record is kept only if a count
-// agrees.
+// Rule 11: after an error exit, or the failure of a process that was left behind, a set that lacks
+// a file's last record is kept only if a count agrees.
 pub proof fn an_error_exit_needs_a_count(
   good: CheckedSet,
   found: CheckedSet,
   times: [Times],
-  code: Int,
+  ending: Ending,
   at: Size,
 ) {
+  require ending is :exited(_) | :orphan_failed(_)
   require good.files.size == found.files.size == times.size and at < times.size
   require good.files[at].layout == found.files[at].layout
 
@@ -130,7 +131,7 @@ pub proof fn an_error_exit_needs_a_count(
 
   require changes.is_missing(was, left, was.size - 1)
 
-  claim if verdict.judge(good, found, times, :exited(code)) returns judgment {
+  claim if verdict.judge(good, found, times, ending) returns judgment {
     not judgment.verdict.is_kept or found.files[at].counts.any(count => count.stated == left.size)
   }
 

@@ -81,6 +81,16 @@ fn Monitor.note(edit self, ending: Ending) {
   if @ending is :clean { @ending = ending }
 }
 
+// An orphan may be the old program or a mere helper, so its death vouches for nothing. SIGTERM is
+// how a script stops a helper that it has finished with.
+fn Monitor.note_orphan(edit self, ending: Ending) {
+  if ending is :clean or ending == :killed(SignalKind.term.number) { return }
+
+  @note(ending)
+  if @ending is :killed(signal) { @ending = :orphan_failed(:killed(signal)) }
+  if @ending is :interrupted { @ending = :orphan_failed(:interrupted) }
+}
+
 // The terminal sends Ctrl-C and Ctrl-\ to the program itself. The others are ours to pass on.
 fn Monitor.receive(edit self, signal: SignalKind?) {
   if signal is not none { @note(:interrupted) }
@@ -106,8 +116,8 @@ fn Monitor.wait_for_orphans(edit self, signals: SignalQueue) {
     match Exec.reap() {
       // Its number is now free for one of the program's processes.
       :exited(pid, _) | :killed(pid, _) if @strangers.has(pid) => _ = @strangers.swap_remove(pid)
-      :exited(_, code) => @note(ending_of(:exited(code)))
-      :killed(_, signal) => @note(:killed(signal))
+      :exited(_, code) => @note_orphan(ending_of(:exited(code)))
+      :killed(_, signal) => @note_orphan(:killed(signal))
       :failed(_) => fail LostTrack {}
       :none_exited if running.is_empty() => return
       :none_exited | :busy => {

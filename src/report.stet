@@ -44,8 +44,9 @@ fn ending_text(ending: Ending) -> Text? {
   match ending {
     :clean | :doubted => none
     :exited(code) => "The program ended with error {code}."
-    :killed(signal) => "The program crashed or was killed (signal {signal})."
-    :interrupted => "The program was interrupted."
+    :killed(signal) | :orphan_failed(:killed(signal)) =>
+      "The program crashed or was killed (signal {signal})."
+    :interrupted | :orphan_failed(:interrupted) => "The program was interrupted."
     :disk_full => "The disk is full."
     :unseen => "The last session wasn't seen to its end, as after a power cut."
     :outside => "The files were changed outside a session."

@@ -11,11 +11,15 @@ pub type Ending =
   | doubted  // Exit code 0, which `judge` found that the files don't bear out.
   | exited(code: Int)
   | killed(signal: Int)
-  | interrupted     // The program was told to stop, so even exit code 0 says nothing of its save.
-  | disk_full       // A careless program doesn't notice that its writes failed.
-  | unseen          // The launcher died with the session, as in a power cut.
-  | outside         // There was no session.
+  | orphan_failed(Stop)  // What the command left behind failed or died, so it's like an error exit.
+  | interrupted  // The program was told to stop, so even exit code 0 says nothing of its save.
+  | disk_full  // A careless program doesn't notice that its writes failed.
+  | unseen  // The launcher died with the session, as in a power cut.
+  | outside  // There was no session.
   | during_restore  // A restore was interrupted and can't be taken up, so the files may be a mix.
+
+// The first thing that went wrong in a session, where that wasn't an error exit.
+pub type Stop = killed(signal: Int) | interrupted
 
 pub data Times {
   before: FileTime?,  // A file's modification time when the session began, if that's known.
@@ -196,7 +200,8 @@ spec fn is_end_shown(
       and is_reached(good, found, times, count.stated_in)
   )
     or (ending is not :disk_full | :unseen | :outside | :during_restore
-      and not (ending is :exited(_) | :clean | :doubted and reached_every_file(good, found, times))
+      and not (ending is :exited(_) | :orphan_failed(_) | :clean | :doubted
+        and reached_every_file(good, found, times))
       and any next in at + 1..times.size {
         is_reached(good, found, times, next)
           and times[at].after is some(own)
@@ -352,9 +357,13 @@ fn is_earlier(first: FileTime?, second: FileTime?) -> Bool {
 fn is_passed(file: CheckedFile, at: Size, times: [Times], begun: Size, ending: Ending) -> Bool {
   // The program goes on after a failed write. But a flawed record is the likelier reason for what
   // its file lacks, and that's put back in any case.
-  if ending is :doubted | :exited(_) and begun == times.size and not has_flaw(file) { return false }
+  if ending is :doubted | :exited(_) | :orphan_failed(_)
+      and begun == times.size
+      and not has_flaw(file) {
+    return false
+  }
 
-  ending is :doubted | :exited(_) | :killed(_) | :interrupted
+  ending is :doubted | :exited(_) | :orphan_failed(_) | :killed(_) | :interrupted
     and at < begun
     and is_earlier(times[at].after, times[begun - 1].after)
 }

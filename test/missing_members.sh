@@ -51,8 +51,20 @@ expect_restored 1 <<END
   PUT BACK    member: 3 | amount: 25.00
 END
 
+# Like `session`, in a script that starts a helper and stops it at the end. If the helper is slow to
+# die, muster says that it's waiting.
+session_with_helper() {
+  code=0
+  "$PROGRAM" --data data --store store run \
+    sh -c "save() { sleep 0.05; printf \"\$2\" > \"\$1\"; }; sleep 8 & $2; kill \$!" \
+    < /dev/null > out 2>&1 || code=$?
+  sed -i '1{/^muster: waiting for what the program left running$/d}' out
+  diff - out
+  [ "$code" = "$1" ]
+}
+
 scene "a script stops its helper, after a write to the roll has failed"
-session 1 "sleep 8 & $(saving '1,Ann\n2,Bob\n' "$offices" "$payments"); kill \$!" <<END
+session_with_helper 1 "$(saving '1,Ann\n2,Bob\n' "$offices" "$payments")" <<END
 CUT SHORT: the save didn't finish.
 The save stopped in members.dat, after 2 complete records.
   members.dat: 2 records
@@ -66,7 +78,7 @@ expect_restored 1 <<END
 END
 
 scene "a script stops its helper, after a finished save that removed the last office"
-session 0 "sleep 8 & $(saving "$roll" 'Chair,1\nBugler,2\n' "$payments"); kill \$!" <<END
+session_with_helper 0 "$(saving "$roll" 'Chair,1\nBugler,2\n' "$payments")" <<END
 SMALLER: the files are in order, and some records were removed on purpose.
   members.dat: 3 records
   offices.dat: 2 records
