@@ -85,3 +85,34 @@ SMALLER: the files are in order, and some records were removed on purpose.
   dues.dat: 2 records
 Removed from offices.dat: office: Clerk | holder: 1
 END
+
+scene "after a finished save, a second misses the roll"
+session 1 "$(saving "${roll}4,Dee\n" "$offices" "$payments"); sleep 3
+  save offices.dat 'Chair,3\nBugler,2\nClerk,1\n'; save dues.dat '3\n1,25.00\n3,25.00\n4,40.00\n'
+  exit 1" <<END
+CUT SHORT: the save didn't finish.
+The program ended with error 1.
+The save never began members.dat.
+  members.dat: 4 records
+  offices.dat: 3 records
+  dues.dat: 3 records
+Kept during this session: 1 save.
+$restored
+END
+printf "$offices" | cmp - data/offices.dat
+grep -qxF '  CHANGED     office: Chair | holder: 3' store/incidents/000001/retype.txt
+grep -qxF '  NEW         member: 4 | amount: 40.00' store/incidents/000001/retype.txt
+
+scene "so does one after a save that changed no byte"
+session 1 "$(saving "$roll" "$offices" "$payments"); sleep 3
+  save offices.dat '$offices'; save dues.dat '3\n1,25.00\n3,25.00\n2,40.00\n'" <<END
+CUT SHORT: the save didn't finish.
+The save never began members.dat.
+  members.dat: 3 records
+  offices.dat: 3 records
+  dues.dat: 3 records
+$restored
+END
+expect_restored 1 <<END
+  NEW         member: 2 | amount: 40.00
+END
