@@ -39,8 +39,9 @@ session 0 '"$0" Fay; exec 5>> dues.dat; sleep 2; grep -rc Fay ../store/copies | 
 expect_first 0
 expect_text out "Kept during this session: 1 save."
 
+# The records are padded, since a development build prints a note if judging takes 100 ms.
 echo "an unfit save is read once"
-session 1 'yes "1|20260105|25" | head -c 1000000 > dues.dat
+session 1 'yes "1|20260105|25$(printf %100s)" | head -c 1000000 > dues.dat
   read_so_far() { sed -n "s/^rchar: //p" /proc/$PPID/io; }
   for _ in $(seq 300); do [ $(read_so_far) -gt 2000000 ] && break; sleep 0.1; done
   before=$(read_so_far); sleep 2; echo $((($(read_so_far) - before) / 1000000))'
