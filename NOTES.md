@@ -21,7 +21,7 @@ at the risk of showing stale ones?
 6. The old program only starts on a whole set that has a verified copy, and its files aren't
    changed while it's running.
 7. A save that is seen not to have reached every file never changes the good copy, whatever the exit
-   code.
+   code, and however many saves came before it.
 8. A retyping list never tells the secretary to remove a record on the strength of the exit code alone.
 9. Pruning never removes the latest good copy, or the nine before it. The one exception is a session's
    earlier copy, once a later set from that session is safely the good copy.
@@ -72,8 +72,11 @@ at the risk of showing stale ones?
 - During a session, any change to a file starts the second of rest again, even a change of mode. A file
   that's held open for writing is waited for, where Linux can tell: on a local disk, and for the user's
   own files.
-- After a save is kept during a session, a file with new bytes isn't kept before the session's end
-  unless every later file has changed too, whatever their times say.
+- Once a save is over, a write to any file but the last starts a new save, which must begin every file.
+  It didn't begin one that has the bytes and time that the earlier save left. A recovery knows that too.
+- A save is over once it's seen at rest and is fit, even if it changed no byte or can't be stored. So is
+  one that has written the last file, if it missed another or follows a save that's over.
+- Where a save missed the first file but wrote another, muster says "The save never began" that file.
 - The program's files are flushed to the disk before they become the good copy. If that fails during a
   session, no save is kept until every file has been written again, and a set that's kept at the
   session's end is written afresh, with its times. If it fails at the end, the set waits for a recovery.

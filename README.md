@@ -133,7 +133,11 @@ layout needn't say so, and the mark may come and go between saves.
   session has been settled, and only if their bytes and times are as the session found them. Their list
   then shows what the session removed or corrected as NEW or CHANGED. Any other older set, such as a
   backup that's put back, passes for a later save.
-- A save that's followed at once by another may be missed.
+- A save that's followed within about a second by another may not be seen. If the second then misses
+  the first file, the two look like one save, and the mix can be kept. So can a mix with a save that
+  stopped before its last file, or with a session's first save if that began every file and was unfit.
+- A later save that writes only the last file looks like the earlier one going on, and can be kept.
+- If muster can't note a save in the store, and is then killed, the recovery doesn't know of that save.
 - Without a count, a save that lacks a file's end waits for the session to finish, as do later saves
   that still lack it.
 - If a save that was missed is followed by one that pauses, only the files' times tell them apart. Equal

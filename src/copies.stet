@@ -117,7 +117,7 @@ pub fn fingerprint(set: CheckedSet) -> Text { checksums(set).join("\n") + "\n" }
 fn checksums(set: CheckedSet) -> List<Text> { set.files.filter_map(file => checksum(file)) }
 
 // This is a line that `sha256sum -c` reads. It's none if the file is missing.
-fn checksum(file: CheckedFile) -> Text? {
+pub fn checksum(file: CheckedFile) -> Text? {
   "{codec.hex(sha256.sha256(try file.contents))}  files/{file.layout.name}"
 }
 

@@ -172,7 +172,7 @@ fn keep_or_restore(
   proved require good.passes()
 
   begun = session.unsettled(office.store)
-  times = session.times(office.store, begun, found, office.times())
+  times = session.times(office.store, saves.session else begun, found, office.times())
   judgment = verdict.judge(good, found, times, ending)
   account = report.account(found, judgment, saves)
   date = report.date(Clock.now())

@@ -59,6 +59,7 @@ claim never uses files except [
   removals.save,
   session.begin,
   session.end,
+  session.save,
   exec.start,  // This is the old program, which does as it likes.
 ]
 

@@ -58,6 +58,7 @@ fn ending_text(ending: Ending) -> Text? {
 fn progress_text(found: CheckedSet, progress: Progress) -> Text {
   match progress {
     :finished => "The save reached the last file."
+    :missed_first => "The save never began {found.files[0].layout.name}."
     :stopped_before(0) => "No save was seen to begin."
     :stopped_before(at) => {
       "The save got as far as {found.files[at - 1].layout.name}, "

@@ -1,18 +1,21 @@
 // The store's session.json, which is there from before the old program starts until its work has
-// been judged. It says when each file had last been written, to show which ones a save reached.
+// been judged. It says how the files were before the latest save, to show which ones that reached.
 import io
 import json { Json }
 import system { FileTime }
-import ./checks { CheckedSet }
+import ./checks { CheckedFile, CheckedSet }
 import ./copies
 import ./folders
 import ./office { Office }
-import ./verdict { Times }
+import ./verdict { Judgment, Times }
 
 pub data Session {
   modified: Map<Text, FileTime>,
   good_copy: Int? = none,  // The number of the copy that it began with. Later ones are its own.
+  last_save: Map<Text, Trace> = Map(),  // How each file was left by the last save that's over.
 }
+
+pub data Trace { modified: FileTime?, checksum: Text?, was_missed: Bool }
 
 Session is Json { is_saved = true }
 
@@ -25,19 +28,68 @@ pub fn begin(office: Office) -> Session {
   }
 
   begun = Session { modified, good_copy: copies.latest_number(office.store) }
-  io.save("{office.store}/session.json", json.encode(begun))
+  save(office.store, begun)
   begun
 }
 
+pub fn save(store: Path, session: Session) { io.save("{store}/session.json", json.encode(session)) }
+
 // Pairs each file's time now with its time when the session began, if there is one.
 pub fn times(store: Path, begun: Session?, found: CheckedSet, now: [FileTime?]) -> List<Times> {
+  require now.size == found.files.size
+
+  session = begun else return now.map(after => Times { before: none, after })
+  is_as_left = List.filled_by(now.size, at => session.has_left(found.files[at], now[at]))
+
+  // The last file may still be added to, but a write to any other starts a new save.
+  is_new_save = any at in 0..now.size - 1 { not is_as_left[at] }
+
   List.filled_by(now.size, at => {
     file = found.files[at]
-    before = begun?.modified.get(file.layout.name)
-    is_left_over =
-      now[at] == before and begun?.good_copy is some(first) and copies.has_file(store, first, file)
+    before = session.modified.get(file.layout.name)
+    is_as_found =
+      now[at] == before and session.good_copy is some(first) and copies.has_file(store, first, file)
+    was_missed = session.last_save.get(file.layout.name)?.was_missed == true
+    is_left_over = is_as_found or (is_as_left[at] and (is_new_save or was_missed))
     Times { before, after: now[at], is_left_over }
   })
+}
+
+// Whether the last save that's over left the file with these bytes and this time.
+fn Session.has_left(self, file: CheckedFile, modified: FileTime?) -> Bool {
+  @last_save.get(file.layout.name) is some(trace)
+    and trace.modified == modified
+    and trace.checksum == copies.checksum(file)
+}
+
+// Remembers the files, which are at rest, if their save is over. Returns whether it is.
+pub fn Session.note_save(edit self, found: CheckedSet, times: [Times], judgment: Judgment) -> Bool {
+  claim @good_copy == old @good_copy
+
+  is_fit = judgment.verdict.is_kept and judgment.progress is :finished
+  has_missed = judgment.files_begun < times.size
+
+  // Until a save has been fit or has missed a file, the program may still mend its first one.
+  is_over = is_fit or (wrote_last_file(times) and (has_missed or not @last_save.is_empty()))
+  if not is_over { return false }
+
+  for at, file in found.files {
+    @last_save[file.layout.name] = Trace {
+      modified: times[at].after,
+      checksum: copies.checksum(file),
+      was_missed: times[at].is_left_over,
+    }
+  }
+
+  true
+}
+
+// Whether the last file has been written, and no other since.
+fn wrote_last_file(times: [Times]) -> Bool {
+  times.last() is some(last)
+    and not last.is_left_over
+    and last.after is some(latest)
+    and times.all(time => (time.after else latest) <= latest)
 }
 
 pub fn unsettled(store: Path) -> Session? {

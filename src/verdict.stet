@@ -30,7 +30,11 @@ pub data Times {
 }
 
 // A file is named by its position in the save.
-pub type Progress = finished | stopped_before(file: Size) | stopped_in(file: Size)
+pub type Progress =
+  | finished
+  | stopped_before(file: Size)
+  | stopped_in(file: Size)
+  | missed_first  // It wrote another file, but not the first.
 
 pub table Verdict | is_kept: Bool {
   whole           | true
@@ -49,6 +53,7 @@ pub data Judgment {
   verdict: Verdict,
   ending: Ending,
   progress: Progress,
+  files_begun: Size,  // How many the save began, before the first that it didn't.
   files: List<FileJudgment>,
 }
 
@@ -156,12 +161,14 @@ pub fn judge(good: CheckedSet, found: CheckedSet, times: [Times], ending: Ending
 
   progress: Progress = match last_cut {
     some(at) => :stopped_in(at)
+    none if begun == 0 and any at, time in times { is_written(time, is_changed[at]) } =>
+      :missed_first
     none if begun < times.size => :stopped_before(begun)
     none => :finished
   }
 
   verdict = verdict_of(found.passes(), is_changed.has(true), judged_as, progress, files)
-  Judgment { verdict, ending: judged_as, progress, files }
+  Judgment { verdict, ending: judged_as, progress, files_begun: begun, files }
 }
 
 // No file is as it was before the save, and none follows one that's missing or newer.

@@ -22,7 +22,7 @@ pub data Saves {
   kept: Size = 0,
   has_failed: Bool = false,   // One couldn't be read or stored.
   removed: Text = "",         // The "Removed from" lines of those that were kept, oldest first.
-  last_kept: Stamps? = none,  // The files as they were in the latest one that was kept.
+  session: Session? = none,   // With the last one that's over, even if session.json lacks that.
   unflushed: Stamps? = none,  // The files as they were when a flush last failed.
   doubtful: Attempt? = none,  // One whose storing failed, though perhaps only in a late step.
 }
@@ -32,7 +32,7 @@ pub data Attempt { previous: Int?, removed: Text }
 
 type Look = not_at_rest | nothing_to_keep | fit(FitSave) | failed | flush_failed
 
-type FitSave { set: Frozen<CheckedSet>, stamps: Stamps, removed: Text }
+type FitSave { set: Frozen<CheckedSet>, removed: Text }
   claim @set.passes()
 
 // Returns none if the files can't be examined. They're then looked at as after any other change.
@@ -51,6 +51,7 @@ pub fn keep_saves(office: Office, begun: Session, first: Stamps?) -> Saves {
     copies.keep,
     folders.sync,
     removals.save,
+    session.save,
   ]
 
   claim never uses programs
@@ -91,7 +92,15 @@ fn Saves.look(edit self, office: Office, begun: Session, seen: Stamps?) -> Bool 
 
   if @unflushed is some(lost) and seen is some(now) and not are_rewritten(lost, now) { return true }
 
-  match tasks.isolated(() => prepare(office, begun, seen, @last_kept)) catch _ { :failed } {
+  (look, noted) = tasks.isolated(() => {
+    var latest = @session else begun
+    (prepare(office, edit latest, seen) catch _ { Look.failed }, latest)
+  }) catch _ {
+    (Look.failed, @session else begun)
+  }
+
+  @session = noted
+  match look {
     :not_at_rest => return false
     :nothing_to_keep => {}
     :fit(save) => @store(office, begun, save) catch _ { @has_failed = true }
@@ -111,7 +120,7 @@ fn are_rewritten(before: Stamps, now: Stamps) -> Bool {
 }
 
 // Reads and judges the files. If they're fit, it does all that has to come before their copy.
-fn prepare(office: Office, begun: Session, seen: Stamps?, last_kept: Stamps?) -> Look {
+fn prepare(office: Office, edit begun: Session, seen: Stamps?) -> Look {
   // Rules 4 and 7: a save is fit only if it has been judged so, as after a power cut.
   claim if succeeds and result is :fit(save) {
     last verdict.judge(_, found, _, ending) returned judgment
@@ -155,13 +164,17 @@ fn prepare(office: Office, begun: Session, seen: Stamps?, last_kept: Stamps?) ->
 
   found = checks.check(office.layout, contents else return :not_at_rest)
   good = copies.load(office.store, office.layout)
-  if found.has_same_bytes(good) { return :nothing_to_keep }
 
   // The program may write more, so neither it nor a later file vouches for a file's end.
   times = session.times(office.store, begun, found, stamps.map(stamp => stamp?.modified))
   judgment = verdict.judge(good, found, times, :unseen)
-  if not judgment.verdict.is_kept { return :nothing_to_keep }
-  if last_kept is some(before) and is_mixed(good, before, found, stamps) { return :nothing_to_keep }
+
+  // Only a recovery needs that on the disk, and it's better off with the copy than with neither.
+  if begun.note_save(found, times, judgment) {
+    session.save(office.store, begun) catch _ {}
+  }
+
+  if not judgment.verdict.is_kept or found.has_same_bytes(good) { return :nothing_to_keep }
 
   // The program wouldn't notice if a copy took the room that its next save needs.
   size = found.files.sum(file => file.contents?.size else 0)
@@ -177,16 +190,7 @@ fn prepare(office: Office, begun: Session, seen: Stamps?, last_kept: Stamps?) ->
     removals.save(office.store, report.date(Clock.now()), removed)
   }
 
-  :fit(FitSave { set: Frozen.of(found), stamps, removed })
-}
-
-// Whether a file has new bytes, while a later one is still as the last kept save left it. The
-// files' times show that too, unless the clock is coarse or has been set back.
-fn is_mixed(good: CheckedSet, before: Stamps, found: CheckedSet, now: Stamps) -> Bool {
-  any at, file in found.files {
-    file.contents != good.files[at].contents
-      and any later in at + 1..now.size { now[later] == before[later] }
-  }
+  :fit(FitSave { set: Frozen.of(found), removed })
 }
 
 // Asking first is silent, while the runtime prints a report on work that it has to stop.
@@ -204,7 +208,6 @@ fn Saves.store(edit self, office: Office, begun: Session, save: FitSave) {
     return
   }
 
-  @last_kept = save.stamps
   @count(save.removed)
 }
 
