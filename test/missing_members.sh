@@ -116,3 +116,41 @@ END
 expect_restored 1 <<END
   NEW         member: 2 | amount: 40.00
 END
+
+# Checks that the first incident's list has the lines on standard input, in any order.
+expect_listed() {
+  grep -E '^  [A-Z][A-Z ]{11}(number|member|office|[0-9])' store/incidents/000001/retype.txt |
+    LC_ALL=C sort > listed
+  diff - listed
+}
+
+scene "a name has a Ctrl-Z in it, and another member follows"
+session 1 "$(saving "${roll}5,Fa\032y\n6,Eli\n\032q#7" "$offices" "$payments")" <<END
+CUT SHORT: the save didn't finish.
+The save stopped in members.dat, after 3 complete records.
+  members.dat: 3 records
+    it ends partway through a record
+  offices.dat: 3 records
+  dues.dat: 2 records
+$restored
+END
+expect_listed <<END
+  AFTER MARK  number: 5 | name: Fa y
+  AFTER MARK  number: 6 | name: Eli
+  UNFINISHED  5,Fa
+END
+grep -q '^  AFTER MARK  .*may be stale padding' store/incidents/000001/retype.txt
+
+scene "a Ctrl-Z comes just before an old record, and the exit code is 0"
+session 1 "$(saving "$roll" 'Chair,1\nBugler,2\n\032Clerk,1\nScribe,3\nx,y\n' "$payments")" <<END
+CUT SHORT: the save didn't finish.
+The save stopped in offices.dat, after 2 complete records.
+  members.dat: 3 records
+  offices.dat: 2 records
+  dues.dat: 2 records
+$restored
+END
+expect_listed <<END
+  AFTER MARK  office: Scribe | holder: 3
+  PUT BACK    office: Clerk | holder: 1
+END
