@@ -1,6 +1,6 @@
 import ./layout { Layout }
 import ./samples { ann, bob, checked, cy, dee, dues, example, member, offices, roll, with_control }
-import ./verdict { Times }
+import ./verdict { Ending, Times }
 
 fn listed(layout: Layout, good: [Text], found: [Text]) -> Text {
   times = List.filled(good.size, Times { before: none, after: none })
@@ -106,4 +106,74 @@ test "what's shown is safe to print, and safe text is shown as it is" (
 ) {
   expect readable(bytes).char_list().all(char => not char.is_unsafe_to_print())
   if text.char_list().all(char => not char.is_unsafe_to_print()) { expect readable(text) == text }
+}
+
+// A roll with no count, in this format.
+fn roll_layout(format: Str) -> Layout {
+  layout.parse(
+    `{"files":[{"name":"roll","format":"`
+      + format
+      + `","key":["id"],"fields":[`
+      + `{"name":"id","kind":"number","width":2},{"name":"name","width":4}]}]}`
+  )
+}
+
+test "wherever a stray mark falls, each later record is restored or listed, and none is removed" {
+  (format, ending) = each(("separated", "\n"), ("fixed", "\r\n"), ("packed", ""))
+  declared = roll_layout(format)
+  names = ["Ann ", "Bob ", "Cy  ", "Dee ", "Eli "]
+  rows = List.filled_by(5, at => {
+    "0{at + 1}{if format == "separated" { "," } else { "" }}{names[at]}{ending}"
+  })
+
+  // The first three are old. The mark takes the place of any byte but a line's ending.
+  row = each(0..5)
+  place = each(0..6 + Int(format == "separated"))
+  var saved = copy rows
+  saved[row] = "{rows[row][..place]}\u{1a}{rows[row][place + 1..]}"
+  good = checked(declared, [rows[..3].join("")])
+  found = checked(declared, [saved.join("")])
+
+  times = [Times { before: none, after: none }]
+  judgment = verdict.judge(good, found, times, each(Ending.clean, Ending.killed(9)))
+  lines = list(found, judgment.files)
+  for at in row + 1..5 {
+    shown = "id: 0{at + 1} | name: {names[at].trim()}"
+    expect lines.count(line => line.ends_with(shown)) == 1
+    expect lines.has(if at < 3 { "  PUT BACK    {shown}" } else { "  AFTER MARK  {shown}" })
+    if at < 3 { expect judgment.verdict == :cut_short }
+  }
+
+  // A mark in the place of a leading zero or a trailing space leaves that record's values too.
+  if row < 3 and (place == 0 or rows[row][place] == ' ') {
+    expect judgment.verdict == :cut_short and judgment.files[0].removed.is_empty()
+    expect not lines.any(line => line.starts_with("  AFTER MARK") and line.contains("{row + 1} |"))
+  }
+}
+
+// The lines that a list has for what follows the marks, where these are added to the good copy.
+fn after_marks(members: Str, payments: Str) -> List<Text> {
+  two = roll([ann(), bob()])
+  listed(example(), [two, dues, offices], [two + members, dues + payments, offices])
+    .lines()
+    .filter_map(line => copy try line.strip_prefix("  AFTER MARK  "))
+}
+
+test "after a mark, only complete records that fit the layout are listed" {
+  expect after_marks(
+    "\u{1a}{dee()}{cy()}00",
+    "\u{1a}\n1|soon|25\n1|2\n1|20270108|5\u{1a}\n2|20270108|5",
+  ) == ["number: 000003 | name: Cy | joined: 19990131", "member: 1 | paid: 20270108 | amount: 5"]
+}
+
+test "a member who's repeated after the mark isn't listed, but a second equal payment is" {
+  expect after_marks("\u{1a}\n{bob()}{bob()}", "\u{1a} 02|20260106| 25\n")
+    == ["member: 02 | paid: 20260106 | amount: 25"]
+}
+
+test "a count that follows the mark isn't listed as a record" {
+  var declared = with_control()
+  declared.files[0].starts_with_count = true
+  expect listed(declared, ["1\na\n", "1\n"], ["\u{1a}2\na\nb\n", "1\n"])
+    == "names\n  AFTER MARK  name: b\n  PUT BACK    name: a\n\n"
 }

@@ -301,3 +301,36 @@ test "unless exit code 0 is believed, a file with only a count of 0 is judged li
     }
   }
 }
+
+test "a file's last record that's found after its mark was removed only if a count agrees" (
+  ending: Ending,
+) {
+  // A flawed record doesn't explain it away, and nor does a later file.
+  first = each(first_dues, "1|soon|25\n")
+  hidden = "{first}\u{1a}02 |20260106|25\n"
+  judgment = judged([three(), hidden, offices], [1, 2, each(0, 3)], ending)
+  expect judgment.verdict == :cut_short and judgment.progress == :stopped_in(1)
+  expect judgment.files[1].removed.is_empty()
+
+  counted = roll([ann(), bob()])
+  expect judged(["{counted}\u{1a}\n{cy()}", dues, offices], [1, 2, 3], ending)
+    == judged([counted, dues, offices], [1, 2, 3], ending)
+}
+
+test "nothing else after a mark affects a judgment" (ending: Ending) {
+  // The first is gone from the file's start, and the second from its end.
+  left = each("2|20260106|25\n", first_dues)
+  padding =
+    each(first_dues, "2|20260106|26\n", "2|20260106|25", "2|20260106|25|\n", "3|20270108|5\n")
+  expect judged([three(), "{left}\u{1a}{padding}", offices], [1, 2, 3], ending)
+    == judged([three(), left, offices], [1, 2, 3], ending)
+}
+
+test "where records may move, any missing record that's found after the mark is put back" {
+  var moving = example()
+  moving.files[1].records_may_move = true
+  good = checked(moving, [three(), dues, offices])
+  found = checked(moving, [three(), "2|20260106|25\n\u{1a}{first_dues}", offices])
+  judgment = judge(good, found, written_at([1, 2, 3]), :clean)
+  expect judgment.progress == :stopped_in(1) and judgment.files[1].lost.size == 1
+}
