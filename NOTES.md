@@ -2,22 +2,21 @@
 
 ## Open question
 
-Can a Ctrl-Z get into the middle of a file, say by being typed into a name? It can't be told from the
-end mark, since padding from memory can look like records. So the file ends there, as it does for DOS,
-and what follows is no record under rule 3, however much it looks like one. New work after such a byte
-is in the incident's files, but not on its list. Should a list show what looks like a new record there,
-at the risk of showing stale ones?
+In a file with no key, is a record after the mark news if it equals one that's still before the mark?
+It may be a second equal payment, or stale padding. Muster lists it, since leaving it out could lose a
+payment. In a file with a key, such a repeat isn't listed.
 
 ## Rules that must always hold
 
 1. A set that fails its checks never replaces the last good copy.
 2. Damaged files are set aside intact before any restore, even one that is itself interrupted.
-3. Every complete record that differs from the restored set appears in the retyping list.
+3. Every complete record that differs from the restored set appears in the retyping list. After an end
+   mark, that's each that fits the layout, and whose values the restored set lacks.
 4. Nobody drops off the roll because a save was cut short: a missing tail isn't taken for a removal.
    The exceptions are the cuts that leave just what a removal does, under "Limits" in README.md.
 5. A finished save that passes its checks is kept, even if records were removed, unless they can't
-   be told from a missing tail, as under rules 10 and 11. With exit code 0, it's enough that it rewrote
-   every file, and emptied none that may not be emptied.
+   be told from a missing tail, as under rules 10, 11 and 18. With exit code 0, it's enough that it
+   rewrote every file, emptied none that may not be emptied, and has no missing end after a mark.
 6. The old program only starts on a whole set that has a verified copy, and its files aren't
    changed while it's running.
 7. A save that is seen not to have reached every file never changes the good copy, whatever the exit
@@ -35,7 +34,9 @@ at the risk of showing stale ones?
     it, whatever fails.
 16. Copies, incidents and restores keep every byte of a file, with its end mark and padding.
 17. A file's records are those before its first end mark, or all of them if it has none. The mark and
-    its padding are never checked, counted or listed, and never show that a file was finished.
+    its padding are never checked or counted, and never show that a file was finished.
+18. A record that's gone from a file's end, but is found after its mark, was removed on purpose only if a
+    count agrees. Nothing else after a mark affects a verdict.
 
 ## Other rules
 
@@ -66,6 +67,8 @@ at the risk of showing stale ones?
 - If a save gives two records the same key, those that differ from the good copy are listed as CONFLICT,
   and not as NEW or CHANGED.
 - In a file with no key, a changed record counts as one removed and one new.
+- If one record of a file's missing end is found after its mark, and no count agrees, all of that end is
+  put back.
 - A file whose layout makes Ctrl-Z its separator has no end mark.
 - Spaces around a value are ignored, and so are leading zeros in a number that's a key or a reference.
 - Text that isn't UTF-8 is shown as Latin-1, and what can't be printed as its code, such as `<1b>`.

@@ -101,12 +101,20 @@ Programs written for DOS end a file with Ctrl-Z, the byte 1A in hex, and may pad
 that. Like DOS, muster reads a file up to its first mark, in every format and for every command. The
 layout needn't say so, and the mark may come and go between saves.
 
-- The mark and the padding aren't checked, counted or listed. Copies, incidents and restores keep them.
+- The mark and the padding aren't checked or counted. Copies, incidents and restores keep them.
 - A mark partway through a record ends the file there, and the UNFINISHED line shows what came before it.
 - A file with only the mark and padding is empty.
 - The mark doesn't show that a file was finished, since the program goes on after a failed write.
 - A save that changes only the mark or the padding is kept, and is on no list.
 - A file that has Ctrl-Z as its `separator` has no mark.
+
+A Ctrl-Z can also get among the records by mistake. So muster reads on from the record in which the first
+mark falls, taking each Ctrl-Z as a space. It considers only complete records whose fields fit the layout,
+and compares them by their values.
+
+- A list shows each that the good copy lacks, as AFTER MARK. It may be stale padding.
+- A record that's gone from the file's end, but is found there, was removed on purpose only if a count
+  agrees. Otherwise the save is CUT SHORT in that file, and the record is PUT BACK.
 
 ## Limits
 
@@ -147,9 +155,15 @@ layout needn't say so, and the mark may come and go between saves.
 - If watching runs out of memory in spite of the check beforehand, the session goes on, but a report on
   that is printed.
 - A survivor of a killed muster may not hold the lock, so a restore can run while it's still going.
-- A stray Ctrl-Z among the records is taken for the end mark. The good copy's records after it count as
-  missing, and new ones there aren't listed, though their bytes are kept. A good copy from an earlier
-  muster is read that way too. If it then fails its checks, take the byte out of the program's file, and `adopt`.
+- Only a restore makes a list. If a stray Ctrl-Z starts a record, and only new or changed ones follow, the
+  set can be kept. Those are then on no list, though their bytes are kept, and the old form of a changed
+  one is named as removed.
+- A Ctrl-Z that's added to a fixed record makes it too long to be read after the mark. In a packed file,
+  it shifts all the rest.
+- If a program leaves a removed last record in its padding, and the file has no count, that removal is
+  undone each time. Use `adopt` for it.
+- A good copy from an earlier muster is read up to its first Ctrl-Z too. If it then fails its checks, take
+  the byte out of the program's file, and `adopt`.
 - Quoted CSV and binary numbers can't be declared.
 - Every save has to rewrite every file, in the layout's order. A layout in the wrong order makes
   finished saves look cut short. Changes made by hand are for `adopt`.

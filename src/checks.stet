@@ -23,6 +23,8 @@ pub type CheckedFile {
   pub readonly layout: FileLayout,
   pub readonly contents: List<u8>?,
   pub readonly table: Table,
+  // What fits the layout there. It isn't checked or counted.
+  pub readonly after_mark: List<Record>,
   pub readonly counts: List<Count>,
   pub readonly faults: List<Fault>,
 }
@@ -184,6 +186,7 @@ pub fn check(layout: Layout, contents: Contents) -> CheckedSet {
       layout: file,
       contents: contents[at],
       table: tables[at],
+      after_mark: records.read_after_mark(file, contents[at] else [], tables[at]),
       counts,
       faults,
     })

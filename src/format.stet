@@ -86,6 +86,21 @@ pub spec fn key_part(file: FileLayout, record: [u8], column: Int) -> [u8] {
   if file.fields.get(column)?.kind is some(:number) { value[value.skip(0, "0")..] } else { value }
 }
 
+// A record's values as they're compared, or none of them if it has the wrong shape.
+pub spec fn compared(file: FileLayout, record: [u8]) -> List<List<u8>> {
+  if not has_shape(file, record) { return [] }
+  range_list(0, file.fields.size).map(column => compared_at(file, record, column))
+}
+
+pub spec fn compared_at(file: FileLayout, record: [u8], column: Int) -> List<u8> {
+  field = file.fields.get(column) else return []
+  if file.key.has(field.name) or field.refers_to is not none {
+    key_part(file, record, column)
+  } else {
+    value_at(file, record, column)
+  }
+}
+
 // The parts of a record's key that are among its first `columns` fields.
 pub spec fn key_parts(file: FileLayout, record: [u8], columns: Int) -> List<List<u8>> {
   field = file.fields.get(columns - 1) else return []

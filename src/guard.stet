@@ -159,6 +159,7 @@ spec fn is_flushed() -> Bool {
 spec fn lists_differences(lines: [Text], good: CheckedSet, found: CheckedSet) -> Bool {
   good.files.size == found.files.size and every at, file in found.files {
     wording.lists(lines, file.layout, verdict.differences(good.files[at], file))
+      and wording.lists_after_mark(lines, good.files[at], file)
   }
 }
 
@@ -187,7 +188,7 @@ fn keep_or_restore(
   }
 
   heading = "Retyping list of {date}\n\n{account}\n"
-  lines = retyping.list(found, judgment.files)
+  lines = retyping.list(good, found, judgment.files)
   number = incidents.set_aside(office.store, good, found, heading, lines)
   incidents.restore(office, number, good)
   :restored(account + report.earlier_saves(saves), number)

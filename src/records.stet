@@ -49,8 +49,20 @@ pub fn read(file: FileLayout, contents: [u8]) -> Table {
   Table { stated_count, records, fragment: copy body[at..] }
 }
 
+// Reads on from the record in which the first mark falls, with each mark as a space, and returns
+// the complete records that fit the layout. `table` is what was read before the mark.
+pub fn read_after_mark(file: FileLayout, contents: [u8], table: Table) -> List<Record> {
+  body = before_mark(file, contents)
+  if body.size == contents.size { return [] }
+
+  start = body.size - table.fragment.size
+  spaced = contents[start..].map(byte => if byte == end_mark { u8(' ') } else { byte })
+  rest = FileLayout { ..file, starts_with_count: file.starts_with_count and start == 0 }
+  read(rest, spaced).records.filter(record => record.flaw is none)
+}
+
 // Rule 17: a file with no mark is read to its last byte, and adding a mark and any padding to it
-// changes nothing that's read. So padding can't pass for a record, finish one or make up a count.
+// changes nothing in its table. So padding can't pass for a record, finish one or make up a count.
 pub proof fn padding_is_never_read(file: FileLayout, saved: [u8], mark: u8, padding: [u8]) {
   require saved.all(byte => not format.is_mark(file, byte)) and format.is_mark(file, mark)
 
@@ -158,6 +170,18 @@ fn key_of(file: FileLayout, found: [List<u8>]) -> List<u8>? {
   }
 
   parts.join([0])
+}
+
+// Returns a record's values in the form in which they're compared.
+pub fn compared(file: FileLayout, bytes: [u8]) -> List<List<u8>> {
+  claim result == format.compared(file, bytes)
+
+  found = values(file, bytes) else return []
+  List.filled_by(found.size, at => {
+    field = file.fields[at]
+    is_name = file.key.has(field.name) or field.refers_to is not none
+    if is_name { copy as_key(field, found[at]) } else { copy found[at] }
+  })
 }
 
 // Member 000007 in one file is member 7 in another.

@@ -4,6 +4,7 @@ part proofs/retyping
 import ./changes { Entry }
 import ./checks { CheckedFile, CheckedSet }
 import ./layout { FileLayout }
+import ./padding
 import ./records { Record }
 import ./verdict { FileJudgment }
 import ./wording
@@ -17,19 +18,22 @@ const legend = """
   TOTALS      The program works these out by itself.
   UNREADABLE  This is damaged. Type it in again if you recognize it.
   UNFINISHED  The save stopped here. Type it in again if you recognize it.
+  AFTER MARK  This came after a Ctrl-Z, so it may be stale padding. Check your papers first.
 
   Anything that the program never saved can't be listed. Check the latest entries against your papers.
 
   """
 
 // Returns the list's lines.
-pub fn list(found: CheckedSet, judged: [FileJudgment]) -> List<Text> {
-  require judged.size == found.files.size
+pub fn list(good: CheckedSet, found: CheckedSet, judged: [FileJudgment]) -> List<Text> {
+  require judged.size == found.files.size == good.files.size
 
   // Rule 3: each entry has a line of its own, below its file's name, even if another is the same.
   claim every at, file in found.files {
     wording.lists(result, file.layout, entry_bytes(judged[at]))
   }
+
+  claim every at, file in found.files { wording.lists_after_mark(result, good.files[at], file) }
 
   var lines = List<Text>()
   for at, file in found.files {
@@ -37,8 +41,12 @@ pub fn list(found: CheckedSet, judged: [FileJudgment]) -> List<Text> {
       wording.lists(lines, found.files[done].layout, entry_bytes(judged[done]))
     }
 
+    invariant every done in 0..at {
+      wording.lists_after_mark(lines, good.files[done], found.files[done])
+    }
+
     spec before = lines
-    below = file_lines(file, judged[at])
+    below = file_lines(good.files[at], file, judged[at])
     if below.is_empty() { continue }
     lines.push(file.layout.name)
     lines.append(below)
@@ -57,12 +65,15 @@ pub fn list(found: CheckedSet, judged: [FileJudgment]) -> List<Text> {
 }
 
 // What needs work comes first, since a cut file can leave thousands of records to put back.
-fn file_lines(file: CheckedFile, judged: FileJudgment) -> List<Text> {
+fn file_lines(good: CheckedFile, file: CheckedFile, judged: FileJudgment) -> List<Text> {
   claim wording.begins_with(result, file.layout, entry_bytes(judged))
 
-  // Rules 4 and 8: the rest is any fragment, and then just what was judged removed, and what was
-  // lost.
-  spec rest = judged.entries.size + Int(not file.table.fragment.is_empty())
+  claim wording.lists_after_mark(result, good, file)
+
+  // Rules 4 and 8: the rest is any fragment and what follows the mark, and then just what was
+  // judged removed, and what was lost.
+  spec rest =
+    judged.entries.size + Int(not file.table.fragment.is_empty()) + padding.news(good, file).size
   claim rest <= result.size
     and result[rest..].map(text => text.bytes)
       == judged.removed.map(record => wording.labeled("  REMOVED     ", file.layout, record.bytes))
@@ -75,6 +86,7 @@ fn file_lines(file: CheckedFile, judged: FileJudgment) -> List<Text> {
   }
 
   lines
+    + padding.news(good, file).map(record => line("AFTER MARK", record_text(file.layout, record)))
     + judged.removed.map(record => line("REMOVED", record_text(file.layout, record)))
     + judged.lost.map(record => line("PUT BACK", record_text(file.layout, record)))
 }

@@ -5,7 +5,7 @@ import ./verdict { Ending, Times }
 fn listed(layout: Layout, good: [Text], found: [Text]) -> Text {
   times = List.filled(good.size, Times { before: none, after: none })
   judgment = verdict.judge(checked(layout, good), checked(layout, found), times, :outside)
-  list(checked(layout, found), judgment.files).join("\n").trim_suffix(legend)
+  list(checked(layout, good), checked(layout, found), judgment.files).join("\n").trim_suffix(legend)
 }
 
 test "each kind of difference is listed under its file" {
@@ -30,11 +30,11 @@ test "each kind of difference is listed under its file" {
     """
 }
 
-test "nothing after the end mark is listed, even if it looks like a record" {
+test "what follows the end mark is listed apart from the unfinished record before it" {
   members = roll([ann(), bob()])
   found: [Text] = ["{members}\u{1a}{dee()}", "{dues}1|2027\u{1a}0108|25\n2|20270108|25\n", offices]
   expect listed(example(), [members, dues, "{offices}\u{1a}Clerk|2\n"], found)
-    == "dues.dat\n  UNFINISHED  1|2027\n\n"
+    == "dues.dat\n  UNFINISHED  1|2027\n  AFTER MARK  member: 2 | paid: 20270108 | amount: 25\n\n"
 }
 
 test "a second payment that's the same as the first is listed" {
@@ -136,7 +136,7 @@ test "wherever a stray mark falls, each later record is restored or listed, and 
 
   times = [Times { before: none, after: none }]
   judgment = verdict.judge(good, found, times, each(Ending.clean, Ending.killed(9)))
-  lines = list(found, judgment.files)
+  lines = list(good, found, judgment.files)
   for at in row + 1..5 {
     shown = "id: 0{at + 1} | name: {names[at].trim()}"
     expect lines.count(line => line.ends_with(shown)) == 1

@@ -3,6 +3,7 @@ import system { FileTime }
 import ./changes { Entry }
 import ./checks { CheckedFile, CheckedSet }
 import ./format
+import ./padding
 import ./records { Record }
 
 // How the files came to be as they are.
@@ -93,6 +94,12 @@ pub fn judge(good: CheckedSet, found: CheckedSet, times: [Times], ending: Ending
           or (ending is :clean and result.verdict.is_kept)))
   }
 
+  // Rule 18: if some of it is found after the file's end mark, only a count shows otherwise.
+  claim every at, file in found.files {
+    is_end_lost(good.files[at], file, times[at], result.files[at])
+      or not is_end_hidden(good.files[at], file)
+  }
+
   // Rule 13: nothing was removed from a file that's as the session found it, whatever it lacks.
   claim every at, time in times {
     if time.is_left_over and time.after == time.before { result.files[at].removed.is_empty() }
@@ -100,8 +107,7 @@ pub fn judge(good: CheckedSet, found: CheckedSet, times: [Times], ending: Ending
 
   // Rule 5: exit code 0 is enough for a save that rewrote every file, whatever else it removed.
   claim if ending is :clean and found.passes() and reached_every_file(good, found, times) {
-    result.verdict.is_kept
-      or found.files.any(file => file.table.records.is_empty() and not file.layout.may_be_emptied)
+    result.verdict.is_kept or has_doubtful_file(good, found)
   }
 
   // Rule 3: a file's entries are the records in its bytes that the good copy lacks, once each.
@@ -140,6 +146,11 @@ pub fn judge(good: CheckedSet, found: CheckedSet, times: [Times], ending: Ending
 
     invariant files.size == at
     invariant every done in 0..at {
+      is_end_lost(good.files[done], found.files[done], times[done], files[done])
+        or not is_end_hidden(good.files[done], found.files[done])
+    }
+
+    invariant every done in 0..at {
       if is_as_found(times[done]) { files[done].removed.is_empty() }
     }
 
@@ -149,7 +160,7 @@ pub fn judge(good: CheckedSet, found: CheckedSet, times: [Times], ending: Ending
           and (is_end_shown(good, found, times, ending, done) or judged_as is :clean))
     }
 
-    has_end = reaches_end(file, at, times, begun, judged_as)
+    has_end = reaches_end(good.files[at], file, at, times, begun, judged_as)
     is_sure = is_end_sure(file, has_end) and not is_as_found(times[at])
     judged = judge_file(good.files[at], file, times[at], is_sure)
     if at < begun and is_stopped_in(good.files[at], file, judged.lost, begun, has_end) {
@@ -215,6 +226,20 @@ spec fn is_end_shown(
           and times[next].after is some(later)
           and own < later
       })
+}
+
+// A record that's gone from the file's end is after its mark, and no count agrees with the file.
+spec fn is_end_hidden(good: CheckedFile, found: CheckedFile) -> Bool {
+  padding.has_missing_end(good, found)
+    and found.counts.all(count => count.stated != found.table.records.size)
+}
+
+// A file is empty and may not be emptied, or has some of its missing end after its mark.
+spec fn has_doubtful_file(good: CheckedSet, found: CheckedSet) -> Bool {
+  good.files.size == found.files.size and any at, file in found.files {
+    (file.table.records.is_empty() and not file.layout.may_be_emptied)
+      or padding.has_missing_end(good.files[at], file)
+  }
 }
 
 spec fn is_end_lost(
@@ -294,18 +319,17 @@ fn verdict_of(
 // Whether the files bear out exit code 0, which a script or an emulator gives whatever happened
 // inside it. They do if nothing was saved, or if the save began every file and left a set to keep.
 fn is_borne_out(good: CheckedSet, found: CheckedSet, times: [Times], begun: Size) -> Bool {
+  proved require good.files.size == found.files.size
+
   claim if result and not found.has_same_bytes(good) {
     every at, file in found.files {
       not is_visibly_cut(file, begun)
         and (good.files[at].table.records.is_empty()
-          or is_end_sure(file, reaches_end(file, at, times, begun, :clean)))
+          or is_end_sure(file, reaches_end(good.files[at], file, at, times, begun, :clean)))
     }
   }
 
-  claim if found.passes() and begun == times.size {
-    result
-      or found.files.any(file => file.table.records.is_empty() and not file.layout.may_be_emptied)
-  }
+  claim if found.passes() and begun == times.size { result or has_doubtful_file(good, found) }
 
   claim if result {
     found.passes() and (found.has_same_bytes(good) or begun == times.size)
@@ -316,7 +340,7 @@ fn is_borne_out(good: CheckedSet, found: CheckedSet, times: [Times], begun: Size
 
   begun == times.size and every at, file in found.files {
     good.files[at].table.records.is_empty()
-      or is_end_sure(file, reaches_end(file, at, times, begun, :clean))
+      or is_end_sure(file, reaches_end(good.files[at], file, at, times, begun, :clean))
   }
 }
 
@@ -386,7 +410,7 @@ fn is_stopped_in(
 ) -> Bool {
   if is_visibly_cut(found, begun) { return true }
   if lost.is_empty() { return false }
-  if not has_flaw(found) { return true }
+  if not has_flaw(found) or (not has_end and padding.hides_end(good, found)) { return true }
 
   // Zeros aren't a slip in typing, but what a power cut leaves in place of unwritten data.
   if found.table.records.any(record => record.bytes.has(0)) { return true }
@@ -399,13 +423,21 @@ fn has_flaw(file: CheckedFile) -> Bool { file.table.records.any(record => record
 fn is_end_sure(file: CheckedFile, has_end: Bool) -> Bool { has_end and not has_flaw(file) }
 
 // Whether the file ends where the program meant it to.
-fn reaches_end(file: CheckedFile, at: Size, times: [Times], begun: Size, ending: Ending) -> Bool {
+fn reaches_end(
+  good: CheckedFile,
+  file: CheckedFile,
+  at: Size,
+  times: [Times],
+  begun: Size,
+  ending: Ending,
+) -> Bool {
   if is_visibly_cut(file, begun) { return false }
   if is_counted(file, at, begun, ending) { return true }
 
   // Emptying is the first thing that a save does, so an empty file is most likely a failed one.
   (ending is :clean or is_passed(file, at, times, begun, ending))
     and (not file.table.records.is_empty() or file.layout.may_be_emptied)
+    and not padding.hides_end(good, file)
 }
 
 // Whether a count from this save agrees with the file. Some programs start a file with 0 and fill

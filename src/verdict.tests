@@ -83,7 +83,7 @@ test "an emptied file is cut short even after a clean exit, unless the layout al
   expect judge(good, found, written_at([1, 2, 3]), :clean).verdict == :smaller
 }
 
-test "wherever a file is cut, an end mark there changes nothing in the judgment" {
+test "wherever a file is cut, an end mark there matters only if the rest follows it" {
   ending: Ending = each(Ending.clean, Ending.exited(1), Ending.killed(11), Ending.unseen)
   seconds: [Int] = each([1, 2, 3], [1, 2, 2], [1, 2, 0])
   whole: List<Text> = [three(), dues, offices]
@@ -92,8 +92,16 @@ test "wherever a file is cut, an end mark there changes nothing in the judgment"
     var cut = copy whole
     cut[at].truncate(size)
     var marked = copy cut
-    marked[at] += "\u{1a}\0\0\n{whole[at]}"
+    marked[at] += "\u{1a}\0\0\n{cut[at]}"
     expect judged(marked, seconds, ending) == judged(cut, seconds, ending)
+
+    // The first file has a count, which shows the cut anyway.
+    marked[at] = "{cut[at]}\u{1a}\0\0\n{whole[at]}"
+    if at == 0 {
+      expect judged(marked, seconds, ending) == judged(cut, seconds, ending)
+    }
+
+    expect judged(marked, seconds, ending).verdict == :cut_short
   }
 }
 

@@ -1,8 +1,9 @@
 // What a retyping list and removed.txt have to say, for the claims. None of this is built, and it
 // shares no code with retyping.stet or report.stet, which are proved to agree with it.
-import ./checks { CheckedSet }
+import ./checks { CheckedFile, CheckedSet }
 import ./format
 import ./layout { FileLayout }
+import ./padding
 import ./verdict { FileJudgment }
 
 // Whether the list has the file's name, and right below it a line for each of these records in
@@ -27,6 +28,16 @@ pub spec fn asks_for(line: [u8], file: FileLayout, record: [u8]) -> Bool {
     or line.starts_with(labeled("  CHANGED     ", file, record) + ['\n'])
     or (line == labeled("  TOTALS      ", file, record)
       and file.fields.any(field => field.counts is not none))
+}
+
+// Whether the list has a line for each record after the file's mark whose values the good copy
+// lacks.
+pub spec fn lists_after_mark(lines: [Text], good: CheckedFile, found: CheckedFile) -> Bool {
+  every record in found.after_mark {
+    padding.has_alike(found, good.table.records, record) or any line in lines {
+      line.bytes == labeled("  AFTER MARK  ", found.layout, record.bytes)
+    }
+  }
 }
 
 // Whether the text has a line for each record that was judged removed.

@@ -59,3 +59,10 @@ grep -q WHOLE out
 grep -q 'members.dat: 100,001 records' out
 grep -q 'dues.dat: 999 records' out
 diff -r data store/copies/000005/files
+
+# A stray mark hides all but 1,000 members. A crash then lists the payments in the padding too.
+muster run sh -c 'sed -i "1002s/^0/\x1a/" members.dat; exit 1' || [ $? = 1 ]
+[ "$(grep -c '^  PUT BACK  *number' store/incidents/000003/retype.txt)" = 99001 ]
+[ "$(grep -c '^  AFTER MARK  *number' store/incidents/000003/retype.txt)" = 0 ]
+[ "$(grep -c '^  AFTER MARK  *member' store/incidents/000003/retype.txt)" = 500001 ]
+diff -r data store/copies/000005/files
