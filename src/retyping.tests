@@ -177,3 +177,20 @@ test "a count that follows the mark isn't listed as a record" {
   expect listed(declared, ["1\na\n", "1\n"], ["\u{1a}2\na\nb\n", "1\n"])
     == "names\n  AFTER MARK  name: b\n  PUT BACK    name: a\n\n"
 }
+
+// Payments with nothing but digits, after a count.
+fn digits_layout(format: Str) -> Layout {
+  layout.parse(
+    `{"files":[{"name":"dues","format":"`
+      + format
+      + `","starts_with_count":true,"fields":[`
+      + `{"name":"member","kind":"number","width":4},{"name":"cents","kind":"number","width":5}]}]}`
+  )
+}
+
+test "a payment of digits that comes where the count was lost is listed" {
+  payments = "000102500\n000202500\n"
+  expect listed(digits_layout("fixed"), ["2\n{payments}"], ["000304000\n{payments}"])
+    == "dues\n  NEW         member: 0003 | cents: 04000\n\n"
+  expect listed(digits_layout("fixed"), ["2\n{payments}"], [payments]).starts_with("No record")
+}
