@@ -101,3 +101,34 @@ test "every line is a record" (pieces: List<Piece>) {
     == text.bytes
   expect not found.fragment.has('\n')
 }
+
+type FourDigits = Int where 1 <= it <= 9999
+
+test "a record of digits is never taken for a count, nor a count for a record" (
+  number: FourDigits,
+  cents: FourDigits,
+) {
+  (format, ending) = each(("fixed", "\n"), ("packed", ""))
+  file = layout.parse(
+    `{"files":[{"name":"a","format":"`
+      + format
+      + `","starts_with_count":true,"fields":[`
+      + `{"name":"id","kind":"number","width":4},`
+      + `{"name":"cents","kind":"number","width":4,"optional":true}]}]}`
+  ).files[0]
+
+  record = "{number.zero_pad(4)}{cents.zero_pad(4)}{ending}"
+  found = read(file, record.repeat(each(1, 2)))
+  expect found.stated_count is none and found.records[0].bytes == record[..8].bytes
+
+  // The file has been cut, so the count needn't be right.
+  count = each(number.zero_pad(8), "{number}".pad_start(8), "{number}".pad_end(8))
+  expect read(file, "{count}{ending}{record}").stated_count == number
+}
+
+test "a count that's right is the count, even if it looks like a record" {
+  var file = packed()
+  file.starts_with_count = true
+  found = read(file, "0101" + "a1xy".repeat(101))
+  expect found.stated_count == 101 and found.records.size == 101
+}
