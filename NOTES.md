@@ -66,6 +66,8 @@ payment. In a file with a key, such a repeat isn't listed.
   and the crash is reported unless the exit code was 0.
 - If a save gives two records the same key, those that differ from the good copy are listed as CONFLICT,
   and not as NEW or CHANGED.
+- Where a file should start with its count, digits that aren't the right count are a record if they're
+  in its first field, where they aren't all 0, in a later one, and in each that's required.
 - In a file with no key, a changed record counts as one removed and one new.
 - If one record of a file's missing end is found after its mark, and no count agrees, all of that end is
   put back.

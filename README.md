@@ -164,6 +164,8 @@ and compares them by their values.
   undone each time. Use `adopt` for it.
 - A good copy from an earlier muster is read up to its first Ctrl-Z too. If it then fails its checks, take
   the byte out of the program's file, and `adopt`.
+- If a file's count is lost, a first record of digits is still read as the count if it has only one field
+  filled in, or its first is blank or 0. It's then on no list, and the report gives it as a wrong count.
 - Quoted CSV and binary numbers can't be declared.
 - Every save has to rewrite every file, in the layout's order. A layout in the wrong order makes
   finished saves look cut short. Changes made by hand are for `adopt`.

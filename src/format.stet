@@ -10,8 +10,23 @@ pub spec fn records_in(file: FileLayout, contents: [u8]) -> List<List<u8>> {
 
 // The count that a file starts with, if it should have one and does.
 pub spec fn count_in(file: FileLayout, contents: [u8]) -> Int? {
-  first = pieces(file, before_mark(file, contents)).first() else return none
-  if file.starts_with_count { first.trim().parse_digits(10) } else { none }
+  all = pieces(file, before_mark(file, contents))
+  first = all.first() else return none
+  stated = first.trim().parse_digits(10) else return none
+  is_count = stated == all.size - 1 or not fills_fields(file, first)
+  if file.starts_with_count and is_count { stated } else { none }
+}
+
+// Whether digits lie as a record's do, and not as a count's that has been padded to a record's
+// size: they're in the first field, where they aren't all 0, in a later one, and in each that's
+// required.
+pub spec fn fills_fields(file: FileLayout, digits: [u8]) -> Bool {
+  has_shape(file, digits)
+    and value_at(file, digits, 0).any(byte => byte != '0')
+    and any column in 1..file.fields.size { not value_at(file, digits, column).is_empty() }
+    and every column, field in file.fields {
+      field.optional or not value_at(file, digits, column).is_empty()
+    }
 }
 
 // A file ends at its first end mark, if it has one. Whatever follows that is padding.

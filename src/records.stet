@@ -22,31 +22,40 @@ pub fn read(file: FileLayout, contents: [u8]) -> Table {
   claim is_table_of(file, contents, result)
 
   body = before_mark(file, contents)
-  var records = List<Record>(), stated_count: Int? = none, at: Size = 0
+  var records = List<Record>(), at: Size = 0
   while first_size(file, body[at..]) is some(size) {
     invariant format.fragment_of(file, body[at..]) == format.fragment_of(file, body)
     invariant every record in records { is_read_right(file, record) }
-    invariant if at == 0 {
-      records.is_empty() and stated_count is none
-    } else {
-      stated_count == format.count_in(file, contents)
-        and records.map(record => record.bytes) + format.pieces(file, body[at..])
-          == format.records_in(file, contents)
-    }
+    invariant records.map(record => record.bytes) + format.pieces(file, body[at..])
+      == format.pieces(file, body)
 
-    bytes = without_ending(file, body[at..at + size])
-
-    // If the count is gone, what's in its place may be a record, and mustn't be passed over.
-    if at == 0 and file.starts_with_count and read_count(bytes) is some(count) {
-      stated_count = count
-    } else {
-      records.push(read_record(file, bytes))
-    }
-
+    records.push(read_record(file, without_ending(file, body[at..at + size])))
     at += size
   }
 
+  stated_count = count_among(file, records)
+  if stated_count is not none { _ = records.remove(0) }
+
   Table { stated_count, records, fragment: copy body[at..] }
+}
+
+// Returns the count that these lines start with. If it's gone, what's in its place may be a record,
+// even one of digits, and mustn't be passed over.
+fn count_among(file: FileLayout, lines: [Record]) -> Int? {
+  if not file.starts_with_count { return none }
+  first = try lines.first()
+  stated = try read_count(first.bytes)
+  if stated == lines.size - 1 or not fills_fields(file, first.bytes) { stated } else { none }
+}
+
+// A count that's padded to a record's size leaves the first field blank or 0, or the others blank.
+fn fills_fields(file: FileLayout, digits: [u8]) -> Bool {
+  claim result == format.fills_fields(file, digits)
+
+  found = values(file, digits) else return false
+  found[0].any(byte => byte != '0')
+    and any at in 1..found.size { not found[at].is_empty() }
+    and every at, field in file.fields { field.optional or not found[at].is_empty() }
 }
 
 // Reads on from the record in which the first mark falls, with each mark as a space, and returns
