@@ -1,0 +1,31 @@
+#!/usr/bin/env python3
+"""Muster judges, restores and exits even if it isn't in its terminal's foreground."""
+import os, pathlib, pty, shutil, signal, subprocess, tempfile
+
+example = pathlib.Path(__file__).resolve().parent.parent / "example"
+muster = [os.environ["PROGRAM"], "--data", "data", "--store", "store"]
+signal.alarm(120)
+
+crash = "sleep 0.3; : > members.dat; exit 1"
+
+
+def outcome(line, session):
+    """Runs a shell's line at a terminal, in which "$@" is the session, and returns what it left."""
+    folder = pathlib.Path(tempfile.mkdtemp(dir="."))
+    shutil.copytree(example / "data", folder / "data")
+    (folder / "store").mkdir()
+    shutil.copy(example / "layout.json", folder / "store")
+    subprocess.run([*muster, "adopt"], cwd=folder, check=True, capture_output=True)
+
+    pid, terminal = pty.fork()
+    if pid == 0:
+        os.chdir(folder)
+        script = f"{line}; echo $? > code"
+        os.execvp("env", ["env", "--default-signal", "bash", "-c", script, "bash", *muster, "run", "sh", "-c", session])
+    os.waitpid(pid, 0)
+    os.close(terminal)
+    return [(folder / name).read_text() for name in ["code", "out", "data/members.dat"]]
+
+
+foreground = '"$@" > out'
+assert outcome('set -m; "$@" > out & wait $!', crash) == outcome(foreground, crash)
