@@ -28,4 +28,25 @@ def outcome(line, session):
 
 
 foreground = '"$@" > out'
-assert outcome('set -m; "$@" > out & wait $!', crash) == outcome(foreground, crash)
+behind = 'set -m; "$@" > out & wait $!'
+ways = [
+    behind,
+    'timeout -s KILL 20 "$@" > out',
+    # It starts in the foreground, and is stopped as by Ctrl-Z.
+    'set -m; export STOPS=1; "$@" > out; bg; wait %1',
+    # The terminal stops whoever writes to it from the background.
+    f"stty tostop; {behind}",
+]
+sessions = [crash, f"({crash}) &", f"sleep 0.05; '{example}/members' Dee"]
+
+for session in sessions:
+    session = f'[ -z "$STOPS" ] || kill -TSTP 0; {session}'
+    expected = outcome(foreground, session)
+    for way in ways:
+        found = outcome(way, session)
+        assert found == expected, f"{way}, with {session}: {found}"
+
+# A wrapper takes the terminal for a job of its own, and is killed before it gives that back.
+session = "exec bash -c 'set -m; sh -c \": > members.dat; kill -KILL \\$PPID\"; :'"
+assert outcome(foreground, session) == outcome(f"{foreground} < /dev/null", session)
+assert outcome(f"set -m; {foreground}", session) == outcome(foreground, session)
