@@ -103,6 +103,7 @@ payment. In a file with a key, such a repeat isn't listed.
   interrupted too. The report names the command's own mishap first, and otherwise that process's.
 - Processes that muster already had when the session began, such as a `tee` for its output, are no
   part of the session.
+- Muster puts the terminal's modes back only if it's in the foreground when the session ends.
 - The program starts in the data folder, so a relative path to it starts there too.
 - Muster refuses to go on while another program has one of the files open for writing. One that's
   started without muster in the very instant that a file is replaced can still lose what it writes.

@@ -154,6 +154,9 @@ and compares them by their values.
   that opens it for writing just then waits that long, or is refused if it asked not to wait.
 - If watching runs out of memory in spite of the check beforehand, the session goes on, but a report on
   that is printed.
+- In the background, Linux still stops the whole job if the program reads from the terminal or sets its
+  modes. Under `stty tostop` it stops muster when that prints there, which is after it has judged and
+  restored, or before it starts the program.
 - A survivor of a killed muster may not hold the lock, so a restore can run while it's still going.
 - Only a restore makes a list. If a stray Ctrl-Z starts a record, and only new or changed ones follow, the
   set can be kept. Those are then on no list, though their bytes are kept, and the old form of a changed

@@ -46,11 +46,14 @@ pub fn run(office: Office, program: Setting, arguments: [Text], signals: SignalQ
 
   var monitor = Monitor { strangers }
   monitor.wait_for_child(child, signals)
-  monitor.wait_for_orphans(signals)
+  is_quiet = terminal is some((stream, modes)) and modes.has(:tostop) and is_in_background(stream)
+  monitor.wait_for_orphans(signals, is_quiet)
 
   // A program that crashes leaves the terminal in its own modes, where the verdict is hard to read.
   // This fails if the window has been closed, which mustn't keep the files from being judged.
-  if terminal is some((stream, modes)) { _ = Exec.set_modes(stream, modes) }
+  if terminal is some((stream, modes)) and not is_in_background(stream) {
+    _ = Exec.set_modes(stream, modes)
+  }
 
   if folders.lacks_room(office.data) { :disk_full } else { monitor.ending }
 }
@@ -68,6 +71,11 @@ fn terminal_state() -> (net.ConnId, exec.TerminalModes)? {
   :ok(stream) = Exec.standard_stream(:input) else return none
   :ok(modes) = Exec.modes(stream) else return none
   (stream, modes)
+}
+
+// Linux stops a background job that sets its terminal's modes, or writes to one that has `tostop`.
+fn is_in_background(terminal: net.ConnId) -> Bool {
+  Exec.foreground(terminal) is :ok(group) and group != Process.identity().process_group
 }
 
 type Monitor {
@@ -108,8 +116,8 @@ fn Monitor.wait_for_child(edit self, child: exec.Child, signals: SignalQueue) {
   }
 }
 
-fn Monitor.wait_for_orphans(edit self, signals: SignalQueue) {
-  var has_explained = false
+fn Monitor.wait_for_orphans(edit self, signals: SignalQueue, is_quiet: Bool) {
+  var has_explained = is_quiet
   loop {
     :ok(adopted) = Exec.adopted() else fail LostTrack {}
     running = adopted.filter(pid => not @strangers.has(pid))
