@@ -165,6 +165,11 @@ test "a wrong setup is refused" with scenarios {
     write_file("store/layout.json", `{"files":[]}`)
     expect muster("adopt")
       == CommandResult { exit_code: 2, stderr: "muster: layout.json: it declares no files\n" }
+    remove_file("store/layout.json")
+    expect muster(each("adopt", "check", "recover", "run members", "retyped 1")) == CommandResult {
+      exit_code: 2,
+      stderr: "muster: store/layout.json: no such file or folder\n",
+    }
   })
 }
 

@@ -39,6 +39,8 @@ expect_files() {
   for name in members.dat dues.dat offices.dat; do cmp "store/copies/$1/files/$name" "data/$name"; done
 }
 
+expect_refusal() { echo "muster: $1 is a link that leads out of the data folder" | diff - out; }
+
 echo "however a file is reached, muster either guards it in full or doesn't start the program"
 for file in members.dat dues.dat offices.dat; do
   for way in beside below chain absolute hard folder; do
@@ -66,6 +68,7 @@ for file in members.dat dues.dat offices.dat; do
   done
 
   set_up_link outside $file
-  muster 3 run touch started
+  muster 2 run touch started
+  expect_refusal $file
   [ ! -e data/started ]
 done
