@@ -72,3 +72,25 @@ for file in members.dat dues.dat offices.dat; do
   expect_refusal $file
   [ ! -e data/started ]
 done
+
+echo "however a link leads out, every command says just that"
+mkdir "$top/refused"
+cd "$top/refused"
+set_up
+muster 0 adopt
+mv data/dues.dat moved
+ln -s ../moved data/middle
+ln -s .. data/up
+for target in ../moved "$PWD/moved" ../nothing ../store/layout.json /dev/null middle up/moved; do
+  ln -sfn "$target" data/dues.dat
+  for command in check adopt recover "run true"; do
+    muster 2 $command
+    expect_refusal dues.dat
+  done
+done
+
+echo "so does a session that makes such a link, and only at its end"
+rm data/dues.dat
+cp moved data/dues.dat
+muster 2 run sh -c 'ln -sf ../moved dues.dat; sleep 1.5'
+expect_refusal dues.dat
