@@ -108,7 +108,8 @@ payment. In a file with a key, such a repeat isn't listed.
 - Muster refuses to go on while another program has one of the files open for writing. One that's
   started without muster in the very instant that a file is replaced can still lose what it writes.
 - A file may be a symbolic link to another in the data folder, and a restore leaves the link in place.
-  One that leads out of the folder is refused. A restore breaks a hard link.
+  One that leads out of the folder is refused as a mistake in the setup, as a missing layout is. A
+  restore breaks a hard link.
 - If the last good copy has been altered, nothing is restored. `adopt` the files, or remove that
   copy's folder to fall back on the one before. An interrupted restore then gets a second list.
 - `adopt` is refused until an unfinished session or restore has been recovered, if there's a good copy.

@@ -54,7 +54,8 @@ Build it with `stet build`. Then, from this folder, with example/members standin
 | `retyped NUMBER` | Stops the reminder about that incident's list |
 
 The exit code is 0 if the files are in order, 1 if they were restored or fail their checks, 2 for a
-mistake in the setup, and 3 if muster couldn't finish. After a 3, mend the cause and run it again.
+mistake in the setup, and 3 if muster couldn't finish. After a 3, mend the cause and run it again. A
+missing layout, and a data file that's linked out of its folder, are mistakes in the setup.
 
 The store holds plain files: `copies/NUMBER/` for the ten latest good copies, each with its
 `SHA256SUMS`, and `incidents/NUMBER/` for every damaged set and its list. `removed.txt` has the date and
@@ -169,6 +170,7 @@ and compares them by their values.
   the byte out of the program's file, and `adopt`.
 - If a file's count is lost, a first record of digits is still read as the count if it has only one field
   filled in, or its first is blank or 0. It's then on no list, and the report gives it as a wrong count.
+- A link that leaves the data folder is refused even if it then leads back in.
 - Quoted CSV and binary numbers can't be declared.
 - Every save has to rewrite every file, in the layout's order. A layout in the wrong order makes
   finished saves look cut short. Changes made by hand are for `adopt`.

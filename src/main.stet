@@ -73,6 +73,9 @@ fn main() -> u8 {
     match failure {
       layout.InvalidLayout(e) => complain(wrong_setup, "layout.json: {e.reason}")
       office.DataInStore(_) => complain(wrong_setup, "the data folder can't be inside the store")
+      office.NoLayout(e) => complain(wrong_setup, e.cause.unquoted())
+      office.LinkLeadsOut(e) =>
+        complain(wrong_setup, "{e.file} is a link that leads out of the data folder")
       office.Busy(:launcher) => complain(unfinished, "another session is still running")
       office.Busy(:writer(file)) => complain(unfinished, "another program is writing {file}")
       NoGoodCopy(reason) => complain(wrong_setup, no_good_copy_text(reason))

@@ -5,6 +5,7 @@ import system { FileKind, FileTime }
 import ./checks { CheckedSet, Contents }
 import ./folders
 import ./layout { Layout }
+import ./links
 
 // Only one launcher at a time has an Office, since it holds the store's lock.
 pub type Office {
@@ -16,6 +17,8 @@ pub type Office {
 
 pub type Busy = launcher | writer(file: Text)
 pub data DataInStore {}
+pub data NoLayout { cause: io.Error }
+pub data LinkLeadsOut { file: Text }
 
 // What shows that a file has changed, without reading it. A program can put `modified` back, but
 // not `changed`.
@@ -25,7 +28,12 @@ pub data Stamp { kind: FileKind, inode: Int, size: Int, modified: FileTime, chan
 pub type Stamps = List<Stamp?>
 
 pub fn open(data: Path, store: Path) -> Office {
-  declared = layout.parse(io.read("{store}/layout.json"))
+  text = io.read("{store}/layout.json") catch io.Error(cause) {
+    if cause.reason is :missing | :not_folder { fail NoLayout { cause } }
+    fail cause
+  }
+
+  declared = layout.parse(text)
 
   // An unplugged disk mustn't be taken for a set whose files are all missing.
   _ = io.list_names(data)
@@ -49,10 +57,17 @@ pub fn Office.inspect(self) -> CheckedSet {
 
   claim if succeeds { result.files.map(file => file.layout) == @layout.files }
 
+  @refuse_outward_links()
   contents = folders.read_set(@data, @layout)
   if @file_being_written() is some(name) { fail Busy.writer(name) }
 
   checks.check(@layout, contents)
+}
+
+fn Office.refuse_outward_links(self) {
+  for file in @layout.files {
+    if links.leads_out(@data, file.name) { fail LinkLeadsOut { file: file.name } }
+  }
 }
 
 fn Office.file_being_written(self) -> Text? {
@@ -65,6 +80,7 @@ fn Office.file_being_written(self) -> Text? {
 }
 
 pub fn Office.stamps(self) -> Stamps {
+  @refuse_outward_links()
   @layout.files.map(file => {
     about = try file_details.metadata("{@data}/{file.name}", follow: true)
     Stamp {

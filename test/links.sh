@@ -89,7 +89,16 @@ for target in ../moved "$PWD/moved" ../nothing ../store/layout.json /dev/null mi
   done
 done
 
-echo "so does a session that makes such a link, and only at its end"
+echo "a link that stays inside is still followed, even by way of the folder's other name"
+ln -s data alias
+mkdir data/sub
+cp moved data/inner
+for target in sub/../inner .//inner "$PWD/data/sub/../inner" "$PWD/alias/inner"; do
+  ln -sfn "$target" data/dues.dat
+  for data in alias "$PWD/alias"; do "$PROGRAM" --data "$data" --store store check > out; done
+done
+
+echo "a session that links a file out of the folder is told so only at its end"
 rm data/dues.dat
 cp moved data/dues.dat
 muster 2 run sh -c 'ln -sf ../moved dues.dat; sleep 1.5'
