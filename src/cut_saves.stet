@@ -78,7 +78,10 @@ pub spec fn is_cut(
   stopped_here = if at + 1 < times.size {
     not verdict.is_reached(good, found, times, at + 1)
   } else {
-    ending is not :clean or file.counts.any(count => count.stated != file.table.records.size)
+    ending is not :clean
+      or file.counts.any(
+        count => count.stated > 0 or count.stated_in != at or file.table.records.size > 0
+      )
   }
 
   counts_are_true and (may_have_lost_writes or may_have_failed_to_write or stopped_here)

@@ -34,7 +34,8 @@ pub fn begin(office: Office) -> Session {
 
 pub fn save(store: Path, session: Session) { io.save("{store}/session.json", json.encode(session)) }
 
-// Pairs each file's time now with its time when the session began, if there is one.
+// Pairs each file's time now with its time when the session began, if there is one, and says which
+// are left over from then or from an earlier save.
 pub fn times(store: Path, begun: Session?, found: CheckedSet, now: [FileTime?]) -> List<Times> {
   require now.size == found.files.size
 

@@ -102,7 +102,7 @@ pub fn judge(good: CheckedSet, found: CheckedSet, times: [Times], ending: Ending
 
   // Rule 13: nothing was removed from a file that's as the session found it, whatever it lacks.
   claim every at, time in times {
-    if time.is_left_over and time.after == time.before { result.files[at].removed.is_empty() }
+    if is_from_before(time) { result.files[at].removed.is_empty() }
   }
 
   // Rule 5: exit code 0 is enough for a save that rewrote every file, whatever else it removed.
@@ -151,7 +151,7 @@ pub fn judge(good: CheckedSet, found: CheckedSet, times: [Times], ending: Ending
     }
 
     invariant every done in 0..at {
-      if is_as_found(times[done]) { files[done].removed.is_empty() }
+      if is_from_before(times[done]) { files[done].removed.is_empty() }
     }
 
     invariant every done in 0..at {
@@ -269,16 +269,19 @@ spec fn has_witness_to_end(file: CheckedFile, times: [Times], at: Size) -> Bool 
     }
 }
 
+// The file has the bytes and the time that the session found.
+spec fn is_from_before(time: Times) -> Bool { time.is_left_over and time.before == time.after }
+
 // The records that are gone from before an unchanged one, in a file that keeps its order.
 spec fn gaps(good: CheckedFile, found: CheckedFile, time: Times) -> [Record] {
-  if found.layout.records_may_move or is_as_found(time) { return [] }
+  if found.layout.records_may_move or is_from_before(time) { return [] }
   changes.gaps(good.table.records, found.table.records)
 }
 
 // The missing records that a cut could have taken. Where records may move, or the whole save has
 // been lost, that's all of them.
 spec fn missing_end(good: CheckedFile, found: CheckedFile, time: Times) -> [Record] {
-  if found.layout.records_may_move or is_as_found(time) {
+  if found.layout.records_may_move or is_from_before(time) {
     return changes.missing(good.table.records, found.table.records, 0, good.table.records.size)
   }
 

@@ -119,7 +119,8 @@ fn are_rewritten(before: Stamps, now: Stamps) -> Bool {
   every at, stamp in now { stamp?.modified != before[at]?.modified }
 }
 
-// Reads and judges the files. If they're fit, it does all that has to come before their copy.
+// Reads and judges the files, and notes a save that's over. If they're fit, it does all that has to
+// come before their copy.
 fn prepare(office: Office, edit begun: Session, seen: Stamps?) -> Look {
   // Rules 4 and 7: a save is fit only if it has been judged so, as after a power cut.
   claim if succeeds and result is :fit(save) {
@@ -169,7 +170,7 @@ fn prepare(office: Office, edit begun: Session, seen: Stamps?) -> Look {
   times = session.times(office.store, begun, found, stamps.map(stamp => stamp?.modified))
   judgment = verdict.judge(good, found, times, :unseen)
 
-  // Only a recovery needs that on the disk, and it's better off with the copy than with neither.
+  // If the note can't be saved, a recovery is still better off with the copy than with neither.
   if begun.note_save(found, times, judgment) {
     session.save(office.store, begun) catch _ {}
   }
