@@ -12,8 +12,12 @@ one. Muster keeps a verified copy of the files, runs the program, and judges wha
 
 A script or an emulator may exit with 0 whatever happened inside it. So muster believes exit code 0
 only if the files' times show that the latest save began every file, the set passes its checks, and
-no file was emptied without a count or `may_be_emptied` to allow it. Otherwise it judges the files just
-as after an error exit. A session that saves nothing is WHOLE.
+no file was emptied without a count or `may_be_emptied` to allow it, or has its missing end after an
+[end mark](#the-end-mark). Otherwise it judges the files just as after an error exit. A session that
+saves nothing is WHOLE.
+
+A script may stop a helper of its own with SIGTERM. If a process that it left behind fails, or dies in any
+other way, muster reports that, and judges the files as after an error exit.
 
 The program goes on after a failed write. So if it began every file and exited with an error, records
 that are gone from a file's end are put back unless a count agrees. That can undo a finished save.
@@ -23,6 +27,9 @@ that are gone from a file's end are put back unless a count agrees. That can und
 While `run`'s session lasts, muster watches the files. Once they've changed, rested for a second and
 been closed, it judges them as it would after a power cut. If they're fit, it flushes them, saves their
 removals in `removed.txt`, and makes them the good copy. Otherwise it waits for the next change.
+
+Once it has seen a fit save, even one that changed no byte, a write to any file but the last starts a new
+save, which must begin every file.
 
 The session's end, or a recovery, is judged against the latest good copy, so a crash costs only the work
 since the last kept save. `run` adds to its report how many saves were kept, whether one couldn't be
@@ -142,6 +149,8 @@ and compares them by their values.
   session has been settled, and only if their bytes and times are as the session found them. Their list
   then shows what the session removed or corrected as NEW or CHANGED. Any other older set, such as a
   backup that's put back, passes for a later save.
+- If a flush fails in `adopt`, or for changes made outside a session, the next run flushes again without
+  writing the files afresh. Linux may then report success for bytes that it has lost.
 - A save that's followed within about a second by another may not be seen. If the second then misses
   the first file, the two look like one save, and the mix can be kept. So can a mix with a save that
   stopped before its last file, or with a session's first save if that began every file and was unfit.
@@ -180,14 +189,14 @@ and compares them by their values.
 The rules are in [NOTES.md](NOTES.md). The proofs start from the bytes that were read, and stop at the
 calls that save, rename and remove files. What the disk then does is only tested.
 
-They also take two things as given. Finding them out is only tested, and [REVIEWS.md](REVIEWS.md) has
-cases where each leads to a wrong verdict.
+They also take two things as given. Finding them out is only tested, and "Limits" has cases where each
+leads to a wrong verdict.
 
 - **How the program ended.** Below, "exit code 0", "an error exit" and "killed" are muster's view of the
-  whole session. A Ctrl-C at any time, or a nearly full disk, overrides the exit code. So can a helper
-  process that fails or is stopped.
-- **The files' times.** A time is new if it differs from the one at the session's start, even if an
-  earlier save in that session set it.
+  whole session. A Ctrl-C at any time, or a nearly full disk, overrides the exit code. A process that's left
+  behind and fails, or dies of anything but SIGTERM, counts as an error exit.
+- **The files' times.** A time is new if it differs from the one at the session's start. A file is left
+  over if it's as the session found it, or as an earlier save left it.
 
 ### Proved, for every input
 
@@ -195,7 +204,7 @@ cases where each leads to a wrong verdict.
 
 - A file is read as just the complete records before its end mark, with the fields and keys that its
   layout gives them. [src/format.stet](src/format.stet) says what that means. Below, nothing after
-  the mark counts as a record, even if the mark is a Ctrl-Z that was typed by mistake.
+  the mark counts as a record, except where a rule names it.
 - A file with no mark is read to its last byte. Adding a mark and any padding to it changes none of its
   records, its count or its unfinished record.
 - A set passes exactly when every file is there and ends with a complete record, no record was found
@@ -211,20 +220,24 @@ These rules are about a file that has lost its end. They don't cover records los
 - If a save is cut before a record that it meant to write, and that record has a key and is in the good
   copy, then the set isn't kept. The record is judged lost, and not removed.
   [src/cut_saves.stet](src/cut_saves.stet) has the conditions. Each count that the save wrote has to include
-  what was cut off. The file has to keep its records in their old order, or have `records_may_move`. And
-  the cut has to be one of these:
+  what was cut off, or be a 0 at the file's start. The file has to keep its records in their old order,
+  or have `records_may_move`. And the cut has to be one of these:
   - The save stopped in that file, and the next is untouched or older. If it's the last file, it has a
-    count, or the exit code isn't 0.
+    count and holds more than a 0, or the exit code isn't 0.
   - The power failed, or the disk was seen to be full.
   - A write failed, and the save went on to begin every file. It then exited with an error, or with 0
     and a set that fails its checks.
 - With `records_may_move`, that goes for records with no key too, and nothing in such a cut file is
   judged removed.
 - After an error exit, a set that lacks a file's last record is kept only if a count agrees.
+- Nothing is judged removed from a file that's as the session found it.
+- If a record of a file's missing end is among those found after its mark, and no count agrees, that whole
+  end is judged lost. Finding the records after a mark is only tested.
 - Without `records_may_move`, a missing record that came before the file's last unchanged one is judged
-  removed. A save that only adds records at a file's end never leaves such a gap, wherever it's cut.
+  removed, unless the file is as the session found it. A save that only adds records at a file's end
+  never leaves such a gap, wherever it's cut.
 - Any other missing record is judged removed only in one of these cases:
-  - A count from this save agrees with the file.
+  - A count from this save agrees with the file, and isn't a 0 at its start.
   - The exit code was 0, and the set is kept.
   - The save reached a later file at a later time, and muster saw the program end. If the save began
     every file, the program must also have been killed or interrupted.
@@ -237,15 +250,19 @@ These rules are about a file that has lost its end. They don't cover records los
 - A changed set is judged fit only if its save was judged finished, with no record judged lost. If such
   a save passes its checks, it's always judged fit, except during a restore.
 - Whatever the exit code, a changed set is judged fit only if each file has new bytes or a new time,
-  and none is older than the one before it. For changes made outside a session, every time counts as new.
-- With exit code 0, such a set is always judged fit if it passes its checks, and has no empty file but
-  those with `may_be_emptied`.
+  and none is left over, or older than the one before it. For changes made outside a session, every time
+  counts as new.
+- With exit code 0, such a set is always judged fit if it passes its checks, has no empty file but
+  those with `may_be_emptied`, and has none of a file's missing end after its mark.
+- No set becomes the good copy until the program's files have been flushed, or written afresh, since they
+  were read. That this takes in every file is only tested.
 - Before a set with removals becomes the good copy, except by `adopt`, `removed.txt` has been saved with
   all that it held, and names each record that was judged removed. That it gains nothing else but the
   date is only tested.
 - A new copy is numbered above all that are there, and the highest is the one that's loaded.
 - No old copy is removed until the new one is in place. A session's own earlier copies go first. Of those
-  that are left, the latest ten are never removed. Remembering which copy a session began with is only tested.
+  that are left, the latest ten are never removed. Remembering which copy a session began with is only
+  tested.
 - The old program is started only after a recovery that kept its files, or found them equal to the
   good copy.
 
@@ -255,11 +272,10 @@ These rules are about a file that has lost its end. They don't cover records los
   flushed after it was read. That the flush takes in every file, and that a fit save does get kept, is
   only tested.
 - A kept save was read twice with the same bytes, after a check for writers and before a check for
-  changes. That those checks work is only tested. It isn't proved that the files all come from one save,
-  and they may not: see bug 2 in REVIEWS.md.
-- The watcher only reads, flushes, and saves or removes copies and `removed.txt`. It has no way to print
-  or to signal the program, and no failure that's reported to it gets out. That the paths it writes are
-  in the store, and that it contains a panic or a lack of memory, is only tested.
+  changes. That those checks work is only tested, and so is telling one save from the next.
+- The watcher only reads, flushes, and saves or removes copies, `removed.txt` and its note of the session.
+  It has no way to print or to signal the program, and no failure that's reported to it gets out. That the
+  paths it writes are in the store, and that it contains a panic or a lack of memory, is only tested.
 
 **Restoring and listing**
 
@@ -270,6 +286,8 @@ These rules are about a file that has lost its end. They don't cover records los
   [src/wording.stet](src/wording.stet) has the text. The REMOVED and PUT BACK lines that are made for
   a file are just the records that were judged removed and lost. That those reach the list is only
   tested.
+- It also has an AFTER MARK line for each record that was found after a mark, and whose values the good
+  copy lacks. Finding them, listing extra copies, and listing no others are only tested.
 - That list and the damaged files are saved before the incident's folder appears.
 - A copy or an incident is saved with every byte that was read, and a restore writes every byte of the
   good copy, marks and padding included.
@@ -292,14 +310,15 @@ goes on instead, and says at the end that a save couldn't be kept.
   get a removal from a file's end accepted after a crash.
 - Which of NEW, CHANGED, CONFLICT and UNREADABLE a line gets, what it says a record was changed from,
   the line for an unfinished record, and all that muster prints.
-- That a cut file gets the same judgment with a mark as without, and that a save which changes only marks
-  or padding is kept and not listed.
+- That nothing else after a mark changes a judgment, and that a save which changes only marks or padding
+  is kept and not listed.
+- That a file with only a count of 0 is judged just like an emptied one.
 - The names of the store's folders, that old copies do get removed, and matching the files and
   the good copy with an earlier incident, so that its list still holds.
 - Surviving a kill, a power cut or a failing disk at any point of a session, a restore or pruning, in
   simulation.
-- When a save is looked at during a session, what follows a failed flush, and that a kept save survives
-  a power cut.
+- When a save is looked at during a session, what follows a failed flush, and that no power cut undoes the
+  good copy.
 - The modes of restored files and of `removed.txt`.
 - Locks, links, signals, background processes and the terminal, with real files and processes.
 - A roll of 100,000 members and 500,000 payments.
