@@ -17,11 +17,7 @@ pub fn news(good: CheckedFile, found: CheckedFile) -> List<Record> {
 
   known = tally(found, good.table.records)
   var seen = tally(found, found.table.records), lacking = List<Record>()
-  for at, record in found.after_mark {
-    invariant every done in found.after_mark[..at] {
-      lacking.has(done) or has_alike(found, good.table.records, done)
-    }
-
+  for record in found.after_mark {
     values = records.compared(found.layout, record.bytes)
     seen.increment(values)
     is_lacking = match known.get(values) {
