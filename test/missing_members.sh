@@ -139,7 +139,7 @@ expect_listed <<END
   AFTER MARK  number: 6 | name: Eli
   UNFINISHED  5,Fa
 END
-grep -q '^  AFTER MARK  .*may be stale padding' store/incidents/000001/retype.txt
+grep -q '^AFTER MARK  .*may be stale padding' store/incidents/000001/retype.txt
 
 scene "a Ctrl-Z comes just before an old record, and the exit code is 0"
 session 1 "$(saving "$roll" 'Chair,1\nBugler,2\n\032Clerk,1\nScribe,3\nx,y\n' "$payments")" <<END
