@@ -1076,11 +1076,9 @@ test "files that come back as the session found them don't replace the session's
   })
 }
 
-test "whatever fails, and however a set became the good copy, no power cut undoes it"
-    with scenarios {
-  set_time_limit(120s)
+// Takes a save through this command under faults, perhaps tries again, and then cuts the power.
+fn cut_power_after(command: Str) {
   with_good_copy(() => {
-    command = each("run members", "recover", "adopt")
     if command == "run members" { plan_save(all_changed()) } else { save(all_changed()) }
 
     _ = simulate(() => muster(command))
@@ -1095,6 +1093,21 @@ test "whatever fails, and however a set became the good copy, no power cut undoe
       expect good_copy() == all_changed() and set_in("data") == all_changed()
     }
   })
+}
+
+test "whatever fails, no power cut undoes a set that a session made the good copy" with scenarios {
+  set_time_limit(120s)
+  cut_power_after("run members")
+}
+
+test "whatever fails, no power cut undoes a set that a recovery made the good copy" with scenarios {
+  set_time_limit(120s)
+  cut_power_after("recover")
+}
+
+test "whatever fails, no power cut undoes a set that was adopted" with scenarios {
+  set_time_limit(120s)
+  cut_power_after("adopt")
 }
 
 test "no file that comes back from before the good copy changes it, or has a record called removed"
