@@ -54,7 +54,7 @@ Build it with `stet build`. Then, from this folder, with example/members standin
 
 | Command | What it does |
 |-|-|
-| `run PROGRAM ARGUMENTS…` | Recovers if need be, runs the program in the data folder, and judges the result. This is the one for the secretary's shortcut |
+| `run PROGRAM ARGUMENTS…` | Recovers if need be, runs the program in the data folder, where a relative path to it starts too, and judges the result. This is the one for the secretary's shortcut |
 | `recover` | Judges the files, and keeps or restores them, without running the program |
 | `check` | Checks the files against the layout, and changes nothing |
 | `adopt` | Takes the files as the good copy, if they pass their checks. Use it at the start, and after editing the files or the layout by hand |
@@ -167,7 +167,14 @@ and compares them by their values.
 - In the background, Linux still stops the whole job if the program reads from the terminal or sets its
   modes. Under `stty tostop` it stops muster when that prints there, which is after it has judged and
   restored, or before it starts the program.
-- A survivor of a killed muster may not hold the lock, so a restore can run while it's still going.
+- If the last file has no count, a crash that cuts off only its new records, between two of them,
+  can't be seen. A power cut or a full disk can do that to any file with no count. The set is kept,
+  and the crash is reported unless the exit code was 0.
+- A survivor of a killed muster doesn't hold the lock if it has closed the files that it inherited, as
+  those started by Python or sudo have. A restore can then run while it's still going.
+- A program that's started without muster, in the very instant that a file is replaced, can lose what it
+  writes.
+- A restore breaks a hard link.
 - Only a restore makes a list. If a stray Ctrl-Z starts a record, and only new or changed ones follow, the
   set can be kept. Those are then on no list, though their bytes are kept, and the old form of a changed
   one is named as removed.

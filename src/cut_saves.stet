@@ -87,7 +87,7 @@ pub spec fn is_cut(
   counts_are_true and (may_have_lost_writes or may_have_failed_to_write or stopped_here)
 }
 
-// Rule 10: where records may move, it doesn't matter what the save meant to write, or whether
+// Rule 4: where records may move, it doesn't matter what the save meant to write, or whether
 // records have keys. Nothing in a file that was cut is called removed, and whatever it lacks is put
 // back.
 pub proof fn a_cut_removes_nothing(
@@ -116,7 +116,7 @@ pub proof fn a_cut_removes_nothing(
   if found.has_same_bytes(good) { none_is_missing(was, left) }
 }
 
-// Rule 11: after an error exit, or the failure of a process that was left behind, a set that lacks
+// Rule 4: after an error exit, or the failure of a process that was left behind, a set that lacks
 // a file's last record is kept only if a count agrees.
 pub proof fn an_error_exit_needs_a_count(
   good: CheckedSet,

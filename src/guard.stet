@@ -89,7 +89,7 @@ fn settle(office: Office, ending: Ending, saves: Saves) -> Outcome {
       and judgment.verdict.is_kept
   }
 
-  // Rule 12: and only once each record that was judged removed has been named in removed.txt.
+  // Rule 10: and only once each record that was judged removed has been named in removed.txt.
   claim before copies.keep(store, set, _) {
     last verdict.judge returned judgment
       and (judgment.files.all(file => file.removed.is_empty())
@@ -98,7 +98,7 @@ fn settle(office: Office, ending: Ending, saves: Saves) -> Outcome {
         })
   }
 
-  // Rule 13: and once the program's own files are safely on their disk.
+  // Rule 11: and once the program's own files are safely on their disk.
   claim before copies.keep { is_flushed() }
 
   // Rule 9: only the copies of the session that's being settled make way for it.
@@ -201,7 +201,7 @@ fn mark_settled(office: Office) {
 
 // Takes the files as they are for the good copy, if they pass their checks.
 pub fn adopt(office: Office) -> CheckedSet {
-  // Rule 13.
+  // Rule 11.
   claim before copies.keep { is_flushed() }
 
   // What a crash left can pass its checks and still lack a tail, so it has to be judged first.

@@ -96,7 +96,7 @@ pub fn Office.stamps(self) -> Stamps {
 // Returns what the files all held at one moment, while the old program is running. It's none if
 // one is open for writing, or if they've changed since these stamps were taken.
 pub fn Office.read_at_rest(self, stamps: Stamps) -> Contents? {
-  // Rule 14: no file was found open for writing before the reads, which all gave these bytes, and
+  // Rule 12: no file was found open for writing before the reads, which all gave these bytes, and
   // no stamp had changed after them.
   claim before folders.read_set { last Office.file_being_written returned none }
   claim if succeeds and result is some(contents) {

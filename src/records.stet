@@ -70,7 +70,7 @@ pub fn read_after_mark(file: FileLayout, contents: [u8], table: Table) -> List<R
   read(rest, spaced).records.filter(record => record.flaw is none)
 }
 
-// Rule 17: a file with no mark is read to its last byte, and adding a mark and any padding to it
+// Rule 15: a file with no mark is read to its last byte, and adding a mark and any padding to it
 // changes nothing in its table. So padding can't pass for a record, finish one or make up a count.
 pub proof fn padding_is_never_read(file: FileLayout, saved: [u8], mark: u8, padding: [u8]) {
   require saved.all(byte => not format.is_mark(file, byte)) and format.is_mark(file, mark)

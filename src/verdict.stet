@@ -94,13 +94,14 @@ pub fn judge(good: CheckedSet, found: CheckedSet, times: [Times], ending: Ending
           or (ending is :clean and result.verdict.is_kept)))
   }
 
-  // Rule 18: if some of it is found after the file's end mark, only a count shows otherwise.
+  // Rule 4: if some of it is found after the file's end mark, only a count shows otherwise.
   claim every at, file in found.files {
     is_end_lost(good.files[at], file, times[at], result.files[at])
       or not is_end_hidden(good.files[at], file)
   }
 
-  // Rule 13: nothing was removed from a file that's as the session found it, whatever it lacks.
+  // Rules 4 and 11: nothing was removed from a file that's as the session found it, whatever it
+  // lacks.
   claim every at, time in times {
     if is_from_before(time) { result.files[at].removed.is_empty() }
   }

@@ -42,7 +42,7 @@ pub fn stamps_of(office: Office) -> Stamps? {
 
 // Watches the files until it's canceled. `first` has their stamps from before the program started.
 pub fn keep_saves(office: Office, begun: Session, first: Stamps?) -> Saves {
-  // Rule 15: watching adds to the store and flushes, and does nothing else that the program could
+  // Rule 13: watching adds to the store and flushes, and does nothing else that the program could
   // notice. No failure gets out, since that would end the session.
   claim succeeds
   claim never uses files except [
@@ -130,7 +130,7 @@ fn prepare(office: Office, edit begun: Session, seen: Stamps?) -> Look {
       and judgment.verdict.is_kept
   }
 
-  // Rule 14: what's judged is what was read at one moment, against the latest good copy.
+  // Rule 12: what's judged is what was read at one moment, against the latest good copy.
   claim before verdict.judge(good, found, _, _) {
     last copies.load returned loaded
       and identical(loaded, good)
@@ -138,12 +138,12 @@ fn prepare(office: Office, edit begun: Session, seen: Stamps?) -> Look {
       and found.files.map(file => file.contents) == contents
   }
 
-  // Rule 13: the program's files have been flushed since they were read.
+  // Rule 11: the program's files have been flushed since they were read.
   claim if succeeds and result is :fit(_) {
     after Office.read_at_rest returned _ { Office.sync_data returned _ }
   }
 
-  // Rule 12: and each record that was judged removed has been named in removed.txt.
+  // Rule 10: and each record that was judged removed has been named in removed.txt.
   claim if succeeds and result is :fit(save) {
     last verdict.judge returned judgment
       and (judgment.files.all(file => file.removed.is_empty())
