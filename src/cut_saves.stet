@@ -4,6 +4,7 @@ import ./changes
 import ./checks { CheckedSet }
 import ./records { Record }
 import ./verdict { Ending, Times }
+import ./grounds
 
 // The save meant to write the records in file `at`, and then `cut_off`, which has this member,
 // changed or not. Then the set isn't kept, and the member is put back and not called removed.
@@ -69,14 +70,14 @@ pub spec fn is_cut(
   counts_are_true = file.counts.all(count => {
     count.stated > file.table.records.size
       or (count.stated == 0 and count.stated_in == at)
-      or not verdict.is_reached(good, found, times, count.stated_in)
+      or not grounds.is_reached(good, found, times, count.stated_in)
   })
 
   may_have_lost_writes = ending is :unseen | :disk_full | :outside | :during_restore
-  may_have_failed_to_write = verdict.is_reached(good, found, times, times.size - 1)
+  may_have_failed_to_write = grounds.is_reached(good, found, times, times.size - 1)
     and (ending is :exited(_) | :orphan_failed(_) or (ending is :clean and not found.passes()))
   stopped_here = if at + 1 < times.size {
-    not verdict.is_reached(good, found, times, at + 1)
+    not grounds.is_reached(good, found, times, at + 1)
   } else {
     ending is not :clean
       or file.counts.any(

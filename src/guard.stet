@@ -14,6 +14,7 @@ import ./session
 import ./verdict { Ending }
 import ./watch { Saves }
 import ./wording
+import ./grounds
 
 // An account is what to tell the secretary.
 pub type Outcome = nothing_to_do | kept(account: Text) | restored(account: Text, incident: Int)
@@ -158,7 +159,7 @@ spec fn is_flushed() -> Bool {
 
 spec fn lists_differences(lines: [Text], good: CheckedSet, found: CheckedSet) -> Bool {
   good.files.size == found.files.size and every at, file in found.files {
-    wording.lists(lines, file.layout, verdict.differences(good.files[at], file))
+    wording.lists(lines, file.layout, grounds.differences(good.files[at], file))
       and wording.lists_after_mark(lines, good.files[at], file)
   }
 }

@@ -2,7 +2,7 @@
 import system { FileTime }
 import ./changes { Entry }
 import ./checks { CheckedFile, CheckedSet }
-import ./format
+import ./grounds
 import ./padding
 import ./records { Record }
 
@@ -74,47 +74,30 @@ pub fn judge(good: CheckedSet, found: CheckedSet, times: [Times], ending: Ending
 
   // Rule 7: whatever the exit code, a save that didn't reach every file changes no good copy.
   claim if result.verdict.is_kept and not found.has_same_bytes(good) {
-    reached_every_file(good, found, times)
+    grounds.reached_every_file(good, found, times)
   }
 
   // Rule 8: a list calls a record removed only if the files themselves show it.
-  claim if not result.verdict.is_kept {
-    every at, file in found.files {
-      has_witness_to_end(file, times, at)
-        or result.files[at].removed == gaps(good.files[at], file, times[at])
-    }
-  }
+  claim result.verdict.is_kept or grounds.files_show_removals(good, found, times, result.files)
 
-  // Rule 4: kept or not, a file's missing end counts as lost unless something shows otherwise. Exit
-  // code 0 is enough only in a set that's kept.
-  claim every at, file in found.files {
-    is_end_lost(good.files[at], file, times[at], result.files[at])
-      or (is_end_removed(good.files[at], file, times[at], result.files[at])
-        and (is_end_shown(good, found, times, ending, at)
-          or (ending is :clean and result.verdict.is_kept)))
-  }
-
-  // Rule 4: if some of it is found after the file's end mark, only a count shows otherwise.
-  claim every at, file in found.files {
-    is_end_lost(good.files[at], file, times[at], result.files[at])
-      or not is_end_hidden(good.files[at], file)
-  }
+  // Rule 4: kept or not, a file's missing end counts as lost unless something shows otherwise.
+  claim grounds.ends_are_lost_unless_shown(good, found, times, ending, result)
 
   // Rules 4 and 11: nothing was removed from a file that's as the session found it, whatever it
   // lacks.
   claim every at, time in times {
-    if is_from_before(time) { result.files[at].removed.is_empty() }
+    if grounds.is_from_before(time) { result.files[at].removed.is_empty() }
   }
 
   // Rule 5: exit code 0 is enough for a save that rewrote every file, whatever else it removed.
-  claim if ending is :clean and found.passes() and reached_every_file(good, found, times) {
-    result.verdict.is_kept or has_doubtful_file(good, found)
+  claim if ending is :clean and found.passes() and grounds.reached_every_file(good, found, times) {
+    result.verdict.is_kept or grounds.has_doubtful_file(good, found)
   }
 
   // Rule 3: a file's entries are the records in its bytes that the good copy lacks, once each.
   claim result.files.size == found.files.size
   claim every at in 0..found.files.size {
-    has_every_difference(good.files[at], found.files[at], result.files[at])
+    grounds.has_every_difference(good.files[at], found.files[at], result.files[at])
   }
 
   is_changed = List.filled_by(times.size, at => found.files[at].contents != good.files[at].contents)
@@ -125,8 +108,8 @@ pub fn judge(good: CheckedSet, found: CheckedSet, times: [Times], ending: Ending
     ending
   }
 
-  prove every last in 0..begun { is_reached(good, found, times, last) }
-  prove (begun == times.size) == reached_every_file(good, found, times)
+  prove every last in 0..begun { grounds.is_reached(good, found, times, last) }
+  prove (begun == times.size) == grounds.reached_every_file(good, found, times)
 
   var files = List<FileJudgment>(), last_cut: Size? = none
   for at, file in found.files {
@@ -140,25 +123,25 @@ pub fn judge(good: CheckedSet, found: CheckedSet, times: [Times], ending: Ending
 
     invariant if judged_as is not :clean {
       every done in 0..at {
-        has_witness_to_end(found.files[done], times, done)
-          or files[done].removed == gaps(good.files[done], found.files[done], times[done])
+        grounds.has_witness_to_end(found.files[done], times, done)
+          or files[done].removed == grounds.gaps(good.files[done], found.files[done], times[done])
       }
     }
 
     invariant files.size == at
     invariant every done in 0..at {
-      is_end_lost(good.files[done], found.files[done], times[done], files[done])
-        or not is_end_hidden(good.files[done], found.files[done])
+      grounds.is_end_lost(good.files[done], found.files[done], times[done], files[done])
+        or not grounds.is_end_hidden(good.files[done], found.files[done])
     }
 
     invariant every done in 0..at {
-      if is_from_before(times[done]) { files[done].removed.is_empty() }
+      if grounds.is_from_before(times[done]) { files[done].removed.is_empty() }
     }
 
     invariant every done in 0..at {
-      is_end_lost(good.files[done], found.files[done], times[done], files[done])
-        or (is_end_removed(good.files[done], found.files[done], times[done], files[done])
-          and (is_end_shown(good, found, times, ending, done) or judged_as is :clean))
+      grounds.is_end_lost(good.files[done], found.files[done], times[done], files[done])
+        or (grounds.is_end_removed(good.files[done], found.files[done], times[done], files[done])
+          and (grounds.is_end_shown(good, found, times, ending, done) or judged_as is :clean))
     }
 
     has_end = reaches_end(good.files[at], file, at, times, begun, judged_as)
@@ -181,130 +164,6 @@ pub fn judge(good: CheckedSet, found: CheckedSet, times: [Times], ending: Ending
 
   verdict = verdict_of(found.passes(), is_changed.has(true), judged_as, progress, files)
   Judgment { verdict, ending: judged_as, progress, files_begun: begun, files }
-}
-
-// No file is as it was before the save, and none follows one that's missing or newer.
-spec fn reached_every_file(good: CheckedSet, found: CheckedSet, times: [Times]) -> Bool {
-  is_reached(good, found, times, times.size - 1)
-}
-
-// The same, of the files up to this one.
-pub spec fn is_reached(good: CheckedSet, found: CheckedSet, times: [Times], last: Int) -> Bool {
-  good.files.size == found.files.size == times.size
-    and last < times.size
-    and every at in 0..last + 1 {
-      (times[at].after != times[at].before or found.files[at].contents != good.files[at].contents)
-        and not times[at].is_left_over
-        and if at > 0 {
-          times[at - 1].after is some(previous)
-            and if times[at].after is some(own) { previous <= own }
-        }
-    }
-}
-
-// A count that this save wrote agrees with the file, and isn't a 0 at its start. Or the program was
-// seen to end, with no writes lost, and this save had gone on to another file at a later time. A
-// program that began every file and then exited may have gone on after a failed write.
-spec fn is_end_shown(
-  good: CheckedSet,
-  found: CheckedSet,
-  times: [Times],
-  ending: Ending,
-  at: Int,
-) -> Bool {
-  file = found.files.get(at) else return false
-  file.counts.any(
-    count => count.stated == file.table.records.size
-      and (count.stated > 0 or count.stated_in != at)
-      and is_reached(good, found, times, count.stated_in)
-  )
-    or (ending is not :disk_full | :unseen | :outside | :during_restore
-      and not (ending is :exited(_) | :orphan_failed(_) | :clean | :doubted
-        and reached_every_file(good, found, times))
-      and any next in at + 1..times.size {
-        is_reached(good, found, times, next)
-          and times[at].after is some(own)
-          and times[next].after is some(later)
-          and own < later
-      })
-}
-
-// A record that's gone from the file's end is after its mark, and no count agrees with the file.
-spec fn is_end_hidden(good: CheckedFile, found: CheckedFile) -> Bool {
-  padding.has_missing_end(good, found)
-    and found.counts.all(count => count.stated != found.table.records.size)
-}
-
-// A file is empty and may not be emptied, or has some of its missing end after its mark.
-spec fn has_doubtful_file(good: CheckedSet, found: CheckedSet) -> Bool {
-  good.files.size == found.files.size and any at, file in found.files {
-    (file.table.records.is_empty() and not file.layout.may_be_emptied)
-      or padding.has_missing_end(good.files[at], file)
-  }
-}
-
-spec fn is_end_lost(
-  good: CheckedFile,
-  found: CheckedFile,
-  time: Times,
-  judged: FileJudgment,
-) -> Bool {
-  judged.removed == gaps(good, found, time) and judged.lost == missing_end(good, found, time)
-}
-
-spec fn is_end_removed(
-  good: CheckedFile,
-  found: CheckedFile,
-  time: Times,
-  judged: FileJudgment,
-) -> Bool {
-  judged.removed == gaps(good, found, time) + missing_end(good, found, time)
-    and judged.lost.is_empty()
-}
-
-// A count agrees with the file, or a file that's saved after it was written at a later time.
-spec fn has_witness_to_end(file: CheckedFile, times: [Times], at: Size) -> Bool {
-  file.counts.any(count => count.stated == file.table.records.size)
-    or any next in at + 1..times.size {
-      times[at].after is some(own) and times[next].after is some(later) and own < later
-    }
-}
-
-// The file has the bytes and the time that the session found.
-spec fn is_from_before(time: Times) -> Bool { time.is_left_over and time.before == time.after }
-
-// The records that are gone from before an unchanged one, in a file that keeps its order.
-spec fn gaps(good: CheckedFile, found: CheckedFile, time: Times) -> [Record] {
-  if found.layout.records_may_move or is_from_before(time) { return [] }
-  changes.gaps(good.table.records, found.table.records)
-}
-
-// The missing records that a cut could have taken. Where records may move, or the whole save has
-// been lost, that's all of them.
-spec fn missing_end(good: CheckedFile, found: CheckedFile, time: Times) -> [Record] {
-  if found.layout.records_may_move or is_from_before(time) {
-    return changes.missing(good.table.records, found.table.records, 0, good.table.records.size)
-  }
-
-  changes.missing_end(good.table.records, found.table.records)
-}
-
-spec fn has_every_difference(good: CheckedFile, found: CheckedFile, judged: FileJudgment) -> Bool {
-  opaque
-
-  judged.entries.map(entry => entry.record.bytes) == differences(good, found)
-    and every record in found.table.records {
-      good.table.records.any(old_one => old_one.bytes == record.bytes)
-        or judged.entries.any(entry => entry.record == record)
-    }
-}
-
-// The complete records in one file's bytes that aren't in the good copy's, extra copies included.
-pub spec fn differences(good: CheckedFile, found: CheckedFile) -> List<List<u8>> {
-  format.extra(
-    format.records_in(good.layout, good.contents else []),
-    format.records_in(found.layout, found.contents else []),
-  )
 }
 
 fn verdict_of(
@@ -333,7 +192,9 @@ fn is_borne_out(good: CheckedSet, found: CheckedSet, times: [Times], begun: Size
     }
   }
 
-  claim if found.passes() and begun == times.size { result or has_doubtful_file(good, found) }
+  claim if found.passes() and begun == times.size {
+    result or grounds.has_doubtful_file(good, found)
+  }
 
   claim if result {
     found.passes() and (found.has_same_bytes(good) or begun == times.size)
@@ -464,11 +325,11 @@ fn is_visibly_cut(file: CheckedFile, begun: Size) -> Bool {
 
 fn judge_file(good: CheckedFile, found: CheckedFile, time: Times, is_sure: Bool) -> FileJudgment {
   claim if is_sure or good.table.records.is_empty() { result.lost.is_empty() }
-  claim has_every_difference(good, found, result)
+  claim grounds.has_every_difference(good, found, result)
   claim if is_sure {
-    is_end_removed(good, found, time, result)
+    grounds.is_end_removed(good, found, time, result)
   } else {
-    is_end_lost(good, found, time, result)
+    grounds.is_end_lost(good, found, time, result)
   }
 
   changes.Changes { entries, skipped, tail } =
