@@ -3,7 +3,8 @@
 import ./changes
 import ./checks { CheckedSet }
 import ./records { Record }
-import ./verdict { Ending, Times }
+import ./verdict { Times }
+import ./endings { Ending }
 import ./grounds
 
 // The save meant to write the records in file `at`, and then `cut_off`, which has this member,
@@ -75,7 +76,7 @@ pub spec fn is_cut(
 
   may_have_lost_writes = ending is :unseen | :disk_full | :outside | :during_restore
   may_have_failed_to_write = grounds.is_reached(good, found, times, times.size - 1)
-    and (ending is :exited(_) | :orphan_failed(_) or (ending is :clean and not found.passes()))
+    and (grounds.is_error_exit(ending) or (ending is :clean and not found.passes()))
   stopped_here = if at + 1 < times.size {
     not grounds.is_reached(good, found, times, at + 1)
   } else {
@@ -126,7 +127,7 @@ pub proof fn an_error_exit_needs_a_count(
   ending: Ending,
   at: Size,
 ) {
-  require ending is :exited(_) | :orphan_failed(_)
+  require grounds.is_error_exit(ending)
   require good.files.size == found.files.size == times.size and at < times.size
   require good.files[at].layout == found.files[at].layout
 

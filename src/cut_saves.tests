@@ -1,6 +1,6 @@
 import system { FileTime }
 import ./layout { Layout }
-import ./samples { checked }
+import ./samples { checked, killed }
 import ./verdict { Judgment }
 
 // A roll, and a file that's saved before or after it.
@@ -33,7 +33,7 @@ fn ids(records: [Record]) -> List<Text> { records.map(record => record.bytes[..1
 test "whatever a save changed and wherever it's cut, nobody that it meant to write drops off" {
   has_count = each(false, true)
   roll_at: Size = each(0, 1)
-  ending: Ending = each(Ending.clean, Ending.killed(9), Ending.unseen)
+  ending: Ending = each(Ending.clean, killed(9), Ending.unseen)
   declared = two_files(has_count, roll_at)
   was = (if has_count { "3\n" } else { "" }) + "1,A\n2,B\n3,C\n"
   for choice in 0..54 {
@@ -69,11 +69,11 @@ test "whatever a save changed and wherever it's cut, nobody that it meant to wri
 // Ann became Zoe, and was to be written last.
 test "without records_may_move, a member who moved and was then cut off looks removed" {
   was = "1,Ann\n2,Bob\n"
-  kept = stopped_in_roll(two_files(has_count: false, roll_at: 1), was, "2,Bob\n", :killed(9))
+  kept = stopped_in_roll(two_files(has_count: false, roll_at: 1), was, "2,Bob\n", killed(9))
   expect kept.verdict == :smaller and ids(kept.files[1].removed) == ["1"]
 
   restored =
-    stopped_in_roll(two_files(has_count: true, roll_at: 1), "2\n{was}", "2\n2,Bob\n", :killed(9))
+    stopped_in_roll(two_files(has_count: true, roll_at: 1), "2\n{was}", "2\n2,Bob\n", killed(9))
   expect restored.verdict == :cut_short and ids(restored.files[1].removed) == ["1"]
 }
 

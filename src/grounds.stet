@@ -2,10 +2,11 @@
 // the judging itself, which is proved to agree with it.
 import ./changes
 import ./checks { CheckedFile, CheckedSet }
+import ./endings { Ending }
 import ./format
 import ./padding
 import ./records { Record }
-import ./verdict { Ending, FileJudgment, Judgment, Times }
+import ./verdict { FileJudgment, Judgment, Times }
 
 // Whether each record that's called removed is a gap, or is from a file whose end has a witness.
 pub spec fn files_show_removals(
@@ -76,7 +77,7 @@ pub spec fn is_end_shown(
       and is_reached(good, found, times, count.stated_in)
   )
     or (ending is not :disk_full | :unseen | :outside | :during_restore
-      and not (ending is :exited(_) | :orphan_failed(_) | :clean | :doubted
+      and not ((ending is :clean or is_error_exit(ending))
         and reached_every_file(good, found, times))
       and any next in at + 1..times.size {
         is_reached(good, found, times, next)
@@ -84,6 +85,11 @@ pub spec fn is_end_shown(
           and times[next].after is some(later)
           and own < later
       })
+}
+
+// The command exited with an error, or a process that it left behind failed.
+pub spec fn is_error_exit(ending: Ending) -> Bool {
+  ending is :troubled(first, has_orphan_failed) and (first is :exited(_) or has_orphan_failed)
 }
 
 // A record that's gone from the file's end is after its mark, and no count agrees with the file.

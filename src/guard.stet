@@ -11,9 +11,10 @@ import ./removals
 import ./report
 import ./retyping
 import ./session
-import ./verdict { Ending }
+import ./verdict
 import ./watch { Saves }
 import ./wording
+import ./endings { Ending }
 import ./grounds
 
 // An account is what to tell the secretary.

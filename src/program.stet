@@ -5,9 +5,9 @@ import sockets { SignalQueue }
 import system { Setting }
 import tasks
 import unix { SignalKind }
+import ./endings { Ending, Mishap }
 import ./folders
 import ./office { Office }
-import ./verdict { Ending }
 
 pub data CannotStart { reason: Text }
 pub data LostTrack {}
@@ -55,7 +55,7 @@ pub fn run(office: Office, program: Setting, arguments: [Text], signals: SignalQ
     _ = Exec.set_modes(stream, modes)
   }
 
-  if folders.lacks_room(office.data) { :disk_full } else { monitor.ending }
+  if folders.lacks_room(office.data) { :disk_full } else { monitor.ending() }
 }
 
 // Returns the launcher's children, running or not. A shell may have handed it some, such as a `tee`
@@ -79,24 +79,38 @@ fn is_in_background(terminal: net.ConnId) -> Bool {
 }
 
 type Monitor {
-  strangers: Set<Int>,       // The children that the launcher had before the session.
-  ending: Ending = :clean,   // The first thing that went wrong.
+  strangers: Set<Int>,  // The children that the launcher had before the session.
+  first_mishap: Mishap? = none,
+  has_orphan_failed: Bool = false,
+  is_unseen: Bool = false,   // The command vanished before anything else had gone wrong.
   stop: SignalKind? = none,  // What to pass on to orphans.
   stopped: Set<Int> = Set(),
 }
 
-fn Monitor.note(edit self, ending: Ending) {
-  if @ending is :clean { @ending = ending }
+fn Monitor.ending(self) -> Ending {
+  if @is_unseen { return :unseen }
+  if @first_mishap is some(first) { :troubled(first, @has_orphan_failed) } else { :clean }
 }
 
-// An orphan may be the old program or a mere helper, so its death vouches for nothing. SIGTERM is
-// how a script stops a helper that it has finished with.
-fn Monitor.note_orphan(edit self, ending: Ending) {
-  if ending is :clean or ending == :killed(SignalKind.term.number) { return }
+fn Monitor.note(edit self, mishap: Mishap) {
+  if @first_mishap is none { @first_mishap = mishap }
+}
 
-  @note(ending)
-  if @ending is :killed(signal) { @ending = :orphan_failed(:killed(signal)) }
-  if @ending is :interrupted { @ending = :orphan_failed(:interrupted) }
+fn Monitor.note_command(edit self, result: exec.StopResult) {
+  match result {
+    :exited(0) => {}
+    :exited(code) => @note(:exited(code))
+    :killed(signal) => @note(:killed(signal))
+    :gone | :timed_out => @is_unseen = @first_mishap is none
+  }
+}
+
+// SIGTERM is how a script stops a helper that it has finished with.
+fn Monitor.note_orphan(edit self, mishap: Mishap) {
+  if mishap == :killed(SignalKind.term.number) { return }
+
+  @note(mishap)
+  @has_orphan_failed = true
 }
 
 // The terminal sends Ctrl-C and Ctrl-\ to the program itself. The others are ours to pass on.
@@ -109,7 +123,7 @@ fn Monitor.wait_for_child(edit self, child: exec.Child, signals: SignalQueue) {
   loop {
     (result, signal) = tasks.race(() => exec.wait_for_end(child), () => signals.next())
     @receive(signal else signals.next(wait: 0s))
-    if result is not :timed_out { return @note(ending_of(result)) }
+    if result is not :timed_out { return @note_command(result) }
 
     // If this fails, the child has just ended, or will have to end by itself.
     if @stop is some(kind) { _ = Exec.signal(child, kind, false) }
@@ -124,7 +138,8 @@ fn Monitor.wait_for_orphans(edit self, signals: SignalQueue, is_quiet: Bool) {
     match Exec.reap() {
       // Its number is now free for one of the program's processes.
       :exited(pid, _) | :killed(pid, _) if @strangers.has(pid) => _ = @strangers.swap_remove(pid)
-      :exited(_, code) => @note_orphan(ending_of(:exited(code)))
+      :exited(_, 0) => {}
+      :exited(_, code) => @note_orphan(:exited(code))
       :killed(_, signal) => @note_orphan(:killed(signal))
       :failed(_) => fail LostTrack {}
       :none_exited if running.is_empty() => return
@@ -147,11 +162,4 @@ fn Monitor.stop_orphans(edit self, running: [Int]) {
     if not @stopped.has(pid) { _ = Exec.signal_adopted(pid, kind) }
     @stopped.add(pid)
   }
-}
-
-table ending_of(result: exec.StopResult) -> Ending {
-  :exited(0)          => :clean
-  :exited(code)       => :exited(code)
-  :killed(signal)     => :killed(signal)
-  :gone or :timed_out => :unseen
 }

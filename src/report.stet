@@ -1,9 +1,10 @@
 // Words the launcher's findings for the secretary.
 import zone
 import ./checks { CheckedFile, CheckedSet, Fault }
+import ./endings { Ending }
 import ./records { Flaw }
 import ./retyping
-import ./verdict { Ending, Judgment, Progress, Verdict }
+import ./verdict { Judgment, Progress, Verdict }
 import ./watch { Saves }
 import ./wording
 
@@ -15,7 +16,7 @@ pub fn account(found: CheckedSet, judgment: Judgment, saves: Saves = Saves {}) -
   is_smaller = judgment.verdict is :whole and not saves.removed.is_empty()
   var text = "{headline(if is_smaller { :smaller } else { judgment.verdict })}\n"
   if ending_text(judgment.ending) is some(sentence) { text += "{sentence}\n" }
-  if judgment.ending is not :clean { text += "{progress_text(found, judgment.progress)}\n" }
+  if not judgment.is_believed { text += "{progress_text(found, judgment.progress)}\n" }
 
   text + findings(found)
 }
@@ -42,11 +43,10 @@ table headline(verdict: Verdict) -> Str {
 
 fn ending_text(ending: Ending) -> Text? {
   match ending {
-    :clean | :doubted => none
-    :exited(code) => "The program ended with error {code}."
-    :killed(signal) | :orphan_failed(:killed(signal)) =>
-      "The program crashed or was killed (signal {signal})."
-    :interrupted | :orphan_failed(:interrupted) => "The program was interrupted."
+    :clean => none
+    :troubled(:exited(code), _) => "The program ended with error {code}."
+    :troubled(:killed(signal), _) => "The program crashed or was killed (signal {signal})."
+    :troubled(:interrupted, _) => "The program was interrupted."
     :disk_full => "The disk is full."
     :unseen => "The last session wasn't seen to its end, as after a power cut."
     :outside => "The files were changed outside a session."

@@ -1,6 +1,9 @@
+import ./endings { Ending }
 import ./layout { Layout }
-import ./samples { ann, bob, checked, cy, dee, dues, example, member, offices, roll, with_control }
-import ./verdict { Ending, Times }
+import ./samples {
+  ann, bob, checked, cy, dee, dues, example, killed, member, offices, roll, with_control,
+}
+import ./verdict { Times }
 
 fn listed(layout: Layout, good: [Text], found: [Text]) -> Text {
   times = List.filled(good.size, Times { before: none, after: none })
@@ -135,7 +138,7 @@ test "wherever a stray mark falls, each later record is restored or listed, and 
   found = checked(declared, [saved.join("")])
 
   times = [Times { before: none, after: none }]
-  judgment = verdict.judge(good, found, times, each(Ending.clean, Ending.killed(9)))
+  judgment = verdict.judge(good, found, times, each(Ending.clean, killed(9)))
   lines = list(good, found, judgment.files)
   for at in row + 1..5 {
     shown = "id: 0{at + 1} | name: {names[at].trim()}"

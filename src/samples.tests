@@ -1,5 +1,6 @@
 // The example association, for the other tests.
 import ./checks { CheckedSet }
+import ./endings { Ending }
 import ./layout { Layout }
 
 pub const layout_json: [u8] = embed "../example/layout.json"
@@ -18,6 +19,9 @@ pub fn dee() -> Text { member(4, "Dee") }
 
 pub const dues = "1|20260105|25\n2|20260106|25\n"
 pub const offices = "Chair|1\nBugler|\n"
+
+pub fn killed(signal: Int) -> Ending { :troubled(:killed(signal), false) }
+pub fn exited(code: Int) -> Ending { :troubled(:exited(code), false) }
 
 pub fn checked(layout: Layout, texts: [Text]) -> CheckedSet {
   checks.check(layout, texts.map(text => some(copy text.bytes)))

@@ -2,25 +2,10 @@
 import system { FileTime }
 import ./changes { Entry }
 import ./checks { CheckedFile, CheckedSet }
+import ./endings { Ending, Trust }
 import ./grounds
 import ./padding
 import ./records { Record }
-
-// How the files came to be as they are.
-pub type Ending =
-  | clean    // Exit code 0.
-  | doubted  // Exit code 0, which `judge` found that the files don't bear out.
-  | exited(code: Int)
-  | killed(signal: Int)
-  | orphan_failed(Stop)  // What the command left behind failed or died, so it's like an error exit.
-  | interrupted  // The program was told to stop, so even exit code 0 says nothing of its save.
-  | disk_full  // A careless program doesn't notice that its writes failed.
-  | unseen  // The launcher died with the session, as in a power cut.
-  | outside  // There was no session.
-  | during_restore  // A restore was interrupted and can't be taken up, so the files may be a mix.
-
-// The first thing that went wrong in a session, where that wasn't an error exit.
-pub type Stop = killed(signal: Int) | interrupted
 
 pub data Times {
   before: FileTime?,  // A file's modification time when the session began, if that's known.
@@ -53,6 +38,7 @@ pub data FileJudgment {
 pub data Judgment {
   verdict: Verdict,
   ending: Ending,
+  is_believed: Bool,  // The exit code was 0, and the files bear that out.
   progress: Progress,
   files_begun: Size,  // How many the save began, before the first that it didn't.
   files: List<FileJudgment>,
@@ -102,11 +88,8 @@ pub fn judge(good: CheckedSet, found: CheckedSet, times: [Times], ending: Ending
 
   is_changed = List.filled_by(times.size, at => found.files[at].contents != good.files[at].contents)
   begun = files_begun(times, is_changed)
-  judged_as: Ending = if ending is :clean and not is_borne_out(good, found, times, begun) {
-    :doubted
-  } else {
-    ending
-  }
+  is_doubted = ending is :clean and not is_borne_out(good, found, times, begun)
+  trust: Trust = if is_doubted { :may_have_failed } else { endings.trust_in(ending) }
 
   prove every last in 0..begun { grounds.is_reached(good, found, times, last) }
   prove (begun == times.size) == grounds.reached_every_file(good, found, times)
@@ -117,11 +100,11 @@ pub fn judge(good: CheckedSet, found: CheckedSet, times: [Times], ending: Ending
       files.all(done => done.lost.is_empty())
     }
 
-    invariant if judged_as is :clean and begun == times.size and not found.has_same_bytes(good) {
+    invariant if trust is :all_done and begun == times.size and not found.has_same_bytes(good) {
       last_cut is none
     }
 
-    invariant if judged_as is not :clean {
+    invariant if trust is not :all_done {
       every done in 0..at {
         grounds.has_witness_to_end(found.files[done], times, done)
           or files[done].removed == grounds.gaps(good.files[done], found.files[done], times[done])
@@ -141,10 +124,10 @@ pub fn judge(good: CheckedSet, found: CheckedSet, times: [Times], ending: Ending
     invariant every done in 0..at {
       grounds.is_end_lost(good.files[done], found.files[done], times[done], files[done])
         or (grounds.is_end_removed(good.files[done], found.files[done], times[done], files[done])
-          and (grounds.is_end_shown(good, found, times, ending, done) or judged_as is :clean))
+          and (grounds.is_end_shown(good, found, times, ending, done) or trust is :all_done))
     }
 
-    has_end = reaches_end(good.files[at], file, at, times, begun, judged_as)
+    has_end = reaches_end(good.files[at], file, at, times, begun, trust)
     is_sure = is_end_sure(file, has_end) and not is_as_found(times[at])
     judged = judge_file(good.files[at], file, times[at], is_sure)
     if at < begun and is_stopped_in(good.files[at], file, judged.lost, begun, has_end) {
@@ -162,8 +145,8 @@ pub fn judge(good: CheckedSet, found: CheckedSet, times: [Times], ending: Ending
     none => :finished
   }
 
-  verdict = verdict_of(found.passes(), is_changed.has(true), judged_as, progress, files)
-  Judgment { verdict, ending: judged_as, progress, files_begun: begun, files }
+  verdict = verdict_of(found.passes(), is_changed.has(true), ending, progress, files)
+  Judgment { verdict, ending, is_believed: trust is :all_done, progress, files_begun: begun, files }
 }
 
 fn verdict_of(
@@ -188,7 +171,7 @@ fn is_borne_out(good: CheckedSet, found: CheckedSet, times: [Times], begun: Size
     every at, file in found.files {
       not is_visibly_cut(file, begun)
         and (good.files[at].table.records.is_empty()
-          or is_end_sure(file, reaches_end(good.files[at], file, at, times, begun, :clean)))
+          or is_end_sure(file, reaches_end(good.files[at], file, at, times, begun, :all_done)))
     }
   }
 
@@ -205,7 +188,7 @@ fn is_borne_out(good: CheckedSet, found: CheckedSet, times: [Times], begun: Size
 
   begun == times.size and every at, file in found.files {
     good.files[at].table.records.is_empty()
-      or is_end_sure(file, reaches_end(good.files[at], file, at, times, begun, :clean))
+      or is_end_sure(file, reaches_end(good.files[at], file, at, times, begun, :all_done))
   }
 }
 
@@ -250,16 +233,12 @@ fn is_earlier(first: FileTime?, second: FileTime?) -> Bool {
 
 // Whether the save finished this file, as shown by its going on to another. That shows nothing if
 // writes may have been lost, and nor does an equal time, which could be from an earlier save.
-fn is_passed(file: CheckedFile, at: Size, times: [Times], begun: Size, ending: Ending) -> Bool {
+fn is_passed(file: CheckedFile, at: Size, times: [Times], begun: Size, trust: Trust) -> Bool {
   // The program goes on after a failed write. But a flawed record is the likelier reason for what
   // its file lacks, and that's put back in any case.
-  if ending is :doubted | :exited(_) | :orphan_failed(_)
-      and begun == times.size
-      and not has_flaw(file) {
-    return false
-  }
+  if trust is :may_have_failed and begun == times.size and not has_flaw(file) { return false }
 
-  ending is :doubted | :exited(_) | :orphan_failed(_) | :killed(_) | :interrupted
+  trust is :stopped | :may_have_failed
     and at < begun
     and is_earlier(times[at].after, times[begun - 1].after)
 }
@@ -294,24 +273,24 @@ fn reaches_end(
   at: Size,
   times: [Times],
   begun: Size,
-  ending: Ending,
+  trust: Trust,
 ) -> Bool {
   if is_visibly_cut(file, begun) { return false }
-  if is_counted(file, at, begun, ending) { return true }
+  if is_counted(file, at, begun, trust) { return true }
 
   // Emptying is the first thing that a save does, so an empty file is most likely a failed one.
-  (ending is :clean or is_passed(file, at, times, begun, ending))
+  (trust is :all_done or is_passed(file, at, times, begun, trust))
     and (not file.table.records.is_empty() or file.layout.may_be_emptied)
     and not padding.hides_end(good, file)
 }
 
 // Whether a count from this save agrees with the file. Some programs start a file with 0 and fill
 // its count in last, so only exit code 0 vouches for that one.
-fn is_counted(file: CheckedFile, at: Size, begun: Size, ending: Ending) -> Bool {
+fn is_counted(file: CheckedFile, at: Size, begun: Size, trust: Trust) -> Bool {
   file.counts.any(count => {
     count.stated_in < begun
       and count.stated == file.table.records.size
-      and (count.stated > 0 or count.stated_in != at or ending is :clean)
+      and (count.stated > 0 or count.stated_in != at or trust is :all_done)
   })
 }
 

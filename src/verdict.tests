@@ -1,5 +1,7 @@
 import ./report
-import ./samples { ann, bob, checked, cy, dee, dues, example, offices, roll, with_control }
+import ./samples {
+  ann, bob, checked, cy, dee, dues, example, exited, killed, offices, roll, with_control,
+}
 
 // Every file's time was 0 when the session began.
 fn written_at(seconds: [Int]) -> List<Times> {
@@ -21,7 +23,7 @@ fn outcome(texts: [Text], seconds: [Int], ending: Ending) -> (Verdict, Progress)
 const first_dues = "1|20260105|25\n"
 
 test "a finished save is kept, however the program ended" {
-  ending: Ending = each(Ending.clean, Ending.killed(11), Ending.unseen)
+  ending: Ending = each(Ending.clean, killed(11), Ending.unseen)
   expect outcome([roll([ann(), bob(), cy(), dee()]), dues, offices], [1, 2, 3], ending)
     == (:whole, :finished)
 
@@ -31,19 +33,19 @@ test "a finished save is kept, however the program ended" {
 }
 
 test "a crash before the save leaves the set whole" {
-  expect outcome([three(), dues, offices], [0, 0, 0], :killed(11)) == (:whole, :stopped_before(0))
+  expect outcome([three(), dues, offices], [0, 0, 0], killed(11)) == (:whole, :stopped_before(0))
 }
 
 test "a save that stopped between files is cut short, though the set passes its checks" {
   four = roll([ann(), bob(), cy(), dee()])
-  expect outcome([four, dues, offices], [1, 0, 0], :killed(11)) == (:cut_short, :stopped_before(1))
+  expect outcome([four, dues, offices], [1, 0, 0], killed(11)) == (:cut_short, :stopped_before(1))
 
   // The other files are from an earlier save in the same session.
-  expect outcome([four, dues, offices], [5, 2, 3], :killed(11)) == (:cut_short, :stopped_before(1))
+  expect outcome([four, dues, offices], [5, 2, 3], killed(11)) == (:cut_short, :stopped_before(1))
 }
 
 test "a removal and a missing tail in one crash are told apart" {
-  judgment = judged([roll([ann(), bob()]), first_dues, offices], [1, 2, 0], :killed(11))
+  judgment = judged([roll([ann(), bob()]), first_dues, offices], [1, 2, 0], killed(11))
   expect judgment.verdict == :cut_short and judgment.progress == :stopped_in(1)
   expect judgment.files.map(file => (file.removed.size, file.lost.size)) == [(1, 0), (0, 1), (0, 0)]
 }
@@ -51,8 +53,8 @@ test "a removal and a missing tail in one crash are told apart" {
 test "a tail with no count was removed only if the save is seen to have finished the file" {
   texts: [Text] = [three(), first_dues, offices]
   expect outcome(texts, [1, 1, 1], :clean) == (:smaller, :finished)
-  expect outcome(texts, [1, 2, 3], :killed(11)) == (:smaller, :finished)
-  expect outcome(texts, [1, 2, 2], :killed(11)) == (:cut_short, :stopped_in(1))
+  expect outcome(texts, [1, 2, 3], killed(11)) == (:smaller, :finished)
+  expect outcome(texts, [1, 2, 2], killed(11)) == (:cut_short, :stopped_in(1))
   expect outcome(texts, [1, 2, 3], each(Ending.unseen, Ending.disk_full, Ending.outside))
     == (:cut_short, :stopped_in(1))
 }
@@ -62,14 +64,14 @@ test "a member who was lost to a failed write, and has a payment, is put back" {
   layout.files[0].starts_with_count = false
   good = checked(layout, [ann() + bob(), dues, offices])
   found = checked(layout, [ann(), dues, offices])
-  judgment = judge(good, found, written_at([1, 2, 3]), each(Ending.exited(1), Ending.clean))
+  judgment = judge(good, found, written_at([1, 2, 3]), each(exited(1), Ending.clean))
   expect judgment.verdict == :cut_short and judgment.progress == :stopped_in(0)
   expect judgment.files[0].removed.is_empty() and judgment.files[0].lost.size == 1
 }
 
 test "a flawed record may hide others, so the tail after it is lost even if the count agrees" {
   flawed = "2\n{ann()}{bob().trim_suffix("\n")}{cy()}"
-  judgment = judged([flawed, dues, offices], [1, 2, 3], :killed(11))
+  judgment = judged([flawed, dues, offices], [1, 2, 3], killed(11))
   expect judgment.files[0].removed.is_empty() and judgment.files[0].lost.size == 2
 }
 
@@ -84,7 +86,7 @@ test "an emptied file is cut short even after a clean exit, unless the layout al
 }
 
 test "wherever a file is cut, an end mark there matters only if the rest follows it" {
-  ending: Ending = each(Ending.clean, Ending.exited(1), Ending.killed(11), Ending.unseen)
+  ending: Ending = each(Ending.clean, exited(1), killed(11), Ending.unseen)
   seconds: [Int] = each([1, 2, 3], [1, 2, 2], [1, 2, 0])
   whole: List<Text> = [three(), dues, offices]
   at = each(0..3)
@@ -135,7 +137,7 @@ fn progress_of(texts: [Text?], seconds: [Int], ending: Ending) -> Progress {
 }
 
 test "a second save that stops at a missing file isn't taken to have reached the next" {
-  expect progress_of([three(), none, "Chair|1\n"], [4, 5, 3], :killed(9)) == :stopped_in(1)
+  expect progress_of([three(), none, "Chair|1\n"], [4, 5, 3], killed(9)) == :stopped_in(1)
 }
 
 // Each file as it was, with its first record mistyped, with its last mistyped, and without its
@@ -160,11 +162,11 @@ test "whatever the files hold, and whatever an earlier save left, the place name
     for left in remains {
       var texts = copy whole
       texts[last] = left
-      expect progress_of(texts, seconds, :killed(9)) == :stopped_in(last)
+      expect progress_of(texts, seconds, killed(9)) == :stopped_in(last)
     }
 
     // Only members.dat has a count, so another file that lacks its old last record looks cut.
-    expect progress_of(whole, seconds, :killed(9))
+    expect progress_of(whole, seconds, killed(9))
       == if last > 0 and chosen[last] >= 2 {
         :stopped_in(last)
       } else if begun < 3 {
@@ -185,8 +187,8 @@ test "an error exit after the last file is judged like a full disk, and an earli
   last_cut = [1, 2].last_where(at => chosen[at] == 3)
   for seconds in [[1, 2, 3], [1, 2, 2], [1, 1, 2], [4, 5, 3], [4, 2, 3]] {
     times = written_at(seconds)
-    like: Ending = if seconds.is_sorted() and not is_flawed { :disk_full } else { :killed(9) }
-    var expected = Judgment { ..judge(good, found, times, like), ending: :exited(1) }
+    like: Ending = if seconds.is_sorted() and not is_flawed { :disk_full } else { killed(9) }
+    var expected = Judgment { ..judge(good, found, times, like), ending: exited(1) }
     if seconds.is_sorted() and is_flawed {
       expected.files = judge(good, found, times, :disk_full).files
       if last_cut is some(at) and expected.progress is not :stopped_in(2) {
@@ -195,7 +197,7 @@ test "an error exit after the last file is judged like a full disk, and an earli
       }
     }
 
-    expect judge(good, found, times, :exited(1)) == expected
+    expect judge(good, found, times, exited(1)) == expected
   }
 }
 
@@ -215,7 +217,7 @@ test "wherever a save is cut, no old record is lost and the file is named" {
     for size in 0..after[file].size {
       texts = copy after[..file] + [copy after[file][..size]] + copy before[file + 1..]
       seconds = List.filled_by(3, at => if at <= file { at + 1 } else { 0 })
-      judgment = judged(texts, seconds, :killed(9))
+      judgment = judged(texts, seconds, killed(9))
       expect judgment.verdict == :cut_short
       expect judgment.files.all(judged_file => judged_file.removed.is_empty())
 
@@ -261,7 +263,7 @@ test "exit code 0 counts as an error exit, unless the files bear it out" {
       expect judgment.files.map(file => file.removed.size) == gone
       expect account.lines()[1..] == report.findings(found).lines()
     } else {
-      failed = judge(good, found, written_at(seconds), :exited(1))
+      failed = judge(good, found, written_at(seconds), exited(1))
       expect Judgment { ..judgment, ending: failed.ending } == failed
       expect account
         == report.account(found, failed).replace("The program ended with error 1.\n", "")
@@ -270,7 +272,7 @@ test "exit code 0 counts as an error exit, unless the files bear it out" {
 }
 
 test "a roll that was killed just after its count of 0 has lost every member" {
-  judgment = judged(["0\n", dues, offices], [1, 0, 0], :killed(9))
+  judgment = judged(["0\n", dues, offices], [1, 0, 0], killed(9))
   expect judgment.progress == :stopped_in(0)
   expect judgment.files[0].removed.is_empty() and judgment.files[0].lost.size == 3
 }
@@ -303,7 +305,7 @@ test "unless exit code 0 is believed, a file with only a count of 0 is judged li
 
     judgment = judge(counted_good, zeroed, written_at(seconds), ending)
     if ending is :clean and seconds.is_sorted() and zeroed.passes() {
-      expect judgment.verdict == :smaller and judgment.ending == :clean
+      expect judgment.verdict == :smaller and judgment.is_believed
     } else {
       expect judgment == judge(bare_good, emptied, written_at(seconds), ending)
     }
