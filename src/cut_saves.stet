@@ -3,7 +3,8 @@
 import ./changes
 import ./checks { CheckedSet }
 import ./records { Record }
-import ./verdict { Times }
+import ./timing { Times }
+import ./verdict
 import ./endings { Ending }
 import ./grounds
 

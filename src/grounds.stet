@@ -6,7 +6,8 @@ import ./endings { Ending }
 import ./format
 import ./padding
 import ./records { Record }
-import ./verdict { FileJudgment, Judgment, Times }
+import ./timing { Times }
+import ./verdict { FileJudgment, Judgment }
 
 // Whether each record that's called removed is a gap, or is from a file whose end has a witness.
 pub spec fn files_show_removals(
@@ -52,7 +53,7 @@ pub spec fn is_reached(good: CheckedSet, found: CheckedSet, times: [Times], last
     and last < times.size
     and every at in 0..last + 1 {
       (times[at].after != times[at].before or found.files[at].contents != good.files[at].contents)
-        and not times[at].is_left_over
+        and times[at].left_over is none
         and if at > 0 {
           times[at - 1].after is some(previous)
             and if times[at].after is some(own) { previous <= own }
@@ -133,19 +134,16 @@ pub spec fn has_witness_to_end(file: CheckedFile, times: [Times], at: Size) -> B
     }
 }
 
-// The file has the bytes and the time that the session found.
-pub spec fn is_from_before(time: Times) -> Bool { time.is_left_over and time.before == time.after }
-
 // The records that are gone from before an unchanged one, in a file that keeps its order.
 pub spec fn gaps(good: CheckedFile, found: CheckedFile, time: Times) -> [Record] {
-  if found.layout.records_may_move or is_from_before(time) { return [] }
+  if found.layout.records_may_move or time.left_over is some(:as_found) { return [] }
   changes.gaps(good.table.records, found.table.records)
 }
 
 // The missing records that a cut could have taken. Where records may move, or the whole save has
 // been lost, that's all of them.
 spec fn missing_end(good: CheckedFile, found: CheckedFile, time: Times) -> [Record] {
-  if found.layout.records_may_move or is_from_before(time) {
+  if found.layout.records_may_move or time.left_over is some(:as_found) {
     return changes.missing(good.table.records, found.table.records, 0, good.table.records.size)
   }
 

@@ -3,7 +3,8 @@ import ./layout { Layout }
 import ./samples {
   ann, bob, checked, cy, dee, dues, example, killed, member, offices, roll, with_control,
 }
-import ./verdict { Times }
+import ./timing { Times }
+import ./verdict
 
 fn listed(layout: Layout, good: [Text], found: [Text]) -> Text {
   times = List.filled(good.size, Times { before: none, after: none })

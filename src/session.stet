@@ -7,7 +7,8 @@ import ./checks { CheckedFile, CheckedSet }
 import ./copies
 import ./folders
 import ./office { Office }
-import ./verdict { Judgment, Times }
+import ./timing { LeftOver, Times }
+import ./verdict { Judgment }
 
 pub data Session {
   modified: Map<Text, FileTime>,
@@ -39,6 +40,13 @@ pub fn save(store: Path, session: Session) { io.save("{store}/session.json", jso
 pub fn times(store: Path, begun: Session?, found: CheckedSet, now: [FileTime?]) -> List<Times> {
   require now.size == found.files.size
 
+  // Whoever left it, a file that's left over with the session's first time is as found.
+  claim if succeeds {
+    every time in result {
+      if time.left_over is some(how) { (how is :as_found) == (time.after == time.before) }
+    }
+  }
+
   session = begun else return now.map(after => Times { before: none, after })
   is_as_left = List.filled_by(now.size, at => session.has_left(found.files[at], now[at]))
 
@@ -48,12 +56,23 @@ pub fn times(store: Path, begun: Session?, found: CheckedSet, now: [FileTime?]) 
   List.filled_by(now.size, at => {
     file = found.files[at]
     before = session.modified.get(file.layout.name)
-    is_as_found =
-      now[at] == before and session.good_copy is some(first) and copies.has_file(store, first, file)
     was_missed = session.last_save.get(file.layout.name)?.was_missed == true
-    is_left_over = is_as_found or (is_as_left[at] and (is_new_save or was_missed))
-    Times { before, after: now[at], is_left_over }
+    is_from_earlier_save = is_as_left[at] and (is_new_save or was_missed)
+    left_over: LeftOver? = if now[at] != before {
+      if is_from_earlier_save { :from_earlier_save } else { none }
+    } else if session.began_with(store, file) or is_from_earlier_save {
+      :as_found
+    } else {
+      none
+    }
+
+    Times { before, after: now[at], left_over }
   })
+}
+
+// Whether the file has the bytes that it had at the session's start.
+fn Session.began_with(self, store: Path, file: CheckedFile) -> Bool {
+  @good_copy is some(first) and copies.has_file(store, first, file)
 }
 
 // Whether the last save that's over left the file with these bytes and this time.
@@ -78,7 +97,7 @@ pub fn Session.note_save(edit self, found: CheckedSet, times: [Times], judgment:
     @last_save[file.layout.name] = Trace {
       modified: times[at].after,
       checksum: copies.checksum(file),
-      was_missed: times[at].is_left_over,
+      was_missed: times[at].left_over is not none,
     }
   }
 
@@ -88,7 +107,7 @@ pub fn Session.note_save(edit self, found: CheckedSet, times: [Times], judgment:
 // Whether the last file has been written, and no other since.
 fn wrote_last_file(times: [Times]) -> Bool {
   times.last() is some(last)
-    and not last.is_left_over
+    and last.left_over is none
     and last.after is some(latest)
     and times.all(time => (time.after else latest) <= latest)
 }

@@ -1,19 +1,11 @@
 // Judges what a session left: is the set whole, legitimately smaller, or not to be kept?
-import system { FileTime }
 import ./changes { Entry }
 import ./checks { CheckedFile, CheckedSet }
 import ./endings { Ending, Trust }
 import ./grounds
 import ./padding
 import ./records { Record }
-
-pub data Times {
-  before: FileTime?,  // A file's modification time when the session began, if that's known.
-  after: FileTime?,   // And now.
-
-  // It has the bytes and the time that it had before the latest save, whatever the good copy holds.
-  is_left_over: Bool = false,
-}
+import ./timing { Times }
 
 // A file is named by its position in the save.
 pub type Progress =
@@ -72,7 +64,7 @@ pub fn judge(good: CheckedSet, found: CheckedSet, times: [Times], ending: Ending
   // Rules 4 and 11: nothing was removed from a file that's as the session found it, whatever it
   // lacks.
   claim every at, time in times {
-    if grounds.is_from_before(time) { result.files[at].removed.is_empty() }
+    if time.left_over is some(:as_found) { result.files[at].removed.is_empty() }
   }
 
   // Rule 5: exit code 0 is enough for a save that rewrote every file, whatever else it removed.
@@ -87,7 +79,7 @@ pub fn judge(good: CheckedSet, found: CheckedSet, times: [Times], ending: Ending
   }
 
   is_changed = List.filled_by(times.size, at => found.files[at].contents != good.files[at].contents)
-  begun = files_begun(times, is_changed)
+  begun = timing.files_begun(times, is_changed)
   is_doubted = ending is :clean and not is_borne_out(good, found, times, begun)
   trust: Trust = if is_doubted { :may_have_failed } else { endings.trust_in(ending) }
 
@@ -118,7 +110,7 @@ pub fn judge(good: CheckedSet, found: CheckedSet, times: [Times], ending: Ending
     }
 
     invariant every done in 0..at {
-      if grounds.is_from_before(times[done]) { files[done].removed.is_empty() }
+      if times[done].left_over is some(:as_found) { files[done].removed.is_empty() }
     }
 
     invariant every done in 0..at {
@@ -128,7 +120,7 @@ pub fn judge(good: CheckedSet, found: CheckedSet, times: [Times], ending: Ending
     }
 
     has_end = reaches_end(good.files[at], file, at, times, begun, trust)
-    is_sure = is_end_sure(file, has_end) and not is_as_found(times[at])
+    is_sure = is_end_sure(file, has_end) and times[at].left_over is not some(:as_found)
     judged = judge_file(good.files[at], file, times[at], is_sure)
     if at < begun and is_stopped_in(good.files[at], file, judged.lost, begun, has_end) {
       last_cut = at
@@ -139,7 +131,7 @@ pub fn judge(good: CheckedSet, found: CheckedSet, times: [Times], ending: Ending
 
   progress: Progress = match last_cut {
     some(at) => :stopped_in(at)
-    none if begun == 0 and any at, time in times { is_written(time, is_changed[at]) } =>
+    none if begun == 0 and any at, time in times { timing.is_written(time, is_changed[at]) } =>
       :missed_first
     none if begun < times.size => :stopped_before(begun)
     none => :finished
@@ -192,45 +184,6 @@ fn is_borne_out(good: CheckedSet, found: CheckedSet, times: [Times], begun: Size
   }
 }
 
-// Returns how many files the latest save began. It writes them in order, so it didn't reach one
-// that's untouched, or that may be left from an earlier save.
-fn files_begun(times: [Times], is_changed: [Bool]) -> Size {
-  require is_changed.size == times.size
-
-  claim result <= times.size
-  claim every at in 0..result {
-    is_written(times[at], is_changed[at])
-      and not (at > 0 and may_be_stale(times[at], times[at - 1]))
-  }
-
-  claim (result == times.size) == every at, time in times {
-    is_written(time, is_changed[at]) and not (at > 0 and may_be_stale(time, times[at - 1]))
-  }
-
-  for at, time in times {
-    if not is_written(time, is_changed[at]) { return at }
-    if at > 0 and may_be_stale(time, times[at - 1]) { return at }
-  }
-
-  times.size
-}
-
-fn is_written(time: Times, is_changed: Bool) -> Bool {
-  not time.is_left_over and (is_changed or time.after != time.before)
-}
-
-// Such a file can only differ from the good copy by being older, as a power cut may leave it.
-fn is_as_found(time: Times) -> Bool { time.is_left_over and time.after == time.before }
-
-// A file may be from an earlier save if the one before it is newer, or is missing and has no time.
-fn may_be_stale(own: Times, previous: Times) -> Bool {
-  previous.after is none or is_earlier(own.after, previous.after)
-}
-
-fn is_earlier(first: FileTime?, second: FileTime?) -> Bool {
-  first is some(a) and second is some(b) and a < b
-}
-
 // Whether the save finished this file, as shown by its going on to another. That shows nothing if
 // writes may have been lost, and nor does an equal time, which could be from an earlier save.
 fn is_passed(file: CheckedFile, at: Size, times: [Times], begun: Size, trust: Trust) -> Bool {
@@ -240,7 +193,7 @@ fn is_passed(file: CheckedFile, at: Size, times: [Times], begun: Size, trust: Tr
 
   trust is :stopped | :may_have_failed
     and at < begun
-    and is_earlier(times[at].after, times[begun - 1].after)
+    and timing.is_earlier(times[at].after, times[begun - 1].after)
 }
 
 // Whether the save seems to have stopped in this file. A flawed record can explain what's lost, if
@@ -316,7 +269,7 @@ fn judge_file(good: CheckedFile, found: CheckedFile, time: Times, is_sure: Bool)
   proof changes.gaps_and_end_are_all(good.table.records, found.table.records)
   if is_sure {
     FileJudgment { entries, removed: skipped + tail, lost: [] }
-  } else if found.layout.records_may_move or is_as_found(time) {
+  } else if found.layout.records_may_move or time.left_over is some(:as_found) {
     // Any of them may have moved to the part that's missing, or be newer than this file.
     FileJudgment { entries, removed: [], lost: skipped + tail }
   } else {

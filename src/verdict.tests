@@ -1,3 +1,4 @@
+import system { FileTime }
 import ./report
 import ./samples {
   ann, bob, checked, cy, dee, dues, example, exited, killed, offices, roll, with_control,
