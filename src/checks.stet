@@ -141,6 +141,15 @@ pub fn CheckedSet.has_same_bytes(self, other: CheckedSet) -> Bool {
     and every at in 0..@files.size { @files[at].contents == other.files[at].contents }
 }
 
+// Says of each file whether its bytes differ from those in the other set.
+pub fn CheckedSet.changes_from(self, other: CheckedSet) -> List<Bool> {
+  require @files.size == other.files.size
+
+  List.filled_by(@files.size, at => @files[at].contents != other.files[at].contents)
+}
+
+pub fn CheckedFile.has_flaw(self) -> Bool { @table.records.any(record => record.flaw is not none) }
+
 pub fn check(layout: Layout, contents: Contents) -> CheckedSet {
   require contents.size == layout.files.size
 

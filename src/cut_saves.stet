@@ -36,6 +36,9 @@ pub proof fn nobody_drops_off(
 
   spec was = good.files[at].table.records
   spec left = found.files[at].table.records
+  prove left.all(record => record.bytes != member.bytes)
+  prove not found.has_same_bytes(good)
+  cut_end_is_lost(good, found, times, ending, at)
   if found.files[at].layout.records_may_move {
     is_among_missing(was, left, member)
   } else {
@@ -115,6 +118,7 @@ pub proof fn a_cut_removes_nothing(
     }
   }
 
+  cut_end_is_lost(good, found, times, ending, at)
   changes.missing_has(was, left, 0, was.size)
   if found.has_same_bytes(good) { none_is_missing(was, left) }
 }
@@ -161,6 +165,25 @@ pub proof fn a_cut_leaves_no_gap(good: [Record], added: [Record], found: [Record
   }
 
   changes.missing_has(good, found, 0, changes.records_passed(good, found))
+}
+
+proof fn cut_end_is_lost(
+  good: CheckedSet,
+  found: CheckedSet,
+  times: [Times],
+  ending: Ending,
+  at: Size,
+) {
+  require good.files.size == found.files.size == times.size and at < times.size
+  require is_cut(good, found, times, ending, at)
+
+  claim if verdict.judge(good, found, times, ending) returns judgment {
+    grounds.is_end_lost(good.files[at], found.files[at], times[at], judgment.files[at])
+      or (found.has_same_bytes(good)
+        and grounds.is_end_removed(good.files[at], found.files[at], times[at], judgment.files[at]))
+  }
+
+  prove not grounds.is_end_shown(good, found, times, ending, at)
 }
 
 proof fn none_is_missing(good: [Record], found: [Record]) {

@@ -94,7 +94,7 @@ pub spec fn is_error_exit(ending: Ending) -> Bool {
 }
 
 // A record that's gone from the file's end is after its mark, and no count agrees with the file.
-pub spec fn is_end_hidden(good: CheckedFile, found: CheckedFile) -> Bool {
+spec fn is_end_hidden(good: CheckedFile, found: CheckedFile) -> Bool {
   padding.has_missing_end(good, found)
     and found.counts.all(count => count.stated != found.table.records.size)
 }
@@ -127,7 +127,7 @@ pub spec fn is_end_removed(
 }
 
 // A count agrees with the file, or a file that's saved after it was written at a later time.
-pub spec fn has_witness_to_end(file: CheckedFile, times: [Times], at: Size) -> Bool {
+spec fn has_witness_to_end(file: CheckedFile, times: [Times], at: Size) -> Bool {
   file.counts.any(count => count.stated == file.table.records.size)
     or any next in at + 1..times.size {
       times[at].after is some(own) and times[next].after is some(later) and own < later
@@ -135,7 +135,7 @@ pub spec fn has_witness_to_end(file: CheckedFile, times: [Times], at: Size) -> B
 }
 
 // The records that are gone from before an unchanged one, in a file that keeps its order.
-pub spec fn gaps(good: CheckedFile, found: CheckedFile, time: Times) -> [Record] {
+spec fn gaps(good: CheckedFile, found: CheckedFile, time: Times) -> [Record] {
   if found.layout.records_may_move or time.left_over is some(:as_found) { return [] }
   changes.gaps(good.table.records, found.table.records)
 }

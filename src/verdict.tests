@@ -127,7 +127,7 @@ test "records that a power cut left as zeros show where the save stopped, though
 }
 
 // A file that's none is missing, and has no time.
-fn progress_of(texts: [Text?], seconds: [Int], ending: Ending) -> Progress {
+fn place_named(texts: [Text?], seconds: [Int], ending: Ending) -> Progress {
   var times = written_at(seconds)
   for at, text in texts {
     if text is none { times[at].after = none }
@@ -138,7 +138,7 @@ fn progress_of(texts: [Text?], seconds: [Int], ending: Ending) -> Progress {
 }
 
 test "a second save that stops at a missing file isn't taken to have reached the next" {
-  expect progress_of([three(), none, "Chair|1\n"], [4, 5, 3], killed(9)) == :stopped_in(1)
+  expect place_named([three(), none, "Chair|1\n"], [4, 5, 3], killed(9)) == :stopped_in(1)
 }
 
 // Each file as it was, with its first record mistyped, with its last mistyped, and without its
@@ -163,11 +163,11 @@ test "whatever the files hold, and whatever an earlier save left, the place name
     for left in remains {
       var texts = copy whole
       texts[last] = left
-      expect progress_of(texts, seconds, killed(9)) == :stopped_in(last)
+      expect place_named(texts, seconds, killed(9)) == :stopped_in(last)
     }
 
     // Only members.dat has a count, so another file that lacks its old last record looks cut.
-    expect progress_of(whole, seconds, killed(9))
+    expect place_named(whole, seconds, killed(9))
       == if last > 0 and chosen[last] >= 2 {
         :stopped_in(last)
       } else if begun < 3 {
