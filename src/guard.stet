@@ -8,7 +8,7 @@ import ./incidents
 import ./office { Office }
 import ./program
 import ./removals
-import ./report
+import ./report { Account }
 import ./retyping
 import ./session
 import ./verdict
@@ -17,8 +17,13 @@ import ./wording
 import ./endings { Ending }
 import ./grounds
 
-// An account is what to tell the secretary.
-pub type Outcome = nothing_to_do | kept(account: Text) | restored(account: Text, incident: Int)
+pub type Outcome =
+  | nothing_to_do
+  | kept(Account)
+  | restored(Account, incident: Int)
+  | resumed(incident: Int)  // A restore that was interrupted has been finished.
+
+pub fn Outcome.is_restore(self) -> Bool { self is :restored(_, _) | :resumed(_) }
 
 pub data NeedsRecovery {}
 
@@ -48,7 +53,9 @@ pub fn run_session(office: Office, command: Setting, arguments: [Text]) -> Outco
 
     var saves = watched
     saves.resolve_doubt(office.store)
-    settle(office, ending, saves)
+    var outcome = settle(office, ending, saves)
+    if edit outcome is :kept(account) | :restored(account, _) { account.add_earlier(saves.totals) }
+    outcome
   })
 }
 
@@ -140,7 +147,7 @@ fn settle(office: Office, ending: Ending, saves: Saves) -> Outcome {
   outcome: Outcome = match incidents.unfinished(office.store).last() {
     some(number) if incidents.covers(office.store, number, good, found) => {
       incidents.restore(office, number, good)
-      :restored("A restore was interrupted, and has now been finished.\n", number)
+      :resumed(number)
     }
     some(_) => keep_or_restore(office, good, found, :during_restore, saves)
     none if ending is :outside and found.has_same_bytes(good) => :nothing_to_do
@@ -177,7 +184,7 @@ fn keep_or_restore(
   begun = session.unsettled(office.store)
   times = session.times(office.store, saves.session else begun, found, office.times())
   judgment = verdict.judge(good, found, times, ending)
-  account = report.account(found, judgment, saves)
+  account = report.account(found, judgment)
   date = report.date(Clock.now())
   if judgment.verdict.is_kept {
     may_be_lost = ending is :unseen or saves.unflushed is not none
@@ -186,14 +193,14 @@ fn keep_or_restore(
     removed = report.removals(found, judgment)
     if not removed.is_empty() { removals.save(office.store, date, removed) }
     if not found.has_same_bytes(good) { copies.keep(office.store, found, begun?.good_copy) }
-    return :kept(account + report.earlier_saves(saves) + removed)
+    return :kept(Account { ..account, removed })
   }
 
-  heading = "Retyping list of {date}\n\n{account}\n"
+  heading = "Retyping list of {date}\n\n{account.text()}\n"
   lines = retyping.list(good, found, judgment.files)
   number = incidents.set_aside(office.store, good, found, heading, lines)
   incidents.restore(office, number, good)
-  :restored(account + report.earlier_saves(saves), number)
+  :restored(account, number)
 }
 
 fn mark_settled(office: Office) {

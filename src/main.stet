@@ -100,26 +100,22 @@ fn perform(here: Office, command: Command) -> u8 {
 }
 
 fn run(here: Office, name: Setting, arguments: [Text]) -> u8 {
-  earlier: Text? = match guard.recover(here) {
-    :nothing_to_do => none
-    :kept(account) => {
-      io.write_stdout(account)
-      account
-    }
+  recovery = guard.recover(here)
 
-    // The old program would clear the screen before the secretary had read this.
-    :restored(account, number) => {
-      exit_code = show_outcome(here, :restored(account, number))
-      io.write_stdout("The program wasn't started. Start it again when you've read this.\n")
-      return exit_code
-    }
+  // The old program would clear the screen before the secretary had read this.
+  if recovery.is_restore() {
+    exit_code = show_outcome(here, recovery)
+    io.write_stdout("The program wasn't started. Start it again when you've read this.\n")
+    return exit_code
   }
+
+  if recovery is :kept(account) { io.write_stdout(account.text()) }
 
   outcome = guard.run_session(here, name, arguments)
 
   // The old program has cleared the screen since this was shown.
-  if earlier is some(account) {
-    io.write_stdout("Before this session:\n{account}\nThis session:\n")
+  if recovery is :kept(account) {
+    io.write_stdout("Before this session:\n{account.text()}\nThis session:\n")
   }
 
   show_outcome(here, outcome)
@@ -128,10 +124,10 @@ fn run(here: Office, name: Setting, arguments: [Text]) -> u8 {
 fn show_outcome(here: Office, outcome: Outcome) -> u8 {
   var text: Text = match outcome {
     :nothing_to_do => "The files match the good copy.\n"
-    :kept(account) => account
-    :restored(account, number) => {
-      "{account}The good copy is back in place. What it replaced is kept as incident {number}.\n"
-    }
+    :kept(account) => account.text()
+    :restored(account, number) => account.text() + restored_text(number)
+    :resumed(number) =>
+      "A restore was interrupted, and has now been finished.\n" + restored_text(number)
   }
 
   // Every list is named until it's done, since nobody may have seen the run that wrote it.
@@ -141,7 +137,11 @@ fn show_outcome(here: Office, outcome: Outcome) -> u8 {
   }
 
   io.write_stdout(text)
-  if outcome is :restored(_, _) { not_whole } else { all_well }
+  if outcome.is_restore() { not_whole } else { all_well }
+}
+
+fn restored_text(incident: Int) -> Text {
+  "The good copy is back in place. What it replaced is kept as incident {incident}.\n"
 }
 
 fn mark_retyped(here: Office, number: Int) -> u8 {

@@ -273,6 +273,25 @@ test "whatever fails in a restore, the damaged files are set aside, once" with s
   })
 }
 
+test "a restore that's taken up says so, and the program isn't started" with scenarios {
+  with_good_copy(() => {
+    write_set(cut_set())
+    file_details.chmod("/here/data", 0o555)
+    expect muster("recover").exit_code == 3
+    file_details.chmod("/here/data", 0o755)
+    expect muster("run members") == CommandResult {
+      exit_code: 1,
+      stdout: """
+        A restore was interrupted, and has now been finished.
+        The good copy is back in place. What it replaced is kept as incident 1.
+        To retype: store/incidents/000001/retype.txt (then use `retyped 1`)
+        The program wasn't started. Start it again when you've read this.
+
+        """,
+    }
+  })
+}
+
 test "a file that's changed during a restore is set aside too" with scenarios {
   with_good_copy(() => {
     write_set(cut_set())

@@ -5,31 +5,49 @@ import ./endings { Ending }
 import ./records { Flaw }
 import ./retyping
 import ./verdict { Judgment, Progress, Verdict }
-import ./watch { Saves }
 import ./wording
 
 // One cut file can leave thousands of references dangling, which would hide everything else.
 const faults_shown = 5
 
-// Says what happened to the files, and what they hold.
-pub fn account(found: CheckedSet, judgment: Judgment, saves: Saves = Saves {}) -> Text {
-  is_smaller = judgment.verdict is :whole and not saves.removed.is_empty()
-  var text = "{headline(if is_smaller { :smaller } else { judgment.verdict })}\n"
-  if ending_text(judgment.ending) is some(sentence) { text += "{sentence}\n" }
-  if not judgment.is_believed { text += "{progress_text(found, judgment.progress)}\n" }
-
-  text + findings(found)
+// What to tell the secretary of a set that has been judged.
+pub data Account {
+  verdict: Verdict,
+  details: Text,
+  removed: Text = "",  // The "Removed from" lines, if the set was kept.
 }
 
-// Says what was kept before the session's end, if anything.
-pub fn earlier_saves(saves: Saves) -> Text {
-  var text = ""
+// What became of a session's saves before its end.
+pub data EarlierSaves {
+  kept: Size = 0,
+  has_failed: Bool = false,  // One couldn't be read or stored.
+  removed: Text = "",        // The "Removed from" lines of those that were kept, oldest first.
+}
+
+// Says what happened to the files, and what they hold.
+pub fn account(found: CheckedSet, judgment: Judgment) -> Account {
+  var details = ""
+  if ending_text(judgment.ending) is some(sentence) { details += "{sentence}\n" }
+  if not judgment.is_believed { details += "{progress_text(found, judgment.progress)}\n" }
+
+  Account { verdict: judgment.verdict, details: details + findings(found) }
+}
+
+pub fn Account.add_earlier(edit self, saves: EarlierSaves) {
+  if @verdict is :whole and not saves.removed.is_empty() { @verdict = :smaller }
   if saves.kept > 0 {
-    text += "Kept during this session: {saves.kept.with_noun("save", "saves")}.\n"
+    @details += "Kept during this session: {saves.kept.with_noun("save", "saves")}.\n"
   }
 
-  if saves.has_failed { text += "A save couldn't be kept during this session.\n" }
-  text + saves.removed
+  if saves.has_failed { @details += "A save couldn't be kept during this session.\n" }
+  @details += saves.removed
+}
+
+pub fn Account.text(self) -> Text { "{headline(@verdict)}\n{@details}{@removed}" }
+
+pub fn EarlierSaves.count_kept(edit self, removed: Str) {
+  @kept += 1
+  @removed += removed
 }
 
 pub fn date(now: Moment) -> Text { zone.format("%-d %B %Y, %H:%M UTC", now) }

@@ -254,7 +254,7 @@ test "exit code 0 counts as an error exit, unless the files bear it out" {
     seconds = [choice / 16, choice / 4 % 4, choice % 4]
     rewritten = [0, 1, 2].count(at => seconds[at] > 0 or texts[at] != before[at])
     judgment = judge(good, found, written_at(seconds), :clean)
-    account = report.account(found, judgment)
+    account = report.account(found, judgment).text()
 
     if rewritten == 0 {
       expect account == "WHOLE: the files are in order.\n" + report.findings(found)
@@ -267,7 +267,7 @@ test "exit code 0 counts as an error exit, unless the files bear it out" {
       failed = judge(good, found, written_at(seconds), exited(1))
       expect Judgment { ..judgment, ending: failed.ending } == failed
       expect account
-        == report.account(found, failed).replace("The program ended with error 1.\n", "")
+        == report.account(found, failed).text().replace("The program ended with error 1.\n", "")
     }
   }
 }

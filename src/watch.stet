@@ -6,7 +6,7 @@ import ./copies
 import ./folders
 import ./office { Office, Stamps }
 import ./removals
-import ./report
+import ./report { EarlierSaves }
 import ./session { Session }
 import ./verdict
 import ./wording
@@ -17,11 +17,8 @@ const rest = 1s
 // Judging the largest roll takes 17 bytes of memory for each in its files. Short records take more.
 const memory_per_byte = 32
 
-// What became of a session's saves before its end.
 pub data Saves {
-  kept: Size = 0,
-  has_failed: Bool = false,   // One couldn't be read or stored.
-  removed: Text = "",         // The "Removed from" lines of those that were kept, oldest first.
+  totals: EarlierSaves = EarlierSaves {},
   session: Session? = none,   // With the last one that's over, even if session.json lacks that.
   unflushed: Stamps? = none,  // The files as they were when a flush last failed.
   doubtful: Attempt? = none,  // One whose storing failed, though perhaps only in a late step.
@@ -103,10 +100,10 @@ fn Saves.look(edit self, office: Office, begun: Session, seen: Stamps?) -> Bool 
   match look {
     :not_at_rest => return false
     :nothing_to_keep => {}
-    :fit(save) => @store(office, begun, save) catch _ { @has_failed = true }
-    :failed => @has_failed = true
+    :fit(save) => @store(office, begun, save) catch _ { @totals.has_failed = true }
+    :failed => @totals.has_failed = true
     :flush_failed => {
-      @has_failed = true
+      @totals.has_failed = true
       @unflushed = stamps_of(office) else seen
     }
   }
@@ -209,18 +206,13 @@ fn Saves.store(edit self, office: Office, begun: Session, save: FitSave) {
     return
   }
 
-  @count(save.removed)
+  @totals.count_kept(save.removed)
 }
 
 // A save was kept if it became the good copy, whatever failed after that.
 pub fn Saves.resolve_doubt(edit self, store: Path) {
   attempt = @doubtful else return
   is_kept = copies.latest_number(store) != attempt.previous
-  if is_kept { @count(attempt.removed) } else { @has_failed = true }
+  if is_kept { @totals.count_kept(attempt.removed) } else { @totals.has_failed = true }
   @doubtful = none
-}
-
-fn Saves.count(edit self, removed: Str) {
-  @kept += 1
-  @removed += removed
 }
