@@ -10,9 +10,9 @@ import ./program
 import ./removals
 import ./report { Account }
 import ./retyping
-import ./session
+import ./session { Session }
 import ./verdict
-import ./watch { Saves }
+import ./watch
 import ./wording
 import ./endings { Ending }
 import ./grounds
@@ -27,17 +27,29 @@ pub fn Outcome.is_restore(self) -> Bool { self is :restored(_, _) | :resumed(_) 
 
 pub data NeedsRecovery {}
 
+// What's known of how the files came to be as they are, apart from what they show themselves.
+data History {
+  ending: Ending,
+  session: Session?,  // It's none if there was no session.
+  has_flush_failed: Bool = false,
+}
+
 // Runs a session, on files that `recover` has just found in order.
 pub fn run_session(office: Office, command: Setting, arguments: [Text]) -> Outcome {
   // The files are judged after the program has ended, and by how it ended.
-  claim before settle(_, ending, _) { last program.run returned ended and ended == ending }
+  claim before settle(_, history) { last program.run returned history.ending }
+
+  // Rule 9: the copies that count as the session's own are those made since it began.
+  claim before settle(_, history) {
+    last session.begin returned started and history.session?.good_copy == started.good_copy
+  }
 
   // A session that muster doesn't see the end of is known for one afterward.
   claim before program.run { session.begin returned _ and session.end never called }
 
   // The launcher has to outlive the program, so Ctrl-C or a closed window doesn't end it.
   sockets.receive_signals([:int, :quit, :term, :hup], signals => {
-    begun = session.begin(office)
+    started = session.begin(office)
     stamps = watch.stamps_of(office)
     (ending, watched) = tasks.all(
       () => {
@@ -45,16 +57,22 @@ pub fn run_session(office: Office, command: Setting, arguments: [Text]) -> Outco
         tasks.cancel_siblings()
         ended
       },
-      () => watch.keep_saves(office, begun, stamps),
+      () => watch.keep_saves(office, started, stamps),
     ) catch program.CannotStart(e) {
       session.end(office.store)
       fail e
     }
 
-    var saves = watched
-    saves.resolve_doubt(office.store)
-    var outcome = settle(office, ending, saves)
-    if edit outcome is :kept(account) | :restored(account, _) { account.add_earlier(saves.totals) }
+    var watcher = watched
+    saves = watcher.final_saves(office.store)
+    var outcome = settle(office, History {
+      ending,
+      session: watcher.session,
+      has_flush_failed: watcher.has_flush_failed(),
+    })
+
+    if edit outcome is :kept(account) | :restored(account, _) { account.add_earlier(saves) }
+
     outcome
   })
 }
@@ -63,14 +81,20 @@ pub fn run_session(office: Office, command: Setting, arguments: [Text]) -> Outco
 pub fn recover(office: Office) -> Outcome {
   // Nobody saw how the files came to be as they are, so no exit code or later file vouches for
   // them.
-  claim before settle(_, ending, _) { ending is :outside | :unseen }
+  claim before settle(_, history) { history.ending is :outside | :unseen }
 
-  settle(office, if session.unsettled(office.store) is none { :outside } else { :unseen }, Saves {})
+  // Rule 9: the session is the one that session.json tells of.
+  claim before settle(_, history) {
+    last session.unsettled returned left and identical(left, history.session)
+  }
+
+  left = session.unsettled(office.store)
+  settle(office, History { ending: if left is none { :outside } else { :unseen }, session: left })
 }
 
 // Brings the files and the good copy into agreement, by keeping the one or restoring the other.
 // It can be stopped at any point and run again.
-fn settle(office: Office, ending: Ending, saves: Saves) -> Outcome {
+fn settle(office: Office, history: History) -> Outcome {
   // A restore begins only once the files, and their list, have been set aside.
   claim before incidents.restore(_, number, _) {
     incidents.set_aside returned number or incidents.covers(number: number) returned true
@@ -111,12 +135,10 @@ fn settle(office: Office, ending: Ending, saves: Saves) -> Outcome {
   claim before copies.keep { is_flushed() }
 
   // Rule 9: only the copies of the session that's being settled make way for it.
-  claim before copies.keep(_, _, began_with) {
-    last session.unsettled returned begun and began_with == begun?.good_copy
-  }
+  claim before copies.keep(_, _, began_with) { began_with == history.session?.good_copy }
 
   claim before verdict.judge(good, found, _, judged_as) {
-    (judged_as == ending or judged_as is :during_restore)
+    (judged_as == history.ending or judged_as is :during_restore)
       and last copies.load returned loaded
       and identical(loaded, good)
       and last Office.inspect returned inspected
@@ -149,9 +171,9 @@ fn settle(office: Office, ending: Ending, saves: Saves) -> Outcome {
       incidents.restore(office, number, good)
       :resumed(number)
     }
-    some(_) => keep_or_restore(office, good, found, :during_restore, saves)
-    none if ending is :outside and found.has_same_bytes(good) => :nothing_to_do
-    none => keep_or_restore(office, good, found, ending, saves)
+    some(_) => keep_or_restore(office, good, found, History { ..history, ending: :during_restore })
+    none if history.ending is :outside and found.has_same_bytes(good) => :nothing_to_do
+    none => keep_or_restore(office, good, found, history)
   }
 
   mark_settled(office)
@@ -176,23 +198,24 @@ fn keep_or_restore(
   office: Office,
   good: CheckedSet,
   found: CheckedSet,
-  ending: Ending,
-  saves: Saves,
+  history: History,
 ) -> Outcome {
   proved require good.passes()
 
-  begun = session.unsettled(office.store)
-  times = session.times(office.store, saves.session else begun, found, office.times())
-  judgment = verdict.judge(good, found, times, ending)
+  times = session.times(office.store, history.session, found, office.times())
+  judgment = verdict.judge(good, found, times, history.ending)
   account = report.account(found, judgment)
   date = report.date(Clock.now())
   if judgment.verdict.is_kept {
-    may_be_lost = ending is :unseen or saves.unflushed is not none
+    may_be_lost = history.ending is :unseen or history.has_flush_failed
     if may_be_lost { office.write_afresh() } else { office.sync_data() }
 
     removed = report.removals(found, judgment)
     if not removed.is_empty() { removals.save(office.store, date, removed) }
-    if not found.has_same_bytes(good) { copies.keep(office.store, found, begun?.good_copy) }
+    if not found.has_same_bytes(good) {
+      copies.keep(office.store, found, history.session?.good_copy)
+    }
+
     return :kept(Account { ..account, removed })
   }
 

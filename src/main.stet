@@ -65,7 +65,7 @@ claim never uses files except [
 
 claim never uses incidents.restore except [guard.settle]
 claim never uses removals.save except [guard.settle, watch.prepare]
-claim never uses copies.keep except [guard.settle, guard.adopt, watch.Saves.look]
+claim never uses copies.keep except [guard.settle, guard.adopt, watch.Watcher.look]
 
 fn main() -> u8 {
   options = cli.read<Options>("muster") catch e { return cli.report(e) }

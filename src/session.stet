@@ -28,16 +28,16 @@ pub fn begin(office: Office) -> Session {
     if time is some(known) { modified[office.layout.files[at].name] = known }
   }
 
-  begun = Session { modified, good_copy: copies.latest_number(office.store) }
-  save(office.store, begun)
-  begun
+  session = Session { modified, good_copy: copies.latest_number(office.store) }
+  save(office.store, session)
+  session
 }
 
 pub fn save(store: Path, session: Session) { io.save("{store}/session.json", json.encode(session)) }
 
 // Pairs each file's time now with its time when the session began, if there is one, and says which
 // are left over from then or from an earlier save.
-pub fn times(store: Path, begun: Session?, found: CheckedSet, now: [FileTime?]) -> List<Times> {
+pub fn times(store: Path, current: Session?, found: CheckedSet, now: [FileTime?]) -> List<Times> {
   require now.size == found.files.size
 
   // Whoever left it, a file that's left over with the session's first time is as found.
@@ -47,7 +47,7 @@ pub fn times(store: Path, begun: Session?, found: CheckedSet, now: [FileTime?]) 
     }
   }
 
-  session = begun else return now.map(after => Times { before: none, after })
+  session = current else return now.map(after => Times { before: none, after })
   is_as_left = List.filled_by(now.size, at => session.has_left(found.files[at], now[at]))
 
   // The last file may still be added to, but a write to any other starts a new save.

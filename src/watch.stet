@@ -17,15 +17,16 @@ const rest = 1s
 // Judging the largest roll takes 17 bytes of memory for each in its files. Short records take more.
 const memory_per_byte = 32
 
-pub data Saves {
-  totals: EarlierSaves = EarlierSaves {},
-  session: Session? = none,   // With the last one that's over, even if session.json lacks that.
+pub type Watcher {
+  // This has the last save that's over, even if session.json couldn't be given it.
+  pub readonly session: Session,
+  saves: EarlierSaves = EarlierSaves {},
   unflushed: Stamps? = none,  // The files as they were when a flush last failed.
-  doubtful: Attempt? = none,  // One whose storing failed, though perhaps only in a late step.
+  doubtful: Attempt? = none,  // A save whose storing failed, though perhaps only in a late step.
 }
 
 // `previous` is the number of the good copy that the save was to follow.
-pub data Attempt { previous: Int?, removed: Text }
+data Attempt { previous: Int?, removed: Text }
 
 type Look = not_at_rest | nothing_to_keep | fit(FitSave) | failed | flush_failed
 
@@ -38,7 +39,9 @@ pub fn stamps_of(office: Office) -> Stamps? {
 }
 
 // Watches the files until it's canceled. `first` has their stamps from before the program started.
-pub fn keep_saves(office: Office, begun: Session, first: Stamps?) -> Saves {
+pub fn keep_saves(office: Office, started: Session, first: Stamps?) -> Watcher {
+  claim result.session.good_copy == started.good_copy
+
   // Rule 13: watching adds to the store and flushes, and does nothing else that the program could
   // notice. No failure gets out, since that would end the session.
   claim succeeds
@@ -57,7 +60,7 @@ pub fn keep_saves(office: Office, begun: Session, first: Stamps?) -> Saves {
   claim never uses Stdout
   claim never uses Stderr
 
-  var saves = Saves {}, seen = copy first, changed_at: MonotonicTime? = none
+  var watcher = Watcher { session: started }, seen = copy first, changed_at: MonotonicTime? = none
   while tasks.sleep(poll_interval) is :woke {
     stamps = stamps_of(office)
     if stamps != seen {
@@ -68,15 +71,23 @@ pub fn keep_saves(office: Office, begun: Session, first: Stamps?) -> Saves {
     if Clock.monotonic() - (changed_at else continue) < rest { continue }
 
     // The program's end doesn't stop this halfway, or a removal would be saved twice.
-    if tasks.uncanceled(forever, () => saves.look(office, begun, seen)) { changed_at = none }
+    if tasks.uncanceled(forever, () => watcher.look(office, seen)) { changed_at = none }
   }
 
-  saves
+  watcher
+}
+
+pub fn Watcher.has_flush_failed(self) -> Bool { @unflushed is not none }
+
+// Says what became of the session's saves, once the watching is over.
+pub fn Watcher.final_saves(edit self, store: Path) -> EarlierSaves {
+  @resolve_doubt(store)
+  @saves
 }
 
 // Keeps the files if they're fit, and returns false if they weren't at rest after all. If the
 // launcher ended, so would the program. So the work is isolated, in case memory runs out.
-fn Saves.look(edit self, office: Office, begun: Session, seen: Stamps?) -> Bool {
+fn Watcher.look(edit self, office: Office, seen: Stamps?) -> Bool {
   // Nothing is stored but a set that has just been prepared.
   claim before copies.keep(_, stored, _) {
     any prepare returned :fit(save) { identical(save.set.value, stored) }
@@ -84,26 +95,28 @@ fn Saves.look(edit self, office: Office, begun: Session, seen: Stamps?) -> Bool 
 
   // Rule 9: only this session's copies make way for it.
   claim before copies.keep(store, _, began_with) {
-    store == office.store and began_with == begun.good_copy
+    store == office.store and began_with == old @session.good_copy
   }
+
+  claim @session.good_copy == old @session.good_copy
 
   if @unflushed is some(lost) and seen is some(now) and not are_rewritten(lost, now) { return true }
 
   (look, noted) = tasks.isolated(() => {
-    var latest = @session else begun
+    var latest = @session
     (prepare(office, edit latest, seen) catch _ { Look.failed }, latest)
   }) catch _ {
-    (Look.failed, @session else begun)
+    (Look.failed, copy @session)
   }
 
   @session = noted
   match look {
     :not_at_rest => return false
     :nothing_to_keep => {}
-    :fit(save) => @store(office, begun, save) catch _ { @totals.has_failed = true }
-    :failed => @totals.has_failed = true
+    :fit(save) => @store(office, save) catch _ { @saves.has_failed = true }
+    :failed => @saves.has_failed = true
     :flush_failed => {
-      @totals.has_failed = true
+      @saves.has_failed = true
       @unflushed = stamps_of(office) else seen
     }
   }
@@ -118,7 +131,7 @@ fn are_rewritten(before: Stamps, now: Stamps) -> Bool {
 
 // Reads and judges the files, and notes a save that's over. If they're fit, it does all that has to
 // come before their copy.
-fn prepare(office: Office, edit begun: Session, seen: Stamps?) -> Look {
+fn prepare(office: Office, edit current: Session, seen: Stamps?) -> Look {
   // Rules 4 and 7: a save is fit only if it has been judged so, as after a power cut.
   claim if succeeds and result is :fit(save) {
     last verdict.judge(_, found, _, ending) returned judgment
@@ -164,12 +177,12 @@ fn prepare(office: Office, edit begun: Session, seen: Stamps?) -> Look {
   good = copies.load(office.store, office.layout)
 
   // The program may write more, so neither it nor a later file vouches for a file's end.
-  times = session.times(office.store, begun, found, stamps.map(stamp => stamp?.modified))
+  times = session.times(office.store, current, found, stamps.map(stamp => stamp?.modified))
   judgment = verdict.judge(good, found, times, :unseen)
 
   // If the note can't be saved, a recovery is still better off with the copy than with neither.
-  if begun.note_save(found, times, judgment) {
-    session.save(office.store, begun) catch _ {}
+  if current.note_save(found, times, judgment) {
+    session.save(office.store, current) catch _ {}
   }
 
   if not judgment.verdict.is_kept or found.has_same_bytes(good) { return :nothing_to_keep }
@@ -197,22 +210,22 @@ fn fits_in_memory(stamps: Stamps) -> Bool {
   runtime.reserve(needed else return false, is_lasting: false) is not none
 }
 
-fn Saves.store(edit self, office: Office, begun: Session, save: FitSave) {
+fn Watcher.store(edit self, office: Office, save: FitSave) {
   @resolve_doubt(office.store)
   previous = copies.latest_number(office.store)
-  tasks.isolated(() => copies.keep(office.store, save.set.value, begun.good_copy)) catch _ {
+  tasks.isolated(() => copies.keep(office.store, save.set.value, @session.good_copy)) catch _ {
     @doubtful = Attempt { previous, removed: save.removed }
     copies.discard_draft(office.store) catch _ {}
     return
   }
 
-  @totals.count_kept(save.removed)
+  @saves.count_kept(save.removed)
 }
 
 // A save was kept if it became the good copy, whatever failed after that.
-pub fn Saves.resolve_doubt(edit self, store: Path) {
+fn Watcher.resolve_doubt(edit self, store: Path) {
   attempt = @doubtful else return
   is_kept = copies.latest_number(store) != attempt.previous
-  if is_kept { @totals.count_kept(attempt.removed) } else { @totals.has_failed = true }
+  if is_kept { @saves.count_kept(attempt.removed) } else { @saves.has_failed = true }
   @doubtful = none
 }
