@@ -2,11 +2,11 @@
 // These claims start from what happened to the save, and not from how the judgment works.
 import ./changes
 import ./checks { CheckedSet }
+import ./endings { Ending }
+import ./grounds
 import ./records { Record }
 import ./timing { Times }
 import ./verdict
-import ./endings { Ending }
-import ./grounds
 
 // The save meant to write the records in file `at`, and then `cut_off`, which has this member,
 // changed or not. Then the set isn't kept, and the member is put back and not called removed.

@@ -4,6 +4,8 @@ import system { Setting }
 import tasks
 import ./checks { CheckedSet }
 import ./copies { NoGoodCopy }
+import ./endings { Ending }
+import ./grounds
 import ./incidents
 import ./office { Office }
 import ./program
@@ -14,8 +16,6 @@ import ./session { Session }
 import ./verdict
 import ./watch
 import ./wording
-import ./endings { Ending }
-import ./grounds
 
 pub type Outcome =
   | nothing_to_do
@@ -205,13 +205,9 @@ fn keep_or_restore(
   times = session.times(office.store, history.session, found, office.times())
   judgment = verdict.judge(good, found, times, history.ending)
   account = report.account(found, judgment)
-  date = report.date(Clock.now())
   if judgment.verdict.is_kept {
-    may_be_lost = history.ending is :unseen or history.has_flush_failed
-    if may_be_lost { office.write_afresh() } else { office.sync_data() }
-
-    removed = report.removals(found, judgment)
-    if not removed.is_empty() { removals.save(office.store, date, removed) }
+    flush(office, history)
+    removed = removals.record(office.store, found, judgment)
     if not found.has_same_bytes(good) {
       copies.keep(office.store, found, history.session?.good_copy)
     }
@@ -219,11 +215,18 @@ fn keep_or_restore(
     return :kept(Account { ..account, removed })
   }
 
-  heading = "Retyping list of {date}\n\n{account.text()}\n"
+  heading = "Retyping list of {report.date(Clock.now())}\n\n{account.text()}\n"
   lines = retyping.list(good, found, judgment.files)
   number = incidents.set_aside(office.store, good, found, heading, lines)
   incidents.restore(office, number, good)
   :restored(account, number)
+}
+
+// A second flush doesn't save what a failed one has lost, and a session that nobody saw end may
+// have had one.
+fn flush(office: Office, history: History) {
+  may_be_lost = history.ending is :unseen or history.has_flush_failed
+  if may_be_lost { office.write_afresh() } else { office.sync_data() }
 }
 
 fn mark_settled(office: Office) {

@@ -8,7 +8,7 @@ import ./office { Office, Stamps }
 import ./removals
 import ./report { EarlierSaves }
 import ./session { Session }
-import ./verdict
+import ./verdict { Judgment }
 import ./wording
 
 const poll_interval = 100ms
@@ -103,10 +103,11 @@ fn Watcher.look(edit self, office: Office, seen: Stamps?) -> Bool {
   if @unflushed is some(lost) and seen is some(now) and not are_rewritten(lost, now) { return true }
 
   (look, noted) = tasks.isolated(() => {
-    var latest = @session
+    var latest = copy @session
     (prepare(office, edit latest, seen) catch _ { Look.failed }, latest)
   }) catch _ {
-    (Look.failed, copy @session)
+    @saves.has_failed = true
+    return true
   }
 
   @session = noted
@@ -129,8 +130,7 @@ fn are_rewritten(before: Stamps, now: Stamps) -> Bool {
   every at, stamp in now { stamp?.modified != before[at]?.modified }
 }
 
-// Reads and judges the files, and notes a save that's over. If they're fit, it does all that has to
-// come before their copy.
+// Takes the files through each step that comes before their copy, as far as they get.
 fn prepare(office: Office, edit current: Session, seen: Stamps?) -> Look {
   // Rules 4 and 7: a save is fit only if it has been judged so, as after a power cut.
   claim if succeeds and result is :fit(save) {
@@ -163,20 +163,46 @@ fn prepare(office: Office, edit current: Session, seen: Stamps?) -> Look {
   }
 
   stamps = seen else return :failed
+  if not are_plain_files(stamps) or not fits_in_memory(stamps) { return :failed }
 
-  // Reading a pipe would take what the program put there, and might never end.
-  if stamps.any(stamp => stamp is some(known) and known.kind is not :file) { return :failed }
+  found = read_unchanged(office, stamps) else return :not_at_rest
+  good = copies.load(office.store, office.layout)
+  judgment = judge_and_note(office, edit current, good, found, stamps)
+  if not judgment.verdict.is_kept or found.has_same_bytes(good) { return :nothing_to_keep }
 
-  if not fits_in_memory(stamps) { return :failed }
+  make_ready(office, found, judgment)
+}
 
-  contents = office.read_at_rest(stamps) catch _ {
-    return if stamps_of(office) == seen { :failed } else { :not_at_rest }
+// Reading a pipe would take what the program put there, and might never end.
+fn are_plain_files(stamps: Stamps) -> Bool {
+  stamps.all(stamp => stamp?.kind is none | some(:file))
+}
+
+// Asking first is silent, while the runtime prints a report on work that it has to stop.
+fn fits_in_memory(stamps: Stamps) -> Bool {
+  needed = Size.of(stamps.sum(stamp => i128(stamp?.size else 0)) * memory_per_byte)
+  runtime.reserve(needed else return false, is_lasting: false) is not none
+}
+
+// Returns none if the files aren't at rest, even if that's what made the read fail.
+fn read_unchanged(office: Office, stamps: Stamps) -> CheckedSet? {
+  contents = office.read_at_rest(stamps) catch e {
+    if stamps_of(office) == stamps { fail e }
+    return none
   }
 
-  found = checks.check(office.layout, contents else return :not_at_rest)
-  good = copies.load(office.store, office.layout)
+  checks.check(office.layout, try contents)
+}
 
-  // The program may write more, so neither it nor a later file vouches for a file's end.
+// Judges the files as after a power cut: the program may write more, so neither it nor a later file
+// vouches for a file's end. If their save is over, the session remembers it.
+fn judge_and_note(
+  office: Office,
+  edit current: Session,
+  good: CheckedSet,
+  found: CheckedSet,
+  stamps: Stamps,
+) -> Judgment {
   times = session.times(office.store, current, found, stamps.map(stamp => stamp?.modified))
   judgment = verdict.judge(good, found, times, :unseen)
 
@@ -185,29 +211,26 @@ fn prepare(office: Office, edit current: Session, seen: Stamps?) -> Look {
     session.save(office.store, current) catch _ {}
   }
 
-  if not judgment.verdict.is_kept or found.has_same_bytes(good) { return :nothing_to_keep }
+  judgment
+}
 
-  // The program wouldn't notice if a copy took the room that its next save needs.
-  size = found.files.sum(file => file.contents?.size else 0)
-  if folders.lacks_room(office.data, size) and folders.lacks_room(office.store, size) {
-    return :failed
-  }
+// Does all that has to come before a fit save's copy.
+fn make_ready(office: Office, take found: CheckedSet, judgment: Judgment) -> Look {
+  proved require found.passes()
+
+  if would_fill_disk(office, found) { return :failed }
 
   // Otherwise a power cut could bring back an earlier set, which would be taken for a later save.
   office.sync_data() catch _ { return :flush_failed }
 
-  removed = report.removals(found, judgment)
-  if not removed.is_empty() {
-    removals.save(office.store, report.date(Clock.now()), removed)
-  }
-
+  removed = removals.record(office.store, found, judgment)
   :fit(FitSave { set: Frozen.of(found), removed })
 }
 
-// Asking first is silent, while the runtime prints a report on work that it has to stop.
-fn fits_in_memory(stamps: Stamps) -> Bool {
-  needed = Size.of(stamps.sum(stamp => i128(stamp?.size else 0)) * memory_per_byte)
-  runtime.reserve(needed else return false, is_lasting: false) is not none
+// The program wouldn't notice if a copy took the room that its next save needs.
+fn would_fill_disk(office: Office, found: CheckedSet) -> Bool {
+  size = found.files.sum(file => file.contents?.size else 0)
+  folders.lacks_room(office.data, size) and folders.lacks_room(office.store, size)
 }
 
 fn Watcher.store(edit self, office: Office, save: FitSave) {
