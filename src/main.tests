@@ -6,24 +6,44 @@ import system { FileTime }
 import tasks
 import zone
 import server/scenarios {
-  CommandResult, HostProcess, main_host, power_loss, read_file, start_command, wait, remove_file,
-  run_command, write_file,
+  CommandResult, HostProcess, main_host, power_loss, read_file, remove_file, run_command,
+  start_command, wait, write_file,
+}
+import ./end_to_end/sets {
+  bugler_removed, cut_in_dues, cut_in_last_file, cy_removed, dee_in_every_file, dee_replaces_cy,
+  none_kept, one_kept, original, then_ann_is_renamed, then_eli_joins,
 }
 import ./samples { ann, bob, cy, dee, dues, layout_json, offices, roll }
 
-const names: List<Text> = ["members.dat", "dues.dat", "offices.dat"]
+pub const names: List<Text> = ["members.dat", "dues.dat", "offices.dat"]
 
-fn original() -> List<Text> { [roll([ann(), bob(), cy()]), dues, offices] }
-
-fn muster(command: Str) -> CommandResult { run_command("--data data --store store {command}") }
-
-fn write_set(texts: [Text]) {
-  for at, text in texts { write_file("data/{names[at]}", text) }
+// Plays a scene on a machine that has the example's layout and the original files.
+pub fn with_files(scene: fn()) {
+  files: [(Str, [u8])] = [("store/layout.json", layout_json)]
+  scenarios.run(main, autostart: false, files: files, other_programs: old_program, () => {
+    put_flushed(original())
+    scene()
+  })
 }
 
-fn set_in(folder: Str) -> List<Text> {
-  names.map(name => read_file("{folder}/{name}") else "(missing)")
+pub fn with_good_copy(scene: fn()) {
+  with_files(() => {
+    expect muster("adopt").exit_code == 0
+    scene()
+  })
 }
+
+// Starts a session that has kept `dee_replaces_cy`, on a store with all ten places taken.
+pub fn with_kept_save(scene: fn(HostProcess)) {
+  with_good_copy(() => {
+    for _ in 0..9 { expect muster("adopt").exit_code == 0 }
+    launcher = start_session()
+    save_and_rest(dee_replaces_cy())
+    scene(launcher)
+  })
+}
+
+pub fn muster(command: Str) -> CommandResult { run_command("--data data --store store {command}") }
 
 // Plays the old program, which empties and rewrites each file with the one in next/. It crashes at
 // a file that isn't there, or after its save if it's called "crashing". If it's called "wrapped",
@@ -54,35 +74,64 @@ fn wait_for_exit_code() -> u8 {
   139
 }
 
-fn plan_save(texts: [Text]) {
+// Starts a session in which the test makes the saves, until it calls `end_session`.
+pub fn start_session() -> HostProcess {
+  remove_file("exit_code")
+  launcher = start_command("--data data --store store run waiting")
+  wait(500ms)
+  launcher
+}
+
+pub fn end_session(launcher: HostProcess, code: Int) -> CommandResult {
+  write_file("exit_code", "{code}")
+  exit_code = launcher.wait_for_exit(1m) else panic("the session didn't end")
+  CommandResult { exit_code, stdout: launcher.stdout(), stderr: launcher.stderr() }
+}
+
+// Puts the first files in the data folder at once, and safely on the disk, as an editor would.
+pub fn put_flushed(texts: [Text]) {
+  for at, text in texts { write_file("data/{names[at]}", text) }
+}
+
+// Rewrites the first files now, as the old program does: one after another, with no flush.
+pub fn save_unflushed(texts: [Text]) {
+  for at, text in texts {
+    file_changes.create("/here/data/{names[at]}", durable: false).add(text)
+    wait(10ms)
+  }
+}
+
+// The same, and then waits long enough for the watcher to have looked at them.
+pub fn save_and_rest(texts: [Text]) {
+  save_unflushed(texts)
+  wait(2s)
+}
+
+// Writes nothing to the data folder yet. `old_program` saves these files when it's next run.
+pub fn save_on_next_run(texts: [Text]) {
   for at, text in texts { write_file("next/{names[at]}", text) }
 }
 
-fn with_files(scene: fn()) {
-  files: [(Str, [u8])] = [("store/layout.json", layout_json)]
-  scenarios.run(main, autostart: false, files: files, other_programs: old_program, () => {
-    write_set(original())
-    scene()
-  })
+pub fn set_in(folder: Str) -> List<Text> {
+  names.map(name => read_file("{folder}/{name}") else "(missing)")
 }
 
-fn with_good_copy(scene: fn()) {
-  with_files(() => {
-    expect muster("adopt").exit_code == 0
-    scene()
-  })
+pub fn copy_numbers() -> List<Int> {
+  io.list_names("/here/store/copies").filter_map(name => name.to_int())
 }
 
-// A save that stopped partway through its second file.
-fn cut_set() -> List<Text> {
-  [roll([ann(), bob(), dee()]), "1|20260105|25\n2|20", offices]
-}
+pub fn good_copy_name() -> Text { (copy_numbers().max() else 0).zero_pad(6) }
 
-fn list(incident: Int) -> Text? {
+pub fn good_copy() -> List<Text> { set_in("store/copies/{good_copy_name()}/files") }
+
+// Returns an incident's retyping list.
+pub fn list(incident: Int) -> Text? {
   read_file("store/incidents/{incident.zero_pad(6)}/retype.txt")
 }
 
-fn mode_of(path: Path) -> Int? { file_details.metadata(path, follow: true)?.mode }
+pub fn removed_log() -> Text? { read_file("store/removed.txt") }
+
+pub fn mode_of(path: Path) -> Int? { file_details.metadata(path, follow: true)?.mode }
 
 test "check says what's wrong with each file" with scenarios {
   with_files(() => {
@@ -142,7 +191,7 @@ test "copies are pruned in the order of their numbers, and other names are left 
 test "whatever fails while copies are pruned, the latest ten are whole" with scenarios {
   with_good_copy(() => {
     for _ in 0..9 { expect muster("adopt").exit_code == 0 }
-    write_set(next_set())
+    put_flushed(dee_replaces_cy())
     _ = simulate(() => muster("adopt"))
     power_loss()
 
@@ -151,9 +200,9 @@ test "whatever fails while copies are pruned, the latest ten are whole" with sce
       expect set_in("store/copies/{number.zero_pad(6)}/files") == original()
     }
 
-    write_set(cut_set())
+    put_flushed(cut_in_dues())
     expect muster("recover").exit_code == 1
-    expect set_in("data") == if is_published { next_set() } else { original() }
+    expect set_in("data") == if is_published { dee_replaces_cy() } else { original() }
   })
 }
 
@@ -175,11 +224,11 @@ test "a wrong setup is refused" with scenarios {
 
 test "recover sets a cut set aside, lists its news and restores" with scenarios {
   with_good_copy(() => {
-    write_set(cut_set())
+    put_flushed(cut_in_dues())
     result = muster("recover")
     expect result.exit_code == 1
     expect result.stdout.contains("The save stopped in dues.dat, after 1 complete record.")
-    expect set_in("data") == original() and set_in("store/incidents/000001/files") == cut_set()
+    expect set_in("data") == original() and set_in("store/incidents/000001/files") == cut_in_dues()
     expect list(1)?.contains("NEW         number: 000004 | name: Dee") == true
     expect muster("recover").stdout.starts_with("The files match the good copy.")
   })
@@ -248,26 +297,27 @@ test "nothing is restored from a copy that isn't verified" with scenarios {
   with_files(() => {
     expect muster("recover").stderr.contains("no good copy yet")
     expect muster("adopt").exit_code == 0
-    write_set(cut_set())
+    put_flushed(cut_in_dues())
     write_file("store/copies/000001/files/offices.dat", "Chair|2\n")
     result = muster("recover")
     expect result.exit_code == 2 and result.stderr.contains("has been altered")
-    expect set_in("data") == cut_set()
+    expect set_in("data") == cut_in_dues()
   })
 }
 
 test "whatever fails in a restore, the damaged files are set aside, once" with scenarios {
   with_good_copy(() => {
-    write_set(cut_set())
+    put_flushed(cut_in_dues())
     _ = simulate(() => {
       _ = muster("recover")
       muster("recover")
     })
 
-    expect set_in("data") == cut_set() or set_in("store/incidents/000001/files") == cut_set()
+    expect set_in("data") == cut_in_dues()
+      or set_in("store/incidents/000001/files") == cut_in_dues()
     expect muster("recover").exit_code is 0 | 1
     power_loss()
-    expect set_in("data") == original() and set_in("store/incidents/000001/files") == cut_set()
+    expect set_in("data") == original() and set_in("store/incidents/000001/files") == cut_in_dues()
     expect list(1)?.contains("Dee") == true and list(2) is none
     expect read_file("store/copies/000002/SHA256SUMS") is none
   })
@@ -275,7 +325,7 @@ test "whatever fails in a restore, the damaged files are set aside, once" with s
 
 test "a restore that's taken up says so, and the program isn't started" with scenarios {
   with_good_copy(() => {
-    write_set(cut_set())
+    put_flushed(cut_in_dues())
     file_details.chmod("/here/data", 0o555)
     expect muster("recover").exit_code == 3
     file_details.chmod("/here/data", 0o755)
@@ -294,18 +344,18 @@ test "a restore that's taken up says so, and the program isn't started" with sce
 
 test "a file that's changed during a restore is set aside too" with scenarios {
   with_good_copy(() => {
-    write_set(cut_set())
+    put_flushed(cut_in_dues())
     write_file(
       "store/incidents/000001/restoring",
       read_file("store/copies/000001/SHA256SUMS") else "",
     )
-    for at, text in cut_set() { write_file("store/incidents/000001/files/{names[at]}", text) }
+    for at, text in cut_in_dues() { write_file("store/incidents/000001/files/{names[at]}", text) }
 
     // Half restored and then edited, these files pass their checks. They're still a mix.
     mix: List<Text> = [roll([ann(), bob(), dee()]), dues, "Chair|2\nBugler|\n"]
-    write_set(mix)
+    put_flushed(mix)
     expect muster("recover").exit_code == 1 and set_in("data") == original()
-    expect set_in("store/incidents/000001/files") == cut_set()
+    expect set_in("store/incidents/000001/files") == cut_in_dues()
     expect set_in("store/incidents/000002/files") == mix
     expect muster("recover").exit_code == 0
   })
@@ -313,7 +363,7 @@ test "a file that's changed during a restore is set aside too" with scenarios {
 
 test "a list is named until it has been retyped" with scenarios {
   with_good_copy(() => {
-    write_set(cut_set())
+    put_flushed(cut_in_dues())
     reminder = "To retype: store/incidents/000001/retype.txt (then use `retyped 1`)\n"
     expect muster("recover").stdout.ends_with(reminder)
     expect muster("recover").stdout.ends_with(reminder)
@@ -323,15 +373,10 @@ test "a list is named until it has been retyped" with scenarios {
   })
 }
 
-// Cy has left, and Dee has joined and paid.
-fn next_set() -> List<Text> {
-  [roll([ann(), bob(), dee()]), dues + "4|20270108|25\n", offices]
-}
-
 // Dee is in the second good copy, and then a save is cut in dues.dat.
 fn with_cut_after_second_copy(scene: fn()) {
   with_good_copy(() => {
-    write_set(next_set())
+    put_flushed(dee_replaces_cy())
     expect muster("adopt").exit_code == 0
     write_file("data/dues.dat", "1|20260105|25\n1|20270109|40\n1|2")
     scene()
@@ -379,7 +424,7 @@ test "wherever a restore stops and whatever changes next, each record is restore
 
 test "a session's finished save becomes the good copy" with scenarios {
   with_good_copy(() => {
-    plan_save(next_set())
+    save_on_next_run(dee_replaces_cy())
     expect muster("run members") == CommandResult {
       stdout: """
         SMALLER: the files are in order, and some records were removed on purpose.
@@ -392,17 +437,14 @@ test "a session's finished save becomes the good copy" with scenarios {
     }
 
     power_loss()
-    expect set_in("data") == next_set() and set_in("store/copies/000002/files") == next_set()
+    expect set_in("data") == dee_replaces_cy()
+      and set_in("store/copies/000002/files") == dee_replaces_cy()
   })
 }
 
-const cy_removed = "Removed from members.dat: number: 000003 | name: Cy | joined: 19990131\n"
-
-fn removed_log() -> Text? { read_file("store/removed.txt") }
-
 test "a kept set's removals are saved below the date, for the user alone" with scenarios {
   with_good_copy(() => {
-    plan_save(next_set())
+    save_on_next_run(dee_replaces_cy())
     expect muster("run members").stdout.ends_with(cy_removed)
     expect removed_log() == zone.format("%-d %B %Y, %H:%M UTC\n", Clock.now()) + cy_removed
     expect mode_of("/here/store/removed.txt") == 0o600
@@ -418,7 +460,11 @@ test "whatever fails, nobody leaves the good copy without being named, and no ea
 
     // The same save is made in a session, or outside one.
     command = each("run members", "recover")
-    if command == "recover" { write_set(next_set()) } else { plan_save(next_set()) }
+    if command == "recover" {
+      put_flushed(dee_replaces_cy())
+    } else {
+      save_on_next_run(dee_replaces_cy())
+    }
 
     _ = simulate(() => muster(command))
     for _ in 0..2 {
@@ -435,20 +481,20 @@ test "whatever fails, nobody leaves the good copy without being named, and no ea
 test "removed.txt outlasts the copies, and grows only when a judged set is kept with removals"
     with scenarios {
   with_good_copy(() => {
-    plan_save(next_set()[..1])
+    save_on_next_run(dee_replaces_cy()[..1])
     expect muster("run members").exit_code == 1 and list(1)?.contains("REMOVED     number") == true
-    plan_save(original())
+    save_on_next_run(original())
     expect muster("run members").exit_code == 0 and removed_log() is none
 
     // Someone has left a note there, in an editor that doesn't end its last line.
     write_file("store/removed.txt", "Told the treasurer")
-    plan_save(next_set())
+    save_on_next_run(dee_replaces_cy())
     expect muster("run members").exit_code == 0
     log = removed_log() else ""
     expect log.lines() is ["Told the treasurer", _, _] and log.ends_with(cy_removed)
     expect mode_of("/here/store/removed.txt") == 0o600
 
-    write_set([roll([ann(), bob()]), dues, offices])
+    put_flushed([roll([ann(), bob()]), dues, offices])
     for _ in 0..11 { expect muster("adopt").exit_code == 0 }
     expect removed_log() == log
   })
@@ -456,15 +502,15 @@ test "removed.txt outlasts the copies, and grows only when a judged set is kept 
 
 test "a crash after the save costs nothing" with scenarios {
   with_good_copy(() => {
-    plan_save(next_set())
+    save_on_next_run(dee_replaces_cy())
     expect muster("run crashing").exit_code == 0
-    expect set_in("store/copies/000002/files") == next_set()
+    expect set_in("store/copies/000002/files") == dee_replaces_cy()
   })
 }
 
 test "a crash between two files is undone" with scenarios {
   with_good_copy(() => {
-    plan_save(next_set()[..1])
+    save_on_next_run(dee_replaces_cy()[..1])
     result = muster(each("run members", "run wrapped"))
     expect result.exit_code == 1
     expect result.stdout.contains("got as far as members.dat, and never began dues.dat")
@@ -474,7 +520,7 @@ test "a crash between two files is undone" with scenarios {
 
 test "the program isn't started on what a dead session left" with scenarios {
   with_good_copy(() => {
-    plan_save(next_set())
+    save_on_next_run(dee_replaces_cy())
     first = start_command("--data data --store store run members")
     wait(1500ms)
     first.signal(:kill)
@@ -484,13 +530,13 @@ test "the program isn't started on what a dead session left" with scenarios {
     result = muster("run members")
     expect result.exit_code == 1 and result.stdout.contains("wasn't started")
     expect set_in("data") == original()
-    expect muster("run members").exit_code == 0 and set_in("data") == next_set()
+    expect muster("run members").exit_code == 0 and set_in("data") == dee_replaces_cy()
   })
 }
 
 test "the program isn't started without a verified copy that fits the layout" with scenarios {
   with_good_copy(() => {
-    plan_save(next_set())
+    save_on_next_run(dee_replaces_cy())
     is_layout_changed = each(false, true)
     if is_layout_changed {
       write_file("store/layout.json", layout_json.replace("\"amount\" }", "\"date\" }"))
@@ -517,11 +563,11 @@ test "records_may_move needs no new adopt, and a new order is kept and not liste
       "2|20260106|25\n1|20260105|25\n",
       "Bugler|\nChair|1\n",
     ]
-    plan_save(reordered[..2])
+    save_on_next_run(reordered[..2])
     expect muster("run members").exit_code == 1
     expect list(1)?.contains("No record differs") == true
 
-    plan_save(reordered)
+    save_on_next_run(reordered)
     expect muster("run members").stdout.starts_with("WHOLE")
     expect set_in("store/copies/000002/files") == reordered
   })
@@ -529,24 +575,19 @@ test "records_may_move needs no new adopt, and a new order is kept and not liste
 
 test "a second launcher leaves a running session alone" with scenarios {
   with_good_copy(() => {
-    plan_save(next_set())
+    save_on_next_run(dee_replaces_cy())
     first = start_command("--data data --store store run members")
     wait(1500ms)
     expect muster(each("run members", "recover", "adopt"))
       == CommandResult { exit_code: 3, stderr: "muster: another session is still running\n" }
-    expect first.wait_for_exit(1m) == 0 and set_in("data") == next_set()
+    expect first.wait_for_exit(1m) == 0 and set_in("data") == dee_replaces_cy()
   })
 }
-
-// With exit code 0, this can't be told from a finished save that removed the last office.
-fn cut_in_last_file() -> List<Text> { copy next_set()[..2] + ["Chair|1\n"] }
-
-const bugler_removed = "Removed from offices.dat: office: Bugler | holder: (blank)\n"
 
 test "a last file that's cut between records is kept after exit code 0, and the rest named"
     with scenarios {
   with_good_copy(() => {
-    plan_save(cut_in_last_file())
+    save_on_next_run(cut_in_last_file())
     result = muster("run wrapped")
     expect result.exit_code == 0 and result.stdout.ends_with(bugler_removed)
     expect set_in("store/copies/000002/files") == cut_in_last_file()
@@ -555,7 +596,7 @@ test "a last file that's cut between records is kept after exit code 0, and the 
 
 test "whatever fails in a session, the set ends up all old or all new" with scenarios {
   with_good_copy(() => {
-    plan_save(next_set())
+    save_on_next_run(dee_replaces_cy())
     command = each("run members", "run wrapped")
     result = simulate(() => muster(command))
     left = set_in("data")
@@ -563,7 +604,7 @@ test "whatever fails in a session, the set ends up all old or all new" with scen
     power_loss()
 
     is_cut_hidden = command == "run wrapped" and left == cut_in_last_file()
-    saved = if is_cut_hidden { cut_in_last_file() } else { next_set() }
+    saved = if is_cut_hidden { cut_in_last_file() } else { dee_replaces_cy() }
     if result.exit_code == 0 and result.stdout.contains("SMALLER") {
       expect set_in("data") == saved and result.stdout.contains(bugler_removed) == is_cut_hidden
     }
@@ -580,7 +621,7 @@ test "whatever fails in a session, the set ends up all old or all new" with scen
 
 test "a clean exit isn't believed on a full disk" with scenarios {
   with_good_copy(() => {
-    plan_save([roll([ann(), bob(), cy()]), "1|20260105|25\n", offices])
+    save_on_next_run([roll([ann(), bob(), cy()]), "1|20260105|25\n", offices])
     main_host().edit_disk(disk => disk.free_bytes = 100_000)
     result = muster("run members")
     expect result.exit_code == 1 and result.stdout.contains("The disk is full.")
@@ -590,77 +631,32 @@ test "a clean exit isn't believed on a full disk" with scenarios {
 
 test "with no room to set files aside, nothing is restored" with scenarios {
   with_good_copy(() => {
-    write_set(cut_set())
+    put_flushed(cut_in_dues())
     main_host().edit_disk(disk => disk.free_bytes = 0)
-    expect muster("recover").exit_code == 3 and set_in("data") == cut_set()
+    expect muster("recover").exit_code == 3 and set_in("data") == cut_in_dues()
   })
 }
-
-fn start_session() -> HostProcess {
-  remove_file("exit_code")
-  launcher = start_command("--data data --store store run waiting")
-  wait(500ms)
-  launcher
-}
-
-fn end_session(launcher: HostProcess, code: Int) -> CommandResult {
-  write_file("exit_code", "{code}")
-  exit_code = launcher.wait_for_exit(1m) else panic("the session didn't end")
-  CommandResult { exit_code, stdout: launcher.stdout(), stderr: launcher.stderr() }
-}
-
-// Rewrites the first files as the old program does, with no flush.
-fn save(texts: [Text]) {
-  for at, text in texts {
-    file_changes.create("/here/data/{names[at]}", durable: false).add(text)
-    wait(10ms)
-  }
-}
-
-fn save_and_rest(texts: [Text]) {
-  save(texts)
-  wait(2s)
-}
-
-fn copy_numbers() -> List<Int> {
-  io.list_names("/here/store/copies").filter_map(name => name.to_int())
-}
-
-fn good_copy_name() -> Text { (copy_numbers().max() else 0).zero_pad(6) }
-
-fn good_copy() -> List<Text> { set_in("store/copies/{good_copy_name()}/files") }
-
-// After `next_set`, Eli joins and pays.
-fn later_set() -> List<Text> {
-  [
-    roll([ann(), bob(), dee(), samples.member(5, "Eli")]),
-    next_set()[1] + "5|20270109|25\n",
-    offices,
-  ]
-}
-
-const one_kept = "Kept during this session: 1 save.\n"
 
 test "saves are kept as they're made, and the latest is restored after a crash" with scenarios {
   with_good_copy(() => {
     launcher = start_session()
-    for set in [next_set(), later_set()] {
+    for set in [dee_replaces_cy(), then_eli_joins()] {
       before = good_copy()
-      save(set)
+      save_unflushed(set)
       wait(900ms)
       expect good_copy() == before
       wait(1s)
       expect good_copy() == set and removed_log()?.ends_with(cy_removed) == true
     }
 
-    save([""])
+    save_unflushed([""])
     expect launcher.stdout() == ""
     result = end_session(launcher, 139)
     expect result.exit_code == 1 and result.stderr == "" and result.stdout.starts_with("CUT SHORT")
     expect result.stdout.contains(
       "isn't in members.dat\nKept during this session: 2 saves.\n{cy_removed}The good copy is back"
     )
-    expect set_in("data") == later_set()
+    expect set_in("data") == then_eli_joins()
 
     // The list is made against the latest save, so the crash has only left records to put back.
     listed = (list(1) else "").lines().filter(line => line.contains(" | "))
@@ -671,9 +667,9 @@ test "saves are kept as they're made, and the latest is restored after a crash" 
 test "a kept save's removal makes the session SMALLER, and is saved once" with scenarios {
   with_good_copy(() => {
     launcher = start_session()
-    save_and_rest(next_set())
+    save_and_rest(dee_replaces_cy())
     removes_more = each(false, true)
-    if removes_more { save(cut_in_last_file()) }
+    if removes_more { save_unflushed(cut_in_last_file()) }
 
     removed = if removes_more { cy_removed + bugler_removed } else { cy_removed }
     result = end_session(launcher, 0)
@@ -689,12 +685,12 @@ test "a kept save's removal makes the session SMALLER, and is saved once" with s
 test "a save that's unfit or changes nothing is passed over without a word" with scenarios {
   with_good_copy(() => {
     launcher = start_session()
-    left = each(original(), cut_set(), cut_in_last_file(), copy next_set()[..1])
+    left = each(original(), cut_in_dues(), cut_in_last_file(), copy dee_replaces_cy()[..1])
     save_and_rest(left)
     expect copy_numbers() == [1] and list(1) is none and removed_log() is none
     expect set_in("data")[..left.size] == left
 
-    save(original())
+    save_unflushed(original())
     expect end_session(launcher, 0) == CommandResult {
       stdout: """
         WHOLE: the files are in order.
@@ -710,7 +706,7 @@ test "a save that's unfit or changes nothing is passed over without a word" with
 test "a save that was kept during a pause goes on" with scenarios {
   with_good_copy(() => {
     launcher = start_session()
-    save_and_rest(next_set())
+    save_and_rest(dee_replaces_cy())
     io.open_to_write("/here/data/offices.dat").add("Clerk|4\n")
     result = end_session(launcher, each(0, 139))
     expect result.exit_code == 0 and result.stdout.contains(one_kept)
@@ -721,13 +717,13 @@ test "a save that was kept during a pause goes on" with scenarios {
 test "a save is kept once its last file is closed" with scenarios {
   with_good_copy(() => {
     launcher = start_session()
-    save(next_set())
+    save_unflushed(dee_replaces_cy())
     writer = io.open_to_write("/here/data/offices.dat")
     wait(5s)
     expect good_copy() == original()
     writer.close()
     wait(500ms)
-    expect good_copy() == next_set()
+    expect good_copy() == dee_replaces_cy()
     expect end_session(launcher, 0).stdout.ends_with(one_kept + cy_removed)
   })
 }
@@ -735,14 +731,14 @@ test "a save is kept once its last file is closed" with scenarios {
 test "a kept save outlasts a power cut or a kill, even in the next save" with scenarios {
   with_good_copy(() => {
     launcher = start_session()
-    save_and_rest(next_set())
-    save(later_set()[..each(0..3)])
+    save_and_rest(dee_replaces_cy())
+    save_unflushed(then_eli_joins()[..each(0..3)])
     if each(false, true) { power_loss() } else { launcher.signal(:kill) }
 
     wait(1s)
     result = muster("recover")
     expect result.exit_code is 0 | 1 and not result.stdout.contains("Kept")
-    expect set_in("data") == next_set() and good_copy() == next_set()
+    expect set_in("data") == dee_replaces_cy() and good_copy() == dee_replaces_cy()
   })
 }
 
@@ -773,7 +769,7 @@ test "a session takes only one of the ten places, however it ends" with scenario
       expect copy_numbers() == nine_before + [number]
     }
 
-    save(next_set())
+    save_unflushed(dee_replaces_cy())
     if each(false, true) {
       expect end_session(launcher, 0).stdout.contains("Kept during this session: 12 saves.")
     } else {
@@ -787,7 +783,7 @@ test "a session takes only one of the ten places, however it ends" with scenario
 
     // The next session has a place of its own.
     next = start_session()
-    save_and_rest(later_set())
+    save_and_rest(then_eli_joins())
     expect end_session(next, 0).exit_code == 0
     expect copy_numbers() == copy nine_before[1..] + [23, 24]
   })
@@ -798,13 +794,11 @@ test "a session that an earlier version left is recovered, and no copy is taken 
   with_good_copy(() => {
     expect muster("adopt").exit_code == 0
     write_file("store/session.json", `{"modified":{"members.dat":"1"}}`)
-    save(next_set())
+    save_unflushed(dee_replaces_cy())
     result = muster("recover")
     expect result.exit_code == 0 and result.stderr == "" and copy_numbers() == [1, 2, 3]
   })
 }
-
-const none_kept = "A save couldn't be kept during this session.\n"
 
 test "a save that can't be read or stored is reported once, and the next is tried" with scenarios {
   with_good_copy(() => {
@@ -817,15 +811,15 @@ test "a save that can't be read or stored is reported once, and the next is trie
 
     mode = mode_of(path) else panic("it's there")
     for _ in 0..2 {
-      save(next_set())
+      save_unflushed(dee_replaces_cy())
       file_details.chmod(path, 0)
       wait(2s)
       file_details.chmod(path, mode)
     }
 
     expect good_copy() == original() and launcher.exit_code() is none
-    save_and_rest(later_set())
-    expect good_copy() == later_set()
+    save_and_rest(then_eli_joins())
+    expect good_copy() == then_eli_joins()
     result = end_session(launcher, 0)
     expect result.exit_code == 0 and result.stderr == ""
     expect result.stdout.ends_with(one_kept + none_kept + cy_removed)
@@ -836,7 +830,7 @@ test "a save isn't tried again until the files change" with scenarios {
   with_good_copy(() => {
     launcher = start_session()
     file_details.chmod("/here/store/copies", 0o500)
-    save_and_rest(next_set())
+    save_and_rest(dee_replaces_cy())
     file_details.chmod("/here/store/copies", 0o700)
     wait(1m)
     expect good_copy() == original()
@@ -849,7 +843,7 @@ test "a save counts as kept even if an old copy can't be removed" with scenarios
     for _ in 0..9 { expect muster("adopt").exit_code == 0 }
     file_details.chmod("/here/store/copies/000001/files", 0o500)
     launcher = start_session()
-    save_and_rest(next_set())
+    save_and_rest(dee_replaces_cy())
     result = end_session(launcher, 0)
     expect result.stdout.starts_with("SMALLER") and result.stdout.ends_with(one_kept + cy_removed)
   })
@@ -858,7 +852,7 @@ test "a save counts as kept even if an old copy can't be removed" with scenarios
 test "a copy doesn't take the last of the room from the program" with scenarios {
   with_good_copy(() => {
     launcher = start_session()
-    save(next_set())
+    save_unflushed(dee_replaces_cy())
     main_host().edit_disk(disk => disk.free_bytes = (1 << 20) + 100)
     wait(2s)
     expect good_copy() == original() and removed_log() is none
@@ -869,7 +863,7 @@ test "a copy doesn't take the last of the room from the program" with scenarios 
 test "a copy that fails halfway isn't left to take up room" with scenarios {
   with_good_copy(() => {
     launcher = start_session()
-    save([original()[0], dues.repeat(100), offices])
+    save_unflushed([original()[0], dues.repeat(100), offices])
     main_host().edit_disk(disk => disk.max_file_size = 1000)
     wait(2s)
     expect io.list_names("/here/store/copies") == ["000001"]
@@ -881,7 +875,7 @@ test "a copy that fails halfway isn't left to take up room" with scenarios {
 test "what a failed flush lost is written again before anything relies on it" with scenarios {
   with_good_copy(() => {
     launcher = start_session()
-    save(next_set())
+    save_unflushed(dee_replaces_cy())
     scenarios.set_disk_fault(:error_after(1))  // The first sync is of the good copies' folder.
     wait(2s)
     scenarios.set_disk_fault(:ok)
@@ -892,7 +886,7 @@ test "what a failed flush lost is written again before anything relies on it" wi
     expect good_copy() == original()
 
     saves_again = each(false, true)
-    if saves_again { save_and_rest(later_set()) }
+    if saves_again { save_and_rest(then_eli_joins()) }
     left = set_in("data")
     expect (good_copy() == left) == saves_again
     expect end_session(launcher, 0).stdout.ends_with(none_kept + cy_removed)
@@ -901,29 +895,14 @@ test "what a failed flush lost is written again before anything relies on it" wi
   })
 }
 
-// Starts a session that has kept `next_set`, on a store with all ten places taken.
-fn with_kept_save(scene: fn(HostProcess)) {
-  with_good_copy(() => {
-    for _ in 0..9 { expect muster("adopt").exit_code == 0 }
-    launcher = start_session()
-    save_and_rest(next_set())
-    scene(launcher)
-  })
-}
-
-// This has no gap or missing end beside `next_set`, so either would pass for a later save.
-fn renamed_set() -> List<Text> {
-  [roll([samples.member(1, "Anne"), bob(), dee()]), next_set()[1], "Chair|4\nBugler|\n"]
-}
-
 test "whatever fails while a save is kept, none is undone and no other session's copy is lost"
     with scenarios {
   set_time_limit(120s)
   with_kept_save(_ => {
-    save(renamed_set())
+    save_unflushed(then_ann_is_renamed())
     simulate(() => wait(2s))
     kept = good_copy()
-    expect kept == next_set() or kept == renamed_set()
+    expect kept == dee_replaces_cy() or kept == then_ann_is_renamed()
 
     power_loss()
     expect copy_numbers().filter(number => number > 10).size is 1 | 2
@@ -938,7 +917,7 @@ test "whatever fails while a save is kept, none is undone and no other session's
     expect muster("recover").exit_code is 0 | 1
 
     // Of a save that wasn't kept yet, the power cut may have spared only some files.
-    for at, text in set_in("data") { expect text == kept[at] or text == renamed_set()[at] }
+    for at, text in set_in("data") { expect text == kept[at] or text == then_ann_is_renamed()[at] }
   })
 }
 
@@ -946,15 +925,15 @@ test "whatever the disk does to the watcher, the session goes on, and its report
     with scenarios {
   set_time_limit(120s)
   with_kept_save(launcher => {
-    save(renamed_set())
+    save_unflushed(then_ann_is_renamed())
     saved_at = Clock.now()
     sim.set_max_delay(5ms)  // Or a task may be held up for seconds, past the waits below.
     simulate(only: [:error, :task_panic, :cancel], () => wait(2s))
     expect launcher.exit_code() is none and launcher.stdout() == "" and launcher.stderr() == ""
-    expect set_in("data") == renamed_set()
+    expect set_in("data") == then_ann_is_renamed()
 
     wait(2s)
-    is_kept = good_copy() == renamed_set()
+    is_kept = good_copy() == then_ann_is_renamed()
     copied_at = io.open("/here/store/copies/{good_copy_name()}/SHA256SUMS").stat().modified.moment()
 
     result = end_session(launcher, 0)
@@ -966,7 +945,7 @@ test "whatever the disk does to the watcher, the session goes on, and its report
     if is_kept and copied_at < saved_at + 2s { expect not result.stdout.contains(none_kept) }
 
     power_loss()
-    expect set_in("data") == renamed_set() and good_copy() == renamed_set()
+    expect set_in("data") == then_ann_is_renamed() and good_copy() == then_ann_is_renamed()
   })
 }
 
@@ -974,16 +953,20 @@ test "a save that comes while another is being read or stored isn't mixed with i
   set_time_limit(120s)
   with_good_copy(() => {
     launcher = start_session()
-    save(next_set())
+    save_unflushed(dee_replaces_cy())
     wait(950ms)
 
     // A mix of these two would pass its checks.
     operation = each(1..=300)
-    (_, saved) =
-      sim.pause_at_file_operation(operation, 1m, () => wait(600ms), _ => save(renamed_set()))
+    (_, saved) = sim.pause_at_file_operation(
+      operation,
+      1m,
+      () => wait(600ms),
+      _ => save_unflushed(then_ann_is_renamed()),
+    )
     if operation == 300 { expect saved is none }  // So no operation was left out.
 
-    expect [original(), next_set(), renamed_set()].has(good_copy())
+    expect [original(), dee_replaces_cy(), then_ann_is_renamed()].has(good_copy())
     wait(2s)
     expect good_copy() == set_in("data")
     expect not end_session(launcher, 0).stdout.contains(none_kept)
@@ -993,15 +976,15 @@ test "a save that comes while another is being read or stored isn't mixed with i
 test "a save that pauses isn't mixed with the kept one, even if the times hide it" with scenarios {
   with_good_copy(() => {
     launcher = start_session()
-    save_and_rest(next_set())
+    save_and_rest(dee_replaces_cy())
     earlier = io.open("/here/data/members.dat").stat().modified
-    save(renamed_set()[..1])
+    save_unflushed(then_ann_is_renamed()[..1])
     file_details.set_times("/here/data/members.dat", earlier, earlier)
     wait(2s)
-    expect good_copy() == next_set()
+    expect good_copy() == dee_replaces_cy()
 
-    save_and_rest(renamed_set())
-    expect good_copy() == renamed_set()
+    save_and_rest(then_ann_is_renamed())
+    expect good_copy() == then_ann_is_renamed()
     expect end_session(launcher, 0).stdout.ends_with("2 saves.\n{cy_removed}")
   })
 }
@@ -1010,7 +993,7 @@ test "saves are kept on a disk that can't flush a folder" with scenarios {
   with_good_copy(() => {
     main_host().edit_disk(disk => disk.can_sync_folders = false)
     launcher = start_session()
-    save_and_rest(next_set())
+    save_and_rest(dee_replaces_cy())
     expect end_session(launcher, 0).stdout.ends_with(one_kept + cy_removed)
   })
 }
@@ -1024,12 +1007,12 @@ test "whatever fails, a copy, an incident and a restore keep the end mark and it
     with scenarios {
   with_files(() => {
     good = with_mark(original(), "\0\0old\n\u{1a}")
-    write_set(good)
+    put_flushed(good)
     expect muster("adopt").exit_code == 0
 
     // The last file differs only in its padding.
-    cut = with_mark(cut_set(), "\u{1a}new\n\0")
-    write_set(cut)
+    cut = with_mark(cut_in_dues(), "\u{1a}new\n\0")
+    put_flushed(cut)
     _ = simulate(() => muster("recover"))
     expect muster("recover").exit_code is 0 | 1
     power_loss()
@@ -1042,7 +1025,7 @@ test "a save that changes only the end mark or its padding is kept, and is on no
     with scenarios {
   with_good_copy(() => {
     for set in [with_mark(original(), ""), with_mark(original(), dee()), original()] {
-      plan_save(set)
+      save_on_next_run(set)
       expect muster("run {each("members", "crashing")}").stdout.starts_with("WHOLE")
       expect good_copy() == set and set_in("data") == set
     }
@@ -1054,15 +1037,10 @@ test "a save that changes only the end mark or its padding is kept, and is on no
 test "a save that changes only an end mark and stops early is undone, like a new order"
     with scenarios {
   with_good_copy(() => {
-    plan_save(with_mark(original(), "")[..2])
+    save_on_next_run(with_mark(original(), "")[..2])
     expect muster("run members").exit_code == 1
     expect list(1)?.contains("No record differs") == true and set_in("data") == original()
   })
-}
-
-// Dee joins, pays and takes an office. The original files would pass for a later save than this.
-fn all_changed() -> List<Text> {
-  [roll([ann(), bob(), cy(), dee()]), "4|20270108|25\n" + dues, "Chair|1\nBugler|4\n"]
 }
 
 fn times_now() -> List<FileTime> {
@@ -1080,14 +1058,14 @@ test "files that come back as the session found them don't replace the session's
   with_good_copy(() => {
     times = times_now()
     launcher = start_session()
-    save_and_rest(all_changed())
+    save_and_rest(dee_in_every_file())
     launcher.signal(:kill)
     wait(1s)
     for at, name in names { bring_back(name, original()[at], times[at]) }
 
     result = muster("recover")
     expect result.exit_code == 1 and result.stdout.starts_with("CUT SHORT")
-    expect set_in("data") == all_changed() and good_copy() == all_changed()
+    expect set_in("data") == dee_in_every_file() and good_copy() == dee_in_every_file()
     listed = list(1) else ""
     expect listed.contains("PUT BACK    number: 000004")
       and listed.contains("PUT BACK    member: 4")
@@ -1098,18 +1076,22 @@ test "files that come back as the session found them don't replace the session's
 // Takes a save through this command under faults, perhaps tries again, and then cuts the power.
 fn cut_power_after(command: Str) {
   with_good_copy(() => {
-    if command == "run members" { plan_save(all_changed()) } else { save(all_changed()) }
+    if command == "run members" {
+      save_on_next_run(dee_in_every_file())
+    } else {
+      save_unflushed(dee_in_every_file())
+    }
 
     _ = simulate(() => muster(command))
     if each(false, true) {
       _ = muster(if command == "adopt" { "adopt" } else { "recover" })
     }
 
-    is_kept = good_copy() == all_changed()
+    is_kept = good_copy() == dee_in_every_file()
     power_loss()
     expect muster("recover").exit_code is 0 | 1
     if is_kept {
-      expect good_copy() == all_changed() and set_in("data") == all_changed()
+      expect good_copy() == dee_in_every_file() and set_in("data") == dee_in_every_file()
     }
   })
 }
@@ -1134,7 +1116,7 @@ test "no file that comes back from before the good copy changes it, or has a rec
   with_good_copy(() => {
     times = times_now()
     launcher = start_session()
-    save_and_rest(all_changed())
+    save_and_rest(dee_in_every_file())
     launcher.signal(:kill)
     wait(1s)
 
@@ -1144,7 +1126,7 @@ test "no file that comes back from before the good copy changes it, or has a rec
     }
 
     expect muster("recover").exit_code == 1
-    expect set_in("data") == all_changed() and good_copy() == all_changed()
+    expect set_in("data") == dee_in_every_file() and good_copy() == dee_in_every_file()
     expect (list(1) else "").lines().all(line => not line.starts_with("  REMOVED     member"))
   })
 }
@@ -1152,13 +1134,13 @@ test "no file that comes back from before the good copy changes it, or has a rec
 test "a recovery that's stopped while it keeps a finished save still keeps it" with scenarios {
   with_good_copy(() => {
     launcher = start_session()
-    save(all_changed())
+    save_unflushed(dee_in_every_file())
     launcher.signal(:kill)
     wait(1s)
     io.sync_tree("/here/data")
 
     _ = simulate(() => muster("recover"))
-    expect muster("recover").exit_code == 0 and good_copy() == all_changed()
+    expect muster("recover").exit_code == 0 and good_copy() == dee_in_every_file()
   })
 }
 
@@ -1233,12 +1215,12 @@ test "a save that misses the roll isn't mixed with an earlier one that wasn't ke
       0 => {
         // The store refuses it, and can't even note that it was seen.
         set_store_mode(0o500)
-        save_and_rest(next_set())
+        save_and_rest(dee_replaces_cy())
         set_store_mode(0o700)
       }
       1 => {
         // It misses dues.dat.
-        save(next_set()[..1])
+        save_unflushed(dee_replaces_cy()[..1])
         io.open_to_write("/here/data/offices.dat").add("Clerk|4\n")
         wait(2s)
       }
@@ -1261,10 +1243,10 @@ test "a save that pauses is kept in the end, whatever saves came before it" with
   with_good_copy(() => {
     launcher = start_session()
     save_and_rest(original())
-    save(next_set())
+    save_unflushed(dee_replaces_cy())
     if each(false, true) { wait(2s) }
 
-    save_and_rest(later_set()[..1])
+    save_and_rest(then_eli_joins()[..1])
     make_pass(Pass { writes_roll: false, writes_dues: true, adds: true }, 1)
     left = set_in("data")
     expect end_session(launcher, 0).exit_code == 0 and good_copy() == left
