@@ -1,4 +1,5 @@
-// These tests run the real main on a simulated machine.
+// Runs the real main on a simulated machine, for the tests in end_to_end/, which has a file for
+// each subject.
 import file_changes
 import file_details
 import sim
@@ -133,36 +134,6 @@ pub fn removed_log() -> Text? { read_file("store/removed.txt") }
 
 pub fn mode_of(path: Path) -> Int? { file_details.metadata(path, follow: true)?.mode }
 
-test "check says what's wrong with each file" with scenarios {
-  with_files(() => {
-    expect muster("check").exit_code == 0
-    write_file("data/members.dat", "3\n{ann()}0000")
-    expect muster("check") == CommandResult {
-      exit_code: 1,
-      stdout: """
-        The files fail their checks.
-          members.dat: 1 record
-            it ends partway through a record
-            the count in members.dat says 3
-          dues.dat: 2 records
-            record 2: its member isn't in members.dat
-          offices.dat: 2 records
-
-        """,
-    }
-  })
-}
-
-test "adopt copies a set only if it passes its checks" with scenarios {
-  with_files(() => {
-    expect muster("adopt").exit_code == 0
-    write_file("data/members.dat", "")
-    expect muster("adopt").exit_code == 1
-    expect set_in("store/copies/000001/files") == original()
-    expect read_file("store/copies/000002/SHA256SUMS") is none
-  })
-}
-
 test "the latest ten copies are kept" with scenarios {
   with_files(() => {
     for _ in 0..11 { expect muster("adopt").exit_code == 0 }
@@ -203,22 +174,6 @@ test "whatever fails while copies are pruned, the latest ten are whole" with sce
     put_flushed(cut_in_dues())
     expect muster("recover").exit_code == 1
     expect set_in("data") == if is_published { dee_replaces_cy() } else { original() }
-  })
-}
-
-test "a wrong setup is refused" with scenarios {
-  with_files(() => {
-    expect run_command("--data gone --store store adopt")
-      == CommandResult { exit_code: 3, stderr: "muster: gone: no such file or folder\n" }
-    expect run_command("--data store --store store adopt").exit_code == 2
-    write_file("store/layout.json", `{"files":[]}`)
-    expect muster("adopt")
-      == CommandResult { exit_code: 2, stderr: "muster: layout.json: it declares no files\n" }
-    remove_file("store/layout.json")
-    expect muster(each("adopt", "check", "recover", "run members", "retyped 1")) == CommandResult {
-      exit_code: 2,
-      stderr: "muster: store/layout.json: no such file or folder\n",
-    }
   })
 }
 
@@ -361,18 +316,6 @@ test "a file that's changed during a restore is set aside too" with scenarios {
   })
 }
 
-test "a list is named until it has been retyped" with scenarios {
-  with_good_copy(() => {
-    put_flushed(cut_in_dues())
-    reminder = "To retype: store/incidents/000001/retype.txt (then use `retyped 1`)\n"
-    expect muster("recover").stdout.ends_with(reminder)
-    expect muster("recover").stdout.ends_with(reminder)
-    expect muster("retyped 2").exit_code == 2 and muster("retyped 1").exit_code == 0
-    expect muster("recover").stdout == "The files match the good copy.\n"
-    expect read_file("store/incidents/000001/retyped.txt")?.contains("Dee") == true
-  })
-}
-
 // Dee is in the second good copy, and then a save is cut in dues.dat.
 fn with_cut_after_second_copy(scene: fn()) {
   with_good_copy(() => {
@@ -419,26 +362,6 @@ test "wherever a restore stops and whatever changes next, each record is restore
       expect set_in("data").join("").contains(record)
         or ["NEW         ", "CHANGED     "].any(label => lists.contains("{label}{shown}"))
     }
-  })
-}
-
-test "a session's finished save becomes the good copy" with scenarios {
-  with_good_copy(() => {
-    save_on_next_run(dee_replaces_cy())
-    expect muster("run members") == CommandResult {
-      stdout: """
-        SMALLER: the files are in order, and some records were removed on purpose.
-          members.dat: 3 records
-          dues.dat: 3 records
-          offices.dat: 2 records
-        Removed from members.dat: number: 000003 | name: Cy | joined: 19990131
-
-        """,
-    }
-
-    power_loss()
-    expect set_in("data") == dee_replaces_cy()
-      and set_in("store/copies/000002/files") == dee_replaces_cy()
   })
 }
 
@@ -497,135 +420,6 @@ test "removed.txt outlasts the copies, and grows only when a judged set is kept 
     put_flushed([roll([ann(), bob()]), dues, offices])
     for _ in 0..11 { expect muster("adopt").exit_code == 0 }
     expect removed_log() == log
-  })
-}
-
-test "a crash after the save costs nothing" with scenarios {
-  with_good_copy(() => {
-    save_on_next_run(dee_replaces_cy())
-    expect muster("run crashing").exit_code == 0
-    expect set_in("store/copies/000002/files") == dee_replaces_cy()
-  })
-}
-
-test "a crash between two files is undone" with scenarios {
-  with_good_copy(() => {
-    save_on_next_run(dee_replaces_cy()[..1])
-    result = muster(each("run members", "run wrapped"))
-    expect result.exit_code == 1
-    expect result.stdout.contains("got as far as members.dat, and never began dues.dat")
-    expect set_in("data") == original() and list(1)?.contains("Dee") == true
-  })
-}
-
-test "the program isn't started on what a dead session left" with scenarios {
-  with_good_copy(() => {
-    save_on_next_run(dee_replaces_cy())
-    first = start_command("--data data --store store run members")
-    wait(1500ms)
-    first.signal(:kill)
-    wait(5s)
-
-    expect muster("adopt").stderr.contains("use `recover`")
-    result = muster("run members")
-    expect result.exit_code == 1 and result.stdout.contains("wasn't started")
-    expect set_in("data") == original()
-    expect muster("run members").exit_code == 0 and set_in("data") == dee_replaces_cy()
-  })
-}
-
-test "the program isn't started without a verified copy that fits the layout" with scenarios {
-  with_good_copy(() => {
-    save_on_next_run(dee_replaces_cy())
-    is_layout_changed = each(false, true)
-    if is_layout_changed {
-      write_file("store/layout.json", layout_json.replace("\"amount\" }", "\"date\" }"))
-    } else {
-      remove_file("store/copies/000001/SHA256SUMS")
-    }
-
-    result = muster("run members")
-    expect result.exit_code == 2 and set_in("data") == original()
-    expect result.stderr.contains(
-      if is_layout_changed { "doesn't fit" } else { "has been altered" }
-    )
-  })
-}
-
-test "records_may_move needs no new adopt, and a new order is kept and not listed" with scenarios {
-  with_good_copy(() => {
-    write_file(
-      "store/layout.json",
-      layout_json.replace(`"format"`, `"records_may_move":true,"format"`),
-    )
-    reordered: List<Text> = [
-      roll([cy(), ann(), bob()]),
-      "2|20260106|25\n1|20260105|25\n",
-      "Bugler|\nChair|1\n",
-    ]
-    save_on_next_run(reordered[..2])
-    expect muster("run members").exit_code == 1
-    expect list(1)?.contains("No record differs") == true
-
-    save_on_next_run(reordered)
-    expect muster("run members").stdout.starts_with("WHOLE")
-    expect set_in("store/copies/000002/files") == reordered
-  })
-}
-
-test "a second launcher leaves a running session alone" with scenarios {
-  with_good_copy(() => {
-    save_on_next_run(dee_replaces_cy())
-    first = start_command("--data data --store store run members")
-    wait(1500ms)
-    expect muster(each("run members", "recover", "adopt"))
-      == CommandResult { exit_code: 3, stderr: "muster: another session is still running\n" }
-    expect first.wait_for_exit(1m) == 0 and set_in("data") == dee_replaces_cy()
-  })
-}
-
-test "a last file that's cut between records is kept after exit code 0, and the rest named"
-    with scenarios {
-  with_good_copy(() => {
-    save_on_next_run(cut_in_last_file())
-    result = muster("run wrapped")
-    expect result.exit_code == 0 and result.stdout.ends_with(bugler_removed)
-    expect set_in("store/copies/000002/files") == cut_in_last_file()
-  })
-}
-
-test "whatever fails in a session, the set ends up all old or all new" with scenarios {
-  with_good_copy(() => {
-    save_on_next_run(dee_replaces_cy())
-    command = each("run members", "run wrapped")
-    result = simulate(() => muster(command))
-    left = set_in("data")
-    expect muster("recover").exit_code is 0 | 1
-    power_loss()
-
-    is_cut_hidden = command == "run wrapped" and left == cut_in_last_file()
-    saved = if is_cut_hidden { cut_in_last_file() } else { dee_replaces_cy() }
-    if result.exit_code == 0 and result.stdout.contains("SMALLER") {
-      expect set_in("data") == saved and result.stdout.contains(bugler_removed) == is_cut_hidden
-    }
-
-    if set_in("data") != saved {
-      expect set_in("data") == original()
-      if left != original() { expect list(1) is not none }
-      if left[0].contains(dee()) { expect list(1)?.contains("Dee") == true }
-    }
-
-    expect muster("recover").stdout.starts_with("The files match the good copy.")
-  })
-}
-
-test "a clean exit isn't believed on a full disk" with scenarios {
-  with_good_copy(() => {
-    save_on_next_run([roll([ann(), bob(), cy()]), "1|20260105|25\n", offices])
-    main_host().edit_disk(disk => disk.free_bytes = 100_000)
-    result = muster("run members")
-    expect result.exit_code == 1 and result.stdout.contains("The disk is full.")
-    expect set_in("data") == original()
   })
 }
 
