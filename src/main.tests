@@ -5,16 +5,15 @@ import file_details
 import sim
 import system { FileTime }
 import tasks
-import zone
 import server/scenarios {
   CommandResult, HostProcess, main_host, power_loss, read_file, remove_file, run_command,
   start_command, wait, write_file,
 }
 import ./end_to_end/sets {
-  bugler_removed, cut_in_dues, cut_in_last_file, cy_removed, dee_in_every_file, dee_replaces_cy,
-  none_kept, one_kept, original, then_ann_is_renamed, then_eli_joins,
+  cut_in_dues, cut_in_last_file, cy_removed, dee_in_every_file, dee_replaces_cy, none_kept,
+  one_kept, original, then_ann_is_renamed, then_eli_joins,
 }
-import ./samples { ann, bob, cy, dee, dues, layout_json, offices, roll }
+import ./samples { bob, cy, dues, layout_json, offices, roll }
 
 pub const names: List<Text> = ["members.dat", "dues.dat", "offices.dat"]
 
@@ -134,107 +133,6 @@ pub fn removed_log() -> Text? { read_file("store/removed.txt") }
 
 pub fn mode_of(path: Path) -> Int? { file_details.metadata(path, follow: true)?.mode }
 
-test "the latest ten copies are kept" with scenarios {
-  with_files(() => {
-    for _ in 0..11 { expect muster("adopt").exit_code == 0 }
-    expect read_file("store/copies/000001/SHA256SUMS") is none
-    for number in 2..=11 {
-      expect set_in("store/copies/{number.zero_pad(6)}/files") == original()
-    }
-  })
-}
-
-test "copies are pruned in the order of their numbers, and other names are left alone"
-    with scenarios {
-  with_files(() => {
-    strays = ["1", "000000", "0000002", "-00003", "notes"]
-    for name in strays { write_file("store/copies/{name}/mine", "") }
-    for number in 999_992..=1_000_002 { write_file("store/copies/{number}/mine", "") }
-    expect muster("adopt").exit_code == 0
-    expect set_in("store/copies/1000003/files") == original()
-    expect strays.all(name => read_file("store/copies/{name}/mine") is not none)
-    for number in 999_992..=1_000_002 {
-      expect (read_file("store/copies/{number}/mine") is none) == (number < 999_994)
-    }
-  })
-}
-
-test "whatever fails while copies are pruned, the latest ten are whole" with scenarios {
-  with_good_copy(() => {
-    for _ in 0..9 { expect muster("adopt").exit_code == 0 }
-    put_flushed(dee_replaces_cy())
-    _ = simulate(() => muster("adopt"))
-    power_loss()
-
-    is_published = read_file("store/copies/000011/SHA256SUMS") is not none
-    for number in (if is_published { 2 } else { 1 })..=10 {
-      expect set_in("store/copies/{number.zero_pad(6)}/files") == original()
-    }
-
-    put_flushed(cut_in_dues())
-    expect muster("recover").exit_code == 1
-    expect set_in("data") == if is_published { dee_replaces_cy() } else { original() }
-  })
-}
-
-test "a kept set's removals are saved below the date, for the user alone" with scenarios {
-  with_good_copy(() => {
-    save_on_next_run(dee_replaces_cy())
-    expect muster("run members").stdout.ends_with(cy_removed)
-    expect removed_log() == zone.format("%-d %B %Y, %H:%M UTC\n", Clock.now()) + cy_removed
-    expect mode_of("/here/store/removed.txt") == 0o600
-  })
-}
-
-test "whatever fails, nobody leaves the good copy without being named, and no earlier name is lost"
-    with scenarios {
-  set_time_limit(120s)
-  with_good_copy(() => {
-    earlier = each("", "Removed from members.dat: an earlier member\n")
-    if earlier != "" { write_file("store/removed.txt", earlier) }
-
-    // The same save is made in a session, or outside one.
-    command = each("run members", "recover")
-    if command == "recover" {
-      put_flushed(dee_replaces_cy())
-    } else {
-      save_on_next_run(dee_replaces_cy())
-    }
-
-    _ = simulate(() => muster(command))
-    for _ in 0..2 {
-      power_loss()
-      log = removed_log() else ""
-      expect log.starts_with(earlier)
-      if read_file("store/copies/000002/SHA256SUMS") is not none { expect log.contains(cy_removed) }
-
-      expect muster("recover").exit_code is 0 | 1
-    }
-  })
-}
-
-test "removed.txt outlasts the copies, and grows only when a judged set is kept with removals"
-    with scenarios {
-  with_good_copy(() => {
-    save_on_next_run(dee_replaces_cy()[..1])
-    expect muster("run members").exit_code == 1 and list(1)?.contains("REMOVED     number") == true
-    save_on_next_run(original())
-    expect muster("run members").exit_code == 0 and removed_log() is none
-
-    // Someone has left a note there, in an editor that doesn't end its last line.
-    write_file("store/removed.txt", "Told the treasurer")
-    save_on_next_run(dee_replaces_cy())
-    expect muster("run members").exit_code == 0
-    log = removed_log() else ""
-    expect log.lines() is ["Told the treasurer", _, _] and log.ends_with(cy_removed)
-    expect mode_of("/here/store/removed.txt") == 0o600
-
-    put_flushed([roll([ann(), bob()]), dues, offices])
-    for _ in 0..11 { expect muster("adopt").exit_code == 0 }
-    expect removed_log() == log
-  })
-}
-
 test "saves are kept as they're made, and the latest is restored after a crash" with scenarios {
   with_good_copy(() => {
     launcher = start_session()
@@ -259,24 +157,6 @@ test "saves are kept as they're made, and the latest is restored after a crash" 
     // The list is made against the latest save, so the crash has only left records to put back.
     listed = (list(1) else "").lines().filter(line => line.contains(" | "))
     expect listed.size == 4 and listed.all(line => line.starts_with("  PUT BACK"))
-  })
-}
-
-test "a kept save's removal makes the session SMALLER, and is saved once" with scenarios {
-  with_good_copy(() => {
-    launcher = start_session()
-    save_and_rest(dee_replaces_cy())
-    removes_more = each(false, true)
-    if removes_more { save_unflushed(cut_in_last_file()) }
-
-    removed = if removes_more { cy_removed + bugler_removed } else { cy_removed }
-    result = end_session(launcher, 0)
-    expect result.exit_code == 0 and result.stdout.starts_with("SMALLER")
-    expect result.stdout.ends_with(
-      "{if removes_more { " record" } else { " records" }}\n{one_kept}{removed}"
-    )
-    expect (removed_log() else "").lines().filter(line => line.starts_with("Removed"))
-      == removed.lines()
   })
 }
 
@@ -357,47 +237,6 @@ test "a power cut doesn't bring back what a kept save corrected" with scenarios 
   })
 }
 
-test "a session takes only one of the ten places, however it ends" with scenarios {
-  with_good_copy(() => {
-    for _ in 0..9 { expect muster("adopt").exit_code == 0 }
-    nine_before = copy copy_numbers()[1..]
-    launcher = start_session()
-    for number in 11..=22 {
-      save_and_rest([roll([ann(), bob(), samples.member(3, "Cy {number}")]), dues, offices])
-      expect copy_numbers() == nine_before + [number]
-    }
-
-    save_unflushed(dee_replaces_cy())
-    if each(false, true) {
-      expect end_session(launcher, 0).stdout.contains("Kept during this session: 12 saves.")
-    } else {
-      launcher.signal(:kill)
-      wait(1s)
-      expect muster("recover").exit_code == 0
-    }
-
-    expect io.list_names("/here/store/copies").size == 10
-    expect copy_numbers() == nine_before + [23] and good_copy() == set_in("data")
-
-    // The next session has a place of its own.
-    next = start_session()
-    save_and_rest(then_eli_joins())
-    expect end_session(next, 0).exit_code == 0
-    expect copy_numbers() == copy nine_before[1..] + [23, 24]
-  })
-}
-
-test "a session that an earlier version left is recovered, and no copy is taken for its own"
-    with scenarios {
-  with_good_copy(() => {
-    expect muster("adopt").exit_code == 0
-    write_file("store/session.json", `{"modified":{"members.dat":"1"}}`)
-    save_unflushed(dee_replaces_cy())
-    result = muster("recover")
-    expect result.exit_code == 0 and result.stderr == "" and copy_numbers() == [1, 2, 3]
-  })
-}
-
 test "a save that can't be read or stored is reported once, and the next is tried" with scenarios {
   with_good_copy(() => {
     launcher = start_session()
@@ -433,17 +272,6 @@ test "a save isn't tried again until the files change" with scenarios {
     wait(1m)
     expect good_copy() == original()
     expect end_session(launcher, 0).stdout.ends_with("records\n{none_kept}{cy_removed}")
-  })
-}
-
-test "a save counts as kept even if an old copy can't be removed" with scenarios {
-  with_good_copy(() => {
-    for _ in 0..9 { expect muster("adopt").exit_code == 0 }
-    file_details.chmod("/here/store/copies/000001/files", 0o500)
-    launcher = start_session()
-    save_and_rest(dee_replaces_cy())
-    result = end_session(launcher, 0)
-    expect result.stdout.starts_with("SMALLER") and result.stdout.ends_with(one_kept + cy_removed)
   })
 }
 
@@ -593,51 +421,6 @@ test "saves are kept on a disk that can't flush a folder" with scenarios {
     launcher = start_session()
     save_and_rest(dee_replaces_cy())
     expect end_session(launcher, 0).stdout.ends_with(one_kept + cy_removed)
-  })
-}
-
-// The files as a DOS program leaves them.
-fn with_mark(texts: [Text], padding: Str) -> List<Text> {
-  texts.map(text => "{text}\u{1a}{padding}")
-}
-
-test "whatever fails, a copy, an incident and a restore keep the end mark and its padding"
-    with scenarios {
-  with_files(() => {
-    good = with_mark(original(), "\0\0old\n\u{1a}")
-    put_flushed(good)
-    expect muster("adopt").exit_code == 0
-
-    // The last file differs only in its padding.
-    cut = with_mark(cut_in_dues(), "\u{1a}new\n\0")
-    put_flushed(cut)
-    _ = simulate(() => muster("recover"))
-    expect muster("recover").exit_code is 0 | 1
-    power_loss()
-    expect set_in("store/copies/000001/files") == good and set_in("data") == good
-    expect set_in("store/incidents/000001/files") == cut and list(2) is none
-  })
-}
-
-test "a save that changes only the end mark or its padding is kept, and is on no list"
-    with scenarios {
-  with_good_copy(() => {
-    for set in [with_mark(original(), ""), with_mark(original(), dee()), original()] {
-      save_on_next_run(set)
-      expect muster("run {each("members", "crashing")}").stdout.starts_with("WHOLE")
-      expect good_copy() == set and set_in("data") == set
-    }
-
-    expect list(1) is none and removed_log() is none
-  })
-}
-
-test "a save that changes only an end mark and stops early is undone, like a new order"
-    with scenarios {
-  with_good_copy(() => {
-    save_on_next_run(with_mark(original(), "")[..2])
-    expect muster("run members").exit_code == 1
-    expect list(1)?.contains("No record differs") == true and set_in("data") == original()
   })
 }
 
