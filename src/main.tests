@@ -82,7 +82,7 @@ pub fn end_session(launcher: HostProcess, code: Int) -> CommandResult {
   CommandResult { exit_code, stdout: launcher.stdout(), stderr: launcher.stderr() }
 }
 
-// Puts the first files in the data folder at once, and safely on the disk, as an editor would.
+// Writes the first files now, all in one instant and safely on the disk.
 pub fn put_flushed(texts: [Text]) {
   for at, text in texts { write_file("data/{names[at]}", text) }
 }
