@@ -2,7 +2,7 @@
 # Takes one association through `adopt`, `run`, `retyped` and `recover`, from its first day. It runs
 # in an empty folder.
 set -eu
-. "$(dirname "$0")/sessions.sh"
+. "$(dirname "$0")/helpers.sh"
 
 mkdir data store
 cat > store/layout.json <<END
@@ -23,10 +23,12 @@ printf "$payments" > data/dues.dat
 echo 3 > data/totals.dat
 
 echo "the program isn't started until the files have been adopted"
-muster 2 run echo started <<END
+muster 2 run echo started
+expect_output <<END
 muster: there's no good copy yet. If the program's files are right as they are, use \`adopt\`
 END
-muster 0 adopt <<END
+muster 0 adopt
+expect_output <<END
 The files are now the good copy.
   members.dat: 3 records
   dues.dat: 2 records
@@ -35,7 +37,8 @@ END
 
 echo "a finished save repeats a number and mistypes an amount"
 session 1 "save members.dat '${roll}3,Dee\n'; save dues.dat '${payments}3,2x\n\0321,25.00\n'
-  save totals.dat '4\n'" <<END
+  save totals.dat '4\n'"
+expect_output <<END
 DAMAGED: the files can't be trusted.
 The save reached the last file.
   members.dat: 4 records
@@ -48,7 +51,8 @@ $(reminders 1)
 END
 
 echo "its list is named until it has been retyped"
-session 0 "grep '^  [A-Z]' ../store/incidents/000001/retype.txt" <<END
+session 0 "grep '^  [A-Z]' ../store/incidents/000001/retype.txt"
+expect_output <<END
   CONFLICT    number: 3 | name: Dee
   UNREADABLE  member: 3 | amount: 2x
   AFTER MARK  member: 1 | amount: 25.00
@@ -59,10 +63,12 @@ WHOLE: the files are in order.
   totals.dat: 1 record
 $(reminders 1)
 END
-muster 0 retyped 1 < /dev/null
+muster 0 retyped 1
+expect_output < /dev/null
 
 echo "a file that may be emptied loses every record"
-session 0 "save members.dat '$roll'; save dues.dat ''; save totals.dat '3\n'" <<END
+session 0 "save members.dat '$roll'; save dues.dat ''; save totals.dat '3\n'"
+expect_output <<END
 SMALLER: the files are in order, and some records were removed on purpose.
   members.dat: 3 records
   dues.dat: 0 records
@@ -75,7 +81,8 @@ echo "the program isn't started on a roll that was cut outside a session"
 sleep 0.05
 printf "${roll}4,De" > data/members.dat
 reminder='To retype: store/incidents/000002/retype.txt (then use `retyped 2`)'
-muster 1 run echo started <<END
+muster 1 run echo started
+expect_output <<END
 CUT SHORT: the save didn't finish.
 The files were changed outside a session.
 The save stopped in members.dat, after 3 complete records.
@@ -87,7 +94,8 @@ The good copy is back in place. What it replaced is kept as incident 2.
 $reminder
 The program wasn't started. Start it again when you've read this.
 END
-muster 0 recover <<END
+muster 0 recover
+expect_output <<END
 The files match the good copy.
 $reminder
 END

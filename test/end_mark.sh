@@ -2,7 +2,7 @@
 # Runs the sessions of a program that ends its files with Ctrl-Z, which is \032 to printf. It runs
 # in an empty folder.
 set -eu
-. "$(dirname "$0")/sessions.sh"
+. "$(dirname "$0")/helpers.sh"
 
 mkdir data store
 cat > store/layout.json <<END
@@ -32,7 +32,8 @@ echo "a sound roll is adopted, whatever its padding"
 printf "3\r\n$three\032" > data/members.dat
 printf "$two_dues\032q#7" > data/dues.dat
 { printf "$offices"; printf '\032%.0s' $(seq 16); } > data/offices.dat
-muster 0 adopt <<END
+muster 0 adopt
+expect_output <<END
 The files are now the good copy.
   members.dat: 3 records
   dues.dat: 2 records
@@ -41,7 +42,8 @@ END
 diff -r data store/copies/000001/files
 
 echo "a file may lack the mark in the next save"
-session 0 "$(saving "4\r\n$four\032" "$three_dues\032\000\000\000x" "$offices")" <<END
+session 0 "$(saving "4\r\n$four\032" "$three_dues\032\000\000\000x" "$offices")"
+expect_output <<END
 WHOLE: the files are in order.
   members.dat: 4 records
   dues.dat: 3 records
@@ -50,7 +52,8 @@ END
 
 echo "the mark comes partway through a record"
 session 1 "save members.dat '5\r\n${four}5,Eli\r\n\032'; save dues.dat '${three_dues}5,2\032\032\032'
-  kill -9 \$\$" <<END
+  kill -9 \$\$"
+expect_output <<END
 CUT SHORT: the save didn't finish.
 The program crashed or was killed (signal 9).
 The save stopped in dues.dat, after 3 complete records.
@@ -61,8 +64,7 @@ The save stopped in dues.dat, after 3 complete records.
 The good copy is back in place. What it replaced is kept as incident 1.
 $(reminders 1)
 END
-grep -E '^  [A-Z ]{12}(number|member|office|[0-9<])' store/incidents/000001/retype.txt > listed
-diff - listed <<END
+expect_listed 1 <<END
   NEW         number: 5 | name: Eli
   UNFINISHED  5,2
 END
@@ -70,7 +72,8 @@ expect_bytes data/dues.dat "$three_dues\032\000\000\000x"
 expect_bytes store/incidents/000001/files/dues.dat "${three_dues}5,2\032\032\032"
 
 echo "a session saves nothing"
-session 0 : <<END
+session 0 :
+expect_output <<END
 WHOLE: the files are in order.
   members.dat: 4 records
   dues.dat: 3 records
@@ -79,7 +82,8 @@ $(reminders 1)
 END
 
 echo "a file with only the mark has been emptied"
-session 1 "$(saving "4\r\n$four\032" '\032' "$offices\032")" <<END
+session 1 "$(saving "4\r\n$four\032" '\032' "$offices\032")"
+expect_output <<END
 CUT SHORT: the save didn't finish.
 The save stopped in dues.dat, after 0 complete records.
   members.dat: 4 records
@@ -90,7 +94,8 @@ $(reminders 2)
 END
 
 echo "the mark doesn't show that a file was finished"
-session 1 "$(saving "4\r\n$four\032" "$two_dues\032" "$offices\032"); exit 1" <<END
+session 1 "$(saving "4\r\n$four\032" "$two_dues\032" "$offices\032"); exit 1"
+expect_output <<END
 CUT SHORT: the save didn't finish.
 The program ended with error 1.
 The save stopped in dues.dat, after 2 complete records.
@@ -103,7 +108,8 @@ END
 
 echo "a save that changes only marks and padding is kept during its session"
 zeros='\000\000\000\000\000\000\000\000\000'
-session 0 "$(saving "4\r\n$four\032\032\032" "$three_dues\032" "$offices\032$zeros"); sleep 3" <<END
+session 0 "$(saving "4\r\n$four\032\032\032" "$three_dues\032" "$offices\032$zeros"); sleep 3"
+expect_output <<END
 WHOLE: the files are in order.
   members.dat: 4 records
   dues.dat: 3 records
@@ -120,7 +126,8 @@ cat > store/layout.json <<END
   "fields": [{"name": "number", "kind": "number", "width": 2}, {"name": "name", "width": 4}]}]}
 END
 printf '3\n01Ann \n02Bob \n\032  ' > data/members.dat
-muster 1 check <<END
+muster 1 check
+expect_output <<END
 The files fail their checks.
   members.dat: 2 records
     the count in members.dat says 3

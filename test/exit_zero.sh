@@ -2,7 +2,7 @@
 # Runs saves that exit with 0 whatever happened, as under a script or an emulator, on files that
 # have no counts. It runs in an empty folder.
 set -eu
-. "$(dirname "$0")/sessions.sh"
+. "$(dirname "$0")/helpers.sh"
 
 members='{"name": "members.dat", "format": "separated", "key": ["number"],
   "fields": [{"name": "number", "kind": "number"}, {"name": "name"}]}'
@@ -16,17 +16,17 @@ roll='1,Ann Whitfield\n2,Bob Okafor\n3,Cy Lindqvist\n'
 payments='1,25.00\n2,25.00\n3,25.00\n1,30.00\n'
 
 # Moves to a new folder, with these files in its layout.
-set_up() {
-  mkdir "$1" "$1/data" "$1/store"
-  cd "$1"
-  echo "{\"files\": [$2]}" > store/layout.json
+use_files() {
+  new_folder
+  echo "{\"files\": [$1]}" > store/layout.json
   printf "$roll" > data/members.dat
   printf "$payments" > data/dues.dat
   echo Chair,1 > data/offices.dat
 }
 
-set_up members_first "$members, $dues, $offices"
-muster 0 adopt <<END
+use_files "$members, $dues, $offices"
+muster 0 adopt
+expect_output <<END
 The files are now the good copy.
   members.dat: 3 records
   dues.dat: 4 records
@@ -34,7 +34,8 @@ The files are now the good copy.
 END
 
 echo "a save dies between two payments"
-session 1 "save members.dat '$roll'; save dues.dat '1,25.00\n'" <<END
+session 1 "save members.dat '$roll'; save dues.dat '1,25.00\n'"
+expect_output <<END
 CUT SHORT: the save didn't finish.
 The save stopped in dues.dat, after 1 complete record.
   members.dat: 3 records
@@ -50,7 +51,8 @@ expect_restored 1 <<END
 END
 
 echo "a save dies between two files"
-session 1 "save members.dat '${roll}4,Dee Marsh\n'" <<END
+session 1 "save members.dat '${roll}4,Dee Marsh\n'"
+expect_output <<END
 CUT SHORT: the save didn't finish.
 The save got as far as members.dat, and never began dues.dat.
   members.dat: 4 records
@@ -65,7 +67,8 @@ END
 
 echo "a session's second save dies"
 session 1 "save members.dat '${roll}4,Dee Marsh\n'; save dues.dat '${payments}4,25.00\n'
-  save offices.dat 'Chair,1\n'; save members.dat '${roll}4,Dee Marsh\n5,Eli Novak\n'" <<END
+  save offices.dat 'Chair,1\n'; save members.dat '${roll}4,Dee Marsh\n5,Eli Novak\n'"
+expect_output <<END
 CUT SHORT: the save didn't finish.
 The save got as far as members.dat, and never began dues.dat.
   members.dat: 5 records
@@ -81,7 +84,8 @@ expect_restored 3 <<END
 END
 
 echo "a session saves nothing"
-session 0 : <<END
+session 0 :
+expect_output <<END
 WHOLE: the files are in order.
   members.dat: 3 records
   dues.dat: 4 records
@@ -91,7 +95,8 @@ END
 
 echo "a finished save removes the last payment, and leaves equal times"
 session 0 "save members.dat '$roll'; save dues.dat '1,25.00\n2,25.00\n3,25.00\n'
-  save offices.dat 'Chair,1\n'; touch -r offices.dat members.dat dues.dat" <<END
+  save offices.dat 'Chair,1\n'; touch -r offices.dat members.dat dues.dat"
+expect_output <<END
 SMALLER: the files are in order, and some records were removed on purpose.
   members.dat: 3 records
   dues.dat: 3 records
@@ -101,16 +106,17 @@ $(reminders 3)
 END
 diff -r data store/copies/000002/files
 
-cd ..
-set_up members_last "$dues, $members"
-muster 0 adopt <<END
+use_files "$dues, $members"
+muster 0 adopt
+expect_output <<END
 The files are now the good copy.
   dues.dat: 4 records
   members.dat: 3 records
 END
 
 echo "a save dies in its last file, and payments refer to the members who were cut off"
-session 1 "save dues.dat '$payments'; save members.dat '1,Ann Whitfield\n'" <<END
+session 1 "save dues.dat '$payments'; save members.dat '1,Ann Whitfield\n'"
+expect_output <<END
 CUT SHORT: the save didn't finish.
 The save stopped in members.dat, after 1 complete record.
   dues.dat: 4 records

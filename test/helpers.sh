@@ -1,27 +1,82 @@
-# What the scripts that use the example association share.
+# What the shell scripts share. Each starts in an empty folder, with the built muster in $PROGRAM.
 example=$(cd "$(dirname "$0")/../example" && pwd)
+top=$PWD
 
-# Gives the working folder the example's files and layout.
-set_up() {
+# Moves to a new folder, with nothing in its data folder or its store.
+new_folder() {
+  cd "$(mktemp -d "$top/case.XXXXXX")"
   mkdir data store
+}
+
+# Moves to a new folder, with the example's files and layout.
+use_example() {
+  new_folder
   cp "$example/layout.json" store
   cp "$example"/data/* data
 }
 
-# Runs muster, saves what it prints in the file out, and checks its exit code.
+# Runs muster, saves what it prints in the file out, and checks that its exit code is $1.
 muster() {
   expected_code=$1
   shift
   code=0
-  "$PROGRAM" --data data --store store "$@" > out 2>&1 || code=$?
+  "$PROGRAM" --data data --store store "$@" < /dev/null > out 2>&1 || code=$?
   [ "$code" = "$expected_code" ] || { echo "$*: exit code $code: $(cat out)"; exit 1; }
 }
+
+# The same, for a session of the commands in $2. They can use these:
+#   save FILE TEXT  rewrites a file
+#   enroll NAME     runs the example's program
+#   kept NAME       waits until that member is in a good copy
+session() {
+  muster "$1" run sh -c '
+    save() { sleep 0.05; printf "$2" > "$1"; }
+    enroll() { sleep 0.05; "$0" "$@"; }
+    kept() {
+      for _ in $(seq 600); do
+        grep -qs "$1" ../store/copies/0*/files/members.dat && return
+        sleep 0.1
+      done
+      echo "$1 was never kept"
+      exit 9
+    }
+    '"$2" "$example/members"
+}
+
+# Checks that muster printed just what's on standard input.
+expect_output() { diff - out; }
 
 expect_text() {
   grep -qF -- "$2" "$1" || { echo "expected '$2' in $1, but got: $(cat "$1")"; exit 1; }
 }
 
+# Checks that the data folder has the files of copy $1.
+expect_files() {
+  for copied in "store/copies/$1/files"/*; do cmp "$copied" "data/${copied##*/}"; done
+}
+
+# The same, and that it has nothing else.
 expect_good_copy() { diff -r data "store/copies/$1/files"; }
+
+# Checks that the records on the list of incident $1 are just those on standard input.
+expect_listed() {
+  grep '^  [A-Z]' "store/incidents/00000$1/retype.txt" > listed
+  diff - listed
+}
+
+# The same, and that the files are back as they were adopted, in what's still the only good copy.
+expect_restored() {
+  expect_listed "$1"
+  [ "$(ls store/copies)" = 000001 ]
+  expect_files 000001
+}
+
+# Prints muster's reminders of the lists up to that of incident $1.
+reminders() {
+  for number in $(seq "$1"); do
+    echo "To retype: store/incidents/00000$number/retype.txt (then use \`retyped $number\`)"
+  done
+}
 
 wait_until() {
   for _ in $(seq 300); do

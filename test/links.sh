@@ -4,7 +4,7 @@ set -eu
 . "$(dirname "$0")/helpers.sh"
 
 echo "a roll that's a link to the name that DOS gives it is restored"
-set_up
+use_example
 mv data/members.dat data/MEMBERS.DAT
 ln -s MEMBERS.DAT data/members.dat
 muster 0 adopt
@@ -25,26 +25,19 @@ reach() {
 }
 
 # Moves to a new folder, which has a good copy, and then the file $2 reached in the way $1.
-top=$PWD
-set_up_link() {
+use_link() {
   echo "$2: $1"
-  mkdir "$top/$1-$2"
-  cd "$top/$1-$2"
-  set_up
+  use_example
   muster 0 adopt
   (cd data && reach "$1" "$2")
 }
 
-expect_files() {
-  for name in members.dat dues.dat offices.dat; do cmp "store/copies/$1/files/$name" "data/$name"; done
-}
-
-expect_refusal() { echo "muster: $1 is a link that leads out of the data folder" | diff - out; }
+expect_refusal() { echo "muster: $1 is a link that leads out of the data folder" | expect_output; }
 
 echo "however a file is reached, muster either guards it in full or doesn't start the program"
 for file in members.dat dues.dat offices.dat; do
   for way in beside below chain absolute hard folder; do
-    set_up_link $way $file
+    use_link $way $file
     place=$(realpath data/$file)
     chmod 664 "$place"
     for damage in ": > $file" "echo 1 >> $file" "rm '$place'"; do
@@ -56,7 +49,7 @@ for file in members.dat dues.dat offices.dat; do
     done
 
     # A finished save that muster didn't see end is kept, and written afresh.
-    muster 137 run sh -c 'sleep 0.05; "$0" Dee; kill -s KILL $PPID' "$example/members"
+    session 137 'enroll Dee; kill -s KILL $PPID'
     wait_until flock -n store true
     muster 0 recover
     expect_files 000002
@@ -67,16 +60,14 @@ for file in members.dat dues.dat offices.dat; do
     exec 5>&-
   done
 
-  set_up_link outside $file
+  use_link outside $file
   muster 2 run touch started
   expect_refusal $file
   [ ! -e data/started ]
 done
 
 echo "however a link leads out, every command says just that"
-mkdir "$top/refused"
-cd "$top/refused"
-set_up
+use_example
 muster 0 adopt
 mv data/dues.dat moved
 ln -s ../moved data/middle

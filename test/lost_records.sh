@@ -2,7 +2,7 @@
 # Runs sessions that lose records from files with no counts, some of which the program reorders. It
 # runs in an empty folder.
 set -eu
-. "$(dirname "$0")/sessions.sh"
+. "$(dirname "$0")/helpers.sh"
 
 mkdir data store
 cat > store/layout.json <<END
@@ -22,7 +22,8 @@ roll='1,Adams\n2,Brown\n3,Clark\n'
 printf "$payments" > data/dues.dat
 printf "$offices" > data/offices.dat
 printf "$roll" > data/members.dat
-muster 0 adopt <<END
+muster 0 adopt
+expect_output <<END
 The files are now the good copy.
   dues.dat: 4 records
   offices.dat: 3 records
@@ -31,7 +32,8 @@ END
 
 echo "Adams becomes Young, and the save is killed after Clark"
 session 1 "save dues.dat '$payments'; save offices.dat '$offices'
-  save members.dat '2,Brown\n3,Clark\n'; kill -9 \$\$" <<END
+  save members.dat '2,Brown\n3,Clark\n'; kill -9 \$\$"
+expect_output <<END
 CUT SHORT: the save didn't finish.
 The program crashed or was killed (signal 9).
 The save stopped in members.dat, after 2 complete records.
@@ -46,7 +48,8 @@ expect_restored 1 <<END
 END
 
 echo "a payment is corrected to equal a later one, and the save is killed there"
-session 1 "save dues.dat '2,30.00\n'; kill -9 \$\$" <<END
+session 1 "save dues.dat '2,30.00\n'; kill -9 \$\$"
+expect_output <<END
 CUT SHORT: the save didn't finish.
 The program crashed or was killed (signal 9).
 The save stopped in dues.dat, after 1 complete record.
@@ -64,7 +67,8 @@ END
 
 echo "a middle file loses its last record, and the program goes on and exits with 1"
 without_bugler="save dues.dat '$payments'; save offices.dat 'Chair,2\nClerk,3\n'"
-session 1 "$without_bugler; save members.dat '$roll'; exit 1" <<END
+session 1 "$without_bugler; save members.dat '$roll'; exit 1"
+expect_output <<END
 CUT SHORT: the save didn't finish.
 The program ended with error 1.
 The save stopped in offices.dat, after 2 complete records.
@@ -79,7 +83,8 @@ expect_restored 3 <<END
 END
 
 echo "the same save is kept if the program is killed"
-session 0 "$without_bugler; save members.dat '$roll'; kill -9 \$\$" <<END
+session 0 "$without_bugler; save members.dat '$roll'; kill -9 \$\$"
+expect_output <<END
 SMALLER: the files are in order, and some records were removed on purpose.
 The program crashed or was killed (signal 9).
 The save reached the last file.
@@ -91,7 +96,8 @@ $(reminders 3)
 END
 
 echo "a 0 that's believed still removes a member from a roll that's reordered"
-session 0 "$without_bugler; save members.dat '3,Clark\n2,Young\n'" <<END
+session 0 "$without_bugler; save members.dat '3,Clark\n2,Young\n'"
+expect_output <<END
 SMALLER: the files are in order, and some records were removed on purpose.
   dues.dat: 4 records
   offices.dat: 2 records
@@ -102,7 +108,8 @@ END
 
 echo "a deleted file comes back private, and another keeps its mode"
 umask 022
-session 1 "chmod 640 offices.dat; rm dues.dat; exit 1" <<END
+session 1 "chmod 640 offices.dat; rm dues.dat; exit 1"
+expect_output <<END
 CUT SHORT: the save didn't finish.
 The program ended with error 1.
 The save stopped in dues.dat, after 0 complete records.
@@ -113,7 +120,8 @@ The save stopped in dues.dat, after 0 complete records.
 The good copy is back in place. What it replaced is kept as incident 4.
 $(reminders 4)
 END
-session 0 "stat -c %a dues.dat offices.dat" <<END
+session 0 "stat -c %a dues.dat offices.dat"
+expect_output <<END
 600
 640
 WHOLE: the files are in order.

@@ -2,7 +2,7 @@
 # Tries the built launcher, $PROGRAM, on real files and processes. It runs in an empty folder.
 set -eu
 . "$(dirname "$0")/helpers.sh"
-set_up
+use_example
 
 echo "a session is kept"
 muster 0 adopt
@@ -78,11 +78,9 @@ sed '1,/^CLEAR$/d' out > screen
 expect_text screen "Removed from dues.dat: member: 1"
 
 echo "whatever a recovery has to say is on the screen when run ends"
-top=$PWD
 for change in '"$0" Dee' '"$0" Dee crash' 'touch members.dat; sed -i 1d dues.dat; touch offices.dat'; do
   for where in outside unseen; do
-    cd "$(mktemp -d "$top/case.XXXXXX")"
-    set_up
+    use_example
     muster 0 adopt
     if [ $where = outside ]; then
       (cd data && sh -c "$change" "$example/members") || [ $? = 137 ]

@@ -2,18 +2,8 @@
 # Tries the watcher on real files and processes. It runs in an empty folder.
 set -eu
 . "$(dirname "$0")/helpers.sh"
-set_up
+use_example
 muster 0 adopt
-
-# Runs a session of these commands, in which `"$0" NAME` enrolls a member, and `kept NAME` waits
-# until that member is in a good copy.
-session() {
-  muster "$1" run sh -c 'kept() {
-      for _ in $(seq 300); do grep -qs "$1" ../store/copies/0*/files/members.dat && return; sleep 0.1; done
-      echo "$1 was never kept"; exit 9
-    }
-    sleep 0.05; '"$2" "$example/members"
-}
 
 # Checks that the session printed this first, so the watcher had printed nothing. A development
 # build's runtime names some failed calls. A release's doesn't, and nor does that of `stet build`.
@@ -23,18 +13,18 @@ expect_first() {
 }
 
 echo "a save is kept, and its files are left as they were"
-session 0 '"$0" Dee; stat -c "%i %a %y %z" *.dat > ../before; kept Dee
+session 0 'enroll Dee; stat -c "%i %a %y %z" *.dat > ../before; kept Dee
   stat -c "%i %a %y %z" *.dat | cmp ../before && ls -A | tr "\n" " " && echo'
 expect_first "dues.dat members.dat offices.dat "
 expect_text out "Kept during this session: 1 save."
 
 echo "so is a save by what the program left running"
-session 1 '(sleep 0.3; "$0" Eli; kept Eli; : > members.dat) &'
+session 1 '(sleep 0.3; enroll Eli; kept Eli; : > members.dat) &'
 expect_text out "Kept during this session: 1 save."
 expect_text data/members.dat Eli
 
 echo "a save waits for its files to be closed"
-session 0 '"$0" Fay; exec 5>> dues.dat; sleep 2; grep -rc Fay ../store/copies | grep -c :1
+session 0 'enroll Fay; exec 5>> dues.dat; sleep 2; grep -rc Fay ../store/copies | grep -c :1
   exec 5>&-; kept Fay'
 expect_first 0
 expect_text out "Kept during this session: 1 save."
@@ -56,8 +46,8 @@ echo "a copy that's over the limit on a file's size doesn't end the program"
 (
   ulimit -S -f 100
   session 0 'ulimit -S -f unlimited; cp dues.dat aside
-    yes "1|20260105|25" | head -n 20000 >> dues.dat; "$0" Gus; sleep 2.5
-    ls ../store/copies | grep -vc ^0; mv aside dues.dat; "$0" Hal'
+    yes "1|20260105|25" | head -n 20000 >> dues.dat; enroll Gus; sleep 2.5
+    ls ../store/copies | grep -vc ^0; mv aside dues.dat; enroll Hal'
 )
 expect_first 0
 expect_text out "A save couldn't be kept during this session."
@@ -66,7 +56,7 @@ echo "nor does a save that's too large for the memory"
 (
   export STET_MEMORY=50000000
   session 0 'cp dues.dat aside; truncate -s 200M dues.dat; sleep 2.5; echo on
-    mv aside dues.dat; "$0" Ida; kept Ida'
+    mv aside dues.dat; enroll Ida; kept Ida'
 )
 expect_first on
 expect_text out "A save couldn't be kept during this session."
