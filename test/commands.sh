@@ -4,23 +4,13 @@
 set -eu
 . "$(dirname "$0")/helpers.sh"
 
-mkdir data store
-cat > store/layout.json <<END
-{"files": [
-  {"name": "members.dat", "format": "separated", "key": ["number"],
-    "fields": [{"name": "number", "kind": "number"}, {"name": "name"}]},
-  {"name": "dues.dat", "format": "separated", "may_be_emptied": true,
-    "fields": [{"name": "member", "kind": "number", "refers_to": "members.dat"},
-      {"name": "amount", "kind": "amount"}]},
-  {"name": "totals.dat", "format": "separated",
-    "fields": [{"name": "members", "kind": "number", "counts": "members.dat"}]}]}
-END
+use_layout "$(members_file)" "$(dues_file may_be_emptied)" \
+  '{"name": "totals.dat", "format": "separated",
+    "fields": [{"name": "members", "kind": "number", "counts": "members.dat"}]}'
 
 roll='1,Ann\n2,Bob\n3,Cy\n'
 payments='1,25.00\n2,25.00\n'
-printf "$roll" > data/members.dat
-printf "$payments" > data/dues.dat
-echo 3 > data/totals.dat
+put_files "$roll" "$payments" '3\n'
 
 echo "the program isn't started until the files have been adopted"
 muster 2 run echo started
@@ -36,8 +26,7 @@ The files are now the good copy.
 END
 
 echo "a finished save repeats a number and mistypes an amount"
-session 1 "save members.dat '${roll}3,Dee\n'; save dues.dat '${payments}3,2x\n\0321,25.00\n'
-  save totals.dat '4\n'"
+session 1 "$(saving "${roll}3,Dee\n" "${payments}3,2x\n\0321,25.00\n" '4\n')"
 expect_output <<END
 DAMAGED: the files can't be trusted.
 The save reached the last file.
@@ -67,7 +56,7 @@ muster 0 retyped 1
 expect_output < /dev/null
 
 echo "a file that may be emptied loses every record"
-session 0 "save members.dat '$roll'; save dues.dat ''; save totals.dat '3\n'"
+session 0 "$(saving "$roll" '' '3\n')"
 expect_output <<END
 SMALLER: the files are in order, and some records were removed on purpose.
   members.dat: 3 records

@@ -4,21 +4,10 @@
 set -eu
 . "$(dirname "$0")/helpers.sh"
 
-mkdir data store
-cat > store/layout.json <<END
-{"files": [
-  {"name": "members.dat", "format": "separated", "starts_with_count": true, "key": ["number"],
-    "fields": [{"name": "number", "kind": "number"}, {"name": "name"}]},
-  {"name": "dues.dat", "format": "separated",
-    "fields": [{"name": "member", "kind": "number", "refers_to": "members.dat"},
-      {"name": "amount", "kind": "amount"}]},
-  {"name": "offices.dat", "format": "packed", "key": ["office"],
+use_layout "$(members_file starts_with_count)" "$(dues_file)" \
+  '{"name": "offices.dat", "format": "packed", "key": ["office"],
     "fields": [{"name": "office", "width": 6},
-      {"name": "holder", "kind": "number", "width": 2, "refers_to": "members.dat"}]}]}
-END
-
-# Prints the commands for a whole save.
-saving() { printf "save members.dat '%s'; save dues.dat '%s'; save offices.dat '%s'" "$@"; }
+      {"name": "holder", "kind": "number", "width": 2, "refers_to": "members.dat"}]}'
 
 expect_bytes() { printf "$2" | cmp - "$1"; }
 
@@ -29,9 +18,7 @@ three_dues="${two_dues}4,25.00\r\n"
 offices='Chair  1Clerk  2'
 
 echo "a sound roll is adopted, whatever its padding"
-printf "3\r\n$three\032" > data/members.dat
-printf "$two_dues\032q#7" > data/dues.dat
-{ printf "$offices"; printf '\032%.0s' $(seq 16); } > data/offices.dat
+put_files "3\r\n$three\032" "$two_dues\032q#7" "$offices$(printf '\032%.0s' $(seq 16))"
 muster 0 adopt
 expect_output <<END
 The files are now the good copy.
@@ -39,7 +26,7 @@ The files are now the good copy.
   dues.dat: 2 records
   offices.dat: 2 records
 END
-diff -r data store/copies/000001/files
+expect_good_copy 000001
 
 echo "a file may lack the mark in the next save"
 session 0 "$(saving "4\r\n$four\032" "$three_dues\032\000\000\000x" "$offices")"
@@ -118,14 +105,12 @@ Kept during this session: 1 save.
 $(reminders 3)
 END
 expect_bytes data/offices.dat "$offices\032$zeros"
-diff -r data store/copies/000003/files
+expect_good_copy 000003
 
 echo "a count is checked against the fixed records before the mark"
-cat > store/layout.json <<END
-{"files": [{"name": "members.dat", "format": "fixed", "starts_with_count": true, "key": ["number"],
-  "fields": [{"name": "number", "kind": "number", "width": 2}, {"name": "name", "width": 4}]}]}
-END
-printf '3\n01Ann \n02Bob \n\032  ' > data/members.dat
+use_layout '{"name": "members.dat", "format": "fixed", "starts_with_count": true, "key": ["number"],
+  "fields": [{"name": "number", "kind": "number", "width": 2}, {"name": "name", "width": 4}]}'
+put_files '3\n01Ann \n02Bob \n\032  '
 muster 1 check
 expect_output <<END
 The files fail their checks.

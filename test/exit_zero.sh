@@ -4,27 +4,11 @@
 set -eu
 . "$(dirname "$0")/helpers.sh"
 
-members='{"name": "members.dat", "format": "separated", "key": ["number"],
-  "fields": [{"name": "number", "kind": "number"}, {"name": "name"}]}'
-dues='{"name": "dues.dat", "format": "separated",
-  "fields": [{"name": "member", "kind": "number", "refers_to": "members.dat"},
-    {"name": "amount", "kind": "amount"}]}'
-offices='{"name": "offices.dat", "format": "separated", "key": ["office"],
-  "fields": [{"name": "office"}, {"name": "holder", "kind": "number", "refers_to": "members.dat"}]}'
-
 roll='1,Ann Whitfield\n2,Bob Okafor\n3,Cy Lindqvist\n'
 payments='1,25.00\n2,25.00\n3,25.00\n1,30.00\n'
 
-# Moves to a new folder, with these files in its layout.
-use_files() {
-  new_folder
-  echo "{\"files\": [$1]}" > store/layout.json
-  printf "$roll" > data/members.dat
-  printf "$payments" > data/dues.dat
-  echo Chair,1 > data/offices.dat
-}
-
-use_files "$members, $dues, $offices"
+use_layout "$(members_file)" "$(dues_file)" "$(offices_file)"
+put_files "$roll" "$payments" 'Chair,1\n'
 muster 0 adopt
 expect_output <<END
 The files are now the good copy.
@@ -104,9 +88,11 @@ SMALLER: the files are in order, and some records were removed on purpose.
 Removed from dues.dat: member: 1 | amount: 30.00
 $(reminders 3)
 END
-diff -r data store/copies/000002/files
+expect_good_copy 000002
 
-use_files "$dues, $members"
+use_layout "$(dues_file)" "$(members_file)"
+put_files "$payments" "$roll"
+echo Chair,1 > data/offices.dat # This isn't in the layout, so muster passes over it.
 muster 0 adopt
 expect_output <<END
 The files are now the good copy.

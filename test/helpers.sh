@@ -15,6 +15,53 @@ use_example() {
   cp "$example"/data/* data
 }
 
+# Moves to a new folder, whose layout has these files, each given as JSON.
+use_layout() {
+  new_folder
+  (IFS=,; echo "{\"files\": [$*]}") > store/layout.json
+  file_names=$(grep -o '[a-z]*\.dat", "format"' store/layout.json | cut -d '"' -f 1)
+}
+
+# These print the JSON of the usual files. Each argument is an option to turn on.
+members_file() {
+  separated_file members.dat '"key": ["number"],
+    "fields": [{"name": "number", "kind": "number"}, {"name": "name"}]' "$@"
+}
+
+dues_file() {
+  separated_file dues.dat '"fields": [{"name": "member", "kind": "number", "refers_to": "members.dat"},
+    {"name": "amount", "kind": "amount"}]' "$@"
+}
+
+offices_file() {
+  separated_file offices.dat '"key": ["office"],
+    "fields": [{"name": "office"}, {"name": "holder", "kind": "number", "refers_to": "members.dat"}]' "$@"
+}
+
+separated_file() {
+  printf '{"name": "%s", "format": "separated", %s' "$1" "$2"
+  shift 2
+  for option; do printf ', "%s": true' "$option"; done
+  printf '}'
+}
+
+# Writes these texts to the files of `use_layout`, in its order. Each is a format for printf.
+put_files() {
+  for name in $file_names; do
+    printf "$1" > "data/$name"
+    shift
+  done
+}
+
+# Prints the commands with which a session saves those same files.
+saving() {
+  for name in $file_names; do
+    printf "save %s '%s'" "$name" "$1"
+    shift
+    [ $# = 0 ] || printf '; '
+  done
+}
+
 # Runs muster, saves what it prints in the file out, and checks that its exit code is $1.
 muster() {
   expected_code=$1

@@ -4,25 +4,9 @@
 set -eu
 . "$(dirname "$0")/helpers.sh"
 
-mkdir data store
-cat > store/layout.json <<END
-{"files": [
-  {"name": "members.dat", "format": "separated", "key": ["number"],
-    "fields": [{"name": "number", "kind": "number"}, {"name": "name"}]},
-  {"name": "dues.dat", "format": "separated",
-    "fields": [{"name": "member", "kind": "number", "refers_to": "members.dat"},
-      {"name": "amount", "kind": "amount"}]},
-  {"name": "offices.dat", "format": "separated", "key": ["office"],
-    "fields": [{"name": "office"}, {"name": "holder", "kind": "number", "refers_to": "members.dat"}]}]}
-END
-
-# Prints the commands for a whole save.
-saving() { printf "save members.dat '%s'; save dues.dat '%s'; save offices.dat '%s'" "$@"; }
-
 offices='Chair,1\nClerk,2\n'
-printf '1,Ann\n2,Bob\n3,Cy\n' > data/members.dat
-printf '1,25.00\n' > data/dues.dat
-printf "$offices" > data/offices.dat
+use_layout "$(members_file)" "$(dues_file)" "$(offices_file)"
+put_files '1,Ann\n2,Bob\n3,Cy\n' '1,25.00\n' "$offices"
 muster 0 adopt
 expect_output <<END
 The files are now the good copy.

@@ -28,7 +28,7 @@ cp -r data store watched
 session 1 'sed -i s/M/N/ members.dat; sed -i 1000q dues.dat; exit 1'
 [ "$(grep -c '^  CHANGED  *number' store/incidents/000001/retype.txt)" = 100000 ]
 [ "$(grep -c '^  PUT BACK  *member' store/incidents/000001/retype.txt)" = 499001 ]
-diff -r data store/copies/000002/files
+expect_good_copy 000002
 
 # Payments may move, and a cut save has only the last 1,000. Then a finished one removes the rest.
 sed -i 's/"name": "dues.dat",/& "records_may_move": true,/' store/layout.json
@@ -51,11 +51,11 @@ session 0 'for file in members.dat dues.dat offices.dat; do
 grep -q WHOLE out
 grep -q 'members.dat: 100,001 records' out
 grep -q 'dues.dat: 999 records' out
-diff -r data store/copies/000005/files
+expect_good_copy 000005
 
 # A stray mark hides all but 1,000 members. A crash then lists the payments in the padding too.
 session 1 'sed -i "1002s/^0/\x1a/" members.dat; exit 1'
 [ "$(grep -c '^  PUT BACK  *number' store/incidents/000003/retype.txt)" = 99001 ]
 [ "$(grep -c '^  AFTER MARK  *number' store/incidents/000003/retype.txt)" = 0 ]
 [ "$(grep -c '^  AFTER MARK  *member' store/incidents/000003/retype.txt)" = 500001 ]
-diff -r data store/copies/000005/files
+expect_good_copy 000005

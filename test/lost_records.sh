@@ -4,24 +4,11 @@
 set -eu
 . "$(dirname "$0")/helpers.sh"
 
-mkdir data store
-cat > store/layout.json <<END
-{"files": [
-  {"name": "dues.dat", "format": "separated", "records_may_move": true,
-    "fields": [{"name": "member", "kind": "number", "refers_to": "members.dat"},
-      {"name": "amount", "kind": "amount"}]},
-  {"name": "offices.dat", "format": "separated", "key": ["office"],
-    "fields": [{"name": "office"}, {"name": "holder", "kind": "number", "refers_to": "members.dat"}]},
-  {"name": "members.dat", "format": "separated", "key": ["number"], "records_may_move": true,
-    "fields": [{"name": "number", "kind": "number"}, {"name": "name"}]}]}
-END
-
 payments='2,25.00\n3,25.00\n2,30.00\n3,30.00\n'
 offices='Chair,2\nClerk,3\nBugler,2\n'
 roll='1,Adams\n2,Brown\n3,Clark\n'
-printf "$payments" > data/dues.dat
-printf "$offices" > data/offices.dat
-printf "$roll" > data/members.dat
+use_layout "$(dues_file records_may_move)" "$(offices_file)" "$(members_file records_may_move)"
+put_files "$payments" "$offices" "$roll"
 muster 0 adopt
 expect_output <<END
 The files are now the good copy.

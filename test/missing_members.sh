@@ -11,25 +11,10 @@ payments='2\n1,25.00\n3,25.00\n'
 # Says what's tried, and moves to a new folder that has a good copy.
 scene() {
   echo "$1"
-  new_folder
-  cat > store/layout.json <<END
-{"files": [
-  {"name": "members.dat", "format": "separated", "key": ["number"],
-    "fields": [{"name": "number", "kind": "number"}, {"name": "name"}]},
-  {"name": "offices.dat", "format": "separated", "key": ["office"],
-    "fields": [{"name": "office"}, {"name": "holder", "kind": "number", "refers_to": "members.dat"}]},
-  {"name": "dues.dat", "format": "separated", "starts_with_count": true,
-    "fields": [{"name": "member", "kind": "number", "refers_to": "members.dat"},
-      {"name": "amount", "kind": "amount"}]}]}
-END
-  printf "$roll" > data/members.dat
-  printf "$offices" > data/offices.dat
-  printf "$payments" > data/dues.dat
+  use_layout "$(members_file)" "$(offices_file)" "$(dues_file starts_with_count)"
+  put_files "$roll" "$offices" "$payments"
   muster 0 adopt
 }
-
-# Prints the commands for a whole save.
-saving() { printf "save members.dat '%s'; save offices.dat '%s'; save dues.dat '%s'" "$@"; }
 
 restored="The good copy is back in place. What it replaced is kept as incident 1.
 $(reminders 1)"
