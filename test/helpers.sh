@@ -90,6 +90,27 @@ session() {
     '"$2" "$example/members"
 }
 
+# These two move to a new folder, and adopt a set whose texts are then in $roll, $offices and
+# $payments. In this one, the payments are saved last, and start with their count.
+adopt_counted_dues() {
+  roll='1,Ann\n2,Bob\n3,Cy\n'
+  offices='Chair,1\nBugler,2\nClerk,1\n'
+  payments='2\n1,25.00\n3,25.00\n'
+  use_layout "$(members_file)" "$(offices_file)" "$(dues_file starts_with_count)"
+  put_files "$roll" "$offices" "$payments"
+  muster 0 adopt
+}
+
+# In this one, the roll is saved last, nothing has a count, and only the offices keep their order.
+adopt_moving_records() {
+  payments='2,25.00\n3,25.00\n2,30.00\n3,30.00\n'
+  offices='Chair,2\nClerk,3\nBugler,2\n'
+  roll='1,Adams\n2,Brown\n3,Clark\n'
+  use_layout "$(dues_file records_may_move)" "$(offices_file)" "$(members_file records_may_move)"
+  put_files "$payments" "$offices" "$roll"
+  muster 0 adopt
+}
+
 # Checks that muster printed just what's on standard input.
 expect_output() { diff - out; }
 
