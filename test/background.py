@@ -1,9 +1,8 @@
 #!/usr/bin/env python3
 """Muster judges, restores and exits even if it isn't in its terminal's foreground."""
-import os, pathlib, pty, shutil, signal, subprocess, tempfile
+import os, pty, signal
+from helpers import adopted_folder, example, muster
 
-example = pathlib.Path(__file__).resolve().parent.parent / "example"
-muster = [os.environ["PROGRAM"], "--data", "data", "--store", "store"]
 signal.alarm(120)
 
 crash = "sleep 0.3; : > members.dat; exit 1"
@@ -11,12 +10,7 @@ crash = "sleep 0.3; : > members.dat; exit 1"
 
 def outcome(line, session):
     """Runs a shell's line at a terminal, in which "$@" is the session, and returns what it left."""
-    folder = pathlib.Path(tempfile.mkdtemp(dir="."))
-    shutil.copytree(example / "data", folder / "data")
-    (folder / "store").mkdir()
-    shutil.copy(example / "layout.json", folder / "store")
-    subprocess.run([*muster, "adopt"], cwd=folder, check=True, capture_output=True)
-
+    folder = adopted_folder()
     pid, terminal = pty.fork()
     if pid == 0:
         os.chdir(folder)

@@ -1,9 +1,7 @@
 #!/usr/bin/env python3
 """What a command leaves behind either has no say in the judgment, or makes it that of an error exit."""
-import concurrent.futures, os, pathlib, shutil, subprocess, tempfile
-
-example = pathlib.Path(__file__).resolve().parent.parent / "example"
-muster = [os.environ["PROGRAM"], "--data", "data", "--store", "store"]
+import concurrent.futures, subprocess
+from helpers import adopted_folder, muster
 
 
 def saving(members, dues, offices):
@@ -41,11 +39,7 @@ helpers = {
 
 
 def outcome(script):
-    folder = pathlib.Path(tempfile.mkdtemp(dir="."))
-    shutil.copytree(example / "data", folder / "data")
-    (folder / "store").mkdir()
-    shutil.copy(example / "layout.json", folder / "store")
-    subprocess.run([*muster, "adopt"], cwd=folder, check=True, capture_output=True)
+    folder = adopted_folder()
     command = ["env", "--default-signal", *muster, "run", "sh", "-c", script]
     result = subprocess.run(command, cwd=folder, capture_output=True, text=True, timeout=30)
     lists = [path.read_text() for path in folder.glob("store/incidents/*/retype.txt")]

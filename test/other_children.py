@@ -1,9 +1,7 @@
 #!/usr/bin/env python3
 """Processes that muster is handed by whoever starts it have no part in a session."""
-import os, pathlib, shutil, subprocess, sys, tempfile
-
-example = pathlib.Path(__file__).resolve().parent.parent / "example"
-muster = [os.environ["PROGRAM"], "--data", "data", "--store", "store"]
+import subprocess, sys
+from helpers import adopted_folder, muster
 
 # Starts a shell command, waits for its end if it's an `exit`, and then becomes muster.
 shortcut = """
@@ -35,11 +33,7 @@ sessions = {
 
 
 def outcome(session, launcher):
-    folder = pathlib.Path(tempfile.mkdtemp(dir="."))
-    shutil.copytree(example / "data", folder / "data")
-    (folder / "store").mkdir()
-    shutil.copy(example / "layout.json", folder / "store")
-    subprocess.run([*muster, "adopt"], cwd=folder, check=True, capture_output=True)
+    folder = adopted_folder()
     command = [*launcher, *muster, "run", "sh", "-c", f": > begun; sleep 0.3; {session}"]
     try:
         result = subprocess.run(command, cwd=folder, capture_output=True, timeout=10)

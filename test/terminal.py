@@ -1,11 +1,9 @@
 #!/usr/bin/env python3
 """Runs sessions on a real terminal: typing, Ctrl-C in the middle of a save, and a closed window."""
-import os, pathlib, pty, shutil, signal, termios
+import os, pathlib, pty, signal, termios
+from helpers import example_folder, muster
 
-example = pathlib.Path(__file__).resolve().parent.parent / "example"
-shutil.copytree(example / "data", "data")
-os.mkdir("store")
-shutil.copy(example / "layout.json", "store")
+os.chdir(example_folder())
 original = pathlib.Path("data/members.dat").read_bytes()
 signal.alarm(60)
 
@@ -15,8 +13,7 @@ def start(*command):
     if pid == 0:
         signal.signal(signal.SIGINT, signal.SIG_DFL)
         signal.signal(signal.SIGHUP, signal.SIG_DFL)
-        program = os.environ["PROGRAM"]
-        os.execv(program, [program, "--data", "data", "--store", "store", *command])
+        os.execv(muster[0], [*muster, *command])
     return pid, terminal
 
 
