@@ -23,7 +23,8 @@ pub type CheckedFile {
   pub readonly layout: FileLayout,
   pub readonly contents: List<u8>?,
   pub readonly table: Table,
-  // What fits the layout there. It isn't checked or counted.
+  // The complete records after the file's end mark that fit the layout. They aren't checked or
+  // counted.
   pub readonly after_mark: List<Record>,
   pub readonly counts: List<Count>,
   pub readonly faults: List<Fault>,

@@ -103,7 +103,7 @@ pub fn load(store: Path, layout: Layout) -> CheckedSet {
   folder = folders.numbered("{store}/copies", number)
   set = checks.check(layout, folders.read_set(folders.files_in(folder), layout))
   recorded = recorded_in(folder)
-  if not checksums(set).all(line => recorded.lines().has(line)) {
+  if not checksum_lines(set).all(line => recorded.lines().has(line)) {
     fail NoGoodCopy.altered(folder.display())
   }
 
@@ -112,12 +112,15 @@ pub fn load(store: Path, layout: Layout) -> CheckedSet {
 }
 
 // Tells this set from any other. It's the text of a copy's SHA256SUMS.
-pub fn fingerprint(set: CheckedSet) -> Text { checksums(set).join("\n") + "\n" }
+pub fn fingerprint(set: CheckedSet) -> Text { checksum_lines(set).join("\n") + "\n" }
 
-fn checksums(set: CheckedSet) -> List<Text> { set.files.filter_map(file => checksum(file)) }
+fn checksum_lines(set: CheckedSet) -> List<Text> {
+  set.files.filter_map(file => checksum_line(file))
+}
 
-// This is a line that `sha256sum -c` reads. It's none if the file is missing.
-pub fn checksum(file: CheckedFile) -> Text? {
+// Returns the file's line of SHA256SUMS, which `sha256sum -c` reads, or none if the file is
+// missing.
+pub fn checksum_line(file: CheckedFile) -> Text? {
   "{codec.hex(sha256.sha256(try file.contents))}  files/{file.layout.name}"
 }
 
@@ -125,7 +128,7 @@ pub fn checksum(file: CheckedFile) -> Text? {
 pub fn has_file(store: Path, number: Int, file: CheckedFile) -> Bool {
   recorded_in(folders.numbered("{store}/copies", number))
     .lines()
-    .has(checksum(file) else return false)
+    .has(checksum_line(file) else return false)
 }
 
 fn recorded_in(folder: Path) -> Text {

@@ -1,9 +1,9 @@
 // Rule 4: weighs what's known of a save, to say whether each file ends where the program meant it
 // to.
+import ./after_mark
 import ./checks { CheckedSet }
 import ./endings { Ending, Trust }
 import ./grounds
-import ./padding
 import ./timing { Times }
 
 // What's known of a file's end, and whether that shows that the save reached it.
@@ -93,7 +93,7 @@ pub fn Evidence.end_of(self, at: Size) -> End {
   // For these two, only a count would have done.
   file = @found.files[at]
   if file.table.records.is_empty() and not file.layout.may_be_emptied { return :emptied }
-  if padding.hides_end(@good.files[at], file) { return :behind_mark }
+  if after_mark.hides_end(@good.files[at], file) { return :behind_mark }
 
   if @trust is :all_done { :believed } else { :passed }
 }

@@ -1,10 +1,10 @@
 // What a judgment has to rest on, for the claims. None of this is built, and it shares no code with
 // the judging itself, which is proved to agree with it.
+import ./after_mark
 import ./changes
 import ./checks { CheckedFile, CheckedSet }
 import ./endings { Ending }
 import ./format
-import ./padding
 import ./records { Record }
 import ./timing { Times }
 import ./verdict { FileJudgment, Judgment }
@@ -95,7 +95,7 @@ pub spec fn is_error_exit(ending: Ending) -> Bool {
 
 // A record that's gone from the file's end is after its mark, and no count agrees with the file.
 spec fn is_end_hidden(good: CheckedFile, found: CheckedFile) -> Bool {
-  padding.has_missing_end(good, found)
+  after_mark.is_end_behind_mark(good, found)
     and found.counts.all(count => count.stated != found.table.records.size)
 }
 
@@ -103,7 +103,7 @@ spec fn is_end_hidden(good: CheckedFile, found: CheckedFile) -> Bool {
 pub spec fn has_doubtful_file(good: CheckedSet, found: CheckedSet) -> Bool {
   good.files.size == found.files.size and any at, file in found.files {
     (file.table.records.is_empty() and not file.layout.may_be_emptied)
-      or padding.has_missing_end(good.files[at], file)
+      or after_mark.is_end_behind_mark(good.files[at], file)
   }
 }
 

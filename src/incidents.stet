@@ -1,6 +1,7 @@
-// Damaged sets, in the store's incidents/. Each has its files, its retyping list, and a mark that's
-// there until the restore has finished, which says what the list was made against. They appear
-// together, so a restore that's interrupted is taken up again by the next run.
+// Damaged sets, in the store's incidents/. Each has its files, its retyping list, and a file called
+// `restoring`, which says what the list was made against and is there until the restore has
+// finished. They appear together, so a restore that's interrupted is taken up again by the next
+// run.
 import file_changes
 import io
 import ./checks { CheckedSet }
@@ -9,7 +10,7 @@ import ./folders
 import ./office { Office }
 
 const list_name = "retype.txt"
-const mark_name = "restoring"
+const restoring_name = "restoring"
 
 // A copy doesn't record modes, so a file that's gone comes back private. Any other keeps its own.
 const missing_file_mode = 0o600
@@ -45,12 +46,12 @@ pub fn set_aside(
   list = heading + lines.join("\n")
   folders.publish(incidents_in(store), found, [
     (list_name, list),
-    (mark_name, copies.fingerprint(good)),
+    (restoring_name, copies.fingerprint(good)),
   ])
 }
 
 // Returns the incidents whose restores haven't finished, oldest first.
-pub fn unfinished(store: Path) -> List<Int> { holding(store, mark_name) }
+pub fn unfinished(store: Path) -> List<Int> { holding(store, restoring_name) }
 
 pub fn not_yet_retyped(store: Path) -> List<Int> { holding(store, list_name) }
 
@@ -64,13 +65,13 @@ fn holding(store: Path, name: Str) -> List<Int> {
 }
 
 pub fn finish_all(store: Path) {
-  for number in unfinished(store) { io.remove("{folder(store, number)}/{mark_name}") }
+  for number in unfinished(store) { io.remove("{folder(store, number)}/{restoring_name}") }
 }
 
 // Whether a restore may go on from here: the incident's list was made against this good copy, and
 // each file is either restored, or as it was set aside.
 pub fn covers(store: Path, number: Int, good: CheckedSet, found: CheckedSet) -> Bool {
-  if io.read("{folder(store, number)}/{mark_name}") != copies.fingerprint(good).bytes {
+  if io.read("{folder(store, number)}/{restoring_name}") != copies.fingerprint(good).bytes {
     return false
   }
 

@@ -39,9 +39,17 @@ fn part_below(folder: Path, absolute: Str) -> Text? {
   real = with_slashes(names_in(io.real_path(folder)))
   if target.strip_prefix(real) is some(rest) { return rest }
 
-  // If the user named the folder by way of a link, the path may take that way too.
+  // If the user named the folder by way of a link, the path may take that way too. Their name for
+  // it may be relative, so it's looked for anywhere in the path.
   given = with_slashes(names_in(folder.display()).filter(name => name != ".."))
-  if real.ends_with(given) { none } else { target.cut_text(given).1 }
+
+  // A name that's just the end of the real path went through no link. It could then only match some
+  // other folder of that name, as "data" would match /backup/data/.
+  is_named_by_link = not real.ends_with(given)
+  if not is_named_by_link { return none }
+
+  (_, rest) = target.cut_text(given)
+  rest
 }
 
 fn names_in(path: Str) -> List<Text> {

@@ -1,10 +1,10 @@
 // The list from which the secretary retypes the work that a restore undid.
 part proofs/retyping
 
+import ./after_mark
 import ./changes { Entry }
 import ./checks { CheckedFile, CheckedSet }
 import ./layout { FileLayout }
-import ./padding
 import ./records { Record }
 import ./verdict { FileJudgment }
 import ./wording
@@ -73,7 +73,7 @@ fn file_lines(good: CheckedFile, file: CheckedFile, judged: FileJudgment) -> Lis
   // Rules 4 and 8: the rest is any fragment and what follows the mark, and then just what was
   // judged removed, and what was lost.
   spec rest =
-    judged.entries.size + Int(not file.table.fragment.is_empty()) + padding.news(good, file).size
+    judged.entries.size + Int(not file.table.fragment.is_empty()) + after_mark.news(good, file).size
   claim rest <= result.size
     and result[rest..].map(text => text.bytes)
       == judged.removed.map(record => wording.labeled("  REMOVED     ", file.layout, record.bytes))
@@ -86,7 +86,8 @@ fn file_lines(good: CheckedFile, file: CheckedFile, judged: FileJudgment) -> Lis
   }
 
   lines
-    + padding.news(good, file).map(record => line("AFTER MARK", record_text(file.layout, record)))
+    + after_mark.news(good, file)
+      .map(record => line("AFTER MARK", record_text(file.layout, record)))
     + judged.removed.map(record => line("REMOVED", record_text(file.layout, record)))
     + judged.lost.map(record => line("PUT BACK", record_text(file.layout, record)))
 }

@@ -16,6 +16,7 @@ pub data Session {
   last_save: Map<Text, Trace> = Map(),  // How each file was left by the last save that's over.
 }
 
+// `checksum` is the file's whole line of SHA256SUMS. That's the field's name in session.json.
 pub data Trace { modified: FileTime?, checksum: Text?, was_missed: Bool }
 
 Session is Json { is_saved = true }
@@ -79,7 +80,7 @@ fn Session.began_with(self, store: Path, file: CheckedFile) -> Bool {
 fn Session.has_left(self, file: CheckedFile, modified: FileTime?) -> Bool {
   @last_save.get(file.layout.name) is some(trace)
     and trace.modified == modified
-    and trace.checksum == copies.checksum(file)
+    and trace.checksum == copies.checksum_line(file)
 }
 
 // Remembers the files, which are at rest, if their save is over. Returns whether it is.
@@ -96,7 +97,7 @@ pub fn Session.note_save(edit self, found: CheckedSet, times: [Times], judgment:
   for at, file in found.files {
     @last_save[file.layout.name] = Trace {
       modified: times[at].after,
-      checksum: copies.checksum(file),
+      checksum: copies.checksum_line(file),
       was_missed: times[at].left_over is not none,
     }
   }

@@ -10,7 +10,7 @@ test "a file that an earlier save left is as found only if it has the session's 
   var session = Session { modified: Map.of_pairs([("members.dat", FileTime.from_seconds(0))]) }
   session.last_save["members.dat"] = Trace {
     modified: FileTime.from_seconds(roll_time),
-    checksum: copies.checksum(found.files[0]),
+    checksum: copies.checksum_line(found.files[0]),
     was_missed: false,
   }
 

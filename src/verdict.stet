@@ -1,10 +1,10 @@
 // Judges what a session left: is the set whole, legitimately smaller, or not to be kept?
+import ./after_mark
 import ./changes { Entry }
 import ./checks { CheckedFile, CheckedSet }
 import ./endings { Ending }
 import ./evidence { End, Evidence }
 import ./grounds
-import ./padding
 import ./records { Record }
 import ./timing { Times }
 
@@ -142,7 +142,9 @@ fn progress_of(known: Evidence, ends: [End], files: [FileJudgment]) -> Progress 
 fn is_stopped_in(good: CheckedFile, found: CheckedFile, lost: [Record], end: End) -> Bool {
   if end is :cut { return true }
   if lost.is_empty() { return false }
-  if not found.has_flaw() or (not end.is_reached and padding.hides_end(good, found)) { return true }
+  if not found.has_flaw() or (not end.is_reached and after_mark.hides_end(good, found)) {
+    return true
+  }
 
   // Zeros aren't a slip in typing, but what a power cut leaves in place of unwritten data.
   if found.table.records.any(record => record.bytes.has(0)) { return true }

@@ -1,9 +1,9 @@
 // What a retyping list and removed.txt have to say, for the claims. None of this is built, and it
 // shares no code with retyping.stet or report.stet, which are proved to agree with it.
+import ./after_mark
 import ./checks { CheckedFile, CheckedSet }
 import ./format
 import ./layout { FileLayout }
-import ./padding
 import ./verdict { FileJudgment }
 
 // Whether the list has the file's name, and right below it a line for each of these records in
@@ -34,7 +34,7 @@ pub spec fn asks_for(line: [u8], file: FileLayout, record: [u8]) -> Bool {
 // lacks.
 pub spec fn lists_after_mark(lines: [Text], good: CheckedFile, found: CheckedFile) -> Bool {
   every record in found.after_mark {
-    padding.has_alike(found, good.table.records, record) or any line in lines {
+    after_mark.has_alike(found, good.table.records, record) or any line in lines {
       line.bytes == labeled("  AFTER MARK  ", found.layout, record.bytes)
     }
   }

@@ -72,7 +72,10 @@ muster 0 adopt
 mv data/dues.dat moved
 ln -s ../moved data/middle
 ln -s .. data/up
-for target in ../moved "$PWD/moved" ../nothing ../store/layout.json /dev/null middle up/moved; do
+mkdir -p backup/data
+cp moved backup/data/moved
+for target in ../moved "$PWD/moved" "$PWD/backup/data/moved" ../nothing ../store/layout.json \
+  /dev/null middle up/moved; do
   ln -sfn "$target" data/dues.dat
   for command in check adopt recover "run true"; do
     muster 2 $command

@@ -6,8 +6,8 @@ import ./checks { CheckedFile }
 import ./format
 import ./records { Record }
 
-// Returns those that the good copy lacks. With no key, a record may be there more than once, so
-// that includes each copy beyond those that it has.
+// Returns the records after the mark that the good copy lacks. With no key, a record may be there
+// more than once, so that includes each copy beyond those that it has.
 pub fn news(good: CheckedFile, found: CheckedFile) -> List<Record> {
   claim every record in found.after_mark {
     result.has(record) or has_alike(found, good.table.records, record)
@@ -45,9 +45,9 @@ fn tally(file: CheckedFile, among: [Record]) -> Map<List<List<u8>>, Int> {
   copies
 }
 
-// Whether a record that's gone from the file's end is among them.
+// Whether a record that's gone from the file's end is found after its mark.
 pub fn hides_end(good: CheckedFile, found: CheckedFile) -> Bool {
-  claim result == has_missing_end(good, found)
+  claim result == is_end_behind_mark(good, found)
 
   if found.after_mark.is_empty() { return false }
 
@@ -58,7 +58,8 @@ pub fn hides_end(good: CheckedFile, found: CheckedFile) -> Bool {
       and skipped.any(gone => hidden.has(records.compared(found.layout, gone.bytes))))
 }
 
-pub spec fn has_missing_end(good: CheckedFile, found: CheckedFile) -> Bool {
+// The same, for the claims.
+pub spec fn is_end_behind_mark(good: CheckedFile, found: CheckedFile) -> Bool {
   changes.missing_end(good.table.records, found.table.records)
       .any(gone => has_alike(found, found.after_mark, gone))
     or (found.layout.records_may_move
