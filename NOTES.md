@@ -54,7 +54,19 @@ Comments in the code cite these by number.
 - Where a file should start with its count, digits that aren't the right count are a record if they're
   in its first field, where they aren't all 0, in a later one, and in each that's required.
 - A file may be a symbolic link to another in the data folder, and a restore leaves the link in place.
+  One that leads out of the folder is a mistake in the setup, and so is a missing layout.
 - Muster refuses to go on while another program has one of the files open for writing.
+
+### The end mark
+
+- The mark is the byte 1A in hex, in every format and for every command. It may come and go between
+  saves. A file that has it as its `separator` has no mark.
+- A mark partway through a record ends the file there, and the UNFINISHED line shows what came before it.
+  A file with only the mark and padding is empty.
+- A save that changes only the mark or the padding is kept, and is on no list.
+- A Ctrl-Z can get among the records by mistake. So muster reads on from the record in which the first
+  mark falls, taking each Ctrl-Z as a space. It considers only complete records whose fields fit the
+  layout, and compares them by their values. Those that the good copy lacks are listed as AFTER MARK.
 
 ### How a session ends
 
@@ -74,7 +86,8 @@ Comments in the code cite these by number.
 - The latest save didn't reach a file whose bytes and time are as the session found them, or that's
   older than the one before it, or that follows a missing one. Equal times are no objection. Changes
   made outside a session are judged by their times too.
-- A save that stops early and changes no byte is WHOLE, and muster says where it stopped.
+- A session that saves nothing is WHOLE. So is a save that stops early and changes no byte, and muster
+  says where that stopped.
 - Where a save missed the first file but wrote another, muster says "The save never began" that file.
 - If several files lack their ends, the place named is the last of them.
 - Records that are lost after a flawed one show that the save stopped in that file if it holds NUL
@@ -85,8 +98,6 @@ Comments in the code cite these by number.
 ### The retyping list
 
 - In a file with no key, a changed record counts as one removed and one new.
-- If a save gives two records the same key, those that differ from the good copy are listed as CONFLICT,
-  and not as NEW or CHANGED.
 - A new order of the records is on no list.
 - In a file with no key, an extra equal record after the mark is listed, since it may be a second equal
   payment. In a file with a key, such a repeat isn't listed.
@@ -94,6 +105,8 @@ Comments in the code cite these by number.
 
 ### Saves during a session
 
+- Once the files have changed, rested for a second and been closed, muster judges them as it would after
+  a power cut. If they're fit, they become the good copy. Otherwise it waits for the next change.
 - Any change to a file starts the second of rest again, even a change of mode. A file that's held open
   for writing is waited for, where Linux can tell: on a local disk, and for the user's own files.
 - A save is over once it's seen at rest and is fit, even if it changed no byte or can't be stored. So is
@@ -105,6 +118,9 @@ Comments in the code cite these by number.
   32 times its size.
 - A save counts as kept once it's the good copy. An old copy that can't be removed during a session
   waits for the next set that's kept.
+- The session's end, or a recovery, is judged against the latest good copy. `run` adds to its report how
+  many saves were kept, whether one couldn't be read or stored, and what they removed. Such a removal
+  turns WHOLE into SMALLER.
 
 ### Keeping and recovering
 
@@ -114,9 +130,11 @@ Comments in the code cite these by number.
 - If `removed.txt` can't be saved, the set isn't kept yet, and muster exits with 3 unless the session is
   still going on. After that or any other failure or interruption the files are judged again. So the file
   may name a record twice, or name one that was then put back. Its times are in UTC.
-- A set that a recovery keeps counts as a later set from the interrupted session.
-- If `run` has to restore first, it stops there, so that the program doesn't clear the message away.
-  If it keeps a set first, it says so before the session, and again after it.
+- `removed.txt` has mode 600 and is never pruned. `adopt` adds nothing to it.
+- A session takes only one of the ten places, so the copies' numbers may skip, and an interruption may
+  leave one extra. A set that a recovery keeps counts as a later set from the interrupted session.
+- A restore brings a missing file back with mode 600. A file that's still there keeps its mode.
+- If `run` keeps a set before it starts the program, it says so then, and again after the session.
 - If the last good copy has been altered, nothing is restored. `adopt` the files, or remove that
   copy's folder to fall back on the one before. An interrupted restore then gets a second list.
 - `adopt` is refused until an unfinished session or restore has been recovered, if there's a good copy.

@@ -1,331 +1,308 @@
 # muster
 
-A Linux launcher for an old membership program that saves by emptying and rewriting its files one by
-one. Muster keeps a verified copy of the files, runs the program, and judges what it leaves:
+Muster is a Linux launcher that guards the files of an old membership program. That program saves by
+emptying and rewriting its files one by one, so a crash can lose half the roll without anyone noticing.
 
-| Verdict | Meaning | What muster does |
-|-|-|-|
-| WHOLE | The files pass their checks, and nothing is gone | Keeps them as the good copy |
-| SMALLER | The same, but records were removed on purpose | Keeps them, and names what was removed, on the screen and in `removed.txt` |
-| CUT SHORT | The save stopped partway. Muster says where | Sets them aside, writes a retyping list, and restores the good copy |
-| DAMAGED | The save finished, but the files fail their checks | The same |
-
-A script or an emulator may exit with 0 whatever happened inside it. So muster believes exit code 0
-only if the files' times show that the latest save began every file, the set passes its checks, and
-no file was emptied without a count or `may_be_emptied` to allow it, or has its missing end after an
-[end mark](#the-end-mark). Otherwise it judges the files just as after an error exit. A session that
-saves nothing is WHOLE.
-
-A script may stop a helper of its own with SIGTERM. If a process that it left behind fails, or dies in any
-other way, muster reports that, and judges the files as after an error exit.
-
-The program goes on after a failed write. So if it began every file and exited with an error, records
-that are gone from a file's end are put back unless a count agrees. That can undo a finished save.
-
-## Saves during a session
-
-While `run`'s session lasts, muster watches the files. Once they've changed, rested for a second and
-been closed, it judges them as it would after a power cut. If they're fit, it flushes them, saves their
-removals in `removed.txt`, and makes them the good copy. Otherwise it waits for the next change.
-
-Once it has seen a fit save, even one that changed no byte, a write to any file but the last starts a new
-save, which must begin every file.
-
-The session's end, or a recovery, is judged against the latest good copy, so a crash costs only the work
-since the last kept save. `run` adds to its report how many saves were kept, whether one couldn't be
-read or stored, and what they removed. Such a removal turns WHOLE into SMALLER.
+Muster keeps a verified copy of the files, which it calls the good copy. It runs the program, and then
+checks what the program left. If the files are in order, they become the good copy. If they aren't,
+muster sets them aside, puts the good copy back, and makes a list of the entries to retype.
 
 ## Try it
 
-Build it with `stet build`. Then, from this folder, with example/members standing in for the old program:
+Build muster with `stet build`, and type these commands in this folder. They use a small sample
+association, and example/members stands in for the old program. First, `adopt` makes the first good copy.
 
-    mkdir -p tmp/demo/store
-    cp -r example/data tmp/demo/data
-    cp example/layout.json tmp/demo/store
-    muster="tmp/main --data tmp/demo/data --store tmp/demo/store"
+```console
+$ mkdir -p tmp/demo/store
+$ cp -r example/data tmp/demo/data
+$ cp example/layout.json tmp/demo/store
+$ muster="tmp/main --data tmp/demo/data --store tmp/demo/store"
+$ $muster adopt
+The files are now the good copy.
+  members.dat: 3 records
+  dues.dat: 2 records
+  offices.dat: 2 records
+```
 
-    $muster adopt
-    $muster run "$PWD/example/members" "Dee Marsh"
-    $muster run "$PWD/example/members" "Eli Novak" crash
-    cat tmp/demo/store/incidents/000001/retype.txt
-    $muster retyped 1
+`run` is muster's main job. In this session, the program enrolls Dee and finishes its save.
 
-## Commands
+```console
+$ $muster run "$PWD/example/members" "Dee Marsh"
+WHOLE: the files are in order.
+  members.dat: 4 records
+  dues.dat: 3 records
+  offices.dat: 2 records
+```
 
-| Command | What it does |
-|-|-|
-| `run PROGRAM ARGUMENTS…` | Recovers if need be, runs the program in the data folder, where a relative path to it starts too, and judges the result. This is the one for the secretary's shortcut |
-| `recover` | Judges the files, and keeps or restores them, without running the program |
-| `check` | Checks the files against the layout, and changes nothing |
-| `adopt` | Takes the files as the good copy, if they pass their checks. Use it at the start, and after editing the files or the layout by hand |
-| `retyped NUMBER` | Stops the reminder about that incident's list |
+In the next one, it enrolls Eli, and crashes partway through the payments.
 
-The exit code is 0 if the files are in order, 1 if they were restored or fail their checks, 2 for a
-mistake in the setup, and 3 if muster couldn't finish. After a 3, mend the cause and run it again. A
-missing layout, and a data file that's linked out of its folder, are mistakes in the setup.
+```console
+$ $muster run "$PWD/example/members" "Eli Novak" crash
+CUT SHORT: the save didn't finish.
+The program crashed or was killed (signal 9).
+The save stopped in dues.dat, after 1 complete record.
+  members.dat: 5 records
+  dues.dat: 1 record
+    it ends partway through a record
+  offices.dat: 2 records
+The good copy is back in place. What it replaced is kept as incident 1.
+To retype: tmp/demo/store/incidents/000001/retype.txt (then use `retyped 1`)
+```
 
-The store holds plain files: `copies/NUMBER/` for the ten latest good copies, each with its
-`SHA256SUMS`, and `incidents/NUMBER/` for every damaged set and its list. `removed.txt` has the date and
-time, and then the "Removed from" lines, for each set that was kept with removals. It has mode 600 and is
-never pruned, and `adopt` adds nothing to it.
+The list says that Eli has to be typed in again, and that two payments are back. Yours will have today's date.
 
-A session takes only one of the ten places: its earlier copy is removed once a later one is safe. So the
-numbers may skip, and an interruption may leave one extra copy.
+```console
+$ cat tmp/demo/store/incidents/000001/retype.txt
+Retyping list of 9 January 2027, 14:28 UTC
 
-A restore brings a missing file back with mode 600. A file that's still there keeps its mode.
+CUT SHORT: the save didn't finish.
+The program crashed or was killed (signal 9).
+The save stopped in dues.dat, after 1 complete record.
+  members.dat: 5 records
+  dues.dat: 1 record
+    it ends partway through a record
+  offices.dat: 2 records
 
-## The layout
+members.dat
+  NEW         number: 000005 | name: Eli Novak | joined: 20270109
 
-The store's `layout.json` lists the files **in the order in which the program saves them**. See
-[the example](example/layout.json).
+dues.dat
+  UNFINISHED  2|2
+  PUT BACK    member: 2 | paid: 20260106 | amount: 25.00
+  PUT BACK    member: 4 | paid: 20270109 | amount: 25.00
+
+NEW         Type this in again.
+CHANGED     Make this change again. The line below it is what the record says now.
+CONFLICT    The save gave this record's number, or other key, to another too. Check your papers.
+REMOVED     This was removed on purpose, and is back. Remove it again.
+PUT BACK    This was missing, and is back. Leave it, unless you know that you removed it.
+TOTALS      The program works these out by itself.
+UNREADABLE  This is damaged. Type it in again if you recognize it.
+UNFINISHED  The save stopped here. Type it in again if you recognize it.
+AFTER MARK  This came after a Ctrl-Z, so it may be stale padding. Check your papers first.
+
+Anything that the program never saved can't be listed. Check the latest entries against your papers.
+$ $muster retyped 1
+```
+
+Every session gets one of four verdicts.
+
+| Verdict | What it means | What muster does |
+|-|-|-|
+| WHOLE | The files pass their checks, and nothing is gone. | It keeps them as the good copy. |
+| SMALLER | They pass, but records were removed on purpose. | It keeps them, and names those records. |
+| CUT SHORT | The save stopped partway. | It sets the files aside, writes a list and restores. |
+| DAMAGED | The save finished, but the files fail their checks. | It sets the files aside, writes a list and restores. |
+
+Muster also keeps finished saves while the session goes on, so a crash costs only the work since the last
+one that it kept. [NOTES.md](NOTES.md) has the exact rules.
+
+## After a crash
+
+This is what the secretary does.
+
+1. Read muster's report. After a power cut there isn't one yet, so start the program from its shortcut as
+   usual. If muster has to restore the files, it says so and stops.
+2. Open the list that's named on the "To retype" line, and start the program again.
+3. Do what each line of the list asks. Then check the latest entries against your papers, since muster
+   can't list what the program never saved.
+4. Leave the program, and run `retyped` with the list's number. Muster reminds you until you do.
+
+## Setting it up for a real program
+
+1. Make a folder for muster's own files, called the store. The program's data folder can't be inside it.
+2. Describe the program's files in the store's `layout.json`, as explained below.
+3. Run `muster --data FOLDER --store FOLDER check`, and mend the layout until the files pass.
+4. Run the same command with `adopt` in place of `check`.
+5. Have the secretary's shortcut run `muster --data FOLDER --store FOLDER run PROGRAM ARGUMENTS…`, in a
+   terminal that stays open afterward. The program starts in the data folder, so a relative path to it
+   starts there too. It may be a script or an emulator.
+
+### The layout
+
+The layout lists the files **in the order in which the program saves them**.
+[The example's](example/layout.json) is a good one to start from.
 
 | For a file | |
 |-|-|
-| `name`, `fields` | Its name in the data folder, and the fields of each record |
-| `format` | `separated` or `fixed` lines, ending in LF or CR LF, or `packed`: fixed records with nothing between them |
-| `separator` | One ASCII character. The default is a comma |
-| `key` | The names of the fields that identify a record |
-| `starts_with_count` | The first line, or first packed record, is the number of records that follow |
-| `may_be_emptied` | The file may lose all its records in one session, though no count says so |
-| `records_may_move` | A record's old place says nothing, so every missing record is judged like one that's missing from the file's end. The default is false |
+| `name`, `fields` | These give its name in the data folder, and the fields of each record. |
+| `format` | `separated` and `fixed` records are lines, ending in LF or CR LF. `packed` ones are fixed, with nothing between them. |
+| `separator` | This is one ASCII character, and the default is a comma. |
+| `key` | These are the names of the fields that identify a record. |
+| `starts_with_count` | The first line, or first packed record, is the number of records that follow. |
+| `may_be_emptied` | The file may lose all its records in one session, though no count says so. |
+| `records_may_move` | Set this if the program sorts the file, or if it has no key and its records get corrected. Adding it needs no new `adopt`. |
 
 | For a field | |
 |-|-|
-| `name`, `width` | Its name, and its size in bytes in a fixed or packed record |
-| `kind` | `text` (the default), `number`, `amount` (-12.50) or `date` (20270108 or 2027-01-08) |
-| `optional` | It may be blank |
-| `refers_to` | It's the key of a record in this file |
-| `counts` | It's the number of records in this file. Its own file then has exactly one record |
+| `name`, `width` | These give its name, and its size in bytes in a fixed or packed record. |
+| `kind` | It's `text` (the default), `number`, `amount` (-12.50) or `date` (20270108 or 2027-01-08). |
+| `optional` | It may be blank. |
+| `refers_to` | It's the key of a record in the file named here. |
+| `counts` | It's the number of records in the file named here. Its own file then has exactly one record. |
 
-Declare every count that the files have. A count is the surest way to tell a removal from a missing
-tail. [NOTES.md](NOTES.md) says what muster does without one.
+Declare every count that the files have, since a count is the surest way to tell a removal from a cut.
+You needn't declare the Ctrl-Z with which DOS programs end a file. Muster calls that the end mark, and
+reads each file up to it.
 
-Set `records_may_move` for a file that the program sorts, and for a file with no key whose records get
-corrected. Adding it needs no new `adopt`.
+### Commands
 
-## The end mark
+| Command | What it does |
+|-|-|
+| `run PROGRAM ARGUMENTS…` | It recovers if need be, runs the program, and judges the result. |
+| `recover` | It judges the files, and keeps or restores them, without running the program. |
+| `check` | It checks the files against the layout, and changes nothing. |
+| `adopt` | It takes the files as the good copy, if they pass. Use it after editing them or the layout by hand. |
+| `retyped NUMBER` | It stops the reminder about that incident's list. |
 
-Programs written for DOS end a file with Ctrl-Z, the byte 1A in hex, and may pad it with anything after
-that. Like DOS, muster reads a file up to its first mark, in every format and for every command. The
-layout needn't say so, and the mark may come and go between saves.
+The exit code is 0 if the files are in order, 1 if they were restored or fail their checks, 2 for a
+mistake in the setup, and 3 if muster couldn't finish. After a 3, mend the cause and run it again.
 
-- The mark and the padding aren't checked or counted. Copies, incidents and restores keep them.
-- A mark partway through a record ends the file there, and the UNFINISHED line shows what came before it.
-- A file with only the mark and padding is empty.
-- The mark doesn't show that a file was finished, since the program goes on after a failed write.
-- A save that changes only the mark or the padding is kept, and is on no list.
-- A file that has Ctrl-Z as its `separator` has no mark.
-
-A Ctrl-Z can also get among the records by mistake. So muster reads on from the record in which the first
-mark falls, taking each Ctrl-Z as a space. It considers only complete records whose fields fit the layout,
-and compares them by their values.
-
-- A list shows each that the good copy lacks, as AFTER MARK. It may be stale padding.
-- A record that's gone from the file's end, but is found there, was removed on purpose only if a count
-  agrees. Otherwise the save is CUT SHORT in that file, and the record is PUT BACK.
-
-## Limits
-
-- If the last file has no count, a save that's cut between two of its records, fails no check and
-  exits with 0 looks just like a removal. Muster keeps that set, and names the records as removed.
-- Without `records_may_move`, so does a changed record that moves later in its file, if the save is cut
-  before it. Muster names the record as removed, and keeps the set if nothing else shows the cut. In a
-  file with no key, the same happens if the save is cut just after a new or corrected record that
-  equals a later one: the records between them look removed.
-- A believed 0, or a kill, can hide a failed write. The program goes on to the next file, so one with no
-  count can lose its end and be kept as a removal. An interrupted program is judged like a killed one.
-- If a save goes on after a failed write, and then never begins its last file, the set is restored. But
-  what a file with no count lost may be listed as REMOVED, even after an error exit.
-- A file that holds only a count of 0 may be waiting for its real count. So a save that really emptied
-  it isn't kept during the session, and is undone unless exit code 0 is believed or `may_be_emptied`
-  and a later file allow it. If a wrapper exits with 0 after a kill just there, in the last file, the
-  set is kept and the records are named as removed.
-- Muster can't tell a helper from the old program. If a script leaves the real one behind and SIGTERM
-  ends it, only the script's exit code counts. A helper that catches SIGTERM and exits with 143 has
-  failed, which can undo a finished save.
-- A clock set back, or a rewrite with the same bytes and time, makes a finished save look cut short. Its
-  work is then set aside and listed.
-- A disk that loses what it has flushed can bring older files back. Muster knows them only until the
-  session has been settled, and only if their bytes and times are as the session found them. Their list
-  then shows what the session removed or corrected as NEW or CHANGED. Any other older set, such as a
-  backup that's put back, passes for a later save.
-- If a flush fails in `adopt`, or for changes made outside a session, the next run flushes again without
-  writing the files afresh. Linux may then report success for bytes that it has lost.
-- A save that's followed within about a second by another may not be seen. If the second then misses
-  the first file, the two look like one save, and the mix can be kept. So can a mix with a save that
-  stopped before its last file, or with a session's first save if that began every file and was unfit.
-- A later save that writes only the last file looks like the earlier one going on, and can be kept.
-- If muster can't note a save in the store, and is then killed, the recovery doesn't know of that save.
-- Without a count, a save that lacks a file's end waits for the session to finish, as do later saves
-  that still lack it.
-- If a save that was missed is followed by one that pauses, only the files' times tell them apart. Equal
-  times, or a clock set back, can make them look like one save.
-- To ask whether a file is open for writing, muster holds a lease on it for some microseconds. A program
-  that opens it for writing just then waits that long, or is refused if it asked not to wait.
-- If watching runs out of memory in spite of the check beforehand, the session goes on, but a report on
-  that is printed.
-- In the background, Linux still stops the whole job if the program reads from the terminal or sets its
-  modes. Under `stty tostop` it stops muster when that prints there, which is after it has judged and
-  restored, or before it starts the program.
-- If the last file has no count, a crash that cuts off only its new records, between two of them,
-  can't be seen. A power cut or a full disk can do that to any file with no count. The set is kept,
-  and the crash is reported unless the exit code was 0.
-- A survivor of a killed muster doesn't hold the lock if it has closed the files that it inherited, as
-  those started by Python or sudo have. A restore can then run while it's still going.
-- A program that's started without muster, in the very instant that a file is replaced, can lose what it
-  writes.
-- A restore breaks a hard link.
-- Only a restore makes a list. If a stray Ctrl-Z starts a record, and only new or changed ones follow, the
-  set can be kept. Those are then on no list, though their bytes are kept, and the old form of a changed
-  one is named as removed.
-- A Ctrl-Z that's added to a fixed record makes it too long to be read after the mark. In a packed file,
-  it shifts all the rest.
-- If a program leaves a removed last record in its padding, and the file has no count, that removal is
-  undone each time. Use `adopt` for it.
-- A good copy from an earlier muster is read up to its first Ctrl-Z too. If it then fails its checks, take
-  the byte out of the program's file, and `adopt`.
-- If a file's count is lost, a first record of digits is still read as the count if it has only one field
-  filled in, or its first is blank or 0. It's then on no list, and the report gives it as a wrong count.
-- A link that leaves the data folder is refused even if it then leads back in.
-- Quoted CSV and binary numbers can't be declared.
-- Every save has to rewrite every file, in the layout's order. A layout in the wrong order makes
-  finished saves look cut short. Changes made by hand are for `adopt`.
+The store holds plain files. `copies/` has the ten latest good copies, each with its `SHA256SUMS`.
+`incidents/` has every damaged set and its list. `removed.txt` names each removal that was kept, below
+its date and time.
 
 ## What's proved, and what's tested
 
-The rules are in [NOTES.md](NOTES.md). The proofs start from the bytes that were read, and stop at the
-calls that save, rename and remove files. What the disk then does is only tested.
+The proofs start from the bytes that were read, and stop at the calls that save, rename and remove
+files. They take the files' times, and how the program ended, as given. The ending is muster's view of the
+whole session, in which a Ctrl-C or a nearly full disk overrides the exit code.
 
-They also take two things as given. Finding them out is only tested, and "Limits" has cases where each
-leads to a wrong verdict.
+**These are proved for every input.**
 
-- **How the program ended.** Below, "exit code 0", "an error exit" and "killed" are muster's view of the
-  whole session. A Ctrl-C at any time, or a nearly full disk, overrides the exit code. A process that's left
-  behind and fails, or dies of anything but SIGTERM, counts as an error exit.
-- **The files' times.** A time is new if it differs from the one at the session's start. A file is left
-  over if it's as the session found it, or as an earlier save left it.
-
-### Proved, for every input
-
-**The checks**
-
-- A file is read as just the complete records before its end mark, with the fields and keys that its
-  layout gives them. [src/format.stet](src/format.stet) says what that means. Below, nothing after
-  the mark counts as a record, except where a rule names it.
-- A file with no mark is read to its last byte. Adding a mark and any padding to it changes none of its
-  records, its count or its unfinished record.
-- A set passes exactly when every file is there and ends with a complete record, no record was found
-  flawed, no two in a file have the same key, every reference is blank or the key of a record, and
-  every declared count is right. A record of the wrong shape, or with a required field blank, is always
-  found flawed. Whether a value is a valid number, amount, date or text is only tested.
+- A file is read as just the complete records before its end mark. A set passes its checks exactly when
+  every file is there and complete, no record was found flawed, and its keys, references and counts hold.
 - A set that doesn't pass is never saved as the good copy, or restored from.
-
-**Nobody drops off the roll**
-
-These rules are about a file that has lost its end. They don't cover records lost from its middle.
-
-- If a save is cut before a record that it meant to write, and that record has a key and is in the good
-  copy, then the set isn't kept. The record is judged lost, and not removed.
-  [src/cut_saves.stet](src/cut_saves.stet) has the conditions. Each count that the save wrote has to include
-  what was cut off, or be a 0 at the file's start. The file has to keep its records in their old order,
-  or have `records_may_move`. And the cut has to be one of these:
-  - The save stopped in that file, and the next is untouched or older. If it's the last file, it has a
-    count and holds more than a 0, or the exit code isn't 0.
-  - The power failed, or the disk was seen to be full.
-  - A write failed, and the save went on to begin every file. It then exited with an error, or with 0
-    and a set that fails its checks.
-- With `records_may_move`, that goes for records with no key too, and nothing in such a cut file is
-  judged removed.
-- After an error exit, a set that lacks a file's last record is kept only if a count agrees.
-- Nothing is judged removed from a file that's as the session found it.
-- If a record of a file's missing end is among those found after its mark, and no count agrees, that whole
-  end is judged lost. Finding the records after a mark is only tested.
-- Without `records_may_move`, a missing record that came before the file's last unchanged one is judged
-  removed, unless the file is as the session found it. A save that only adds records at a file's end
-  never leaves such a gap, wherever it's cut.
-- Any other missing record is judged removed only in one of these cases:
-  - A count from this save agrees with the file, and isn't a 0 at its start.
-  - The exit code was 0, and the set is kept.
-  - The save reached a later file at a later time, and muster saw the program end. If the save began
-    every file, the program must also have been killed or interrupted.
-
-**Keeping and pruning**
-
-- Except by `adopt`, a set becomes the good copy only once it has been judged fit to keep. At a session's end
-  or in a recovery, a changed set that's judged fit is saved, and one that isn't is replaced by the good
-  copy, unless a step fails.
-- A changed set is judged fit only if its save was judged finished, with no record judged lost. If such
-  a save passes its checks, it's always judged fit, except during a restore.
-- Whatever the exit code, a changed set is judged fit only if each file has new bytes or a new time,
-  and none is left over, or older than the one before it. For changes made outside a session, every time
-  counts as new.
-- With exit code 0, such a set is always judged fit if it passes its checks, has no empty file but
-  those with `may_be_emptied`, and has none of a file's missing end after its mark.
-- No set becomes the good copy until the program's files have been flushed, or written afresh, since they
-  were read. That this takes in every file is only tested.
-- Before a set with removals becomes the good copy, except by `adopt`, `removed.txt` has been saved with
-  all that it held, and names each record that was judged removed. That it gains nothing else but the
-  date is only tested.
-- A new copy is numbered above all that are there, and the highest is the one that's loaded.
-- No old copy is removed until the new one is in place. A session's own earlier copies go first. Of those
-  that are left, the latest ten are never removed. Remembering which copy a session began with is only
-  tested.
-- The old program is started only after a recovery that kept its files, or found them equal to the
-  good copy.
-
-**Saves during a session**
-
-- A save is kept only if it was judged fit as after a power cut, against the latest good copy, and was
-  flushed after it was read. That the flush takes in every file, and that a fit save does get kept, is
-  only tested.
-- A kept save was read twice with the same bytes, after a check for writers and before a check for
-  changes. That those checks work is only tested, and so is telling one save from the next.
-- The watcher only reads, flushes, and saves or removes copies, `removed.txt` and its note of the session.
-  It has no way to print or to signal the program, and no failure that's reported to it gets out. That the
-  paths it writes are in the store, and that it contains a panic or a lack of memory, is only tested.
-
-**Restoring and listing**
-
-- A restore begins only after the files have been set aside, or matched with an earlier incident. It
-  writes every file of the good copy, and nothing else.
-- An incident's list has a line of its own for each complete record that the good copy lacks, and for
-  each extra copy of one that it has. The line is below the file's name, and shows every field.
-  [src/wording.stet](src/wording.stet) has the text. The REMOVED and PUT BACK lines that are made for
-  a file are just the records that were judged removed and lost. That those reach the list is only
-  tested.
-- It also has an AFTER MARK line for each record that was found after a mark, and whose values the good
-  copy lacks. Finding them, listing extra copies, and listing no others are only tested.
-- That list and the damaged files are saved before the incident's folder appears.
-- A copy or an incident is saved with every byte that was read, and a restore writes every byte of the
-  good copy, marks and padding included.
+- Except by `adopt`, a changed set is kept only if its save was seen to begin every file and to finish,
+  with no record judged lost. At a session's end or in a recovery, such a set is kept if it passes, and any
+  other changed set is replaced by the good copy. The exceptions are a failed step and an interrupted restore.
+- With exit code 0, a passing set whose save began every file is always judged fit to keep, unless a file
+  is empty without `may_be_emptied`, or a record that's gone from its end is found after its mark.
+- If a save is cut before it rewrites a member, or another record with a key, that record is put back and
+  isn't called removed. The file has to keep its order or have `records_may_move`, and the cuts under
+  [Limits](#cuts-that-look-like-a-removal) are left out. [src/cut_saves.stet](src/cut_saves.stet) has the
+  exact conditions.
+- After an error exit, a set that lacks a file's last record is kept only if a count agrees. In a set that
+  isn't kept, no record is judged removed on the strength of the exit code alone.
+- A restore begins only once the damaged files and their list have been saved with every byte, or matched
+  with an earlier incident. It writes every file of the good copy, and nothing else.
+- The list has a line for each complete record that the good copy lacks, and for each extra copy of one. It
+  also has one for each record that was found after a mark, and whose values the good copy lacks.
+- Before a set becomes the good copy, the program's files have been flushed or written afresh, and each
+  record that was judged removed is named in `removed.txt`.
+- No old copy is removed until the new one is in place. A session's own earlier copies go first, and of
+  the rest, the latest ten are never removed.
+- The old program is started only after a recovery that kept its files, or found them equal to the good copy.
+- A save that's kept during a session was read twice with the same bytes, and judged as after a power
+  cut. The watcher can't print or signal the program, and no failure that's reported to it gets out.
 - Only the functions listed in [src/main.stet](src/main.stet) change a file.
 
-### Checked on every call
-
-That these checks are made is proved. If one fails, muster stops with exit code 3. During a session it
-goes on instead, and says at the end that a save couldn't be kept.
+**These are checked on every call,** and muster stops if a check fails. During a session it goes on, and
+says at the end that a save couldn't be kept.
 
 - Each file of a copy or an incident, and each list, is read back and compared once it's saved.
 - A restore changes a file's contents only if they equal what it has just read back from the incident.
 
-### Only tested
+**These are only tested.**
 
-- Reading the layout, checking a value's kind, and verifying checksums.
-- Reading the files' times and the exit code, and that an exit code 0 that isn't believed gives the
-  same judgment and words as an error exit.
-- Finding where a save stopped, with a save cut at every byte, and that a count or a later file does
-  get a removal from a file's end accepted after a crash.
-- Which of NEW, CHANGED, CONFLICT and UNREADABLE a line gets, what it says a record was changed from,
-  the line for an unfinished record, and all that muster prints.
-- That nothing else after a mark changes a judgment, and that a save which changes only marks or padding
-  is kept and not listed.
-- That a file with only a count of 0 is judged just like an emptied one.
-- The names of the store's folders, that old copies do get removed, and matching the files and
-  the good copy with an earlier incident, so that its list still holds.
-- Surviving a kill, a power cut or a failing disk at any point of a session, a restore or pruning, in
-  simulation.
-- When a save is looked at during a session, what follows a failed flush, and that no power cut undoes the
-  good copy.
-- The modes of restored files and of `removed.txt`.
-- Locks, links, signals, background processes and the terminal, with real files and processes.
-- A roll of 100,000 members and 500,000 payments.
+- Muster reads the layout, the files' times and the program's ending correctly, checks each value's kind,
+  verifies checksums, and finds the records after a mark.
+- It names the place where a save stopped, and accepts a removal that a count or a later file shows.
+- It gives each line of a list the right label, lists what was removed or put back, and prints the right report.
+- It notices a finished save during a session, tells it from the next, and keeps it without disturbing the program.
+- A flush takes in every file, old copies do get removed, and files are matched with the right incident.
+- The files survive a kill, a power cut or a failing disk at any point. That's simulated, and no real power
+  cut was tried.
+- Locks, links, modes, signals, background processes and the terminal work with real files and processes,
+  and so does a roll of 100,000 members and 500,000 payments.
+
+`stet prove` checks the proofs, and `stet test --scripts` runs the tests. Those in src/end_to_end/ run
+muster on a simulated machine, and those in test/ run the built program.
+
+## Limits
+
+The likeliest come first, both among the subjects and within each.
+
+### Cuts that look like a removal
+
+Muster names such records as removed, and keeps the set if nothing else shows the cut.
+
+- The last file has no count, is cut between two records, and the exit code is 0.
+- A write fails at the end of a file with no count, and the program goes on. It then exits with a 0 that
+  muster believes, or is killed or interrupted.
+- A write fails in a file's middle. That's kept as a removal, even after an error exit.
+- Without `records_may_move`, a changed record moves later in its file, and the save is cut before it. Or
+  a file with no key is cut just after a new or corrected record that equals a later one.
+- The last file is cut just after a count of 0 that was to be filled in later, and a wrapper exits with 0.
+- A save goes on after a failed write, and never begins its last file. That set is restored, but what a
+  file with no count lost may be listed as REMOVED, even after an error exit.
+
+### What the secretary isn't told
+
+- DOS's own letters are misspelled on the list, since they're read as Latin-1. Muñoz appears as `Mu¤oz`.
+- A list that's already waiting is named only after the next session, and not before it.
+- If the last file has no count, a cut that takes only whole new records can't be seen, and the set is
+  kept. A power cut or a full disk can do that to any file with no count.
+- A number that's given to a new member in the same save hides the old member's removal.
+- If a file's count is lost, a first record of digits is read as a wrong count, and isn't listed, if it
+  has only one field filled in or its first is blank or 0.
+
+### Finished saves that wait or are undone
+
+- Every save has to rewrite every file, in the layout's order, or it looks cut short.
+- Without a count, a save that removes a file's last record isn't kept until the session ends, and nor are
+  later saves that still lack it. An error exit then undoes them.
+- A save that leaves a file with only a count of 0 waits too. It's undone unless exit code 0 is believed,
+  or `may_be_emptied` and a later file allow it.
+- A clock that's set back, or a rewrite with the same bytes and time, makes a finished save look cut short.
+
+### Files that muster can't guard
+
+- Quoted CSV and binary numbers can't be declared.
+- Two stores for one data folder don't keep each other out, so one may restore during the other's session.
+- A link that leaves the data folder is refused, even if it leads back in.
+- A restore breaks a hard link.
+- A program that's started without muster, just as a file is being replaced, can lose what it writes.
+
+### Scripts and terminals
+
+- A script that waits for a detached program by `kill -0` or `pgrep` never ends. It needn't wait, since
+  muster does.
+- Muster can't tell a helper from the old program. If SIGTERM ends a program that a script left behind,
+  only the script's exit code counts. A helper that exits with 143 has failed, which can undo a finished save.
+- Linux stops a background job whose program reads from the terminal or sets its modes. Under
+  `stty tostop`, it also stops muster when that prints, before the session or after the restore.
+- If muster is killed, a process that has closed its inherited files, as those started by Python or sudo
+  have, doesn't hold the lock. A restore can then run while it's still going.
+- Muster holds a lease on a file for some microseconds, to see whether it's being written. A program that
+  opens it for writing just then waits, or is refused if it asked not to wait.
+
+### Two saves that look like one
+
+Muster can keep a mix of two saves in these cases.
+
+- The second save misses the first file. The first was followed within about a second, or stopped before
+  its last file, or was the session's first and began every file but was unfit.
+- The second save writes only the last file.
+- The first save wasn't seen, the second pauses, and their times are equal or the clock was set back.
+- Muster couldn't note the first save in the store, and was then killed.
+
+### Ctrl-Z among the records
+
+- If a program leaves a removed last record in the padding after its mark, and the file has no count, that
+  removal is undone each time. Use `adopt` for it.
+- If a stray Ctrl-Z starts a record, and only new or changed ones follow, the set can be kept. Those are
+  then on no list, though their bytes are kept, and the old form of a changed one is named as removed.
+- A Ctrl-Z that's added to a fixed record makes it too long to read, and in a packed file it shifts the rest.
+- A good copy from an earlier muster is read up to its first Ctrl-Z too. If it then fails its checks, take
+  the byte out of the program's file, and `adopt`.
+
+### Backups, memory and disks
+
+- An older set, such as a backup that's put back, passes for a later save. Muster knows older files only
+  until their session has been settled, and only if their bytes and times are as it found them. Their list
+  then shows what the session removed or corrected as NEW or CHANGED.
+- A runaway save can use up the memory. Muster then exits with 102, and restores nothing.
+- If watching runs out of memory, the session goes on, but a report on that is printed.
+- If a flush fails in `adopt`, or for changes made outside a session, the next run only flushes again.
+  Linux may then report success for bytes that it has lost.
